@@ -1,0 +1,16 @@
+# Notes
+
+## Open questions
+- SPEC.md lets a latecomer join a fetch that began before its call, so it may get bytes from before
+  its call. The package assumes that bytes don't change while they're being read. Should there be a
+  way to say that a range was written?
+- SPEC.md gives no figures for "few" trips or a "short" delay. The benchmark compares both with
+  sending each read alone, through the same number of fetchers.
+
+## Rules that must always hold
+1. I get exactly the bytes that I asked for, or an error.
+2. If I get an error, it's about my own range. Someone else's bad range never fails my read.
+3. A gap that nobody asked for is read only if that costs less than another trip.
+4. Another caller giving up never cancels a fetch that I still need.
+5. While a fetcher is running, my read is never lost, and later reads can't keep it waiting forever.
+6. The device never has more trips under way than there are fetchers.
