@@ -1,0 +1,43 @@
+// Decides which ranges are worth fetching together.
+
+must not panic
+
+import ./spans { Span }
+
+pub data Policy { trip_cost: Duration, bytes_per_second: Int, max_batch_bytes: Size }
+  where trip_cost >= 0s, bytes_per_second > 0
+
+// Whether reading through a gap takes less time than another trip. A tie goes to the trip.
+pub fn Policy.is_worth_reading(self, gap: Int) -> Bool {
+  // Both times are multiplied by the rate, so that nothing is rounded.
+  gap <= 0 or i128(gap) * 1_000_000 < i128(@trip_cost.micros()) * i128(@bytes_per_second)
+}
+
+// Returns a batch that has grown to take in a request, or none if the two should travel apart.
+pub fn Policy.merged(self, batch: Span, request: Span) -> Span? {
+  spec whole = max(batch.end, request.end) - min(batch.start, request.start)
+  spec unwanted = whole - (batch.end - batch.start) - (request.end - request.start)
+  spec pays = unwanted <= 0 or unwanted * 1_000_000 < @trip_cost.micros() * @bytes_per_second
+  spec is_free = whole == batch.end - batch.start
+
+  claim (result is not none) == (is_free or (pays and whole <= @max_batch_bytes))
+  claim if result is some(span) {
+    span.start == min(batch.start, request.start) and span.end == max(batch.end, request.end)
+  }
+
+  // The harm to rule out: one merged trip never takes longer than the two that it replaces.
+  claim if result is some(span) { @work(span) <= @work(batch) + @work(request) }
+
+  if batch.covers(request) { return batch }
+  hull = batch.hull(request)
+  if hull.size() <= @max_batch_bytes and @is_worth_reading(batch.gap_to(request)) {
+    hull
+  } else {
+    none
+  }
+}
+
+// The microseconds that a trip takes, multiplied by the rate.
+spec fn Policy.work(self, span: Span) -> Int {
+  @trip_cost.micros() * @bytes_per_second + (span.end - span.start) * 1_000_000
+}

@@ -1,0 +1,30 @@
+import ./helpers { policy, span }
+
+test "a gap is read through only if it's cheaper than a trip" {
+  expect policy().merged(span(0, 5), span(14, 20)) == span(0, 20)
+  expect policy().merged(span(14, 20), span(0, 5)) == span(0, 20)
+  expect policy().merged(span(0, 5), span(15, 20)) is none
+  expect policy().merged(span(15, 20), span(0, 5)) is none
+}
+
+test "if trips are free, only ranges that touch are merged" {
+  free = Policy { ..policy(), trip_cost: 0s }
+  expect free.merged(span(0, 5), span(5, 9)) == span(0, 9)
+  expect free.merged(span(0, 5), span(6, 9)) is none
+}
+
+test "a batch doesn't grow past its limit, but what it already covers is free" {
+  expect policy(20).merged(span(0, 10), span(10, 20)) == span(0, 20)
+  expect policy(20).merged(span(0, 10), span(10, 21)) is none
+  expect policy(20).merged(span(0, 500), span(30, 40)) == span(0, 500)
+}
+
+test "the largest costs and offsets don't overflow" {
+  costly = Policy {
+    trip_cost: Duration.from_ms(Int.max_value()),
+    bytes_per_second: Int.max_value(),
+    max_batch_bytes: 1 << 56,
+  }
+
+  expect costly.merged(span(0, 1), span((1 << 56) - 1, 1 << 56)) == span(0, 1 << 56)
+}

@@ -1,0 +1,25 @@
+// Ranges of bytes on the device.
+
+must not panic
+
+// An offset plus a size, each of which is a Size.
+pub type Position = Int where 0 <= it <= 1 << 57
+
+// The bytes from start up to, but not including, end.
+pub data Span { start: Position, end: Position } where start < end
+
+pub fn Span.size(self) -> Int { @end - @start }
+
+pub fn Span.covers(self, other: Span) -> Bool { @start <= other.start and other.end <= @end }
+
+// Returns the smallest span that covers both.
+pub fn Span.hull(self, other: Span) -> Span {
+  claim result.covers(self) and result.covers(other)
+  claim result.start == @start or result.start == other.start
+  claim result.end == @end or result.end == other.end
+
+  Span { start: min(@start, other.start), end: max(@end, other.end) }
+}
+
+// Returns the number of bytes between the two, which is 0 if they touch or overlap.
+pub fn Span.gap_to(self, other: Span) -> Int { max(max(other.start - @end, @start - other.end), 0) }
