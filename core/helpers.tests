@@ -7,3 +7,15 @@ pub fn span(start: Position, end: Position) -> Span { Span { start, end } }
 pub fn policy(max_batch_bytes: Size = 1000) -> Policy {
   Policy { trip_cost: 10ms, bytes_per_second: 1000, max_batch_bytes }
 }
+
+// The plain version of the rule on gaps, for `policy`. Goes through a trip byte by byte, and says
+// whether both of its ends are wanted, and every gap inside it is cheaper than a trip.
+pub fn wastes_nothing(trip: Span, wanted: [Span]) -> Bool {
+  var gap = 0
+  for at in trip.start..trip.end {
+    gap = if wanted.any(each => each.start <= at < each.end) { 0 } else { gap + 1 }
+    if gap >= 10 or (gap > 0 and (at == trip.start or at == trip.end - 1)) { return false }
+  }
+
+  true
+}

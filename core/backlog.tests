@@ -1,0 +1,62 @@
+import ./helpers { policy, span, wastes_nothing }
+
+fn backlog_of(wanted: [Span]) -> Backlog {
+  var backlog = Backlog.new()
+  for ticket, each in wanted {
+    backlog.add(Request { ticket, span: each }, MonotonicTime.distant_past())
+  }
+
+  backlog
+}
+
+test "a batch grows both ways, through a chain of neighbors" {
+  backlog = backlog_of([span(50, 55), span(60, 65), span(70, 75), span(40, 45), span(85, 90)])
+  expect backlog.batch_around(span(50, 55), policy()) == span(40, 75)
+}
+
+test "a long request is found behind a short one that's out of reach" {
+  backlog = backlog_of([span(100, 105), span(20, 21), span(10, 95)])
+  expect backlog.batch_around(span(100, 105), policy()) == span(10, 105)
+}
+
+test "a request that would overfill the batch is passed over" {
+  var backlog = backlog_of([span(0, 10), span(5, 40), span(12, 20)])
+  expect backlog.batch_around(span(0, 10), policy(20)) == span(0, 20)
+  expect backlog.take_inside(span(0, 20)).map(request => request.ticket) == [0, 2]
+  expect backlog.oldest() is some((request, _)) and request.ticket == 1
+}
+
+test "a request that was removed no longer bridges a gap" {
+  var backlog = backlog_of([span(0, 5), span(10, 15), span(20, 25)])
+  expect backlog.remove(1)
+  expect not backlog.remove(1)
+  expect backlog.batch_around(span(0, 5), policy()) == span(0, 5)
+}
+
+type Length = Int where 1 <= it <= 40
+
+test "batches waste nothing, and leave out nothing that would pay" (
+  reads: List<(u8, Length)>,
+  limit: u8,
+) {
+  wanted = reads.map(((start, size)) => span(start, start + size))
+  var backlog = backlog_of(wanted)
+  var left = List.filled_by(wanted.size, ticket => Request { ticket, span: wanted[ticket] })
+  while backlog.oldest() is some((oldest, _)) {
+    expect oldest == left[0]
+    batch = backlog.batch_around(oldest.span, policy(limit))
+    taken = backlog.take_inside(batch)
+    expect taken.has(oldest)
+    expect taken.sorted_by(each => each.ticket) == left.filter(each => batch.covers(each.span))
+    expect batch.size() <= limit or batch == oldest.span
+    expect wastes_nothing(batch, taken.map(each => each.span))
+
+    left.retain(each => not taken.has(each))
+    for each in left {
+      whole = span(min(batch.start, each.span.start), max(batch.end, each.span.end))
+      expect whole.size() > limit or not wastes_nothing(whole, [batch, each.span])
+    }
+  }
+
+  expect left.is_empty()
+}
