@@ -14,3 +14,6 @@
 4. Another caller giving up never cancels a fetch that I still need.
 5. While a fetcher is running, my read is never lost, and later reads can't keep it waiting forever.
 6. The device never has more trips under way than there are fetchers.
+
+## Other rules
+- A latecomer joins a fetch only if that covers all of its range. Sharing a part would save no trip.

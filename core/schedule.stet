@@ -30,10 +30,16 @@ pub type Schedule {
 
 pub fn Schedule.new(policy: Policy, hold: Duration) -> Schedule { Schedule { policy, hold } }
 
+// Puts a request on a trip that's already fetching all of its bytes, or else in the backlog.
 pub fn Schedule.submit(edit self, span: Span, now: MonotonicTime) -> Ticket {
   ticket = @next_ticket
   @next_ticket += 1
-  @backlog.add(Request { ticket, span }, now + @hold)
+  if edit @flights.first_where(flight => flight.trip.span.covers(span)) is some(flight) {
+    flight.riders[ticket] = span
+  } else {
+    @backlog.add(Request { ticket, span }, now + @hold)
+  }
+
   ticket
 }
 

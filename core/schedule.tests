@@ -36,3 +36,21 @@ test "the oldest request leaves first, even if later ones make a fuller batch" {
   expect schedule.start().span == span(500, 501)
   expect schedule.start().span == span(0, 15)
 }
+
+test "a latecomer joins a trip that covers it, even in a gap" {
+  var schedule = schedule_of([span(0, 5), span(10, 20)])
+  trip = schedule.start()
+  for late in [span(0, 20), span(6, 9), span(19, 20)] { _ = schedule.submit(late, at(100)) }
+  expect schedule.next_job(at(200)) == :idle
+  expect tickets(schedule.deliver(trip.id)) == [0, 1, 2, 3, 4]
+}
+
+test "a latecomer that sticks out, or comes after the landing, needs its own trip" {
+  var schedule = schedule_of([span(0, 20)])
+  trip = schedule.start()
+  _ = schedule.submit(span(15, 21), at(0))
+  expect tickets(schedule.deliver(trip.id)) == [0]
+  _ = schedule.submit(span(0, 1), at(0))
+  expect schedule.start().span == span(15, 21)
+  expect schedule.start().span == span(0, 1)
+}
