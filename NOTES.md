@@ -17,3 +17,4 @@
 
 ## Other rules
 - A latecomer joins a fetch only if that covers all of its range. Sharing a part would save no trip.
+- The halves of a failed batch go ahead of new reads, with no second hold.

@@ -6,6 +6,7 @@ must only panic explicitly
 import ./backlog { Backlog, Request, Ticket }
 import ./merging { Policy }
 import ./spans { Span }
+import ./splitting
 
 pub type TripId = Size
 
@@ -24,6 +25,9 @@ pub type Schedule {
 
   // There's at most one for each fetcher, so searching them in order is quick.
   flights: List<Flight> = [],
+
+  // The halves of failed trips. They stay out of the backlog, which would merge them again.
+  retries: Deque<List<Request>> = Deque(),
   next_ticket: Ticket = 0,
   next_trip: TripId = 0,
 }
@@ -43,11 +47,13 @@ pub fn Schedule.submit(edit self, span: Span, now: MonotonicTime) -> Ticket {
   ticket
 }
 
-// Starts a trip if one is due. Each is built around the oldest request, so none is left behind.
+// Starts a trip if one is due. Retries go first, as they've had their wait. Any other trip is built
+// around the oldest request, so none is left behind.
 pub fn Schedule.next_job(edit self, now: MonotonicTime) -> Job {
+  if @next_retry() is some(batch) { return :fetch(@depart(batch.span, batch.requests)) }
   (oldest, due) = @backlog.oldest() else return :idle
   if now < due { return :wait_until(due) }
-  :fetch(@depart(@backlog.batch_around(oldest.span, @policy)))
+  :fetch(@depart(@backlog.batch_around(oldest.span, @policy), []))
 }
 
 // Ends a trip that brought its bytes, and returns the requests that it answers.
@@ -56,10 +62,32 @@ pub fn Schedule.deliver(edit self, id: TripId) -> List<Request> {
   flight.requests()
 }
 
-fn Schedule.depart(edit self, span: Span) -> Trip {
+// Ends a trip that failed, and returns the requests that its error concerns. The rest are retried.
+pub fn Schedule.report_failure(edit self, id: TripId) -> List<Request> {
+  flight = @land(id) else return []
+  splitting.Split { at_fault, lower, upper } = splitting.split(flight.trip.span, flight.requests())
+  @retry(lower)
+  @retry(upper)
+  at_fault
+}
+
+fn Schedule.retry(edit self, take requests: List<Request>) {
+  if not requests.is_empty() { @retries.push_back(requests) }
+}
+
+fn Schedule.next_retry(edit self) -> splitting.Batch? {
+  var batches = splitting.regroup(try @retries.pop_front(), @policy)
+  next = batches.pop()
+  for batch in take batches { @retries.push_front(batch.requests) }
+  next
+}
+
+// Starts a trip for some retried requests, if any, and for all that it covers in the backlog.
+fn Schedule.depart(edit self, span: Span, retried: [Request]) -> Trip {
   trip = Trip { id: @next_trip, span }
   @next_trip += 1
-  riders = Map.of(@backlog.take_inside(span), request => (request.ticket, request.span))
+  var riders = Map.of(retried, request => (request.ticket, request.span))
+  for request in @backlog.take_inside(span) { riders[request.ticket] = request.span }
   @flights.push(Flight { trip, riders })
   trip
 }

@@ -54,3 +54,51 @@ test "a latecomer that sticks out, or comes after the landing, needs its own tri
   expect schedule.start().span == span(15, 21)
   expect schedule.start().span == span(0, 1)
 }
+
+data Outcome { trips: Int = 0, failed: List<Ticket> = [], served: Int = 0 }
+
+// Makes every trip, on a device that fails those which touch a bad span.
+fn Schedule.drain(edit self, bad: Span) -> Outcome {
+  var outcome = Outcome {}
+  while @next_job(at(100)) is :fetch(trip) {
+    outcome.trips += 1
+    if trip.span.start < bad.end and bad.start < trip.span.end {
+      outcome.failed.extend(tickets(@report_failure(trip.id)))
+    } else {
+      outcome.served += @deliver(trip.id).size
+    }
+  }
+
+  outcome
+}
+
+test "one bad range among 64 is found in two trips for each halving" {
+  var schedule = schedule_of(List.filled_by(64, i => span(i * 10, i * 10 + 8)))
+  bad = each(0..64)
+  outcome = schedule.drain(span(bad * 10 + 3, bad * 10 + 4))
+  expect outcome == Outcome { trips: 1 + 2 * 6, failed: [bad], served: 63 }
+}
+
+test "a bad byte in a gap fails nobody" {
+  var schedule = schedule_of([span(0, 5), span(10, 15)])
+  expect schedule.drain(span(7, 8)) == Outcome { trips: 3, served: 2 }
+}
+
+test "callers of the same bad range share its one trip" {
+  var schedule = schedule_of([span(0, 5), span(0, 5), span(0, 5)])
+  expect schedule.drain(span(0, 1)) == Outcome { trips: 1, failed: [0, 1, 2] }
+}
+
+test "a retry doesn't read through a gap that only the failed request bridged" {
+  var schedule = schedule_of([span(0, 100), span(1, 2), span(30, 31), span(60, 61), span(90, 91)])
+  expect tickets(schedule.report_failure(schedule.start().id)) == [0]
+  expect List.filled_by(4, _ => schedule.start().span.size()) == [1, 1, 1, 1]
+}
+
+test "a latecomer isn't blamed for the rest of the trip that it joined" {
+  var schedule = schedule_of([span(0, 20)])
+  trip = schedule.start()
+  _ = schedule.submit(span(0, 5), at(100))
+  expect tickets(schedule.report_failure(trip.id)) == [0]
+  expect schedule.start().span == span(0, 5)
+}

@@ -1,0 +1,67 @@
+// Works out whom a failed trip concerns, and how to try the others again.
+
+must only panic explicitly
+
+import ./backlog { Request }
+import ./merging { Policy }
+import ./spans { Span }
+
+pub data Split { at_fault: List<Request>, lower: List<Request>, upper: List<Request> }
+
+type Side = at_fault | lower | upper
+
+// Divides the riders of a failed trip. A device doesn't say which byte was bad, so only a request
+// for the trip's exact range is at fault. The others are tried again, in two halves.
+pub fn split(trip: Span, riders: [Request]) -> Split {
+  claim result.at_fault == riders.filter(rider => rider.span == trip)
+
+  // The harm to rule out: a rider who's forgotten, or a half that repeats the trip forever.
+  claim every rider in riders {
+    result.at_fault.has(rider) or result.lower.has(rider) or result.upper.has(rider)
+  }
+
+  claim every rider in result.lower { riders.has(rider) and rider.span.end != trip.end }
+  claim every rider in result.upper { riders.has(rider) and rider.span.start != trip.start }
+
+  pivot = middle_start(riders) else trip.start
+  Split {
+    at_fault: riders.filter(rider => side(trip, pivot, rider.span) is :at_fault),
+    lower: riders.filter(rider => side(trip, pivot, rider.span) is :lower),
+    upper: riders.filter(rider => side(trip, pivot, rider.span) is :upper),
+  }
+}
+
+// Repeats are counted once, so that a popular range doesn't make the halves lopsided.
+fn middle_start(riders: [Request]) -> Int? {
+  var starts = riders.map(rider => Int(rider.span.start))
+  starts.sort()
+  starts.dedup()
+  starts.get(starts.size / 2)
+}
+
+// The two ends of the trip always go to different halves, which makes each half shorter than it.
+fn side(trip: Span, pivot: Int, rider: Span) -> Side {
+  if rider == trip { return :at_fault }
+  if rider.start == trip.start { return :lower }
+  if rider.end == trip.end { return :upper }
+  if rider.start < pivot { :lower } else { :upper }
+}
+
+pub data Batch { span: Span, requests: List<Request> }
+
+// Plans trips for one half. It may need several, if what bridged a gap went to the other half.
+pub fn regroup(take requests: List<Request>, policy: Policy) -> List<Batch> {
+  requests.sort_by(request => (request.span.start, -request.span.end))
+  var batches = List<Batch>()
+  for request in requests {
+    if edit batches.last() is some(batch)
+        and policy.merged(batch.span, request.span) is some(span) {
+      batch.span = span
+      batch.requests.push(request)
+    } else {
+      batches.push(Batch { span: request.span, requests: [request] })
+    }
+  }
+
+  batches
+}
