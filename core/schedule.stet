@@ -28,6 +28,9 @@ pub type Schedule {
 
   // The halves of failed trips. They stay out of the backlog, which would merge them again.
   retries: Deque<List<Request>> = Deque(),
+
+  // The requests in `retries` that are still wanted. The others are dropped when their turn comes.
+  retrying: Set<Ticket> = Set(),
   next_ticket: Ticket = 0,
   next_trip: TripId = 0,
 }
@@ -71,15 +74,29 @@ pub fn Schedule.report_failure(edit self, id: TripId) -> List<Request> {
   at_fault
 }
 
+// Forgets a request. If it was the last rider on a trip, this ends the trip and returns its id.
+pub fn Schedule.withdraw(edit self, ticket: Ticket) -> TripId? {
+  if @backlog.remove(ticket) or @retrying.swap_remove(ticket) { return none }
+  at = try @flights.find_where(flight => flight.riders.has(ticket))
+  _ = @flights[at].riders.swap_remove(ticket)
+  if @flights[at].riders.is_empty() { @flights.remove(at).trip.id } else { none }
+}
+
 fn Schedule.retry(edit self, take requests: List<Request>) {
+  for request in requests { _ = @retrying.add(request.ticket) }
   if not requests.is_empty() { @retries.push_back(requests) }
 }
 
 fn Schedule.next_retry(edit self) -> splitting.Batch? {
-  var batches = splitting.regroup(try @retries.pop_front(), @policy)
-  next = batches.pop()
-  for batch in take batches { @retries.push_front(batch.requests) }
-  next
+  while @retries.pop_front() is some(half) {
+    var batches = splitting.regroup(half.filter(request => @retrying.has(request.ticket)), @policy)
+    next = batches.pop() else continue
+    for request in next.requests { _ = @retrying.swap_remove(request.ticket) }
+    for batch in take batches { @retries.push_front(batch.requests) }
+    return next
+  }
+
+  none
 }
 
 // Starts a trip for some retried requests, if any, and for all that it covers in the backlog.

@@ -102,3 +102,28 @@ test "a latecomer isn't blamed for the rest of the trip that it joined" {
   expect tickets(schedule.report_failure(trip.id)) == [0]
   expect schedule.start().span == span(0, 5)
 }
+
+test "a trip is called off only when its last rider withdraws" {
+  var schedule = schedule_of([span(0, 5), span(5, 10)])
+  trip = schedule.start()
+  late = schedule.submit(span(2, 7), at(100))
+  expect schedule.withdraw(0) is none
+  expect schedule.withdraw(1) is none
+  expect schedule.withdraw(late) == trip.id
+
+  // Nobody may join a trip that's been called off.
+  _ = schedule.submit(span(2, 7), at(0))
+  expect schedule.deliver(trip.id).is_empty()
+  expect schedule.start().span == span(2, 7)
+}
+
+test "a request that withdraws while it waits is never fetched" {
+  var schedule = schedule_of([span(0, 5), span(5, 10), span(10, 15)])
+  expect schedule.withdraw(2) is none
+  trip = schedule.start()
+  expect trip.span == span(0, 10)
+  expect schedule.report_failure(trip.id).is_empty()
+  expect schedule.withdraw(0) is none
+  expect schedule.start().span == span(5, 10)
+  expect schedule.next_job(at(100)) == :idle
+}
