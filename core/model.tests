@@ -1,0 +1,135 @@
+// Takes a Schedule through any order of events, and checks each answer against the rules in
+// NOTES.md. The model only knows who's still waiting, and which trips it has been told to make.
+
+import random
+import ./backlog { Request, Ticket }
+import ./helpers { policy, span, wastes_nothing }
+import ./schedule { Schedule, Trip }
+import ./spans { Span }
+
+type Start = Int where 0 <= it < 120
+type Length = Int where 1 <= it <= 30
+
+// A step's u8 picks one of the callers or trips that there are.
+type Step = ask(Start, Length) | tick | start | succeed(u8) | go_wrong(u8) | give_up(u8)
+
+const max_batch_bytes = 60
+const hold = 2ms
+
+data Caller { ticket: Ticket, span: Span, since: MonotonicTime, trip: Int?, is_retried: Bool }
+
+type World {
+  schedule: Schedule = Schedule.new(policy(max_batch_bytes), hold),
+  now: MonotonicTime = MonotonicTime.distant_past(),
+  callers: List<Caller> = [],
+  trips: List<Trip> = [],
+}
+
+fn World.take_step(edit self, step: Step) {
+  match step {
+    :ask(start, size) => @ask(span(start, start + size))
+    :tick => @now += 1ms
+    :start => @start()
+    :succeed(pick) => if not @trips.is_empty() { @succeed(@trips.remove(Int(pick) % @trips.size)) }
+    :go_wrong(pick) => if not @trips.is_empty() {
+      @go_wrong(@trips.remove(Int(pick) % @trips.size))
+    }
+    :give_up(pick) => if not @callers.is_empty() { @give_up(Int(pick) % @callers.size) }
+  }
+}
+
+fn is_inside(part: Span, whole: Span) -> Bool {
+  whole.start <= part.start and part.end <= whole.end
+}
+
+fn World.ask(edit self, wanted: Span) {
+  ticket = @schedule.submit(wanted, @now)
+  trip = @trips.first_where(each => is_inside(wanted, each.span))?.id
+  @callers.push(Caller { ticket, span: wanted, since: @now, trip, is_retried: false })
+}
+
+fn World.start(edit self) {
+  waiting = @callers.filter(caller => caller.trip is none)
+  is_due = waiting.any(caller => caller.is_retried or caller.since + hold <= @now)
+  match @schedule.next_job(@now) {
+    :idle => expect waiting.is_empty()
+    :wait_until(time) => expect not is_due and time == waiting[0].since + hold
+    :fetch(trip) => {
+      expect is_due and trip.span.size() <= max_batch_bytes
+      @trips.push(trip)
+
+      // A copy of the schedule says who's aboard, since the retries could be grouped in many ways.
+      var peek = copy @schedule
+      aboard = peek.deliver(trip.id)
+      expect wastes_nothing(trip.span, aboard.map(request => request.span))
+      expect aboard.all(request => waiting.any(caller => request_of(caller) == request))
+      expect aboard.all(request => is_inside(request.span, trip.span))
+      expect waiting.any(caller => caller.is_retried) or aboard.has(request_of(waiting[0]))
+      for edit caller in @callers {
+        if aboard.has(request_of(caller)) { caller.trip = trip.id }
+        expect caller.trip is not none or caller.is_retried or not is_inside(caller.span, trip.span)
+      }
+    }
+  }
+}
+
+fn request_of(caller: Caller) -> Request { Request { ticket: caller.ticket, span: caller.span } }
+
+fn World.succeed(edit self, trip: Trip) {
+  answered = @schedule.deliver(trip.id).sorted_by(request => request.ticket)
+  expect answered == @callers.filter(caller => caller.trip == trip.id).map(request_of)
+  @callers.retain(caller => caller.trip != trip.id)
+}
+
+fn World.go_wrong(edit self, trip: Trip) {
+  blamed = @schedule.report_failure(trip.id).sorted_by(request => request.ticket)
+  exact = @callers.filter(caller => caller.trip == trip.id and caller.span == trip.span)
+  expect blamed == exact.map(request_of)
+  @callers.retain(caller => not exact.has(caller))
+  for edit caller in @callers {
+    if caller.trip == trip.id { caller = Caller { ..caller, trip: none, is_retried: true } }
+  }
+}
+
+fn World.give_up(edit self, index: Int) {
+  caller = @callers.remove(index)
+  is_shared = @callers.any(other => other.trip == caller.trip)
+  called_off = @schedule.withdraw(caller.ticket)
+  expect called_off == if is_shared { none } else { caller.trip }
+  @trips.retain(trip => called_off != trip.id)
+}
+
+// Even if every trip fails from now on, each caller is answered within two trips for each of them.
+fn World.expect_to_drain(edit self) {
+  @now += hold
+  for _ in 0..2 * @callers.size + @trips.size {
+    @start()
+    @take_step(:go_wrong(0))
+  }
+
+  expect @callers.is_empty() and @schedule.next_job(@now) == :idle
+}
+
+test "a schedule keeps the rules in any order of events" (steps: List<Step>) {
+  var world = World {}
+  for step in steps { world.take_step(step) }
+  world.expect_to_drain()
+}
+
+// Generated lists are short, so they seldom fail a retry that a latecomer has joined.
+test "a schedule keeps the rules in a long, busy run" (seed: u32) {
+  var world = World {}, rng = random.new(seed)
+  for _ in 0..300 {
+    pick = u8(rng.below(256))
+    world.take_step(match rng.below(12) {
+      0..=3 => :ask(rng.below(120), 1 + rng.below(30))
+      4 => :tick
+      5..=7 => :start
+      8 => :succeed(pick)
+      9..=10 => :go_wrong(pick)
+      else => :give_up(pick)
+    })
+  }
+
+  world.expect_to_drain()
+}
