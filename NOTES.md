@@ -18,3 +18,4 @@
 ## Other rules
 - A latecomer joins a fetch only if that covers all of its range. Sharing a part would save no trip.
 - The halves of a failed batch go ahead of new reads, with no second hold.
+- An empty read succeeds at any offset, with no trip, even after `close`.

@@ -37,6 +37,11 @@ pub type Schedule {
 
 pub fn Schedule.new(policy: Policy, hold: Duration) -> Schedule { Schedule { policy, hold } }
 
+// Whether any request may still need a trip to be started.
+pub fn Schedule.has_waiting(self) -> Bool { not (@backlog.is_empty() and @retries.is_empty()) }
+
+pub fn Schedule.is_empty(self) -> Bool { not @has_waiting() and @flights.is_empty() }
+
 // Puts a request on a trip that's already fetching all of its bytes, or else in the backlog.
 pub fn Schedule.submit(edit self, span: Span, now: MonotonicTime) -> Ticket {
   ticket = @next_ticket

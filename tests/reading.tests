@@ -1,0 +1,76 @@
+import batcher { ReadError }
+import sim
+import tasks
+import ./rig { Ask, BadByte, Device, FakeDevice, Reads, exact, play_exactly }
+
+with Reads = batcher.new<BadByte>(rig.options), Device = FakeDevice { bad: [505] }
+
+test "neighbors share a trip, and a lone read waits only for the hold" {
+  asks = [
+    Ask { offset: 20, size: 10 },
+    Ask { offset: 25, size: 10, at: 1ms },
+    Ask { offset: 1, size: 10, at: 1ms },
+    Ask { offset: 45, size: 1, at: 1ms },
+  ]
+
+  expect play_exactly(asks) == [exact(12ms), exact(12ms), exact(12ms), exact(13ms)]
+  expect Device.trips() == [(1, 34), (45, 1)]
+}
+
+test "a latecomer gets its bytes from the fetch that's under way" {
+  asks = [Ask { offset: 0, size: 100 }, Ask { offset: 40, size: 5, at: 11ms }]
+  expect play_exactly(asks) == [exact(12ms), exact(12ms)]
+  expect Device.trips() == [(0, 100)]
+}
+
+test "reads go on merging while every fetcher is busy" {
+  asks = List.filled_by(5, i => Ask { offset: 100 * min(i, 1) + 5 * i, size: 5, at: 1ms * (2 * i) })
+  expect play_exactly(asks, fetchers: 1).all(reply => reply.got is :exact)
+  expect Device.trips() == [(0, 5), (105, 20)]
+}
+
+test "every fetcher is put to work, and no more" {
+  asks = List.filled_by(7, i => Ask { offset: 50 * i, size: 5 })
+  times = play_exactly(asks, fetchers: 3).map(reply => reply.at.ms())
+  expect times.sorted() == [12, 12, 12, 22, 22, 22, 32]
+  expect Device.peak() == 3
+}
+
+test "only the caller of a bad range gets its error" {
+  asks = List.filled_by(4, i => Ask { offset: 480 + 10 * i, size: 10 })
+  got = play_exactly(asks).map(reply => reply.got)
+  expect got == [:exact, :exact, :failed(:device(BadByte { at: 505 })), :exact]
+}
+
+test "only a read that passes the device's end is short" {
+  asks = [Ask { offset: 9980, size: 20 }, Ask { offset: 9996, size: 10 }]
+  expect play_exactly(asks).map(reply => reply.got) == [:exact, :failed(:wrong_size(4))]
+}
+
+test "the largest offset and size don't overflow" {
+  asks = [Ask { offset: 1 << 56, size: 1 << 56 }, Ask { offset: 1 << 56, size: 1 }]
+  expect play_exactly(asks).all(reply => reply.got == :failed(:wrong_size(0)))
+}
+
+test "an empty read needs no trip" {
+  expect play_exactly([Ask { offset: 505, size: 0 }]) == [exact(0ms)]
+  expect Device.trips().is_empty()
+}
+
+test "closing sends what's held at once, and refuses later reads" {
+  sim.set_max_delay(0ms)
+  (replies, _) = tasks.all(
+    () => play_exactly([Ask { offset: 0, size: 5 }, Ask { offset: 0, size: 5, at: 3ms }]),
+    () => {
+      _ = tasks.sleep(1ms)
+      Reads.close()
+    },
+  )
+
+  expect replies == [exact(11ms), rig.Reply { got: :failed(:closed), at: 3ms }]
+}
+
+test "an error names its range" {
+  error = ReadError<BadByte> { offset: 500, size: 10, cause: :device(BadByte { at: 505 }) }
+  expect "{error}" == "can't read 10 bytes at 500: byte 505 is bad"
+}

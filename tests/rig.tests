@@ -1,0 +1,101 @@
+// A batcher and a fake device, in simulated time. The tests see only what a user would.
+
+import batcher { Batcher, Cause, Options, ReadError }
+import sim
+import tasks
+
+pub data BadByte { at: Int }
+
+BadByte is Shown {
+  fn text(self) -> Text { "byte {@at} is bad" }
+}
+
+pub locked port Reads = Batcher<BadByte>
+
+// Gaps of up to 9 bytes are read through.
+pub const options = Options { trip_cost: 10ms, bytes_per_second: 1000, hold: 2ms }
+
+pub const device_size = 10_000
+
+pub locked port Device = FakeDevice { begin, end, trips, peak }
+
+pub data FakeDevice {
+  bad: List<Int> = [],
+  seen: List<(Int, Int)> = [],
+  under_way: Int = 0,
+  most_under_way: Int = 0,
+}
+
+// Returns the first bad byte in the range, if there is one.
+fn FakeDevice.begin(edit self, offset: Size, size: Size) -> Int? {
+  @seen.push((offset, size))
+  @under_way += 1
+  @most_under_way = max(@most_under_way, @under_way)
+  @bad.filter(at => offset <= at < offset + size).min()
+}
+
+fn FakeDevice.end(edit self) { @under_way -= 1 }
+
+// Returns the offset and size of each trip, in the order that they began.
+fn FakeDevice.trips(self) -> List<(Int, Int)> { @seen }
+
+fn FakeDevice.peak(self) -> Int { @most_under_way }
+
+pub fn contents(offset: Int, size: Size) -> List<u8> {
+  List.filled_by(size, i => u8((offset + i) % 251))
+}
+
+// Takes 10 ms, and returns too few bytes at the device's end.
+pub fn fetch(offset: Size, size: Size) -> List<u8> fails BadByte {
+  bad = Device.begin(offset, size)
+  _ = tasks.sleep(10ms)
+  Device.end()
+  if bad is some(at) { fail BadByte { at } }
+  contents(offset, min(size, max(device_size - offset, 0)))
+}
+
+// One caller, which starts at some time after the test does.
+pub data Ask { offset: Size, size: Size, at: Duration = 0s, patience: Duration = forever }
+
+// What a caller got, and how long after the test's start. `exact` means just the right bytes.
+pub type Got = exact | wrong_bytes | failed(Cause<BadByte>)
+
+pub data Reply { got: Got, at: Duration }
+
+pub fn call(ask: Ask) -> Reply {
+  start = Clock.monotonic()
+  _ = tasks.sleep(ask.at)
+  got = tasks.limit_waits(ask.patience, () => read(ask.offset, ask.size))
+  Reply { got, at: Clock.monotonic() - start }
+}
+
+pub fn read(offset: Size, size: Size) -> Got {
+  bytes = batcher.read(Reads, offset, size) catch error {
+    expect error.offset == offset and error.size == size
+    return :failed(error.cause)
+  }
+
+  if bytes == contents(offset, size) { :exact } else { :wrong_bytes }
+}
+
+// Runs the callers and the fetchers at once, and closes the batcher when the callers are done.
+pub fn play(asks: [Ask], fetchers: Size = 2) -> List<Reply> {
+  (replies, _) = tasks.all(
+    () => {
+      all = tasks.map(asks, call)
+      Reads.close()
+      all
+    },
+    () => tasks.each_index(fetchers, _ => batcher.serve(Reads, fetch)),
+  )
+
+  replies
+}
+
+// The same, with no delays but the hold and the device's, so that times are exact.
+pub fn play_exactly(asks: [Ask], fetchers: Size = 2) -> List<Reply> {
+  sim.set_max_delay(0ms)
+  play(asks, fetchers)
+}
+
+pub fn exact(at: Duration) -> Reply { Reply { got: :exact, at } }
