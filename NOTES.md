@@ -19,3 +19,5 @@
 - A latecomer joins a fetch only if that covers all of its range. Sharing a part would save no trip.
 - The halves of a failed batch go ahead of new reads, with no second hold.
 - An empty read succeeds at any offset, with no trip, even after `close`.
+- If a fetcher is canceled, its trip is made again by another. While no fetcher is running, reads
+  wait until one starts or they give up.

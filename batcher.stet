@@ -53,12 +53,19 @@ internal type Answer<E> = bytes(Frozen<List<u8>>, from: Size) | failed(Cause<E>)
 
 type Caller<E> { wake: Notify, answer: Answer<E>? = none }
 
-internal type Job = fetch(Trip) | sleep(Duration) | idle | done
+// A trip's outcome is `interrupted` if its fetch was canceled, whatever the fetch then returned.
+internal type Outcome<E> = bytes(Frozen<List<u8>>) | failed(Cause<E>) | interrupted
+
+// What the batcher keeps for a trip that's under way and still needed.
+type Fetcher { called_off: Notify }
+
+internal type Job = fetch(Trip, called_off: Notify) | sleep(Duration) | idle | done
 
 // E is the type that the fetch function fails with.
 pub port type Batcher<E: Copy + Owned> {
   schedule: Schedule,
   callers: Map<Ticket, Caller<E>> = Map(),
+  fetchers: Map<TripId, Fetcher> = Map(),
 
   // Fetchers wait on this, and are woken one at a time: one when a request arrives and no other is
   // waiting, and another whenever a fetcher starts a trip that leaves some behind.
@@ -101,12 +108,23 @@ fn cut_out(take batch: Frozen<List<u8>>, from: Size, size: Size) -> List<u8> {
 
 // Acts as one fetcher, which makes one trip at a time by calling `fetch(offset, size)`. Returns
 // when the batcher is closed and has no reads left, or when this task is canceled.
+//
+// Once every caller on a trip has given up, the waits in `fetch` are canceled.
 pub fn serve<E: Copy + Owned>(batcher: port Batcher<E>, fetch: fn(Size, Size) -> List<u8> fails E)
     uses tasks, Timer {
   has_work = batcher.work_signal()
   while tasks.may_wait() {
     match batcher.next_job() {
-      :fetch(trip) => make_trip(batcher, trip, fetch)
+      :fetch(trip, called_off) => {
+        outcome = tasks.cancel_when(
+          () => make_trip(trip.span, fetch),
+          () => {
+            _ = called_off.wait_until(() => not batcher.is_needed(trip.id))
+          },
+        )
+
+        batcher.finish(trip, outcome)
+      }
 
       // A Notify's own timeout is in whole milliseconds, which is longer than most holds.
       :sleep(time) => _ = tasks.cancel_on_wake(has_work, () => Timer.sleep(time))
@@ -119,23 +137,16 @@ pub fn serve<E: Copy + Owned>(batcher: port Batcher<E>, fetch: fn(Size, Size) ->
   has_work.wake_all()
 }
 
-fn make_trip<E: Copy + Owned>(
-  batcher: port Batcher<E>,
-  trip: Trip,
-  fetch: fn(Size, Size) -> List<u8> fails E,
-) {
-  offset = Size.of(trip.span.start) else panic("a trip starts where a read does")
-  size = Size.of(trip.span.size()) else panic("a trip is one read, or fits max_batch_bytes")
+fn make_trip<E: Copy + Owned>(span: Span, fetch: fn(Size, Size) -> List<u8> fails E) -> Outcome<E> {
+  offset = Size.of(span.start) else panic("a trip starts where a read does")
+  size = Size.of(span.size()) else panic("a trip is one read, or fits max_batch_bytes")
   bytes = fetch(offset, size) catch error {
-    batcher.report_failure(trip.id, :device(error))
-    return
+    return if tasks.is_canceled() { :interrupted } else { :failed(:device(error)) }
   }
 
-  if bytes.size == size {
-    batcher.deliver(trip, Frozen.of(bytes))
-  } else {
-    batcher.report_failure(trip.id, :wrong_size(bytes.size))
-  }
+  // A fetch that ignored its cancel may have returned a buffer that it never filled.
+  if tasks.is_canceled() { return :interrupted }
+  if bytes.size == size { :bytes(Frozen.of(bytes)) } else { :failed(:wrong_size(bytes.size)) }
 }
 
 // Refuses new reads. Those that were accepted are still answered, and are no longer held.
@@ -157,7 +168,8 @@ internal fn Batcher.submit(edit self, span: Span, wake: Notify) -> Ticket? uses 
 }
 
 // Returns the caller's answer and forgets the caller, or returns none if it should go on waiting.
-internal fn Batcher.collect(edit self, ticket: Ticket, is_giving_up: Bool) -> Answer<E>? {
+internal fn Batcher.collect(edit self, ticket: Ticket, is_giving_up: Bool) -> Answer<E>?
+    uses tasks {
   caller = @callers.swap_remove(ticket) else panic("a caller collects one answer")
   if caller.answer is not none { return take caller.answer }
   if not is_giving_up {
@@ -165,8 +177,14 @@ internal fn Batcher.collect(edit self, ticket: Ticket, is_giving_up: Bool) -> An
     return none
   }
 
-  _ = @schedule.withdraw(ticket)
+  @withdraw(ticket)
   :failed(:gave_up)
+}
+
+fn Batcher.withdraw(edit self, ticket: Ticket) {
+  id = @schedule.withdraw(ticket) else return
+  fetcher = @fetchers.swap_remove(id) else panic("each trip has a fetcher")
+  fetcher.called_off.wake_all()
 }
 
 internal fn Batcher.next_job(edit self) -> Job uses tasks, Clock {
@@ -174,7 +192,9 @@ internal fn Batcher.next_job(edit self) -> Job uses tasks, Clock {
   match @schedule.next_job(now) {
     :fetch(trip) => {
       if @schedule.has_waiting() { @has_work.wake_one() }
-      :fetch(trip)
+      called_off = Notify.new()
+      @fetchers[trip.id] = Fetcher { called_off }
+      :fetch(trip, called_off)
     }
     :wait_until(due) => :sleep(due - now)
 
@@ -183,15 +203,22 @@ internal fn Batcher.next_job(edit self) -> Job uses tasks, Clock {
   }
 }
 
-internal fn Batcher.deliver(edit self, trip: Trip, bytes: Frozen<List<u8>>) uses tasks {
-  for rider in @schedule.deliver(trip.id) {
-    from = Size.of(rider.span.start - trip.span.start) else panic("a trip covers its riders")
-    @answer(rider.ticket, :bytes(bytes, from))
-  }
-}
+internal fn Batcher.is_needed(self, id: TripId) -> Bool { @fetchers.has(id) }
 
-internal fn Batcher.report_failure(edit self, id: TripId, cause: Cause<E>) uses tasks {
-  for rider in @schedule.report_failure(id) { @answer(rider.ticket, :failed(cause)) }
+// Wakes the callers that a trip has answered. If it leaves retries, the fetcher that made it wakes
+// another when it next asks for a job, or leaves.
+internal fn Batcher.finish(edit self, trip: Trip, outcome: Outcome<E>) uses tasks {
+  _ = @fetchers.swap_remove(trip.id)
+  match outcome {
+    :bytes(bytes) => for rider in @schedule.deliver(trip.id) {
+      from = Size.of(rider.span.start - trip.span.start) else panic("a trip covers its riders")
+      @answer(rider.ticket, :bytes(bytes, from))
+    }
+    :failed(cause) => for rider in @schedule.report_failure(trip.id) {
+      @answer(rider.ticket, :failed(cause))
+    }
+    :interrupted => @schedule.give_back(trip.id)
+  }
 }
 
 fn Batcher.answer(edit self, ticket: Ticket, take answer: Answer<E>) {

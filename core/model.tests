@@ -11,7 +11,14 @@ type Start = Int where 0 <= it < 120
 type Length = Int where 1 <= it <= 30
 
 // A step's u8 picks one of the callers or trips that there are.
-type Step = ask(Start, Length) | tick | start | succeed(u8) | go_wrong(u8) | give_up(u8)
+type Step =
+  | ask(Start, Length)
+  | tick
+  | start
+  | succeed(u8)
+  | go_wrong(u8)
+  | interrupt(u8)
+  | give_up(u8)
 
 const max_batch_bytes = 60
 const hold = 2ms
@@ -33,6 +40,9 @@ fn World.take_step(edit self, step: Step) {
     :succeed(pick) => if not @trips.is_empty() { @succeed(@trips.remove(Int(pick) % @trips.size)) }
     :go_wrong(pick) => if not @trips.is_empty() {
       @go_wrong(@trips.remove(Int(pick) % @trips.size))
+    }
+    :interrupt(pick) => if not @trips.is_empty() {
+      @interrupt(@trips.remove(Int(pick) % @trips.size))
     }
     :give_up(pick) => if not @callers.is_empty() { @give_up(Int(pick) % @callers.size) }
   }
@@ -86,6 +96,15 @@ fn World.go_wrong(edit self, trip: Trip) {
   exact = @callers.filter(caller => caller.trip == trip.id and caller.span == trip.span)
   expect blamed == exact.map(request_of)
   @callers.retain(caller => not exact.has(caller))
+  @retry_riders(trip)
+}
+
+fn World.interrupt(edit self, trip: Trip) {
+  @schedule.give_back(trip.id)
+  @retry_riders(trip)
+}
+
+fn World.retry_riders(edit self, trip: Trip) {
   for edit caller in @callers {
     if caller.trip == trip.id { caller = Caller { ..caller, trip: none, is_retried: true } }
   }
@@ -121,12 +140,13 @@ test "a schedule keeps the rules in a long, busy run" (seed: u32) {
   var world = World {}, rng = random.new(seed)
   for _ in 0..300 {
     pick = u8(rng.below(256))
-    world.take_step(match rng.below(12) {
+    world.take_step(match rng.below(13) {
       0..=3 => :ask(rng.below(120), 1 + rng.below(30))
       4 => :tick
       5..=7 => :start
       8 => :succeed(pick)
       9..=10 => :go_wrong(pick)
+      11 => :interrupt(pick)
       else => :give_up(pick)
     })
   }

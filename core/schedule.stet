@@ -79,6 +79,11 @@ pub fn Schedule.report_failure(edit self, id: TripId) -> List<Request> {
   at_fault
 }
 
+// Ends a trip that was interrupted through no fault of its range, and retries all of its riders.
+pub fn Schedule.give_back(edit self, id: TripId) {
+  if @land(id) is some(flight) { @retry(flight.requests()) }
+}
+
 // Forgets a request. If it was the last rider on a trip, this ends the trip and returns its id.
 pub fn Schedule.withdraw(edit self, ticket: Ticket) -> TripId? {
   if @backlog.remove(ticket) or @retrying.swap_remove(ticket) { return none }

@@ -45,11 +45,14 @@ pub fn contents(offset: Int, size: Size) -> List<u8> {
   List.filled_by(size, i => u8((offset + i) % 251))
 }
 
-// Takes 10 ms, and returns too few bytes at the device's end.
+// Takes 10 ms, and returns too few bytes at the device's end. If it's canceled, it fails
+// at an odd offset, and at an even one it returns a buffer that it never filled.
 pub fn fetch(offset: Size, size: Size) -> List<u8> fails BadByte {
   bad = Device.begin(offset, size)
-  _ = tasks.sleep(10ms)
+  is_cut_short = tasks.sleep(10ms) is not :woke
   Device.end()
+  if is_cut_short and offset % 2 == 1 { fail BadByte { at: -1 } }
+  if is_cut_short { return List.filled(size, u8(255)) }
   if bad is some(at) { fail BadByte { at } }
   contents(offset, min(size, max(device_size - offset, 0)))
 }

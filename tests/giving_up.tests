@@ -1,0 +1,51 @@
+import batcher
+import sim
+import tasks
+import ./rig { Ask, BadByte, Device, FakeDevice, Reads, Reply, exact, play_exactly }
+
+with Reads = batcher.new<BadByte>(rig.options), Device = FakeDevice {}
+
+fn gave_up(at: Duration) -> Reply { Reply { got: :failed(:gave_up), at } }
+
+test "a fetch goes on for a latecomer after the caller who started it gives up" {
+  asks = [Ask { offset: 0, size: 50, patience: 6ms }, Ask { offset: 10, size: 5, at: 4ms }]
+  expect play_exactly(asks) == [gave_up(6ms), exact(12ms)]
+  expect Device.trips() == [(0, 50)]
+}
+
+test "a fetch that nobody needs is canceled, which frees its fetcher" {
+  offset = each(0, 1)
+  asks = [
+    Ask { offset, size: 50, patience: 4ms },
+    Ask { offset: 10, size: 5, patience: 6ms },
+    Ask { offset: 900, size: 5 },
+  ]
+
+  expect play_exactly(asks, fetchers: 1) == [gave_up(4ms), gave_up(6ms), exact(16ms)]
+}
+
+test "a caller that gives up while it's held costs no trip" {
+  asks = [Ask { offset: 0, size: 5, patience: 1ms }, Ask { offset: 5, size: 5, at: 20ms }]
+  expect play_exactly(asks) == [gave_up(1ms), exact(32ms)]
+  expect Device.trips() == [(5, 5)]
+}
+
+test "a canceled fetcher's trip is made again by another, and nobody sees its result" {
+  sim.set_max_delay(0ms)
+  offset = each(0, 1)
+  (reply, _, _) = tasks.all(
+    () => {
+      reply = rig.call(Ask { offset, size: 5 })
+      Reads.close()
+      reply
+    },
+    () => tasks.limit_waits(5ms, () => batcher.serve(Reads, rig.fetch)),
+    () => {
+      _ = tasks.sleep(3ms)
+      batcher.serve(Reads, rig.fetch)
+    },
+  )
+
+  expect reply == exact(15ms)
+  expect Device.trips() == [(offset, 5), (offset, 5)]
+}
