@@ -7,7 +7,7 @@ pub module
 
 must only panic explicitly
 
-import tasks { Notify }
+import tasks { EndWake, Notify, UnitId }
 import ./core/backlog { Request, Ticket }
 import ./core/merging { Policy }
 import ./core/schedule { Schedule, Trip, TripId }
@@ -26,10 +26,11 @@ pub data Options {
   max_batch_bytes: Size = 1 << 20,
 } where trip_cost >= 0s, bytes_per_second > 0, hold >= 0s
 
-// Why a read has no bytes. The first two describe a trip for exactly the caller's range.
+// Why a read has no bytes. The first three describe a trip for exactly the caller's range.
 pub type Cause<E> =
   | device(E)         // The fetch failed with this.
   | wrong_size(Size)  // The fetch returned this many bytes, as it may at the device's end.
+  | fetcher_stopped   // A panic or a limit stopped the fetcher's unit of work.
   | gave_up           // The caller was canceled, or passed its deadline.
   | closed            // The read came after `close`.
 
@@ -40,6 +41,7 @@ ReadError<E: Shown> is Shown {
     why = match @cause {
       :device(error) => "{error}"
       :wrong_size(size) => "the device returned {size}"
+      :fetcher_stopped => "the fetcher was stopped"
       :gave_up => "the caller gave up"
       :closed => "the batcher is closed"
     }
@@ -51,13 +53,15 @@ ReadError<E: Shown> is Shown {
 // Callers share a trip's bytes, and each copies out its own part after it has left the lock.
 internal type Answer<E> = bytes(Frozen<List<u8>>, from: Size) | failed(Cause<E>)
 
-type Caller<E> { wake: Notify, answer: Answer<E>? = none }
+// A panic or a limit can stop a caller while it waits, as in a server's request. It
+// then never comes back to the batcher, so `on_stop` wakes a fetcher to clear up after it.
+type Caller<E> { unit: UnitId, on_stop: EndWake, wake: Notify, answer: Answer<E>? = none }
 
 // A trip's outcome is `interrupted` if its fetch was canceled, whatever the fetch then returned.
 internal type Outcome<E> = bytes(Frozen<List<u8>>) | failed(Cause<E>) | interrupted
 
 // What the batcher keeps for a trip that's under way and still needed.
-type Fetcher { called_off: Notify }
+type Fetcher { unit: UnitId, called_off: Notify }
 
 internal type Job = fetch(Trip, called_off: Notify) | sleep(Duration) | idle | done
 
@@ -71,6 +75,9 @@ pub port type Batcher<E: Copy + Owned> {
   // waiting, and another whenever a fetcher starts a trip that leaves some behind.
   has_work: Notify,
   is_closed: Bool = false,
+
+  // What `tasks.end_wake_count` was when stopped callers and fetchers were last looked for.
+  stops_seen: Int = 0,
 }
 
 pub fn new<E: Copy + Owned>(options: Options) -> Batcher<E> uses tasks {
@@ -113,6 +120,7 @@ fn cut_out(take batch: Frozen<List<u8>>, from: Size, size: Size) -> List<u8> {
 pub fn serve<E: Copy + Owned>(batcher: port Batcher<E>, fetch: fn(Size, Size) -> List<u8> fails E)
     uses tasks, Timer {
   has_work = batcher.work_signal()
+  on_stop = has_work.wake_one_at_end()
   while tasks.may_wait() {
     match batcher.next_job() {
       :fetch(trip, called_off) => {
@@ -135,6 +143,7 @@ pub fn serve<E: Copy + Owned>(batcher: port Batcher<E>, fetch: fn(Size, Size) ->
 
   // The others may be done too, or may have to take over a wake that this one was given.
   has_work.wake_all()
+  on_stop.cancel()
 }
 
 fn make_trip<E: Copy + Owned>(span: Span, fetch: fn(Size, Size) -> List<u8> fails E) -> Outcome<E> {
@@ -161,8 +170,14 @@ internal fn Batcher.work_signal(self) -> Notify { @has_work }
 internal fn Batcher.submit(edit self, span: Span, wake: Notify) -> Ticket? uses tasks, Clock {
   if @is_closed { return none }
   had_waiting = @schedule.has_waiting()
+  @clear_up_after_stops()  // Every fetcher may be busy, on trips that only stopped callers wanted.
   ticket = @schedule.submit(span, Clock.monotonic())
-  @callers[ticket] = Caller { wake }
+  @callers[ticket] = Caller {
+    unit: tasks.current_unit(),
+    on_stop: @has_work.wake_one_at_end(),
+    wake,
+  }
+
   if @schedule.has_waiting() and not had_waiting { @has_work.wake_one() }
   ticket
 }
@@ -170,15 +185,17 @@ internal fn Batcher.submit(edit self, span: Span, wake: Notify) -> Ticket? uses 
 // Returns the caller's answer and forgets the caller, or returns none if it should go on waiting.
 internal fn Batcher.collect(edit self, ticket: Ticket, is_giving_up: Bool) -> Answer<E>?
     uses tasks {
-  caller = @callers.swap_remove(ticket) else panic("a caller collects one answer")
-  if caller.answer is not none { return take caller.answer }
-  if not is_giving_up {
-    @callers[ticket] = caller
-    return none
-  }
+  caller = @callers.get(ticket) else panic("a caller collects one answer")
+  if caller.answer is none and not is_giving_up { return none }
+  @remove_caller(ticket) else :failed(:gave_up)
+}
 
-  @withdraw(ticket)
-  :failed(:gave_up)
+// Returns the caller's answer if it has one, and otherwise withdraws its request.
+fn Batcher.remove_caller(edit self, ticket: Ticket) -> Answer<E>? {
+  Caller { on_stop, answer, .. } = @callers.swap_remove(ticket) else panic("a caller leaves once")
+  on_stop.cancel()
+  if answer is none { @withdraw(ticket) }
+  answer
 }
 
 fn Batcher.withdraw(edit self, ticket: Ticket) {
@@ -188,18 +205,35 @@ fn Batcher.withdraw(edit self, ticket: Ticket) {
 }
 
 internal fn Batcher.next_job(edit self) -> Job uses tasks, Clock {
+  @clear_up_after_stops()
   now = if @is_closed { MonotonicTime.distant_future() } else { Clock.monotonic() }
   match @schedule.next_job(now) {
     :fetch(trip) => {
       if @schedule.has_waiting() { @has_work.wake_one() }
       called_off = Notify.new()
-      @fetchers[trip.id] = Fetcher { called_off }
+      @fetchers[trip.id] = Fetcher { unit: tasks.current_unit(), called_off }
       :fetch(trip, called_off)
     }
     :wait_until(due) => :sleep(due - now)
 
     // A trip that's under way may yet fail, and leave more to do.
     :idle => if @is_closed and @schedule.is_empty() { :done } else { :idle }
+  }
+}
+
+fn Batcher.clear_up_after_stops(edit self) {
+  stops = tasks.end_wake_count()
+  if stops == @stops_seen { return }
+  @stops_seen = stops
+  gone = @callers.filter_map((key, caller) => if caller.unit.has_ended() { key } else { none })
+  for ticket in gone { _ = @remove_caller(ticket) }
+
+  // The range may be what stopped the fetcher, so the trip counts as failed and isn't just
+  // repeated.
+  lost = @fetchers.filter_map((key, fetcher) => if fetcher.unit.has_ended() { key } else { none })
+  for id in lost {
+    _ = @fetchers.swap_remove(id)
+    @fail_trip(id, :fetcher_stopped)
   }
 }
 
@@ -214,11 +248,13 @@ internal fn Batcher.finish(edit self, trip: Trip, outcome: Outcome<E>) uses task
       from = Size.of(rider.span.start - trip.span.start) else panic("a trip covers its riders")
       @answer(rider.ticket, :bytes(bytes, from))
     }
-    :failed(cause) => for rider in @schedule.report_failure(trip.id) {
-      @answer(rider.ticket, :failed(cause))
-    }
+    :failed(cause) => @fail_trip(trip.id, cause)
     :interrupted => @schedule.give_back(trip.id)
   }
+}
+
+fn Batcher.fail_trip(edit self, id: TripId, cause: Cause<E>) {
+  for rider in @schedule.report_failure(id) { @answer(rider.ticket, :failed(cause)) }
 }
 
 fn Batcher.answer(edit self, ticket: Ticket, take answer: Answer<E>) {

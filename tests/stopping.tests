@@ -1,0 +1,76 @@
+// Callers and fetchers that a panic stops, so that they never return to the batcher.
+
+import batcher
+import sim
+import tasks
+import ./rig { Ask, BadByte, Device, FakeDevice, Reads, exact }
+
+with Reads = batcher.new<BadByte>(rig.options), Device = FakeDevice {}
+
+// Runs `work` in a unit of work that a panic stops after a while.
+fn stop_after(time: Duration, work: concurrent fn()) {
+  _ = tasks.isolated(() => tasks.all(work, () => {
+    _ = tasks.sleep(time)
+    panic("a bug elsewhere in the request")
+  })) catch tasks.StopReport(_) {}
+}
+
+test "a stopped caller's fetch goes on for another caller that needs it" {
+  sim.allow_panics(1)
+  sim.set_max_delay(0ms)
+  (replies, _) = tasks.all(
+    () => rig.play([Ask { offset: 5, size: 5 }]),
+    () => stop_after(5ms, () => { _ = rig.read(0, 5) }),
+  )
+
+  expect replies == [exact(12ms)]
+  expect Device.trips() == [(0, 10)]
+}
+
+test "a stopped caller's fetch is canceled if nobody else needs it" {
+  sim.allow_panics(1)
+  sim.set_max_delay(0ms)
+  start = Clock.monotonic()
+  _ = tasks.all(
+    () => {
+      stop_after(5ms, () => { _ = rig.read(400, 5) })
+      Reads.close()
+    },
+    () => tasks.each_index(2, _ => batcher.serve(Reads, rig.fetch)),
+  )
+
+  expect Clock.monotonic() - start == 5ms
+}
+
+fn fetch_with_a_bug(offset: Size, size: Size) -> List<u8> fails BadByte {
+  bytes = rig.fetch(offset, size)
+  if offset <= 12 < offset + size { panic("byte 12 can't be decoded") }
+  bytes
+}
+
+test "a range that makes fetchers panic fails only its own caller" {
+  sim.allow_panics(3)
+  (got, _) = tasks.all(
+    () => {
+      all = tasks.map_index(4, i => rig.read(5 * i, 5))
+      Reads.close()
+      all
+    },
+    () => tasks.each_index(4, _ => {
+      tasks.isolated(() => batcher.serve(Reads, fetch_with_a_bug)) catch tasks.StopReport(_) {}
+    }),
+  )
+
+  expect got == [:exact, :exact, :failed(:fetcher_stopped), :exact]
+}
+
+test "a new read frees a fetcher whose callers were all stopped" {
+  sim.allow_panics(1)
+  sim.set_max_delay(0ms)
+  (replies, _) = tasks.all(
+    () => rig.play([Ask { offset: 5, size: 5, at: 6ms }], fetchers: 1),
+    () => stop_after(5ms, () => { _ = rig.read(400, 5) }),
+  )
+
+  expect replies == [exact(18ms)]
+}
