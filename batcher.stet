@@ -7,6 +7,7 @@ pub module
 
 must only panic explicitly
 
+import cores
 import tasks { EndWake, Notify, UnitId }
 import ./core/backlog { Request, Ticket }
 import ./core/merging { Policy }
@@ -156,6 +157,40 @@ fn make_trip<E: Copy + Owned>(span: Span, fetch: fn(Size, Size) -> List<u8> fail
   // A fetch that ignored its cancel may have returned a buffer that it never filled.
   if tasks.is_canceled() { return :interrupted }
   if bytes.size == size { :bytes(Frozen.of(bytes)) } else { :failed(:wrong_size(bytes.size)) }
+}
+
+// Runs `caller(0)` to `caller(callers - 1)` and the fetchers, each on a thread of its own, and
+// closes the batcher when the callers have returned. Like `cores.each`, it has to be called in
+// main's own task, and starts at most 256 threads. A program that has its own threads calls `serve`
+// and `close` instead.
+pub fn run<E: Copy + Owned>(
+  batcher: port Batcher<E>,
+  fetchers: Size,
+  fetch: concurrent fn(Size, Size) -> List<u8> fails E,
+  callers: Size,
+  caller: concurrent fn(Int),
+) uses tasks, Timer {
+  require fetchers >= 1, fetchers + callers <= 256
+
+  with Running = Countdown { left: callers } {
+    if callers == 0 { batcher.close() }
+    cores.each(callers + fetchers, thread => if thread < callers {
+      caller(thread)
+      if Running.count_down() { batcher.close() }
+    } else {
+      serve(batcher, fetch)
+    })
+  }
+}
+
+locked port Running = Countdown { count_down }
+
+type Countdown { left: Size }
+
+// Returns true for the last call.
+fn Countdown.count_down(edit self) -> Bool {
+  @left = Size.of(@left - 1) else panic("each caller counts down once")
+  @left == 0
 }
 
 // Refuses new reads. Those that were accepted are still answered, and are no longer held.

@@ -1,0 +1,60 @@
+// Callers and fetchers on several cores, which the simulator interleaves at every operation.
+
+import batcher
+import tasks
+import ./rig { Ask, BadByte, Device, FakeDevice, Reads }
+
+const bad_byte = 37
+
+with Reads = batcher.new<BadByte>(rig.options), Device = FakeDevice { bad: [bad_byte] }
+
+type Offset = Int where 0 <= it < 90
+type Length = Int where 1 <= it <= 25
+type Millis = Int where 0 <= it <= 30
+
+data Caller { offset: Offset, size: Length, at: Millis, patience: Millis? }
+
+type Callers = List<Caller> where it.size <= 6
+
+fn call_and_check(caller: Caller) {
+  Caller { offset, size, at, patience } = caller
+  limit = patience.map(ms => 1ms * ms) else forever
+  got = rig.call(Ask { offset, size, at: 1ms * at, patience: limit }).got
+  if patience is not none and got is :failed(:gave_up) { return }
+  is_bad = offset <= bad_byte < offset + size
+  expect got == if is_bad { :failed(:device(BadByte { at: bad_byte })) } else { :exact }
+}
+
+fn race(callers: [Caller]) {
+  simulate(only: [], () => batcher.run(Reads, 2, rig.fetch, callers.size, i => {
+    call_and_check(callers[i])
+  }))
+
+  expect Device.peak() <= 2
+}
+
+test "each caller gets its own bytes or its own error, whoever else gives up" (callers: Callers) {
+  race(callers)
+}
+
+test "a caller that gives up around the time a trip leaves, fails or lands harms nobody" {
+  race([
+    Caller { offset: 20, size: 10, at: 0, patience: each(1, 2, 3, 12, 22) },
+    Caller { offset: 22, size: 4, at: each(0, 2, 12), patience: none },
+    Caller { offset: 35, size: 5, at: 1, patience: none },
+  ])
+}
+
+test "a read that races with close is answered or refused" {
+  simulate(only: [], () => batcher.run(Reads, 2, rig.fetch, 3, i => if i == 0 {
+    Reads.close()
+  } else {
+    expect rig.read(5 * i, 5) is :exact | :failed(:closed)
+  }))
+}
+
+test "a deadline around the run ends its callers and fetchers" {
+  tasks.limit_waits(5ms, () => batcher.run(Reads, 2, rig.fetch, 2, i => {
+    expect rig.read(100 * i, 5) == :failed(:gave_up)
+  }))
+}
