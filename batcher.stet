@@ -7,7 +7,6 @@ pub module
 
 must only panic explicitly
 
-import cores
 import tasks { EndWake, Notify, UnitId }
 import ./core/backlog { Request, Ticket }
 import ./core/merging { Policy }
@@ -75,16 +74,20 @@ pub port type Batcher<E: Copy + Owned> {
   // Fetchers wait on this, and are woken one at a time: one when a request arrives and no other is
   // waiting, and another whenever a fetcher starts a trip that leaves some behind.
   has_work: Notify,
-  is_closed: Bool = false,
+  owners: Size,
 
   // What `tasks.end_wake_count` was when stopped callers and fetchers were last looked for.
   stops_seen: Int = 0,
 }
 
-pub fn new<E: Copy + Owned>(options: Options) -> Batcher<E> uses tasks {
+// Returns a batcher that stays open until `close` has been called once for each of its `owners`. If
+// every calling thread is an owner, the fetchers stop when the last of them is done.
+pub fn new<E: Copy + Owned>(options: Options, owners: Size = 1) -> Batcher<E> uses tasks {
+  require owners >= 1
+
   Options { trip_cost, bytes_per_second, hold, max_batch_bytes } = options
   policy = Policy { trip_cost, bytes_per_second, max_batch_bytes }
-  Batcher { schedule: Schedule.new(policy, hold), has_work: Notify.new() }
+  Batcher { schedule: Schedule.new(policy, hold), has_work: Notify.new(), owners }
 }
 
 // Waits for `size` bytes at `offset`, and returns exactly those. To give up, put a deadline around
@@ -159,51 +162,21 @@ fn make_trip<E: Copy + Owned>(span: Span, fetch: fn(Size, Size) -> List<u8> fail
   if bytes.size == size { :bytes(Frozen.of(bytes)) } else { :failed(:wrong_size(bytes.size)) }
 }
 
-// Runs `caller(0)` to `caller(callers - 1)` and the fetchers, each on a thread of its own, and
-// closes the batcher when the callers have returned. Like `cores.each`, it has to be called in
-// main's own task, and starts at most 256 threads. A program that has its own threads calls `serve`
-// and `close` instead.
-pub fn run<E: Copy + Owned>(
-  batcher: port Batcher<E>,
-  fetchers: Size,
-  fetch: concurrent fn(Size, Size) -> List<u8> fails E,
-  callers: Size,
-  caller: concurrent fn(Int),
-) uses tasks, Timer {
-  require fetchers >= 1, fetchers + callers <= 256
-
-  with Running = Countdown { left: callers } {
-    if callers == 0 { batcher.close() }
-    cores.each(callers + fetchers, thread => if thread < callers {
-      caller(thread)
-      if Running.count_down() { batcher.close() }
-    } else {
-      serve(batcher, fetch)
-    })
-  }
-}
-
-locked port Running = Countdown { count_down }
-
-type Countdown { left: Size }
-
-// Returns true for the last call.
-fn Countdown.count_down(edit self) -> Bool {
-  @left = Size.of(@left - 1) else panic("each caller counts down once")
-  @left == 0
-}
-
-// Refuses new reads. Those that were accepted are still answered, and are no longer held.
+// Says that one owner is done. Once they all are, new reads are refused. Those that were accepted
+// are still answered, and are no longer held.
 pub fn Batcher.close(edit self) uses tasks {
-  @is_closed = true
-  @has_work.wake_all()
+  if @is_closed() { return }
+  @owners -= 1
+  if @is_closed() { @has_work.wake_all() }
 }
+
+fn Batcher.is_closed(self) -> Bool { @owners == 0 }
 
 internal fn Batcher.work_signal(self) -> Notify { @has_work }
 
 // Returns none if the batcher is closed.
 internal fn Batcher.submit(edit self, span: Span, wake: Notify) -> Ticket? uses tasks, Clock {
-  if @is_closed { return none }
+  if @is_closed() { return none }
   had_waiting = @schedule.has_waiting()
   @clear_up_after_stops()  // Every fetcher may be busy, on trips that only stopped callers wanted.
   ticket = @schedule.submit(span, Clock.monotonic())
@@ -241,7 +214,7 @@ fn Batcher.withdraw(edit self, ticket: Ticket) {
 
 internal fn Batcher.next_job(edit self) -> Job uses tasks, Clock {
   @clear_up_after_stops()
-  now = if @is_closed { MonotonicTime.distant_future() } else { Clock.monotonic() }
+  now = if @is_closed() { MonotonicTime.distant_future() } else { Clock.monotonic() }
   match @schedule.next_job(now) {
     :fetch(trip) => {
       if @schedule.has_waiting() { @has_work.wake_one() }
@@ -252,7 +225,7 @@ internal fn Batcher.next_job(edit self) -> Job uses tasks, Clock {
     :wait_until(due) => :sleep(due - now)
 
     // A trip that's under way may yet fail, and leave more to do.
-    :idle => if @is_closed and @schedule.is_empty() { :done } else { :idle }
+    :idle => if @is_closed() and @schedule.is_empty() { :done } else { :idle }
   }
 }
 

@@ -1,6 +1,7 @@
 // Eight threads read neighboring records from a slow disk, one of whose records is damaged.
 
 import batcher
+import cores
 
 data BadSector { offset: Int }
 
@@ -11,6 +12,8 @@ BadSector is Shown {
 // Declare one port for each device. It's `locked` so that threads can share it.
 locked port Reads = batcher.Batcher<BadSector>
 
+const fetchers = 2
+const readers = 8
 const record_size = 100
 const damaged = 520
 
@@ -33,7 +36,12 @@ fn print_record(number: Int) {
 
 fn main() {
   options = batcher.Options { trip_cost: 20ms, bytes_per_second: 100_000_000, hold: 5ms }
-  with Reads = batcher.new<BadSector>(options) {
-    batcher.run(Reads, fetchers: 2, fetch, callers: 8, print_record)
+  with Reads = batcher.new<BadSector>(options, owners: readers) {
+    cores.each(readers + fetchers, thread => if thread < readers {
+      print_record(thread)
+      Reads.close()  // The fetchers stop once every reader has done this.
+    } else {
+      batcher.serve(Reads, fetch)
+    })
   }
 }

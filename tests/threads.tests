@@ -1,12 +1,23 @@
 // Callers and fetchers on several cores, which the simulator interleaves at every operation.
 
 import batcher
+import cores
 import tasks
 import ./rig { Ask, BadByte, Device, FakeDevice, Reads }
 
 const bad_byte = 37
 
-with Reads = batcher.new<BadByte>(rig.options), Device = FakeDevice { bad: [bad_byte] }
+with Device = FakeDevice { bad: [bad_byte] }
+
+// Runs the callers and two fetchers, each on a core of its own.
+fn run(callers: Size, caller: concurrent fn(Int)) {
+  cores.each(callers + 2, thread => if thread < callers {
+    caller(thread)
+    Reads.close()
+  } else {
+    batcher.serve(Reads, rig.fetch)
+  })
+}
 
 type Offset = Int where 0 <= it < 90
 type Length = Int where 1 <= it <= 25
@@ -14,7 +25,7 @@ type Millis = Int where 0 <= it <= 30
 
 data Caller { offset: Offset, size: Length, at: Millis, patience: Millis? }
 
-type Callers = List<Caller> where it.size <= 6
+type Callers = List<Caller> where 1 <= it.size <= 6
 
 fn call_and_check(caller: Caller) {
   Caller { offset, size, at, patience } = caller
@@ -26,9 +37,9 @@ fn call_and_check(caller: Caller) {
 }
 
 fn race(callers: [Caller]) {
-  simulate(only: [], () => batcher.run(Reads, 2, rig.fetch, callers.size, i => {
-    call_and_check(callers[i])
-  }))
+  with Reads = batcher.new<BadByte>(rig.options, owners: callers.size) {
+    simulate(only: [], () => run(callers.size, i => call_and_check(callers[i])))
+  }
 
   expect Device.peak() <= 2
 }
@@ -45,16 +56,14 @@ test "a caller that gives up around the time a trip leaves, fails or lands harms
   ])
 }
 
-test "a read that races with close is answered or refused" {
-  simulate(only: [], () => batcher.run(Reads, 2, rig.fetch, 3, i => if i == 0 {
-    Reads.close()
-  } else {
+test "a read that races with close is answered or refused"
+    with Reads = batcher.new<BadByte>(rig.options) {
+  simulate(only: [], () => run(3, i => if i > 0 {
     expect rig.read(5 * i, 5) is :exact | :failed(:closed)
   }))
 }
 
-test "a deadline around the run ends its callers and fetchers" {
-  tasks.limit_waits(5ms, () => batcher.run(Reads, 2, rig.fetch, 2, i => {
-    expect rig.read(100 * i, 5) == :failed(:gave_up)
-  }))
+test "a deadline around the threads ends the callers and the fetchers"
+    with Reads = batcher.new<BadByte>(rig.options, owners: 2) {
+  tasks.limit_waits(5ms, () => run(2, i => { expect rig.read(100 * i, 5) == :failed(:gave_up) }))
 }
