@@ -1,0 +1,103 @@
+// Runs a workload against the simulated device, with or without a batcher, and checks every answer.
+
+import batcher
+import cores
+import random
+import ./device { BadByte, Device, Model, Usage }
+
+pub const read_size = 4096
+
+pub type Pattern =
+  | scan          // The threads take turns through consecutive blocks.
+  | within(Size)  // Each read is at any offset below this.
+
+pub data Workload {
+  name: Text,
+  pattern: Pattern,
+  threads: Size = 64,
+  reads_each: Size = 100,
+  model: Model = Model {},
+  hold: Duration = 200us,
+}
+
+// The latencies are sorted.
+pub data Measurement { usage: Usage, elapsed: Duration, latencies: List<Duration> }
+
+pub fn Measurement.percentile(self, percent: Int) -> Duration {
+  @latencies[(@latencies.size - 1) * percent / 100]
+}
+
+locked port Reads = batcher.Batcher<BadByte>
+locked port Latencies = Samples { add, sorted }
+
+type Samples { all: List<Duration> = [] }
+
+fn Samples.add(edit self, more: [Duration]) { @all.extend(more) }
+fn Samples.sorted(self) -> List<Duration> { @all.sorted() }
+
+// Each thread makes its own trips.
+pub fn direct(load: Workload) -> Measurement {
+  with Device = device.new(load.model), Latencies = Samples {} {
+    start = Clock.monotonic()
+    cores.each(load.threads, thread => Latencies.add(make_reads(load, thread, offset => {
+      device.fetch(load.model, offset, read_size) catch BadByte(_) { return none }
+    })))
+
+    Measurement {
+      usage: Device.usage(),
+      elapsed: Clock.monotonic() - start,
+      latencies: Latencies.sorted(),
+    }
+  }
+}
+
+// There's a fetcher for each of the device's channels.
+pub fn batched(load: Workload) -> Measurement {
+  Model { trip_cost, bytes_per_second, channels, .. } = load.model
+  options = batcher.Options { trip_cost, bytes_per_second, hold: load.hold }
+  with Device = device.new(load.model),
+      Latencies = Samples {},
+      Reads = batcher.new<BadByte>(options, owners: load.threads) {
+    start = Clock.monotonic()
+    cores.each(load.threads + channels, thread => if thread < load.threads {
+      Latencies.add(make_reads(load, thread, read_batched))
+      Reads.close()
+    } else {
+      batcher.serve(Reads, (offset, size) => device.fetch(load.model, offset, size))
+    })
+
+    Measurement {
+      usage: Device.usage(),
+      elapsed: Clock.monotonic() - start,
+      latencies: Latencies.sorted(),
+    }
+  }
+}
+
+fn read_batched(offset: Size) -> List<u8>? {
+  batcher.read(Reads, offset, read_size) catch error {
+    if error.cause is not :device(_) { panic("only the device can fail a read here") }
+    return none
+  }
+}
+
+// Makes one thread's reads, one after another, and returns how long each took.
+fn make_reads(load: Workload, thread: Int, read: fn(Size) -> List<u8>?) -> List<Duration> {
+  var rng = random.stream(1, thread), latencies = List<Duration>()
+  for turn in 0..load.reads_each {
+    offset = match load.pattern {
+      :scan => (turn * load.threads + thread) * read_size
+      :within(region) => rng.below(region)
+    }
+
+    start = Clock.monotonic()
+    answer = read(offset)
+    latencies.push(Clock.monotonic() - start)
+
+    is_bad = load.model.bad_byte is some(at) and offset <= at < offset + read_size
+    expected = if is_bad { none } else { some(device.contents(offset, read_size)) }
+    if answer != expected { panic("the read at {offset} got the wrong answer") }
+  }
+
+  latencies
+}
