@@ -10,6 +10,7 @@ must only panic explicitly
 import tasks { EndWake, Notify, UnitId }
 import ./core/backlog { Request, Ticket }
 import ./core/merging { Policy }
+import ./core/roster { Roster }
 import ./core/schedule { Schedule, Trip, TripId }
 import ./core/spans { Span }
 
@@ -71,9 +72,12 @@ pub port type Batcher<E: Copy + Owned> {
   callers: Map<Ticket, Caller<E>> = Map(),
   fetchers: Map<TripId, Fetcher> = Map(),
 
-  // Fetchers wait on this, and are woken one at a time: one when a request arrives and no other is
-  // waiting, and another whenever a fetcher starts a trip that leaves some behind.
-  has_work: Notify,
+  // Fetchers are woken one at a time: one when a request arrives and no other is waiting, and
+  // another whenever a fetcher starts a trip that leaves some behind.
+  roster: Roster = Roster.new(),
+
+  // They all wait on this as well, for rare news: a close, a stop, or a fetcher that has left.
+  alarm: Notify,
   owners: Size,
 
   // What `tasks.end_wake_count` was when stopped callers and fetchers were last looked for.
@@ -87,7 +91,7 @@ pub fn new<E: Copy + Owned>(options: Options, owners: Size = 1) -> Batcher<E> us
 
   Options { trip_cost, bytes_per_second, hold, max_batch_bytes } = options
   policy = Policy { trip_cost, bytes_per_second, max_batch_bytes }
-  Batcher { schedule: Schedule.new(policy, hold), has_work: Notify.new(), owners }
+  Batcher { schedule: Schedule.new(policy, hold), alarm: Notify.new(), owners }
 }
 
 // Waits for `size` bytes at `offset`, and returns exactly those. To give up, put a deadline around
@@ -123,10 +127,11 @@ fn cut_out(take batch: Frozen<List<u8>>, from: Size, size: Size) -> List<u8> {
 // Once every caller on a trip has given up, the waits in `fetch` are canceled.
 pub fn serve<E: Copy + Owned>(batcher: port Batcher<E>, fetch: fn(Size, Size) -> List<u8> fails E)
     uses tasks, Timer {
-  has_work = batcher.work_signal()
-  on_stop = has_work.wake_one_at_end()
+  alarm = batcher.alarm_key()
+  on_stop = alarm.wake_one_at_end()
+  wake = Notify.new()
   while tasks.may_wait() {
-    match batcher.next_job() {
+    match batcher.next_job(wake) {
       :fetch(trip, called_off) => {
         outcome = tasks.cancel_when(
           () => make_trip(trip.span, fetch),
@@ -139,14 +144,15 @@ pub fn serve<E: Copy + Owned>(batcher: port Batcher<E>, fetch: fn(Size, Size) ->
       }
 
       // A Notify's own timeout is in whole milliseconds, which is longer than most holds.
-      :sleep(time) => _ = tasks.cancel_on_wake(has_work, () => Timer.sleep(time))
-      :idle => _ = has_work.wait()
+      :sleep(time) => _ =
+        tasks.cancel_on_wake(alarm, () => { tasks.cancel_on_wake(wake, () => Timer.sleep(time)) })
+      :idle => _ = tasks.cancel_on_wake(alarm, () => wake.wait())
       :done => break
     }
   }
 
   // The others may be done too, or may have to take over a wake that this one was given.
-  has_work.wake_all()
+  batcher.wake_every_fetcher()
   on_stop.cancel()
 }
 
@@ -167,12 +173,22 @@ fn make_trip<E: Copy + Owned>(span: Span, fetch: fn(Size, Size) -> List<u8> fail
 pub fn Batcher.close(edit self) uses tasks {
   if @is_closed() { return }
   @owners -= 1
-  if @is_closed() { @has_work.wake_all() }
+  if @is_closed() { @wake_every_fetcher() }
 }
 
 fn Batcher.is_closed(self) -> Bool { @owners == 0 }
 
-internal fn Batcher.work_signal(self) -> Notify { @has_work }
+internal fn Batcher.alarm_key(self) -> Notify { @alarm }
+
+// The fetchers that are still running put themselves back on the roster, so the others drop off it.
+internal fn Batcher.wake_every_fetcher(edit self) uses tasks {
+  @roster = Roster.new()
+  @alarm.wake_all()
+}
+
+fn Batcher.wake_a_fetcher(edit self) {
+  if @roster.pick() is some(fetcher) { fetcher.wake_all() }
+}
 
 // Returns none if the batcher is closed.
 internal fn Batcher.submit(edit self, span: Span, wake: Notify) -> Ticket? uses tasks, Clock {
@@ -180,13 +196,9 @@ internal fn Batcher.submit(edit self, span: Span, wake: Notify) -> Ticket? uses 
   had_waiting = @schedule.has_waiting()
   @clear_up_after_stops()  // Every fetcher may be busy, on trips that only stopped callers wanted.
   ticket = @schedule.submit(span, Clock.monotonic())
-  @callers[ticket] = Caller {
-    unit: tasks.current_unit(),
-    on_stop: @has_work.wake_one_at_end(),
-    wake,
-  }
+  @callers[ticket] = Caller { unit: tasks.current_unit(), on_stop: @alarm.wake_one_at_end(), wake }
 
-  if @schedule.has_waiting() and not had_waiting { @has_work.wake_one() }
+  if @schedule.has_waiting() and not had_waiting { @wake_a_fetcher() }
   ticket
 }
 
@@ -212,20 +224,26 @@ fn Batcher.withdraw(edit self, ticket: Ticket) {
   fetcher.called_off.wake_all()
 }
 
-internal fn Batcher.next_job(edit self) -> Job uses tasks, Clock {
+internal fn Batcher.next_job(edit self, fetcher: Notify) -> Job uses tasks, Clock {
+  @roster.remove(fetcher)
   @clear_up_after_stops()
   now = if @is_closed() { MonotonicTime.distant_future() } else { Clock.monotonic() }
   match @schedule.next_job(now) {
     :fetch(trip) => {
-      if @schedule.has_waiting() { @has_work.wake_one() }
+      if @schedule.has_waiting() { @wake_a_fetcher() }
       called_off = Notify.new()
       @fetchers[trip.id] = Fetcher { unit: tasks.current_unit(), called_off }
       :fetch(trip, called_off)
     }
-    :wait_until(due) => :sleep(due - now)
+    :wait_until(due) => if @roster.keep_time(fetcher) { :sleep(due - now) } else { :idle }
 
     // A trip that's under way may yet fail, and leave more to do.
-    :idle => if @is_closed() and @schedule.is_empty() { :done } else { :idle }
+    :idle => if @is_closed() and @schedule.is_empty() {
+      :done
+    } else {
+      @roster.rest(fetcher)
+      :idle
+    }
   }
 }
 
@@ -233,6 +251,7 @@ fn Batcher.clear_up_after_stops(edit self) {
   stops = tasks.end_wake_count()
   if stops == @stops_seen { return }
   @stops_seen = stops
+  @wake_every_fetcher()
   gone = @callers.filter_map((key, caller) => if caller.unit.has_ended() { key } else { none })
   for ticket in gone { _ = @remove_caller(ticket) }
 

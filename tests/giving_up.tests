@@ -49,3 +49,16 @@ test "a canceled fetcher's trip is made again by another, and nobody sees its re
   expect reply == exact(15ms)
   expect Device.trips() == [(offset, 5), (offset, 5)]
 }
+
+test "another fetcher takes over from one that's canceled while it times a hold" {
+  sim.set_max_delay(0ms)
+  (replies, _) = tasks.all(
+    () => play_exactly([Ask { offset: 0, size: 5, at: 5ms }], fetchers: 1),
+    () => {
+      _ = tasks.sleep(1ms)  // It rests last, so it's the one that the read wakes.
+      tasks.limit_waits(each(3ms, 4ms, 5ms), () => batcher.serve(Reads, rig.fetch))
+    },
+  )
+
+  expect replies == [exact(17ms)]
+}
