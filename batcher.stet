@@ -64,9 +64,12 @@ internal type Outcome<E> = bytes(Frozen<List<u8>>) | failed(Cause<E>) | interrup
 // What the batcher keeps for a trip that's under way and still needed.
 type Fetcher { unit: UnitId, called_off: Notify }
 
-internal type Job = fetch(Trip, called_off: Notify) | sleep(Duration) | idle | done
+internal type Job = fetch(Trip, called_off: Notify, helper: Notify?) | sleep(Duration) | idle | done
 
 // E is the type that the fetch function fails with.
+//
+// On the usual path, a method doesn't wake a thread but returns its key. A thread that was woken
+// under the lock would only wait for the lock. If a stop loses a wake, the clearing up makes it.
 pub port type Batcher<E: Copy + Owned> {
   schedule: Schedule,
   callers: Map<Ticket, Caller<E>> = Map(),
@@ -108,7 +111,8 @@ pub fn read<E: Copy + Owned>(batcher: port Batcher<E>, offset: Size, size: Size)
 fn wait_for_answer<E: Copy + Owned>(batcher: port Batcher<E>, span: Span) -> Answer<E> {
   if not tasks.may_wait() { return :failed(:gave_up) }
   wake = Notify.new()
-  ticket = batcher.submit(span, wake) else return :failed(:closed)
+  (ticket, fetcher) = batcher.submit(span, wake) else return :failed(:closed)
+  if fetcher is some(key) { key.wake_all() }
   loop {
     // Nothing may wait between a call of the batcher and this, or a wake could be missed.
     is_giving_up = wake.wait() is not :woke
@@ -132,7 +136,8 @@ pub fn serve<E: Copy + Owned>(batcher: port Batcher<E>, fetch: fn(Size, Size) ->
   wake = Notify.new()
   while tasks.may_wait() {
     match batcher.next_job(wake) {
-      :fetch(trip, called_off) => {
+      :fetch(trip, called_off, helper) => {
+        if helper is some(key) { key.wake_all() }
         outcome = tasks.cancel_when(
           () => make_trip(trip.span, fetch),
           () => {
@@ -140,7 +145,7 @@ pub fn serve<E: Copy + Owned>(batcher: port Batcher<E>, fetch: fn(Size, Size) ->
           },
         )
 
-        batcher.finish(trip, outcome)
+        for caller in batcher.finish(trip, outcome) { caller.wake_all() }
       }
 
       // A Notify's own timeout is in whole milliseconds, which is longer than most holds.
@@ -186,20 +191,16 @@ internal fn Batcher.wake_every_fetcher(edit self) uses tasks {
   @alarm.wake_all()
 }
 
-fn Batcher.wake_a_fetcher(edit self) {
-  if @roster.pick() is some(fetcher) { fetcher.wake_all() }
-}
-
-// Returns none if the batcher is closed.
-internal fn Batcher.submit(edit self, span: Span, wake: Notify) -> Ticket? uses tasks, Clock {
+// Returns a ticket and any fetcher to wake, or none if the batcher is closed.
+internal fn Batcher.submit(edit self, span: Span, wake: Notify) -> (Ticket, Notify?)?
+    uses tasks, Clock {
   if @is_closed() { return none }
   had_waiting = @schedule.has_waiting()
   @clear_up_after_stops()  // Every fetcher may be busy, on trips that only stopped callers wanted.
   ticket = @schedule.submit(span, Clock.monotonic())
   @callers[ticket] = Caller { unit: tasks.current_unit(), on_stop: @alarm.wake_one_at_end(), wake }
 
-  if @schedule.has_waiting() and not had_waiting { @wake_a_fetcher() }
-  ticket
+  (ticket, if @schedule.has_waiting() and not had_waiting { @roster.pick() } else { none })
 }
 
 // Returns the caller's answer and forgets the caller, or returns none if it should go on waiting.
@@ -230,10 +231,9 @@ internal fn Batcher.next_job(edit self, fetcher: Notify) -> Job uses tasks, Cloc
   now = if @is_closed() { MonotonicTime.distant_future() } else { Clock.monotonic() }
   match @schedule.next_job(now) {
     :fetch(trip) => {
-      if @schedule.has_waiting() { @wake_a_fetcher() }
       called_off = Notify.new()
       @fetchers[trip.id] = Fetcher { unit: tasks.current_unit(), called_off }
-      :fetch(trip, called_off)
+      :fetch(trip, called_off, if @schedule.has_waiting() { @roster.pick() } else { none })
     }
     :wait_until(due) => if @roster.keep_time(fetcher) { :sleep(due - now) } else { :idle }
 
@@ -260,32 +260,40 @@ fn Batcher.clear_up_after_stops(edit self) {
   lost = @fetchers.filter_map((key, fetcher) => if fetcher.unit.has_ended() { key } else { none })
   for id in lost {
     _ = @fetchers.swap_remove(id)
-    @fail_trip(id, :fetcher_stopped)
+    _ = @fail_trip(id, :fetcher_stopped)
+  }
+
+  // That may have answered some, and a fetcher may have been stopped before it woke its callers.
+  for _, caller in @callers {
+    if caller.answer is not none { caller.wake.wake_all() }
   }
 }
 
 internal fn Batcher.is_needed(self, id: TripId) -> Bool { @fetchers.has(id) }
 
-// Wakes the callers that a trip has answered. If it leaves retries, the fetcher that made it wakes
-// another when it next asks for a job, or leaves.
-internal fn Batcher.finish(edit self, trip: Trip, outcome: Outcome<E>) uses tasks {
+// Answers a trip's callers, and returns the keys that wake them. If it leaves retries, the fetcher
+// that made it wakes another when it next asks for a job, or leaves.
+internal fn Batcher.finish(edit self, trip: Trip, outcome: Outcome<E>) -> List<Notify> {
   _ = @fetchers.swap_remove(trip.id)
   match outcome {
-    :bytes(bytes) => for rider in @schedule.deliver(trip.id) {
+    :bytes(bytes) => @schedule.deliver(trip.id).map(rider => {
       from = Size.of(rider.span.start - trip.span.start) else panic("a trip covers its riders")
       @answer(rider.ticket, :bytes(bytes, from))
-    }
+    })
     :failed(cause) => @fail_trip(trip.id, cause)
-    :interrupted => @schedule.give_back(trip.id)
+    :interrupted => {
+      @schedule.give_back(trip.id)
+      []
+    }
   }
 }
 
-fn Batcher.fail_trip(edit self, id: TripId, cause: Cause<E>) {
-  for rider in @schedule.report_failure(id) { @answer(rider.ticket, :failed(cause)) }
+fn Batcher.fail_trip(edit self, id: TripId, cause: Cause<E>) -> List<Notify> {
+  @schedule.report_failure(id).map(rider => @answer(rider.ticket, :failed(cause)))
 }
 
-fn Batcher.answer(edit self, ticket: Ticket, take answer: Answer<E>) {
+fn Batcher.answer(edit self, ticket: Ticket, take answer: Answer<E>) -> Notify {
   edit caller = @callers.get(ticket) else panic("a caller that leaves withdraws its request")
   caller.answer = answer
-  caller.wake.wake_all()
+  caller.wake
 }
