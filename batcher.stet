@@ -5,10 +5,12 @@
 
 pub module
 
+part state
+
 must only panic explicitly
 
 import tasks { EndWake, Notify, UnitId }
-import ./core/backlog { Request, Ticket }
+import ./core/backlog { Ticket }
 import ./core/merging { Policy }
 import ./core/roster { Roster }
 import ./core/schedule { Schedule, Trip, TripId }
@@ -49,42 +51,6 @@ ReadError<E: Shown> is Shown {
 
     "can't read {@size} bytes at {@offset}: {why}"
   }
-}
-
-// Callers share a trip's bytes, and each copies out its own part after it has left the lock.
-internal type Answer<E> = bytes(Frozen<List<u8>>, from: Size) | failed(Cause<E>)
-
-// A panic or a limit can stop a caller while it waits, as in a server's request. It
-// then never comes back to the batcher, so `on_stop` wakes a fetcher to clear up after it.
-type Caller<E> { unit: UnitId, on_stop: EndWake, wake: Notify, answer: Answer<E>? = none }
-
-// A trip's outcome is `interrupted` if its fetch was canceled, whatever the fetch then returned.
-internal type Outcome<E> = bytes(Frozen<List<u8>>) | failed(Cause<E>) | interrupted
-
-// What the batcher keeps for a trip that's under way and still needed.
-type Fetcher { unit: UnitId, called_off: Notify }
-
-internal type Job = fetch(Trip, called_off: Notify, helper: Notify?) | sleep(Duration) | idle | done
-
-// E is the type that the fetch function fails with.
-//
-// On the usual path, a method doesn't wake a thread but returns its key. A thread that was woken
-// under the lock would only wait for the lock. If a stop loses a wake, the clearing up makes it.
-pub port type Batcher<E: Copy + Owned> {
-  schedule: Schedule,
-  callers: Map<Ticket, Caller<E>> = Map(),
-  fetchers: Map<TripId, Fetcher> = Map(),
-
-  // Fetchers are woken one at a time: one when a request arrives and no other is waiting, and
-  // another whenever a fetcher starts a trip that leaves some behind.
-  roster: Roster = Roster.new(),
-
-  // They all wait on this as well, for rare news: a close, a stop, or a fetcher that has left.
-  alarm: Notify,
-  owners: Size,
-
-  // What `tasks.end_wake_count` was when stopped callers and fetchers were last looked for.
-  stops_seen: Int = 0,
 }
 
 // Returns a batcher that stays open until `close` has been called once for each of its `owners`. If
@@ -128,7 +94,8 @@ fn cut_out(take batch: Frozen<List<u8>>, from: Size, size: Size) -> List<u8> {
 // Acts as one fetcher, which makes one trip at a time by calling `fetch(offset, size)`. Returns
 // when the batcher is closed and has no reads left, or when this task is canceled.
 //
-// Once every caller on a trip has given up, the waits in `fetch` are canceled.
+// `fetch` has to return all of the bytes or fail, and should limit its own time if the device can
+// hang. Once every caller on a trip has given up, its waits are canceled.
 pub fn serve<E: Copy + Owned>(batcher: port Batcher<E>, fetch: fn(Size, Size) -> List<u8> fails E)
     uses tasks, Timer {
   alarm = batcher.alarm_key()
@@ -179,121 +146,4 @@ pub fn Batcher.close(edit self) uses tasks {
   if @is_closed() { return }
   @owners -= 1
   if @is_closed() { @wake_every_fetcher() }
-}
-
-fn Batcher.is_closed(self) -> Bool { @owners == 0 }
-
-internal fn Batcher.alarm_key(self) -> Notify { @alarm }
-
-// The fetchers that are still running put themselves back on the roster, so the others drop off it.
-internal fn Batcher.wake_every_fetcher(edit self) uses tasks {
-  @roster = Roster.new()
-  @alarm.wake_all()
-}
-
-// Returns a ticket and any fetcher to wake, or none if the batcher is closed.
-internal fn Batcher.submit(edit self, span: Span, wake: Notify) -> (Ticket, Notify?)?
-    uses tasks, Clock {
-  if @is_closed() { return none }
-  had_waiting = @schedule.has_waiting()
-  @clear_up_after_stops()  // Every fetcher may be busy, on trips that only stopped callers wanted.
-  ticket = @schedule.submit(span, Clock.monotonic())
-  @callers[ticket] = Caller { unit: tasks.current_unit(), on_stop: @alarm.wake_one_at_end(), wake }
-
-  (ticket, if @schedule.has_waiting() and not had_waiting { @roster.pick() } else { none })
-}
-
-// Returns the caller's answer and forgets the caller, or returns none if it should go on waiting.
-internal fn Batcher.collect(edit self, ticket: Ticket, is_giving_up: Bool) -> Answer<E>?
-    uses tasks {
-  caller = @callers.get(ticket) else panic("a caller collects one answer")
-  if caller.answer is none and not is_giving_up { return none }
-  @remove_caller(ticket) else :failed(:gave_up)
-}
-
-// Returns the caller's answer if it has one, and otherwise withdraws its request.
-fn Batcher.remove_caller(edit self, ticket: Ticket) -> Answer<E>? {
-  Caller { on_stop, answer, .. } = @callers.swap_remove(ticket) else panic("a caller leaves once")
-  on_stop.cancel()
-  if answer is none { @withdraw(ticket) }
-  answer
-}
-
-fn Batcher.withdraw(edit self, ticket: Ticket) {
-  id = @schedule.withdraw(ticket) else return
-  fetcher = @fetchers.swap_remove(id) else panic("each trip has a fetcher")
-  fetcher.called_off.wake_all()
-}
-
-internal fn Batcher.next_job(edit self, fetcher: Notify) -> Job uses tasks, Clock {
-  @roster.remove(fetcher)
-  @clear_up_after_stops()
-  now = if @is_closed() { MonotonicTime.distant_future() } else { Clock.monotonic() }
-  match @schedule.next_job(now) {
-    :fetch(trip) => {
-      called_off = Notify.new()
-      @fetchers[trip.id] = Fetcher { unit: tasks.current_unit(), called_off }
-      :fetch(trip, called_off, if @schedule.has_waiting() { @roster.pick() } else { none })
-    }
-    :wait_until(due) => if @roster.keep_time(fetcher) { :sleep(due - now) } else { :idle }
-
-    // A trip that's under way may yet fail, and leave more to do.
-    :idle => if @is_closed() and @schedule.is_empty() {
-      :done
-    } else {
-      @roster.rest(fetcher)
-      :idle
-    }
-  }
-}
-
-fn Batcher.clear_up_after_stops(edit self) {
-  stops = tasks.end_wake_count()
-  if stops == @stops_seen { return }
-  @stops_seen = stops
-  @wake_every_fetcher()
-  gone = @callers.filter_map((key, caller) => if caller.unit.has_ended() { key } else { none })
-  for ticket in gone { _ = @remove_caller(ticket) }
-
-  // The range may be what stopped the fetcher, so the trip counts as failed and isn't just
-  // repeated.
-  lost = @fetchers.filter_map((key, fetcher) => if fetcher.unit.has_ended() { key } else { none })
-  for id in lost {
-    _ = @fetchers.swap_remove(id)
-    _ = @fail_trip(id, :fetcher_stopped)
-  }
-
-  // That may have answered some, and a fetcher may have been stopped before it woke its callers.
-  for _, caller in @callers {
-    if caller.answer is not none { caller.wake.wake_all() }
-  }
-}
-
-internal fn Batcher.is_needed(self, id: TripId) -> Bool { @fetchers.has(id) }
-
-// Answers a trip's callers, and returns the keys that wake them. If it leaves retries, the fetcher
-// that made it wakes another when it next asks for a job, or leaves.
-internal fn Batcher.finish(edit self, trip: Trip, outcome: Outcome<E>) -> List<Notify> {
-  _ = @fetchers.swap_remove(trip.id)
-  match outcome {
-    :bytes(bytes) => @schedule.deliver(trip.id).map(rider => {
-      from = Size.of(rider.span.start - trip.span.start) else panic("a trip covers its riders")
-      @answer(rider.ticket, :bytes(bytes, from))
-    })
-    :failed(cause) => @fail_trip(trip.id, cause)
-    :interrupted => {
-      @schedule.give_back(trip.id)
-      []
-    }
-  }
-}
-
-fn Batcher.fail_trip(edit self, id: TripId, cause: Cause<E>) -> List<Notify> {
-  @schedule.report_failure(id).map(rider => @answer(rider.ticket, :failed(cause)))
-}
-
-fn Batcher.answer(edit self, ticket: Ticket, take answer: Answer<E>) -> Notify {
-  edit caller = @callers.get(ticket) else panic("a caller that leaves withdraws its request")
-  caller.answer = answer
-  caller.wake
 }
