@@ -43,7 +43,7 @@ ReadError<E: Shown> is Shown {
   fn text(self) -> Text {
     why = match @cause {
       :device(error) => "{error}"
-      :wrong_size(size) => "the device returned {size}"
+      :wrong_size(size) => "the device returned {size} bytes"
       :fetcher_stopped => "the fetcher was stopped"
       :gave_up => "the caller gave up"
       :closed => "the batcher is closed"

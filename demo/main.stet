@@ -22,16 +22,18 @@ fn fetch(offset: Size, size: Size) -> List<u8> fails BadSector {
   Console.print("trip for {size} bytes at {offset}")
   _ = Timer.sleep(20ms)
   if offset <= damaged < offset + size { fail BadSector { offset: damaged } }
-  List.filled_by(size, i => u8(Int('a') + (offset + i) / record_size))
+  List.filled_by(size, i => u8(Int('a') + (offset + i) / record_size % 26))
 }
 
 fn print_record(number: Int) {
+  require 0 <= number < readers
+
   record = batcher.read(Reads, number * record_size, record_size) catch error {
     Console.print("record {number}: {error}")
     return
   }
 
-  Console.print("record {number}: {record[..5].utf8_lossy()}...")
+  Console.print("record {number}: {record.first_items(5).utf8_lossy()}...")
 }
 
 fn main() {

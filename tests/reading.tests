@@ -71,6 +71,14 @@ test "closing sends what's held at once, and refuses later reads" {
 }
 
 test "an error names its range" {
-  error = ReadError<BadByte> { offset: 500, size: 10, cause: :device(BadByte { at: 505 }) }
-  expect "{error}" == "can't read 10 bytes at 500: byte 505 is bad"
+  expect message(:device(BadByte { at: 505 })) == "can't read 10 bytes at 500: byte 505 is bad"
+  expect message(:wrong_size(4)) == "can't read 10 bytes at 500: the device returned 4 bytes"
+  expect message(:fetcher_stopped) == "can't read 10 bytes at 500: the fetcher was stopped"
+  expect message(:gave_up) == "can't read 10 bytes at 500: the caller gave up"
+  expect message(:closed) == "can't read 10 bytes at 500: the batcher is closed"
+}
+
+fn message(cause: batcher.Cause<BadByte>) -> Text {
+  error = ReadError { offset: 500, size: 10, cause }
+  "{error}"
 }

@@ -1,0 +1,40 @@
+// What only shows from inside. The tests in tests/ use the package as its users do.
+
+data Broken {}
+
+fn new_batcher() -> Batcher<Broken> {
+  new<Broken>(Options { trip_cost: 10ms, bytes_per_second: 1000, hold: 0s })
+}
+
+fn Batcher.ask(edit self, start: Size, end: Size) -> Ticket {
+  (ticket, _) = @submit(Span { start, end }, Notify.new()) else panic("it's closed")
+  ticket
+}
+
+fn Batcher.start(edit self) -> Trip {
+  :fetch(trip, _, _) = @next_job(Notify.new()) else panic("no trip is due")
+  trip
+}
+
+test "a caller that's woken too early goes on waiting, and one that gives up late is answered" {
+  var batcher = new_batcher()
+  ticket = batcher.ask(0, 2)
+  expect batcher.collect(ticket, is_giving_up: false) is none
+  trip = batcher.start()
+  expect batcher.finish(trip, :bytes(Frozen.of([7, 8]))).size == 1
+  expect batcher.collect(ticket, is_giving_up: true) is some(:bytes(_, 0))
+}
+
+test "nothing is kept for callers who have left, at whatever stage" {
+  var batcher = new_batcher()
+  retried = [batcher.ask(0, 5), batcher.ask(5, 10)]
+  expect batcher.finish(batcher.start(), :failed(:device(Broken {}))).is_empty()
+  _ = batcher.start()
+  held = batcher.ask(100, 105)
+  for ticket in [retried[0], retried[1], held] {
+    expect batcher.collect(ticket, is_giving_up: true) is some(:failed(:gave_up))
+  }
+
+  expect batcher.next_job(Notify.new()) is :idle
+  expect batcher.callers.is_empty() and batcher.fetchers.is_empty() and batcher.schedule.is_empty()
+}
