@@ -9,7 +9,8 @@ the batches to a fixed set of fetchers. Each caller wakes with just its own byte
 
 ## Using it
 Add the package with `stet add PATH/TO/batcher local/batcher`, and put the line
-`may use Clock, Timer, tasks`, indented, below its entry in your package.stet.
+`may use Clock, Timer, tasks`, indented, below its entry in your package.stet. This program reads
+the first 32 KiB of a file, so its own limits there also need `may read data.bin`.
 
 ```stet
 import cores
