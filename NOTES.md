@@ -5,7 +5,7 @@
   its call. The package assumes that bytes don't change while they're being read. Should there be a
   way to say that a range was written?
 - SPEC.md gives no figures for "few" trips or a "short" delay. The benchmark compares both with
-  sending each read alone, through the same number of fetchers.
+  each thread making its own trips to the same device.
 
 ## Rules that must always hold
 1. I get exactly the bytes that I asked for, or an error.
