@@ -8,8 +8,8 @@ import ./device { BadByte, Device, Model, Usage }
 pub const read_size = 4096
 
 pub type Pattern =
-  | scan          // The threads take turns through consecutive blocks.
-  | within(Size)  // Each read is at any offset below this.
+  | scan(from: Size)  // The threads take turns through consecutive blocks.
+  | within(Size)      // Each read is at any offset below this.
 
 pub data Workload {
   name: Text,
@@ -27,7 +27,7 @@ pub fn Measurement.percentile(self, percent: Int) -> Duration {
   @latencies[(@latencies.size - 1) * percent / 100]
 }
 
-locked port Reads = batcher.Batcher<BadByte>
+pub locked port Reads = batcher.Batcher<BadByte>
 locked port Latencies = Samples { add, sorted }
 
 type Samples { all: List<Duration> = [] }
@@ -39,7 +39,7 @@ fn Samples.sorted(self) -> List<Duration> { @all.sorted() }
 pub fn direct(load: Workload) -> Measurement {
   with Device = device.new(load.model), Latencies = Samples {} {
     start = Clock.monotonic()
-    cores.each(load.threads, thread => Latencies.add(make_reads(load, thread, offset => {
+    cores.each(load.threads, thread => Latencies.add(time_reads(load, thread, offset => {
       device.fetch(load.model, offset, read_size) catch BadByte(_) { return none }
     })))
 
@@ -60,7 +60,7 @@ pub fn batched(load: Workload) -> Measurement {
       Reads = batcher.new<BadByte>(options, owners: load.threads) {
     start = Clock.monotonic()
     cores.each(load.threads + channels, thread => if thread < load.threads {
-      Latencies.add(make_reads(load, thread, read_batched))
+      Latencies.add(time_reads(load, thread, read_batched))
       Reads.close()
     } else {
       batcher.serve(Reads, (offset, size) => device.fetch(load.model, offset, size))
@@ -74,30 +74,34 @@ pub fn batched(load: Workload) -> Measurement {
   }
 }
 
-fn read_batched(offset: Size) -> List<u8>? {
+pub fn read_batched(offset: Size) -> List<u8>? {
   batcher.read(Reads, offset, read_size) catch error {
     if error.cause is not :device(_) { panic("only the device can fail a read here") }
     return none
   }
 }
 
-// Makes one thread's reads, one after another, and returns how long each took.
-fn make_reads(load: Workload, thread: Int, read: fn(Size) -> List<u8>?) -> List<Duration> {
-  var rng = random.stream(1, thread), latencies = List<Duration>()
+fn time_reads(load: Workload, thread: Int, read: fn(Size) -> List<u8>?) -> List<Duration> {
+  var latencies = List<Duration>()
+  make_reads(load, thread, read, time => latencies.push(time))
+  latencies
+}
+
+// Makes one thread's reads, one after another, and tells `record` how long each took.
+pub fn make_reads(load: Workload, thread: Int, read: fn(Size) -> List<u8>?, record: fn(Duration)) {
+  var rng = random.stream(1, thread)
   for turn in 0..load.reads_each {
     offset = match load.pattern {
-      :scan => (turn * load.threads + thread) * read_size
+      :scan(from) => from + (turn * load.threads + thread) * read_size
       :within(region) => rng.below(region)
     }
 
     start = Clock.monotonic()
     answer = read(offset)
-    latencies.push(Clock.monotonic() - start)
+    record(Clock.monotonic() - start)
 
     is_bad = load.model.bad_byte is some(at) and offset <= at < offset + read_size
     expected = if is_bad { none } else { some(device.contents(offset, read_size)) }
     if answer != expected { panic("the read at {offset} got the wrong answer") }
   }
-
-  latencies
 }

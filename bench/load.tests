@@ -11,9 +11,9 @@ fn small(pattern: Pattern, threads: Size, bad_byte: Int? = none) -> Workload {
 }
 
 test "a shared scan takes one trip for each round of reads" {
-  measured = batched(small(:scan, 32))
+  measured = batched(small(:scan(from: 0), 32))
   expect measured.usage == Usage { trips: 4, bytes: 4 * 32 * read_size }
-  expect measured.percentile(100) * 4 < direct(small(:scan, 32)).percentile(50)
+  expect measured.percentile(100) * 4 < direct(small(:scan(from: 0), 32)).percentile(50)
 }
 
 test "reads in a hot region take a tenth of the trips" {

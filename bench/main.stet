@@ -11,7 +11,7 @@ const anywhere = load.Pattern.within(1 << 40)
 
 const workloads: List<Workload> = [
   Workload { name: "one thread", pattern: anywhere, threads: 1, reads_each: 500 },
-  Workload { name: "shared scan", pattern: :scan },
+  Workload { name: "shared scan", pattern: :scan(from: 0) },
   Workload { name: "hot 1 MiB", pattern: :within(1 << 20) },
   Workload { name: "warm 16 MiB", pattern: :within(16 << 20) },
   Workload { name: "scattered", pattern: anywhere },
