@@ -12,6 +12,7 @@ must only panic explicitly
 import tasks { EndWake, Notify, UnitId }
 import ./core/backlog { Ticket }
 import ./core/merging { Policy }
+import ./core/pacer { Pacer }
 import ./core/roster { Roster }
 import ./core/schedule { Schedule, Trip, TripId }
 import ./core/spans { Span }
@@ -96,28 +97,35 @@ fn cut_out(take batch: Frozen<List<u8>>, from: Size, size: Size) -> List<u8> {
 //
 // `fetch` has to return all of the bytes or fail, and should limit its own time if the device can
 // hang. Once every caller on a trip has given up, its waits are canceled.
-pub fn serve<E: Copy + Owned>(batcher: port Batcher<E>, fetch: fn(Size, Size) -> List<u8> fails E)
-    uses tasks, Timer {
+//
+// So as not to oversleep, the fetcher polls for up to `max_poll` as each hold or trip is due to
+// end. Pass 0s to save that processor time.
+pub fn serve<E: Copy + Owned>(
+  batcher: port Batcher<E>,
+  fetch: fn(Size, Size) -> List<u8> fails E,
+  max_poll: Duration = 200us,
+) uses tasks, Timer {
+  require max_poll >= 0s
+
   alarm = batcher.alarm_key()
   on_stop = alarm.wake_one_at_end()
   wake = Notify.new()
+  var pacer = Pacer.new(max_poll)
   while tasks.may_wait() {
     match batcher.next_job(wake) {
-      :fetch(trip, called_off, helper) => {
+      :fetch(errand, helper) => {
         if helper is some(key) { key.wake_all() }
-        outcome = tasks.cancel_when(
-          () => make_trip(trip.span, fetch),
-          () => {
-            _ = called_off.wait_until(() => not batcher.is_needed(trip.id))
-          },
+        outcome = tasks.cancel_when_with(
+          edit pacer,
+          () => make_trip(errand.trip.span, fetch),
+          (edit lent) => wait_until_unneeded(batcher, errand, edit lent),
         )
 
-        for caller in batcher.finish(trip, outcome) { caller.wake_all() }
+        for caller in batcher.finish(errand.trip, outcome) { caller.wake_all() }
       }
-
-      // A Notify's own timeout is in whole milliseconds, which is longer than most holds.
-      :sleep(time) => _ =
-        tasks.cancel_on_wake(alarm, () => { tasks.cancel_on_wake(wake, () => Timer.sleep(time)) })
+      :sleep(due) => tasks.cancel_on_wake(alarm, () => {
+        tasks.cancel_on_wake(wake, () => pacer.wait_until(due, () => batcher.now()))
+      })
       :idle => _ = tasks.cancel_on_wake(alarm, () => wake.wait())
       :done => break
     }
@@ -126,6 +134,22 @@ pub fn serve<E: Copy + Owned>(batcher: port Batcher<E>, fetch: fn(Size, Size) ->
   // The others may be done too, or may have to take over a wake that this one was given.
   batcher.wake_every_fetcher()
   on_stop.cancel()
+}
+
+// Runs beside a fetch, and has the thread awake when that's expected to end.
+fn wait_until_unneeded<E: Copy + Owned>(
+  batcher: port Batcher<E>,
+  errand: Errand,
+  edit pacer: Pacer,
+) {
+  // This lets the fetch go first, so the rest is done while the device works.
+  if tasks.sleep(0s) is not :woke or not batcher.is_needed(errand.trip.id) { return }
+  tasks.cancel_on_wake(
+    errand.called_off,
+    () => pacer.be_awake_at(errand.due_back, () => batcher.now()),
+  )
+  if tasks.is_canceled() { return }
+  _ = errand.called_off.wait_until(() => not batcher.is_needed(errand.trip.id))
 }
 
 fn make_trip<E: Copy + Owned>(span: Span, fetch: fn(Size, Size) -> List<u8> fails E) -> Outcome<E> {

@@ -12,8 +12,8 @@ fn Batcher.ask(edit self, start: Size, end: Size) -> Ticket {
 }
 
 fn Batcher.start(edit self) -> Trip {
-  :fetch(trip, _, _) = @next_job(Notify.new()) else panic("no trip is due")
-  trip
+  :fetch(errand, _) = @next_job(Notify.new()) else panic("no trip is due")
+  errand.trip
 }
 
 test "a caller that's woken too early goes on waiting, and one that gives up late is answered" {

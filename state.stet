@@ -15,7 +15,9 @@ internal type Outcome<E> = bytes(Frozen<List<u8>>) | failed(Cause<E>) | interrup
 // What the batcher keeps for a trip that's under way and still needed.
 type Fetcher { unit: UnitId, called_off: Notify }
 
-internal type Job = fetch(Trip, called_off: Notify, helper: Notify?) | sleep(Duration) | idle | done
+internal data Errand { trip: Trip, due_back: MonotonicTime, called_off: Notify }
+
+internal type Job = fetch(Errand, helper: Notify?) | sleep(until: MonotonicTime) | idle | done
 
 // E is the type that the fetch function fails with.
 //
@@ -41,6 +43,8 @@ pub port type Batcher<E: Copy + Owned> {
 fn Batcher.is_closed(self) -> Bool { @owners == 0 }
 
 internal fn Batcher.alarm_key(self) -> Notify { @alarm }
+
+internal fn Batcher.now(self) -> MonotonicTime uses Clock { Clock.monotonic() }
 
 // The fetchers that are still running put themselves back on the roster, so the others drop off it.
 internal fn Batcher.wake_every_fetcher(edit self) uses tasks {
@@ -85,14 +89,15 @@ fn Batcher.withdraw(edit self, ticket: Ticket) {
 internal fn Batcher.next_job(edit self, fetcher: Notify) -> Job uses tasks, Clock {
   @roster.remove(fetcher)
   @clear_up_after_stops()
-  now = if @is_closed() { MonotonicTime.distant_future() } else { Clock.monotonic() }
-  match @schedule.next_job(now) {
+  now = Clock.monotonic()
+  match @schedule.next_job(if @is_closed() { MonotonicTime.distant_future() } else { now }) {
     :fetch(trip) => {
       called_off = Notify.new()
       @fetchers[trip.id] = Fetcher { unit: tasks.current_unit(), called_off }
-      :fetch(trip, called_off, if @schedule.has_waiting() { @roster.pick() } else { none })
+      errand = Errand { trip, due_back: now + @schedule.time_for(trip), called_off }
+      :fetch(errand, if @schedule.has_waiting() { @roster.pick() } else { none })
     }
-    :wait_until(due) => if @roster.keep_time(fetcher) { :sleep(due - now) } else { :idle }
+    :wait_until(due) => if @roster.keep_time(fetcher) { :sleep(due) } else { :idle }
 
     // A trip that's under way may yet fail, and leave more to do.
     :idle => if @is_closed() and @schedule.is_empty() {

@@ -13,6 +13,12 @@ pub fn Policy.is_worth_reading(self, gap: Int) -> Bool {
   gap <= 0 or i128(gap) * 1_000_000 < i128(@trip_cost.micros()) * i128(@bytes_per_second)
 }
 
+// How long a trip should take, by the device's costs.
+pub fn Policy.time_for(self, trip: Span) -> Duration {
+  micros = Int.of(i128(trip.size()) * 1_000_000 / i128(@bytes_per_second)) else return forever
+  @trip_cost + 1us * micros
+}
+
 // Returns a batch that has grown to take in a request, or none if the two should travel apart.
 pub fn Policy.merged(self, batch: Span, request: Span) -> Span? {
   spec whole = max(batch.end, request.end) - min(batch.start, request.start)

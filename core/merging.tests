@@ -28,3 +28,8 @@ test "the largest costs and offsets don't overflow" {
 
   expect costly.merged(span(0, 1), span((1 << 56) - 1, 1 << 56)) == span(0, 1 << 56)
 }
+
+test "a trip's time is its fixed cost, plus that of its bytes" {
+  expect policy().time_for(span(5, 30)) == 35ms
+  expect Policy { ..policy(), bytes_per_second: 1 }.time_for(span(0, 1 << 56)) == forever
+}

@@ -42,6 +42,8 @@ pub fn Schedule.has_waiting(self) -> Bool { not (@backlog.is_empty() and @retrie
 
 pub fn Schedule.is_empty(self) -> Bool { not @has_waiting() and @flights.is_empty() }
 
+pub fn Schedule.time_for(self, trip: Trip) -> Duration { @policy.time_for(trip.span) }
+
 // Puts a request on a trip that's already fetching all of its bytes, or else in the backlog.
 pub fn Schedule.submit(edit self, span: Span, now: MonotonicTime) -> Ticket {
   ticket = @next_ticket

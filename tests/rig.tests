@@ -89,11 +89,14 @@ pub fn play(asks: [Ask], fetchers: Size = 2) -> List<Reply> {
       Reads.close()
       all
     },
-    () => tasks.each_index(fetchers, _ => batcher.serve(Reads, fetch)),
+    () => tasks.each_index(fetchers, _ => serve()),
   )
 
   replies
 }
+
+// A user's function may list its ports like this, so `serve` can't come to need another.
+fn serve() uses tasks, Timer, Reads, Device { batcher.serve(Reads, fetch) }
 
 // The same, with no delays but the hold and the device's, so that times are exact.
 pub fn play_exactly(asks: [Ask], fetchers: Size = 2) -> List<Reply> {

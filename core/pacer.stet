@@ -1,0 +1,71 @@
+// Keeps a fetcher's thread awake at the moment when it's needed.
+//
+// A sleeping thread gets going 50 to 100 µs late, which is much of a hold, or of a fast device's
+// trip. So a pacer ends its sleep that much sooner, and polls for whatever time is left. The
+// thread's other tasks run between polls.
+//
+// The clock is passed in, since `serve` doesn't ask its callers for that port.
+
+must only panic explicitly
+
+import tasks
+
+// Reading the clock takes the batcher's lock. This many polls take a few microseconds.
+const polls_per_reading = 16
+
+pub type Pacer {
+  // How much sooner a sleep is ended. It follows how late they've been, which keeps polling short.
+  lead: Duration,
+  max_lead: Duration,
+
+  // How long to go on polling for a trip that's overdue.
+  grace: Duration,
+}
+
+// Returns a pacer that polls for at most `max_poll` in each wait.
+pub fn Pacer.new(max_poll: Duration) -> Pacer {
+  grace = max_poll / 5
+  Pacer { lead: 2 * grace, max_lead: 4 * grace, grace }
+}
+
+// Waits until `due`, or until the task is canceled.
+pub fn Pacer.wait_until(edit self, due: MonotonicTime, now: fn() -> MonotonicTime) {
+  if not @sleep_almost_until(due, now) or not poll_until(due, now) { return }
+  left = due - now()
+  if left > 0s { _ = Timer.sleep(left) }
+}
+
+// Has the thread awake from `due` until a little after, for the sake of another of its tasks.
+pub fn Pacer.be_awake_at(edit self, due: MonotonicTime, now: fn() -> MonotonicTime) {
+  if @grace > 0s and @sleep_almost_until(due, now) { _ = poll_until(due + @grace, now) }
+}
+
+// Returns false if the task was canceled.
+fn Pacer.sleep_almost_until(edit self, due: MonotonicTime, now: fn() -> MonotonicTime) -> Bool {
+  left = due - now()
+  if left <= 0s { return true }
+  is_awake = left <= @lead or Timer.sleep(left - @lead) is :woke
+  is_late = now() > due
+  if is_awake or is_late { @adjust(is_late) }
+  is_awake
+}
+
+// The lead settles where one sleep in eight ends late.
+fn Pacer.adjust(edit self, is_late: Bool) {
+  @lead = if is_late { min(@lead + 7us, @max_lead) } else { max(@lead - 1us, 0s) }
+}
+
+// Returns false if the task was canceled. It stops early if the clock stands still, as in a test.
+fn poll_until(end: MonotonicTime, now: fn() -> MonotonicTime) -> Bool {
+  var time = now()
+  while time < end {
+    for _ in 0..polls_per_reading {
+      if tasks.sleep(0s) is not :woke { return false }
+    }
+
+    before = replace(edit time, now())
+    if time == before { break }
+  }
+
+  true
+}

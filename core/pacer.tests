@@ -1,0 +1,40 @@
+// Waits are rounded up to milliseconds in tests, so these pacers have far longer leads than usual.
+
+import sim
+
+fn now() -> MonotonicTime { Clock.monotonic() }
+
+fn time_of(work: fn(MonotonicTime)) -> Duration {
+  sim.set_max_delay(0ms)
+  start = Clock.monotonic()
+  work(start)
+  Clock.monotonic() - start
+}
+
+test "a wait lasts until it's due, whatever the lead, even if polling doesn't move the clock" {
+  var pacer = Pacer.new(each(0s, 200us, 5ms, 1s, forever))
+  time = each(0s, 1ms, 7ms)
+  expect time_of(start => pacer.wait_until(start + time, now)) == time
+}
+
+test "a cancel ends a wait, and teaches the pacer nothing" {
+  var pacer = Pacer.new(200us)
+  expect time_of(start => tasks.limit_waits(3ms, () => pacer.wait_until(start + 1h, now))) == 3ms
+  expect pacer == Pacer.new(200us)
+}
+
+test "the thread wakes ahead of a trip's end, unless it may not poll" {
+  var pacer = Pacer.new(5ms), idle = Pacer.new(0s)
+  expect time_of(start => pacer.be_awake_at(start + 10ms, now)) == 8ms
+  expect time_of(start => idle.be_awake_at(start + 10ms, now)) == 0s
+}
+
+test "the lead follows how late sleeps are, within the limit on polling" {
+  var pacer = Pacer.new(200us)
+  for _ in 0..100 { pacer.adjust(is_late: pacer.lead < 55us) }
+  expect 54us <= pacer.lead < 62us
+  for _ in 0..100 { pacer.adjust(is_late: true) }
+  expect pacer.lead + pacer.grace == 200us
+  for _ in 0..200 { pacer.adjust(is_late: false) }
+  expect pacer.lead == 0s
+}
