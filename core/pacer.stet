@@ -13,6 +13,9 @@ import tasks
 // Reading the clock takes the batcher's lock. This many polls take a few microseconds.
 const polls_per_reading = 16
 
+// A real clock can also give the same time twice in a row.
+const max_unmoved_readings = 8
+
 pub type Pacer {
   // How much sooner a sleep is ended. It follows how late they've been, which keeps polling short.
   lead: Duration,
@@ -50,21 +53,21 @@ fn Pacer.sleep_almost_until(edit self, due: MonotonicTime, now: fn() -> Monotoni
   is_awake
 }
 
-// The lead settles where one sleep in eight ends late.
+// The lead settles where one sleep in four ends late.
 fn Pacer.adjust(edit self, is_late: Bool) {
-  @lead = if is_late { min(@lead + 7us, @max_lead) } else { max(@lead - 1us, 0s) }
+  @lead = if is_late { min(@lead + 3us, @max_lead) } else { max(@lead - 1us, 0s) }
 }
 
 // Returns false if the task was canceled. It stops early if the clock stands still, as in a test.
 fn poll_until(end: MonotonicTime, now: fn() -> MonotonicTime) -> Bool {
-  var time = now()
-  while time < end {
+  var time = now(), unmoved = 0
+  while time < end and unmoved < max_unmoved_readings {
     for _ in 0..polls_per_reading {
       if tasks.sleep(0s) is not :woke { return false }
     }
 
     before = replace(edit time, now())
-    if time == before { break }
+    unmoved = if time == before { unmoved + 1 } else { 0 }
   }
 
   true

@@ -32,7 +32,7 @@ test "the thread wakes ahead of a trip's end, unless it may not poll" {
 test "the lead follows how late sleeps are, within the limit on polling" {
   var pacer = Pacer.new(200us)
   for _ in 0..100 { pacer.adjust(is_late: pacer.lead < 55us) }
-  expect 54us <= pacer.lead < 62us
+  expect 54us <= pacer.lead < 58us
   for _ in 0..100 { pacer.adjust(is_late: true) }
   expect pacer.lead + pacer.grace == 200us
   for _ in 0..200 { pacer.adjust(is_late: false) }
