@@ -1,81 +1,107 @@
-// The requests that are waiting for a trip, by age and by position.
+// The requests that are waiting for a trip.
 //
 // Nothing is merged until a fetcher is ready to leave. So the busier the device is, the more each
 // trip takes along, and a request that's withdrawn leaves no batch to repair.
 
 must only panic explicitly
 
-import sorted { SortedMap }
+import ./index { Index }
 import ./merging { Policy }
-import ./spans { Position, Span }
+import ./spans { Span }
 
 // Names a request. A later request has a higher ticket.
 pub type Ticket = Size
 
 pub data Request { ticket: Ticket, span: Span }
 
-data Held { span: Span, due: MonotonicTime }
+// A request, and the time when it's due to leave.
+pub data Held { request: Request, due: MonotonicTime }
 
-pub type Backlog {
-  by_age: SortedMap<Ticket, Held> = SortedMap.new(),
-  by_start: SortedMap<(Int, Int), Request> = SortedMap.new(),
+// A short backlog is all in `queue`, oldest first. Many threads add to it with the lock held, and
+// a push writes far less shared memory than keeping it sorted would. A long one is all in `index`.
+pub type Backlog { queue: Deque<Held> = Deque(), index: Index = Index.new(), max_queued: Size }
 
-  // No waiting request is longer than this, which limits how far back a search has to look.
-  longest: Position = 0,
-}
+pub fn Backlog.new(max_queued: Size = 256) -> Backlog { Backlog { max_queued } }
 
-pub fn Backlog.new() -> Backlog { Backlog {} }
+fn Backlog.is_long(self) -> Bool { @index.size() > 0 }
 
-pub fn Backlog.is_empty(self) -> Bool { @by_age.is_empty() }
+pub fn Backlog.is_empty(self) -> Bool { @queue.is_empty() and not @is_long() }
 
 // Returns the request that has waited longest, and the time when it's due to leave.
 pub fn Backlog.oldest(self) -> (Request, MonotonicTime)? {
-  entry = try @by_age.first()
-  (Request { ticket: entry.key, span: entry.value.span }, entry.value.due)
+  held = try if @is_long() { @index.oldest() } else { @queue.first() }
+  (held.request, held.due)
 }
 
 pub fn Backlog.add(edit self, request: Request, due: MonotonicTime) {
-  @longest = if @is_empty() { request.span.size() } else { max(@longest, request.span.size()) }
-  _ = @by_age.put(request.ticket, Held { span: request.span, due })
-  _ = @by_start.put((request.span.start, request.ticket), request)
+  @queue.push_back(Held { request, due })
+  if @is_long() or @queue.size > @max_queued {
+    while @queue.pop_front() is some(held) { @index.add(held) }
+  }
 }
 
 // Returns false if the request wasn't here.
 pub fn Backlog.remove(edit self, ticket: Ticket) -> Bool {
-  held = @by_age.remove(ticket) else return false
-  _ = @by_start.remove((held.span.start, ticket))
-  true
+  if @is_long() { return @index.remove(ticket) }
+  for at in 0..@queue.size {
+    if @queue[at].request.ticket == ticket {
+      @queue.remove(at)
+      return true
+    }
+  }
+
+  false
 }
 
 // Grows a span, first down and then up, until no waiting request is worth adding to it.
 pub fn Backlog.batch_around(self, seed: Span, policy: Policy) -> Span {
-  var batch = seed
-  for entry in @by_start.iter().less_than((seed.start, 0)).descending() {
-    span = entry.value.span
+  if @is_long() { return @index.batch_around(seed, policy) }
+  var near = @queue.filter_map(held => {
+    span = held.request.span
+    may_fit = seed.hull(span).size() <= policy.max_batch_bytes
+    if may_fit and not seed.covers(span) { span } else { none }
+  })
 
-    // A short request that's too far away doesn't end the search, as a long one may start below it.
-    is_in_reach = policy.is_worth_reading(batch.start - span.start - @longest)
-    if not is_in_reach or batch.end - span.start > policy.max_batch_bytes { break }
-    if policy.merged(batch, span) is some(grown) { batch = grown }
+  near.sort_by(span => span.start)
+  var batch = seed
+  for span in reverse near {
+    if span.start < seed.start { batch = policy.merged(batch, span) else batch }
   }
 
-  for entry in @by_start.iter().at_least((seed.start, 0)) {
-    span = entry.value.span
-    is_in_reach = policy.is_worth_reading(span.start - batch.end)
-    if not is_in_reach or span.start - batch.start >= policy.max_batch_bytes { break }
-    if policy.merged(batch, span) is some(grown) { batch = grown }
+  for span in near {
+    if span.start >= seed.start { batch = policy.merged(batch, span) else batch }
   }
 
   batch
 }
 
-// Removes and returns the requests that lie wholly inside a span.
+// Removes and returns the requests that lie wholly inside a span, in order of their starts.
 pub fn Backlog.take_inside(edit self, batch: Span) -> List<Request> {
-  inside = @by_start.iter()
-    .at_least((batch.start, 0))
-    .less_than((batch.end, 0))
-    .filter_map((_, request) => if batch.covers(request.span) { request } else { none })
+  if @is_long() { return @take_from_index(batch) }
 
-  for request in inside { _ = @remove(request.ticket) }
+  // The oldest often travels alone, and then the others needn't move.
+  var inside = List<Request>()
+  while @queue.first() is some(held) and batch.covers(held.request.span) {
+    inside.push(held.request)
+    @queue.pop_front()
+  }
+
+  at_front = inside.size
+  for held in @queue {
+    if batch.covers(held.request.span) { inside.push(held.request) }
+  }
+
+  if inside.size > at_front { @queue.retain(held => not batch.covers(held.request.span)) }
+  inside.sort_by(request => request.span.start)
+  inside
+}
+
+// A backlog that has halved goes back to the queue.
+fn Backlog.take_from_index(edit self, batch: Span) -> List<Request> {
+  inside = @index.take_inside(batch)
+  if @index.size() <= @max_queued / 2 {
+    @queue = Deque.of(replace(edit @index, Index.new()).oldest_first())
+  }
+
   inside
 }

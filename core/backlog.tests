@@ -1,7 +1,8 @@
+import random
 import ./helpers { policy, span, wastes_nothing }
 
 fn backlog_of(wanted: [Span]) -> Backlog {
-  var backlog = Backlog.new()
+  var backlog = Backlog.new(max_queued: each(0, 4, 256))
   for ticket, each in wanted {
     backlog.add(Request { ticket, span: each }, MonotonicTime.distant_past())
   }
@@ -59,4 +60,32 @@ test "batches waste nothing, and leave out nothing that would pay" (
   }
 
   expect left.is_empty()
+}
+
+// With no room for a queue, a backlog is the plain index alone.
+test "a backlog gives the same answers however it's stored" (seed: u32, limit: u8) {
+  var backlog = Backlog.new(max_queued: each(1, 8, 256)), plain = Backlog.new(max_queued: 0)
+  var rng = random.new(seed)
+  for ticket in 0..200 {
+    match rng.below(8) {
+      0..=4 => {
+        start = rng.below(400)
+        request = Request { ticket, span: span(start, start + 1 + rng.below(40)) }
+        due = MonotonicTime.distant_past() + 1ms * ticket
+        backlog.add(request, due)
+        plain.add(request, due)
+      }
+      5 => {
+        leaver = max(ticket - rng.below(20), 0)
+        expect backlog.remove(leaver) == plain.remove(leaver)
+      }
+      else => if plain.oldest() is some((oldest, _)) {
+        batch = plain.batch_around(oldest.span, policy(limit))
+        expect backlog.batch_around(oldest.span, policy(limit)) == batch
+        expect backlog.take_inside(batch) == plain.take_inside(batch)
+      }
+    }
+
+    expect backlog.oldest() == plain.oldest() and backlog.is_empty() == plain.is_empty()
+  }
 }
