@@ -10,7 +10,8 @@ part state
 must only panic explicitly
 
 import tasks { EndWake, Notify, UnitId }
-import ./core/backlog { Ticket }
+import ./core/backlog { Request, Ticket }
+import ./core/haul { Haul, Part }
 import ./core/merging { Policy }
 import ./core/pacer { Pacer }
 import ./core/roster { Roster }
@@ -70,7 +71,7 @@ pub fn read<E: Copy + Owned>(batcher: port Batcher<E>, offset: Size, size: Size)
     fails ReadError<E> uses tasks {
   if size == 0 { return [] }
   match wait_for_answer(batcher, Span { start: offset, end: offset + size }) {
-    :bytes(batch, from) => cut_out(batch, from, size)
+    :bytes(part) => part.into_bytes(size)
     :failed(cause) => fail ReadError { offset, size, cause }
   }
 }
@@ -85,11 +86,6 @@ fn wait_for_answer<E: Copy + Owned>(batcher: port Batcher<E>, span: Span) -> Ans
     is_giving_up = wake.wait() is not :woke
     if batcher.collect(ticket, is_giving_up) is some(answer) { return answer }
   }
-}
-
-fn cut_out(take batch: Frozen<List<u8>>, from: Size, size: Size) -> List<u8> {
-  if from == 0 and size == batch.size { return batch.into_owned() }
-  copy batch.slice(from, from + size) else panic("a trip covers each of its riders")
 }
 
 // Acts as one fetcher, which makes one trip at a time by calling `fetch(offset, size)`. Returns
@@ -117,7 +113,7 @@ pub fn serve<E: Copy + Owned>(
         if helper is some(key) { key.wake_all() }
         outcome = tasks.cancel_when_with(
           edit pacer,
-          () => make_trip(errand.trip.span, fetch),
+          () => make_trip(batcher, errand.trip, fetch),
           (edit lent) => wait_until_unneeded(batcher, errand, edit lent),
         )
 
@@ -152,16 +148,21 @@ fn wait_until_unneeded<E: Copy + Owned>(
   _ = errand.called_off.wait_until(() => not batcher.is_needed(errand.trip.id))
 }
 
-fn make_trip<E: Copy + Owned>(span: Span, fetch: fn(Size, Size) -> List<u8> fails E) -> Outcome<E> {
-  offset = Size.of(span.start) else panic("a trip starts where a read does")
-  size = Size.of(span.size()) else panic("a trip is one read, or fits max_batch_bytes")
+fn make_trip<E: Copy + Owned>(
+  batcher: port Batcher<E>,
+  trip: Trip,
+  fetch: fn(Size, Size) -> List<u8> fails E,
+) -> Outcome<E> {
+  offset = Size.of(trip.span.start) else panic("a trip starts where a read does")
+  size = Size.of(trip.span.size()) else panic("a trip is one read, or fits max_batch_bytes")
   bytes = fetch(offset, size) catch error {
     return if tasks.is_canceled() { :interrupted } else { :failed(:device(error)) }
   }
 
   // A fetch that ignored its cancel may have returned a buffer that it never filled.
   if tasks.is_canceled() { return :interrupted }
-  if bytes.size == size { :bytes(Frozen.of(bytes)) } else { :failed(:wrong_size(bytes.size)) }
+  if bytes.size != size { return :failed(:wrong_size(bytes.size)) }
+  :bytes(Haul.new(trip.span, bytes, () => batcher.riders_on(trip.id)))
 }
 
 // Says that one owner is done. Once they all are, new reads are refused. Those that were accepted

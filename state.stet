@@ -2,15 +2,14 @@
 
 part of batcher
 
-// Callers share a trip's bytes, and each copies out its own part after it has left the lock.
-internal type Answer<E> = bytes(Frozen<List<u8>>, from: Size) | failed(Cause<E>)
+internal type Answer<E> = bytes(Part) | failed(Cause<E>)
 
 // A panic or a limit can stop a caller while it waits, as in a server's request. It then never
 // comes back to the batcher, so `on_stop` wakes a fetcher to clear up after it.
 type Caller<E> { unit: UnitId, on_stop: EndWake, wake: Notify, answer: Answer<E>? = none }
 
 // A trip's outcome is `interrupted` if its fetch was canceled, whatever the fetch then returned.
-internal type Outcome<E> = bytes(Frozen<List<u8>>) | failed(Cause<E>) | interrupted
+internal type Outcome<E> = bytes(Haul) | failed(Cause<E>) | interrupted
 
 // What the batcher keeps for a trip that's under way and still needed.
 type Fetcher { unit: UnitId, called_off: Notify }
@@ -133,15 +132,20 @@ fn Batcher.clear_up_after_stops(edit self) {
 
 internal fn Batcher.is_needed(self, id: TripId) -> Bool { @fetchers.has(id) }
 
+internal fn Batcher.riders_on(self, id: TripId) -> List<Request> { @schedule.riders_on(id) }
+
 // Answers a trip's callers, and returns the keys that wake them. If it leaves retries, the fetcher
 // that made it wakes another when it next asks for a job, or leaves.
 internal fn Batcher.finish(edit self, trip: Trip, outcome: Outcome<E>) -> List<Notify> {
   _ = @fetchers.swap_remove(trip.id)
   match outcome {
-    :bytes(bytes) => @schedule.deliver(trip.id).map(rider => {
-      from = Size.of(rider.span.start - trip.span.start) else panic("a trip covers its riders")
-      @answer(rider.ticket, :bytes(bytes, from))
-    })
+    :bytes(haul) => {
+      riders = @schedule.deliver(trip.id)
+      List.filled_by(
+        riders.size,
+        i => @answer(riders[i].ticket, :bytes(haul.part_for(i, riders[i]))),
+      )
+    }
     :failed(cause) => @fail_trip(trip.id, cause)
     :interrupted => {
       @schedule.give_back(trip.id)

@@ -66,6 +66,12 @@ pub fn Schedule.next_job(edit self, now: MonotonicTime) -> Job {
   :fetch(@depart(@backlog.batch_around(oldest.span, @policy), []))
 }
 
+// Returns the requests that `deliver` would, in the same order.
+pub fn Schedule.riders_on(self, id: TripId) -> List<Request> {
+  flight = @flights.first_where(each => each.trip.id == id) else return []
+  flight.requests()
+}
+
 // Ends a trip that brought its bytes, and returns the requests that it answers.
 pub fn Schedule.deliver(edit self, id: TripId) -> List<Request> {
   flight = @land(id) else return []
