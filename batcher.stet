@@ -11,7 +11,7 @@ must only panic explicitly
 
 import tasks { EndWake, Notify, UnitId }
 import ./core/backlog { Request, Ticket }
-import ./core/haul { Haul, Part }
+import ./core/haul { Haul, Loans, Part }
 import ./core/merging { Policy }
 import ./core/pacer { Pacer }
 import ./core/roster { Roster }
@@ -106,7 +106,7 @@ pub fn serve<E: Copy + Owned>(
   alarm = batcher.alarm_key()
   on_stop = alarm.wake_one_at_end()
   wake = Notify.new()
-  var pacer = Pacer.new(max_poll)
+  var pacer = Pacer.new(max_poll), loans = Loans.new()
   while tasks.may_wait() {
     match batcher.next_job(wake) {
       :fetch(errand, helper) => {
@@ -118,6 +118,7 @@ pub fn serve<E: Copy + Owned>(
         )
 
         for caller in batcher.finish(errand.trip, outcome) { caller.wake_all() }
+        if outcome is :bytes(haul) { loans.add(haul) }
       }
       :sleep(due) => tasks.cancel_on_wake(alarm, () => {
         tasks.cancel_on_wake(wake, () => pacer.wait_until(due, () => batcher.now()))

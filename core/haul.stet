@@ -55,3 +55,18 @@ fn Haul.cut(self, span: Span) -> Frozen<List<u8>> {
   bytes = @whole.slice(span.start - @trip.start, span.end - @trip.start)
   Frozen.of(copy bytes else panic("a trip covers its riders"))
 }
+
+// The small buffers that a fetcher handed out last. While it holds one, the caller makes a copy in
+// its own memory, so small blocks don't pile up in the callers' threads either.
+pub type Loans { buffers: Deque<Frozen<List<u8>>> = Deque() }
+
+// That's enough for callers to have woken, as a rule. One that's later just keeps the buffer.
+const max_loans = 64
+
+pub fn Loans.new() -> Loans { Loans {} }
+
+pub fn Loans.add(edit self, haul: Haul) {
+  if haul.whole.size <= small { @buffers.push_back(haul.whole) }
+  for piece in haul.pieces.last_items(max_loans) { @buffers.push_back(piece.bytes) }
+  while @buffers.size > max_loans { @buffers.pop_front() }
+}

@@ -39,3 +39,12 @@ test "riders share the buffer if one is large, or if copies would take more memo
   expect buffer_sizes(List.filled_by(5, i => rider(i, i, small)), late)
     .all(size => size == 4 * small)
 }
+
+test "a fetcher holds on to a limited number of buffers, and only small ones" {
+  var loans = Loans.new()
+  loans.add(Haul.new(trip, contents, () => [rider(0, 0, 4 * small)]))
+  expect loans.buffers.is_empty()
+  loans.add(Haul.new(trip, contents, () => List.filled_by(100, i => rider(i, i, 1))))
+  loans.add(Haul.new(span(0, 2), [7, 8], () => []))
+  expect loans.buffers.size == max_loans and loans.buffers[max_loans - 1].value == [7, 8]
+}
