@@ -7,6 +7,7 @@ import ./backlog { Backlog, Request, Ticket }
 import ./merging { Policy }
 import ./spans { Span }
 import ./splitting
+import ./suspects { Suspects }
 
 pub type TripId = Size
 
@@ -31,6 +32,7 @@ pub type Schedule {
 
   // The requests in `retries` that are still wanted. The others are dropped when their turn comes.
   retrying: Set<Ticket> = Set(),
+  suspects: Suspects = Suspects.new(),
   next_ticket: Ticket = 0,
   next_trip: TripId = 0,
 }
@@ -81,7 +83,9 @@ pub fn Schedule.deliver(edit self, id: TripId) -> List<Request> {
 // Ends a trip that failed, and returns the requests that its error concerns. The rest are retried.
 pub fn Schedule.report_failure(edit self, id: TripId) -> List<Request> {
   flight = @land(id) else return []
-  splitting.Split { at_fault, lower, upper } = splitting.split(flight.trip.span, flight.requests())
+  span = flight.trip.span
+  suspect = @suspects.narrow(span)
+  splitting.Split { at_fault, lower, upper } = splitting.split(span, flight.requests(), suspect)
   @retry(lower)
   @retry(upper)
   at_fault

@@ -79,6 +79,28 @@ test "one bad range among 64 is found in two trips for each halving" {
   expect outcome == Outcome { trips: 1 + 2 * 6, failed: [bad], served: 63 }
 }
 
+// Asks for 64 neighboring ranges, and makes every trip.
+fn Schedule.read_a_row(edit self, bad: Span) -> Outcome {
+  for i in 0..64 { _ = @submit(span(i * 10, i * 10 + 8), at(0)) }
+  @drain(bad)
+}
+
+test "a bad range that was found before is isolated in two splits" {
+  var schedule = schedule_of([])
+  bad = each(0..64)
+  _ = schedule.read_a_row(span(bad * 10 + 3, bad * 10 + 4))
+  outcome = schedule.read_a_row(span(bad * 10 + 3, bad * 10 + 4))
+  expect outcome.trips <= 1 + 2 * 2 and outcome.failed == [64 + bad] and outcome.served == 63
+}
+
+test "a bad range that has healed fails nobody, and hardly slows the search for another" {
+  var schedule = schedule_of([])
+  _ = schedule.read_a_row(span(203, 204))
+  bad = each(0..64)
+  outcome = schedule.read_a_row(span(bad * 10 + 3, bad * 10 + 4))
+  expect outcome.trips <= 1 + 2 * 7 and outcome.failed == [64 + bad] and outcome.served == 63
+}
+
 test "a bad byte in a gap fails nobody" {
   var schedule = schedule_of([span(0, 5), span(10, 15)])
   expect schedule.drain(span(7, 8)) == Outcome { trips: 3, served: 2 }

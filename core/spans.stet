@@ -23,3 +23,9 @@ pub fn Span.hull(self, other: Span) -> Span {
 
 // Returns the number of bytes between the two, which is 0 if they touch or overlap.
 pub fn Span.gap_to(self, other: Span) -> Int { max(max(other.start - @end, @start - other.end), 0) }
+
+// Returns the bytes that are in both, if there are any.
+pub fn Span.overlap(self, other: Span) -> Span? {
+  (start, end) = (max(@start, other.start), min(@end, other.end))
+  if start < end { Span { start, end } } else { none }
+}

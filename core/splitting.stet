@@ -12,7 +12,8 @@ type Side = at_fault | lower | upper
 
 // Divides the riders of a failed trip. A device doesn't say which byte was bad, so only a request
 // for the trip's exact range is at fault. The others are tried again, in two halves.
-pub fn split(trip: Span, riders: [Request]) -> Split {
+// They're parted at `suspect`, if there is one and it has riders on both sides.
+pub fn split(trip: Span, riders: [Request], suspect: Span?) -> Split {
   claim result.at_fault == riders.filter(rider => rider.span == trip)
 
   // The harm to rule out: a rider who's forgotten, or a half that repeats the trip forever.
@@ -23,12 +24,23 @@ pub fn split(trip: Span, riders: [Request]) -> Split {
   claim every rider in result.lower { riders.has(rider) and rider.span.end != trip.end }
   claim every rider in result.upper { riders.has(rider) and rider.span.start != trip.start }
 
-  pivot = middle_start(riders) else trip.start
+  pivot = choose_pivot(riders, suspect) else trip.start
   Split {
     at_fault: riders.filter(rider => side(trip, pivot, rider.span) is :at_fault),
     lower: riders.filter(rider => side(trip, pivot, rider.span) is :lower),
     upper: riders.filter(rider => side(trip, pivot, rider.span) is :upper),
   }
+}
+
+// A rider that covers the suspect is left at the top of the lower half. When that fails too, the
+// suspect's start parts it from the rest.
+fn choose_pivot(riders: [Request], suspect: Span?) -> Int? {
+  span = suspect else return middle_start(riders)
+  for at in [span.start + span.size() / 2, span.start] {
+    if 0 < riders.count(rider => rider.span.start < at) < riders.size { return at }
+  }
+
+  middle_start(riders)
 }
 
 // Repeats are counted once, so that a popular range doesn't make the halves lopsided.
