@@ -16,6 +16,11 @@ const polls_per_reading = 16
 // A real clock can also give the same time twice in a row.
 const max_unmoved_readings = 8
 
+// A thread that has lost this much time is short of a processor, and polling would only keep other
+// threads from theirs. So it just sleeps through its next trips.
+const max_lost_time = 2ms
+const trips_per_break = 512
+
 pub type Pacer {
   // How much sooner a sleep is ended. It follows how late they've been, which keeps polling short.
   lead: Duration,
@@ -23,6 +28,10 @@ pub type Pacer {
 
   // How long to go on polling for a trip that's overdue.
   grace: Duration,
+
+  // How far recent polls have overrun their grace, less what the others left of theirs.
+  lost_time: Duration = 0s,
+  trips_to_skip: Int = 0,
 }
 
 // Returns a pacer that polls for at most `max_poll` in each wait.
@@ -40,7 +49,15 @@ pub fn Pacer.wait_until(edit self, due: MonotonicTime, now: fn() -> MonotonicTim
 
 // Has the thread awake from `due` until a little after, for the sake of another of its tasks.
 pub fn Pacer.be_awake_at(edit self, due: MonotonicTime, now: fn() -> MonotonicTime) {
-  if @grace > 0s and @sleep_almost_until(due, now) { _ = poll_until(due + @grace, now) }
+  if @grace <= 0s { return }
+  if @trips_to_skip > 0 {
+    @trips_to_skip -= 1
+    return
+  }
+
+  if @sleep_almost_until(due, now) { _ = poll_until(due + @grace, now) }
+  @lost_time = max(@lost_time + max(now() - due, 0s) - @grace, 0s)
+  if @lost_time >= max_lost_time { (@lost_time, @trips_to_skip) = (0s, trips_per_break) }
 }
 
 // Returns false if the task was canceled.

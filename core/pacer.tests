@@ -38,3 +38,19 @@ test "the lead follows how late sleeps are, within the limit on polling" {
   for _ in 0..200 { pacer.adjust(is_late: false) }
   expect pacer.lead == 0s
 }
+
+// Returns how long the pacer took over a trip that's due back after `time`.
+fn Pacer.follow_trip(edit self, time: Duration) -> Duration {
+  time_of(start => @be_awake_at(start + time, now))
+}
+
+test "a thread that keeps running late takes a break from polling" {
+  var pacer = Pacer.new(5ms)
+  _ = pacer.follow_trip(-2ms)
+  expect pacer.follow_trip(10ms) > 0s
+  _ = pacer.follow_trip(-2ms)
+  expect pacer.trips_to_skip == 0
+  _ = pacer.follow_trip(-2ms)
+  for _ in 0..trips_per_break { expect pacer.follow_trip(10ms) == 0s }
+  expect pacer.follow_trip(10ms) > 0s
+}
