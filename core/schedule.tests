@@ -85,12 +85,21 @@ fn Schedule.read_a_row(edit self, bad: Span) -> Outcome {
   @drain(bad)
 }
 
-test "a bad range that was found before is isolated in two splits" {
+test "a bad range that was found before is isolated in two splits, or by halving near an end" {
   var schedule = schedule_of([])
   bad = each(0..64)
   _ = schedule.read_a_row(span(bad * 10 + 3, bad * 10 + 4))
   outcome = schedule.read_a_row(span(bad * 10 + 3, bad * 10 + 4))
-  expect outcome.trips <= 1 + 2 * 2 and outcome.failed == [64 + bad] and outcome.served == 63
+  splits = if 16 <= bad < 48 { 2 } else { 6 }
+  expect outcome.trips <= 1 + 2 * splits and outcome.failed == [64 + bad] and outcome.served == 63
+}
+
+test "a suspect near a trip's end doesn't leave nearly all of its riders together" {
+  var schedule = schedule_of([])
+  _ = schedule.read_a_row(span(43, 44))
+  for i in 0..64 { _ = schedule.submit(span(i * 10, i * 10 + 8), at(0)) }
+  expect schedule.report_failure(schedule.start().id).is_empty()
+  expect [schedule.start().span, schedule.start().span] == [span(0, 318), span(320, 638)]
 }
 
 test "a bad range that has healed fails nobody, and hardly slows the search for another" {

@@ -12,7 +12,7 @@ type Side = at_fault | lower | upper
 
 // Divides the riders of a failed trip. A device doesn't say which byte was bad, so only a request
 // for the trip's exact range is at fault. The others are tried again, in two halves.
-// They're parted at `suspect`, if there is one and it has riders on both sides.
+// They're parted at `suspect`, if there is one and it has enough riders on both sides.
 pub fn split(trip: Span, riders: [Request], suspect: Span?) -> Split {
   claim result.at_fault == riders.filter(rider => rider.span == trip)
 
@@ -36,11 +36,18 @@ pub fn split(trip: Span, riders: [Request], suspect: Span?) -> Split {
 // suspect's start parts it from the rest.
 fn choose_pivot(riders: [Request], suspect: Span?) -> Int? {
   span = suspect else return middle_start(riders)
-  for at in [span.start + span.size() / 2, span.start] {
-    if 0 < riders.count(rider => rider.span.start < at) < riders.size { return at }
-  }
+  center = span.start + span.size() / 2
+  fewer = smaller_side(riders, center)
+  if fewer == 0 and smaller_side(riders, span.start) > 0 { return span.start }
 
-  middle_start(riders)
+  // If nearly all went one way, they'd come back together and ride over the bad byte again.
+  if fewer >= max(riders.size / 4, 1) { center } else { middle_start(riders) }
+}
+
+// Counts the riders on whichever side of `at` has fewer.
+fn smaller_side(riders: [Request], at: Int) -> Int {
+  below = riders.count(rider => rider.span.start < at)
+  min(below, riders.size - below)
 }
 
 // Repeats are counted once, so that a popular range doesn't make the halves lopsided.
