@@ -6,6 +6,10 @@
   way to say that a range was written?
 - SPEC.md gives no figures for "few" trips or a "short" delay. The benchmark compares both with
   each thread making its own trips to the same device.
+- May a read skip its hold when no other thread has been reading? That would save a lone thread
+  200 µs a read. For now, every read that finds a fetcher free is held.
+- May a fuller batch leave before an older read? In a simulation that sped up a hot region by about
+  5%, but slowed its slowest reads by a third. For now, the oldest goes first.
 
 ## Rules that must always hold
 1. I get exactly the bytes that I asked for, or an error.
@@ -21,3 +25,7 @@
 - An empty read succeeds at any offset, with no trip, even after `close`.
 - If a fetcher is canceled, its trip is made again by another. While no fetcher is running, reads
   wait until one starts or they give up.
+- The last 16 places where trips failed are remembered, and a failed batch is split at one if it can
+  be. That changes only how many trips it takes, so a range that has healed reads as usual.
+- Each fetcher keeps up to 64 of the small buffers that it handed out, at most 1 MiB, until it
+  returns.

@@ -49,7 +49,7 @@ fn main() {
 |-|-|
 | `new<E>(options, owners = 1)` | Makes a batcher. |
 | `read(Reads, offset, size)` | Waits for the bytes, or fails with a `ReadError`, which has the range and a `cause`. To give up, wrap it in `tasks.limit_waits`, or cancel its task. |
-| `serve(Reads, fetch)` | Acts as one fetcher. Run as many as the device can work for at once. If `fetch` blocks, give each its own thread. |
+| `serve(Reads, fetch, max_poll = 200us)` | Acts as one fetcher. Run as many as the device can work for at once. If `fetch` blocks, give each its own thread. |
 | `Reads.close()` | Once each owner has called it, new reads are refused, and the fetchers finish the rest and return. |
 
 | Option | Meaning |
@@ -62,6 +62,10 @@ The bytes mustn't change while they're being read, as a latecomer shares a fetch
 its call. Nothing is cached, and a range that fails by itself isn't tried again. If your device can
 hang, have `fetch` fail after a time, so that the batch is split.
 
+A sleeping thread wakes 50 to 100 µs late, so a fetcher polls for up to `max_poll` as each hold or
+trip is due to end. It leaves off polling for trips while processors are short. Pass `max_poll: 0s`
+to spend no processor time on that. A `fetch` that blocks its thread gets no polling for its trips.
+
 demo/main.stet shows a bad sector being isolated. Build it with
 `stet build demo/main.stet -o tmp/demo`, and run `tmp/demo`.
 
@@ -72,15 +76,27 @@ make 100 reads of 4 KiB each, on a machine with four cores. Each cell is direct 
 
 | Reads | Trips | Median | 99th percentile |
 |-|-|-|-|
-| A shared scan | 6,400 → 552 | 32 → 5.0 ms | 34 → 9.2 ms |
-| Random, in 1 MiB | 6,400 → 270 | 32 → 7.5 ms | 35 → 10 ms |
-| The same, with a bad byte | 6,400 → 840 | 32 → 6.4 ms | 34 → 25 ms |
-| Random, in 16 MiB | 6,400 → 1,104 | 32 → 13 ms | 35 → 26 ms |
-| Too scattered to merge | 6,400 → 6,400 | 32 → 34 ms | 35 → 41 ms |
-| One thread alone, 500 reads | 500 → 500 | 2.1 → 2.5 ms | 4.1 → 4.9 ms |
+| A shared scan | 6,400 → 470 | 32 → 3.8 ms | 32 → 5.6 ms |
+| Random, in 1 MiB | 6,400 → 250 | 32 → 7.4 ms | 32 → 8.4 ms |
+| The same, with a bad byte | 6,400 → 740 | 32 → 5.5 ms | 32 → 21 ms |
+| Random, in 16 MiB | 6,400 → 1,100 | 32 → 13 ms | 32 → 25 ms |
+| Too scattered to merge | 6,400 → 6,400 | 32 → 33 ms | 32 → 33 ms |
+| One thread alone, 500 reads | 500 → 500 | 2.1 → 2.3 ms | 2.1 → 2.4 ms |
 
-With a device that takes no time, and nothing to merge, the batcher itself handles about 90,000
+With a device that takes no time, and nothing to merge, the batcher itself handles about 100,000
 reads a second from 64 threads. If the whole device is down, n different ranges cost up to 2n trips.
+
+bench/ticket.stet, built the same way, times a longer load. It takes 16.6 s, with 11 s of processor
+time and 24 MB of memory. The scans vary by a fifth from run to run.
+
+| Phase | 2 ms a trip, 200 reads a thread | 100 µs a trip, 1,000 reads a thread |
+|-|-|-|
+| A shared scan | 0.85 s | 0.72 s |
+| Random, in 16 MiB with a bad byte | 2.77 s | 1.18 s |
+| Too scattered to merge | 6.58 s | 1.89 s |
+| One thread alone, 1,000 reads | 2.30 s | 0.35 s |
+
+Scattered reads, and one thread's, are within 3% of what the slower device and the hold allow.
 
 ## What's proved, and what's tested
 Two decisions are proved, for every input:
@@ -92,6 +108,7 @@ Two decisions are proved, for every input:
 
 The code that finds the reads for those decisions, and acts on them, is only tested. So is all the
 rest: that each caller gets its own bytes, latecomers, giving up, fairness, the limit on trips at
-once, and that no wake is lost. The tests compare the schedule with a plain model, simulate many
+once, where a failed trip is split, the timing of holds, and that no wake is lost. The tests compare
+the schedule with a plain model, compare the two ways that waiting reads are stored, simulate many
 orders of threads, and run 16,000 reads at once on real threads. The size of each fetch's result is
 checked at run time.
