@@ -96,7 +96,7 @@ time and 24 MB of memory. The scans vary by a fifth from run to run.
 | Too scattered to merge | 6.58 s | 1.89 s |
 | One thread alone, 1,000 reads | 2.30 s | 0.35 s |
 
-Scattered reads, and one thread's, are within 3% of what the slower device and the hold allow.
+Scattered reads, and one thread's, are within 4% of what the slower device and the hold allow.
 
 ## What's proved, and what's tested
 Two decisions are proved, for every input:
