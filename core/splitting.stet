@@ -16,6 +16,11 @@ type Side = at_fault | lower | upper
 pub fn split(trip: Span, riders: [Request], suspect: Span?) -> Split {
   claim result.at_fault == riders.filter(rider => rider.span == trip)
 
+  // Each rider goes to just one place, so nobody is in both halves, or blamed and also retried.
+  claim is_permutation(result.at_fault + result.lower + result.upper, riders)
+  claim every rider in result.lower { not result.upper.has(rider) and rider.span != trip }
+  claim every rider in result.upper { rider.span != trip }
+
   // The harm to rule out: a rider who's forgotten, or a half that repeats the trip forever.
   claim every rider in riders {
     result.at_fault.has(rider) or result.lower.has(rider) or result.upper.has(rider)
