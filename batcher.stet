@@ -71,7 +71,7 @@ pub fn read<E: Copy + Owned>(batcher: port Batcher<E>, offset: Size, size: Size)
     fails ReadError<E> uses tasks {
   if size == 0 { return [] }
   match wait_for_answer(batcher, Span { start: offset, end: offset + size }) {
-    :bytes(part) => part.into_bytes(size)
+    :bytes(part) => part.into_bytes()
     :failed(cause) => fail ReadError { offset, size, cause }
   }
 }

@@ -22,7 +22,8 @@ test "a caller that's woken too early goes on waiting, and one that gives up lat
   expect batcher.collect(ticket, is_giving_up: false) is none
   trip = batcher.start()
   expect batcher.finish(trip, :bytes(Haul.new(trip.span, [7, 8], () => []))).size == 1
-  expect batcher.collect(ticket, is_giving_up: true) is some(:bytes(Part { from: 0, .. }))
+  expect batcher.collect(ticket, is_giving_up: true) is some(:bytes(part))
+    and part.into_bytes() == [7, 8]
 }
 
 test "nothing is kept for callers who have left, at whatever stage" {

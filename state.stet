@@ -143,7 +143,7 @@ internal fn Batcher.finish(edit self, trip: Trip, outcome: Outcome<E>) -> List<N
       riders = @schedule.deliver(trip.id)
       List.filled_by(
         riders.size,
-        i => @answer(riders[i].ticket, :bytes(haul.part_for(i, riders[i]))),
+        i => @answer(riders[i].ticket, :bytes(haul.part_for(i, riders[i].span))),
       )
     }
     :failed(cause) => @fail_trip(trip.id, cause)

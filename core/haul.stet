@@ -6,33 +6,53 @@
 
 must only panic explicitly
 
-import ./backlog { Request, Ticket }
+import ./backlog { Request }
 import ./spans { Span }
 
 // Copying this much takes less time than waking the caller does.
 const small = 16 << 10
 
-// A caller's bytes begin at `from` in `buffer`.
-pub data Part { buffer: Frozen<List<u8>>, from: Size }
+// A caller's bytes are the `size` that begin at `from` in `buffer`.
+pub type Part { pub readonly buffer: Frozen<List<u8>>, from: Size, size: Size }
+  where from + size <= buffer.size
 
-pub fn Part.into_bytes(take self, size: Size) -> List<u8> {
-  if @from == 0 and size == @buffer.size { return @buffer.into_owned() }
-  copy @buffer.slice(@from, @from + size) else panic("a trip covers each of its riders")
+pub spec fn Part.bytes(self) -> [u8] { @buffer[@from..@from + @size] }
+
+pub fn Part.into_bytes(take self) -> List<u8> {
+  claim result == (old self).bytes()
+
+  if @size == @buffer.size { return @buffer.into_owned() }
+  copy @buffer[@from..@from + @size]
 }
 
-data Piece { ticket: Ticket, bytes: Frozen<List<u8>> }
+data Piece { span: Span, bytes: Frozen<List<u8>> }
 
-pub type Haul { trip: Span, whole: Frozen<List<u8>>, pieces: List<Piece> = [] }
+pub type Haul {
+  pub readonly trip: Span,
+  pub readonly whole: Frozen<List<u8>>,
+  pieces: List<Piece> = [],
+} where whole.size == trip.end - trip.start
+  claim every piece in @pieces { @has_bytes(piece.span, piece.bytes.value) }
+
+// Whether the trip covered `span`, and these are the bytes that it brought back for that range.
+pub spec fn Haul.has_bytes(self, span: Span, bytes: [u8]) -> Bool {
+  @trip.start <= span.start
+    and span.end <= @trip.end
+    and bytes == @whole[span.start - @trip.start..span.end - @trip.start]
+}
 
 // Cuts out the riders' pieces ahead of time, since that needs no lock. It cuts none if they'd be
 // slow to copy, or would take more memory than the buffer does.
 pub fn Haul.new(trip: Span, take bytes: List<u8>, find_riders: fn() -> List<Request>) -> Haul {
+  require bytes.size == trip.size()
+  claim result.trip == trip and result.whole.value == old bytes
+
   var haul = Haul { trip, whole: Frozen.of(bytes) }
   if trip.size() <= small { return haul }
   riders = find_riders()
   if riders.all(rider => rider.span.size() <= small)
       and riders.sum(rider => i128(rider.span.size())) <= trip.size() {
-    haul.pieces = riders.map(rider => Piece { ticket: rider.ticket, bytes: haul.cut(rider.span) })
+    haul.pieces = riders.map(rider => Piece { span: rider.span, bytes: haul.cut(rider.span) })
   }
 
   haul
@@ -40,18 +60,24 @@ pub fn Haul.new(trip: Span, take bytes: List<u8>, find_riders: fn() -> List<Requ
 
 // Returns the part for the rider at `place` in the trip's list. That may have changed since the
 // pieces were cut, if a rider joined or left.
-pub fn Haul.part_for(self, place: Int, rider: Request) -> Part {
-  if @pieces.get(place) is some(piece) and piece.ticket == rider.ticket {
-    Part { buffer: piece.bytes, from: 0 }
-  } else if not @pieces.is_empty() and rider.span.size() <= small {
-    Part { buffer: @cut(rider.span), from: 0 }
+pub fn Haul.part_for(self, place: Int, span: Span) -> Part {
+  // By any of the three routes, the bytes are those of the rider's own range.
+  claim @has_bytes(span, result.bytes())
+
+  if not @trip.covers(span) { panic("a trip covers its riders") }
+  size = span.size()
+  if @pieces.get(place) is some(piece) and piece.span == span {
+    Part { buffer: piece.bytes, from: 0, size }
+  } else if not @pieces.is_empty() and size <= small {
+    Part { buffer: @cut(span), from: 0, size }
   } else {
-    from = Size.of(rider.span.start - @trip.start) else panic("a trip covers its riders")
-    Part { buffer: @whole, from }
+    Part { buffer: @whole, from: span.start - @trip.start, size }
   }
 }
 
 fn Haul.cut(self, span: Span) -> Frozen<List<u8>> {
+  claim @has_bytes(span, result.value)
+
   bytes = @whole.slice(span.start - @trip.start, span.end - @trip.start)
   Frozen.of(copy bytes else panic("a trip covers its riders"))
 }

@@ -1,4 +1,5 @@
 import random
+import ./backlog { Ticket }
 import ./helpers { span }
 
 const trip = span(1000, 1000 + 4 * small)
@@ -19,14 +20,14 @@ test "each rider gets its own bytes, whoever joins or leaves after the cutting" 
   if rng.below(2) == 0 { _ = riders.swap_remove(rng.below(8)) }
   for place, each in riders {
     plain = copy contents[each.span.start - trip.start..each.span.end - trip.start]
-    expect haul.part_for(place, each).into_bytes(plain.size) == plain
+    expect haul.part_for(place, each.span).into_bytes() == plain
   }
 }
 
 fn buffer_sizes(early: List<Request>, late: Request) -> List<Int> {
   haul = Haul.new(trip, contents, () => early)
   riders = early + [late]
-  List.filled_by(riders.size, i => haul.part_for(i, riders[i]).buffer.size)
+  List.filled_by(riders.size, i => haul.part_for(i, riders[i].span).buffer.size)
 }
 
 test "small reads don't hold on to the trip's buffer, even if they joined late" {

@@ -10,12 +10,16 @@ const bad_byte = 37
 with Device = FakeDevice { bad: [bad_byte] }
 
 // Runs the callers and two fetchers, each on a core of its own.
-fn run(callers: Size, caller: concurrent fn(Int)) {
+fn run(
+  callers: Size,
+  fetch: concurrent fn(Size, Size) -> List<u8> fails BadByte,
+  caller: concurrent fn(Int),
+) {
   cores.each(callers + 2, thread => if thread < callers {
     caller(thread)
     Reads.close()
   } else {
-    batcher.serve(Reads, rig.fetch)
+    batcher.serve(Reads, fetch)
   })
 }
 
@@ -38,7 +42,7 @@ fn call_and_check(caller: Caller) {
 
 fn race(callers: [Caller]) {
   with Reads = batcher.new<BadByte>(rig.options, owners: callers.size) {
-    simulate(only: [], () => run(callers.size, i => call_and_check(callers[i])))
+    simulate(only: [], () => run(callers.size, rig.fetch, i => call_and_check(callers[i])))
   }
 
   expect Device.peak() <= 2
@@ -58,12 +62,37 @@ test "a caller that gives up around the time a trip leaves, fails or lands harms
 
 test "a read that races with close is answered or refused"
     with Reads = batcher.new<BadByte>(rig.options) {
-  simulate(only: [], () => run(3, i => if i > 0 {
+  simulate(only: [], () => run(3, rig.fetch, i => if i > 0 {
     expect rig.read(5 * i, 5) is :exact | :failed(:closed)
   }))
 }
 
 test "a deadline around the threads ends the callers and the fetchers"
     with Reads = batcher.new<BadByte>(rig.options, owners: 2) {
-  tasks.limit_waits(5ms, () => run(2, i => { expect rig.read(100 * i, 5) == :failed(:gave_up) }))
+  tasks.limit_waits(5ms, () => run(2, rig.fetch, i => {
+    expect rig.read(100 * i, 5) == :failed(:gave_up)
+  }))
+}
+
+fn fetch_anywhere(offset: Size, size: Size) -> List<u8> fails BadByte {
+  _ = tasks.sleep(10ms)
+  rig.contents(offset, size)
+}
+
+// Only a trip of more than 16 KiB has pieces cut from it, and only if each read is 16 KiB or less.
+test "callers who join or leave as a large trip lands change nobody's bytes" {
+  asks = [
+    Ask { offset: 3, size: 20, patience: 12ms },
+    Ask { offset: 25, size: each(9000, 17_000) },
+    Ask { offset: 9027, size: 9000 },
+    Ask { offset: 18_029, size: 20 },
+    Ask { offset: 700, size: 20, at: 12ms },
+  ]
+
+  with Reads = batcher.new<BadByte>(rig.options, owners: asks.size) {
+    simulate(only: [], () => run(asks.size, fetch_anywhere, i => {
+      got = rig.call(asks[i]).got
+      expect got is :exact or (i == 0 and got is :failed(:gave_up))
+    }))
+  }
 }
