@@ -10,7 +10,14 @@ pub data Span { start: Position, end: Position } where start < end
 
 pub fn Span.size(self) -> Int { @end - @start }
 
-pub fn Span.covers(self, other: Span) -> Bool { @start <= other.start and other.end <= @end }
+pub fn Span.covers(self, other: Span) -> Bool {
+  // Many other claims rest on this, so it has one in terms of bytes.
+  claim result == (@has(other.start) and @has(other.end - 1))
+
+  @start <= other.start and other.end <= @end
+}
+
+spec fn Span.has(self, byte: Int) -> Bool { @start <= byte < @end }
 
 // Returns the smallest span that covers both.
 pub fn Span.hull(self, other: Span) -> Span {

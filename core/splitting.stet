@@ -3,6 +3,7 @@
 must only panic explicitly
 
 import ./backlog { Request }
+import ./gaps
 import ./merging { Policy }
 import ./spans { Span }
 
@@ -73,16 +74,42 @@ fn side(trip: Span, pivot: Int, rider: Span) -> Side {
 
 pub data Batch { span: Span, requests: List<Request> }
 
+pub spec fn Batch.is_planned_by(self, policy: Policy) -> Bool {
+  gaps.justifies(policy, @span, @requests)
+    and every request in @requests { @span.covers(request.span) }
+}
+
 // Plans trips for one half. It may need several, if what bridged a gap went to the other half.
 pub fn regroup(take requests: List<Request>, policy: Policy) -> List<Batch> {
+  claim every batch in result { batch.is_planned_by(policy) }
+  claim every batch in result {
+    every request in batch.requests { (old requests).has(request) }
+  }
+
+  claim every request in old requests {
+    any batch in result { batch.requests.has(request) }
+  }
+
   requests.sort_by(request => (request.span.start, -request.span.end))
   var batches = List<Batch>()
-  for request in requests {
+  for at, request in requests {
+    invariant every batch in batches { batch.is_planned_by(policy) }
+    invariant every batch in batches {
+      every each in batch.requests { requests.has(each) }
+    }
+
+    invariant every each in requests[..at] {
+      any batch in batches { batch.requests.has(each) }
+    }
+
     if edit batches.last() is some(batch)
         and policy.merged(batch.span, request.span) is some(span) {
+      proof gaps.holds_for_riders(policy, batch.span, batch.requests, batch.requests + [request])
+      proof gaps.holds_after_merge(policy, batch.span, request.span, batch.requests + [request])
       batch.span = span
       batch.requests.push(request)
     } else {
+      proof gaps.holds_alone(policy, request, [request])
       batches.push(Batch { span: request.span, requests: [request] })
     }
   }
