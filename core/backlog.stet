@@ -5,6 +5,7 @@
 
 must only panic explicitly
 
+import ./gaps
 import ./index { Index }
 import ./merging { Policy }
 import ./spans { Span }
@@ -17,31 +18,95 @@ pub data Request { ticket: Ticket, span: Span }
 // A request, and the time when it's due to leave.
 pub data Held { request: Request, due: MonotonicTime }
 
+pub spec fn is_oldest_first(items: [Held]) -> Bool {
+  every j in 0..items.size {
+    every i in 0..j { items[i].request.ticket < items[j].request.ticket }
+  }
+}
+
 // A short backlog is all in `queue`, oldest first. Many threads add to it with the lock held, and
 // a push writes far less shared memory than keeping it sorted would. A long one is all in `index`.
 pub type Backlog { queue: Deque<Held> = Deque(), index: Index = Index.new(), max_queued: Size }
+  claim @queue.is_empty() or @index.size() == 0
+  claim is_oldest_first(@queue.items())
 
-pub fn Backlog.new(max_queued: Size = 256) -> Backlog { Backlog { max_queued } }
+// Returns the range of the request with this ticket, if it's here. The claims below describe a
+// backlog by this alone, so they say the same however it's stored.
+pub spec fn Backlog.span_of(self, ticket: Ticket) -> Span? {
+  span_in(@queue.items(), ticket) else @index.span_of(ticket)
+}
+
+spec fn span_in(queue: [Held], ticket: Ticket) -> Span? {
+  queue.first_where(held => held.request.ticket == ticket)?.request.span
+}
+
+pub spec fn Backlog.requests(self) -> [Request] {
+  claim every request: Request {
+    result.has(request) == (@span_of(request.ticket) == request.span)
+  }
+
+  if @is_long() { @index.requests() } else { @queue.items().map(held => held.request) }
+}
+
+pub fn Backlog.new(max_queued: Size = 256) -> Backlog {
+  claim every ticket: Ticket { result.span_of(ticket) is none }
+
+  Backlog { max_queued }
+}
 
 fn Backlog.is_long(self) -> Bool { @index.size() > 0 }
 
-pub fn Backlog.is_empty(self) -> Bool { @queue.is_empty() and not @is_long() }
+pub fn Backlog.is_empty(self) -> Bool {
+  claim result == every ticket: Ticket { @span_of(ticket) is none }
+
+  prove if @oldest() is some((request, _)) { @span_of(request.ticket) is not none }
+  @queue.is_empty() and not @is_long()
+}
 
 // Returns the request that has waited longest, and the time when it's due to leave.
 pub fn Backlog.oldest(self) -> (Request, MonotonicTime)? {
+  claim if result is some((request, _)) { @span_of(request.ticket) == request.span }
+  claim every ticket: Ticket {
+    if @span_of(ticket) is not none { result is some((request, _)) and request.ticket <= ticket }
+  }
+
   held = try if @is_long() { @index.oldest() } else { @queue.first() }
   (held.request, held.due)
 }
 
 pub fn Backlog.add(edit self, request: Request, due: MonotonicTime) {
-  @queue.push_back(Held { request, due })
-  if @is_long() or @queue.size > @max_queued {
-    while @queue.pop_front() is some(held) { @index.add(held) }
+  proved require every ticket: Ticket { ticket < request.ticket or @span_of(ticket) is none }
+  claim @span_of(request.ticket) == request.span
+  claim every other: Ticket {
+    other == request.ticket or @span_of(other) == (old self).span_of(other)
   }
+
+  if not @is_long() and @queue.size < @max_queued {
+    @queue.push_back(Held { request, due })
+    return
+  }
+
+  while @queue.pop_front() is some(held) {
+    invariant is_oldest_first(@queue.items())
+    invariant every each in @queue { @index.span_of(each.request.ticket) is none }
+    invariant every ticket: Ticket {
+      (span_in(@queue.items(), ticket) else @index.span_of(ticket)) == (old self).span_of(ticket)
+    }
+
+    @index.add(held)
+  }
+
+  @index.add(Held { request, due })
 }
 
 // Returns false if the request wasn't here.
 pub fn Backlog.remove(edit self, ticket: Ticket) -> Bool {
+  claim result == ((old self).span_of(ticket) is not none)
+  claim @span_of(ticket) is none
+  claim every other: Ticket {
+    other == ticket or @span_of(other) == (old self).span_of(other)
+  }
+
   if @is_long() { return @index.remove(ticket) }
   for at in 0..@queue.size {
     if @queue[at].request.ticket == ticket {
@@ -55,6 +120,9 @@ pub fn Backlog.remove(edit self, ticket: Ticket) -> Bool {
 
 // Grows a span, first down and then up, until no waiting request is worth adding to it.
 pub fn Backlog.batch_around(self, seed: Span, policy: Policy) -> Span {
+  proved require any request in @requests() { request.span == seed }
+  claim result.covers(seed) and gaps.justifies(policy, result, @requests())
+
   if @is_long() { return @index.batch_around(seed, policy) }
   var near = @queue.filter_map(held => {
     span = held.request.span
@@ -65,10 +133,16 @@ pub fn Backlog.batch_around(self, seed: Span, policy: Policy) -> Span {
   near.sort_by(span => span.start)
   var batch = seed
   for span in reverse near {
+    invariant batch.covers(seed) and gaps.justifies(policy, batch, @requests())
+
+    proof gaps.holds_after_merge(policy, batch, span, @requests())
     if span.start < seed.start { batch = policy.merged(batch, span) else batch }
   }
 
   for span in near {
+    invariant batch.covers(seed) and gaps.justifies(policy, batch, @requests())
+
+    proof gaps.holds_after_merge(policy, batch, span, @requests())
     if span.start >= seed.start { batch = policy.merged(batch, span) else batch }
   }
 
@@ -77,21 +151,75 @@ pub fn Backlog.batch_around(self, seed: Span, policy: Policy) -> Span {
 
 // Removes and returns the requests that lie wholly inside a span, in order of their starts.
 pub fn Backlog.take_inside(edit self, batch: Span) -> List<Request> {
-  if @is_long() { return @take_from_index(batch) }
+  claim every request: Request {
+    result.has(request)
+      == ((old self).span_of(request.ticket) == request.span and batch.covers(request.span))
+  }
+
+  claim every ticket: Ticket {
+    @span_of(ticket)
+      == if (old self).span_of(ticket) is some(span) and not batch.covers(span) {
+        span
+      } else {
+        none
+      }
+  }
+
+  if @is_long() { @take_from_index(batch) } else { take_from_queue(edit @queue, batch) }
+}
+
+fn take_from_queue(edit queue: Deque<Held>, batch: Span) -> List<Request> {
+  spec all = (old queue).items()
+
+  claim every request in result {
+    batch.covers(request.span) and any held in all { held.request == request }
+  }
+
+  claim every held in all {
+    if batch.covers(held.request.span) { result.has(held.request) }
+  }
+
+  claim queue.items() == all.filter(held => not batch.covers(held.request.span))
 
   // The oldest often travels alone, and then the others needn't move.
   var inside = List<Request>()
-  while @queue.first() is some(held) and batch.covers(held.request.span) {
+  while queue.first() is some(held) and batch.covers(held.request.span) {
+    invariant inside.size <= all.size and queue.items() == all[inside.size..]
+    invariant every i, each in inside { each == all[i].request and batch.covers(each.span) }
+
     inside.push(held.request)
-    @queue.pop_front()
+    queue.pop_front()
   }
 
   at_front = inside.size
-  for held in @queue {
+  prove every held in all[..at_front] { batch.covers(held.request.span) }
+  prove all == all[..at_front] + queue.items()
+  for at, held in queue {
+    invariant inside.size >= at_front
+    invariant every request in inside {
+      batch.covers(request.span) and any each in all { each.request == request }
+    }
+
+    invariant every i in 0..at_front + at {
+      if batch.covers(all[i].request.span) { inside.has(all[i].request) }
+    }
+
+    invariant inside.size > at_front or every i in 0..at { not batch.covers(queue[i].request.span) }
+
     if batch.covers(held.request.span) { inside.push(held.request) }
   }
 
-  if inside.size > at_front { @queue.retain(held => not batch.covers(held.request.span)) }
+  spec rest = queue.items()
+  prove all[..at_front].filter(held => not batch.covers(held.request.span)).size == 0
+  prove all.filter(held => not batch.covers(held.request.span))
+    == rest.filter(held => not batch.covers(held.request.span))
+  prove inside.size > at_front or every held in rest { not batch.covers(held.request.span) }
+  prove if inside.size <= at_front {
+    rest.filter(held => not batch.covers(held.request.span)) == rest
+  }
+
+  if inside.size > at_front { queue.retain(held => not batch.covers(held.request.span)) }
+  prove queue.items() == rest.filter(held => not batch.covers(held.request.span))
   inside.sort_by(request => request.span.start)
   inside
 }

@@ -4,6 +4,7 @@ must only panic explicitly
 
 import sorted { SortedMap }
 import ./backlog { Held, Request, Ticket }
+import ./gaps
 import ./merging { Policy }
 import ./spans { Position, Span }
 
@@ -14,16 +15,68 @@ pub type Index {
   // No waiting request is longer than this, which limits how far back a search has to look.
   longest: Position = 0,
 }
+  claim @by_age.is_valid() and @by_start.is_valid()
 
-pub fn Index.new() -> Index { Index {} }
+  // The two maps have the same requests.
+  claim every entry in @by_age.entries() {
+    request = entry.value.request
+    entry.key == request.ticket and @by_start.get((request.span.start, request.ticket)) == request
+  }
+
+  claim every entry in @by_start.entries() {
+    request = entry.value
+    entry.key == (request.span.start, request.ticket) and @span_of(request.ticket) == request.span
+  }
+
+// Returns the range of the request with this ticket, if it's here.
+pub spec fn Index.span_of(self, ticket: Ticket) -> Span? { @by_age.get(ticket)?.request.span }
+
+pub spec fn Index.requests(self) -> [Request] {
+  claim every request: Request {
+    result.has(request) == (@span_of(request.ticket) == request.span)
+  }
+
+  @by_start.entries().map(entry => entry.value)
+}
+
+pub fn Index.new() -> Index {
+  claim every ticket: Ticket { result.span_of(ticket) is none }
+
+  Index {}
+}
 
 pub fn Index.size(self) -> Int { @by_age.size }
 
-pub fn Index.oldest(self) -> Held? { (try @by_age.first()).value }
+pub fn Index.oldest(self) -> Held? {
+  claim (result is none) == (@size() == 0)
+  claim if result is some(held) { @span_of(held.request.ticket) == held.request.span }
+  claim every ticket: Ticket {
+    if @span_of(ticket) is not none { result is some(held) and held.request.ticket <= ticket }
+  }
 
-pub fn Index.oldest_first(self) -> List<Held> { @by_age.values() }
+  (try @by_age.first()).value
+}
+
+pub fn Index.oldest_first(self) -> List<Held> {
+  claim backlog.is_oldest_first(result)
+  claim every held in result { @span_of(held.request.ticket) == held.request.span }
+  claim every ticket: Ticket {
+    if @span_of(ticket) is not none {
+      any held in result { held.request.ticket == ticket }
+    }
+  }
+
+  @by_age.values()
+}
 
 pub fn Index.add(edit self, held: Held) {
+  proved require @span_of(held.request.ticket) is none
+  claim @size() > 0
+  claim every ticket: Ticket {
+    @span_of(ticket)
+      == if ticket == held.request.ticket { held.request.span } else { (old self).span_of(ticket) }
+  }
+
   request = held.request
   @longest = if @size() == 0 { request.span.size() } else { max(@longest, request.span.size()) }
   _ = @by_age.put(request.ticket, held)
@@ -31,15 +84,28 @@ pub fn Index.add(edit self, held: Held) {
 }
 
 pub fn Index.remove(edit self, ticket: Ticket) -> Bool {
+  claim result == ((old self).span_of(ticket) is not none)
+  claim @span_of(ticket) is none
+  claim every other: Ticket {
+    other == ticket or @span_of(other) == (old self).span_of(other)
+  }
+
   held = @by_age.remove(ticket) else return false
   _ = @by_start.remove((held.request.span.start, ticket))
   true
 }
 
 pub fn Index.batch_around(self, seed: Span, policy: Policy) -> Span {
+  proved require any request in @requests() { request.span == seed }
+  claim result.covers(seed) and gaps.justifies(policy, result, @requests())
+
   var batch = seed
   for entry in @by_start.iter().less_than((seed.start, 0)).descending() {
+    invariant batch.covers(seed) and gaps.justifies(policy, batch, @requests())
+    invariant every each in _rest.entries() { @requests().has(each.value) }
+
     span = entry.value.span
+    proof gaps.holds_after_merge(policy, batch, span, @requests())
 
     // A short request that's too far away doesn't end the search, as a long one may start below it.
     is_in_reach = policy.is_worth_reading(batch.start - span.start - @longest)
@@ -48,7 +114,11 @@ pub fn Index.batch_around(self, seed: Span, policy: Policy) -> Span {
   }
 
   for entry in @by_start.iter().at_least((seed.start, 0)) {
+    invariant batch.covers(seed) and gaps.justifies(policy, batch, @requests())
+    invariant every each in _rest.entries() { @requests().has(each.value) }
+
     span = entry.value.span
+    proof gaps.holds_after_merge(policy, batch, span, @requests())
     is_in_reach = policy.is_worth_reading(span.start - batch.end)
     if not is_in_reach or span.start - batch.start >= policy.max_batch_bytes { break }
     if policy.merged(batch, span) is some(grown) { batch = grown }
@@ -58,11 +128,61 @@ pub fn Index.batch_around(self, seed: Span, policy: Policy) -> Span {
 }
 
 pub fn Index.take_inside(edit self, batch: Span) -> List<Request> {
-  inside = @by_start.iter()
-    .at_least((batch.start, 0))
-    .less_than((batch.end, 0))
-    .filter_map((_, request) => if batch.covers(request.span) { request } else { none })
+  claim every request: Request {
+    result.has(request)
+      == ((old self).span_of(request.ticket) == request.span and batch.covers(request.span))
+  }
 
-  for request in inside { _ = @remove(request.ticket) }
+  claim every ticket: Ticket {
+    @span_of(ticket)
+      == if (old self).span_of(ticket) is some(span) and not batch.covers(span) {
+        span
+      } else {
+        none
+      }
+  }
+
+  inside = @find_inside(batch)
+  for at, request in inside {
+    invariant every ticket: Ticket {
+      @span_of(ticket)
+        == if inside[..at].any(each => each.ticket == ticket) {
+          none
+        } else {
+          (old self).span_of(ticket)
+        }
+    }
+
+    _ = @remove(request.ticket)
+  }
+
+  inside
+}
+
+fn Index.find_inside(self, batch: Span) -> List<Request> {
+  claim every request in result {
+    @span_of(request.ticket) == request.span and batch.covers(request.span)
+  }
+
+  claim every request in @requests() {
+    if batch.covers(request.span) { result.has(request) }
+  }
+
+  near = @by_start.iter().at_least((batch.start, 0)).less_than((batch.end, 0))
+  prove every entry in @by_start.entries() {
+    if batch.covers(entry.value.span) { near.entries().has(entry) }
+  }
+
+  var inside = List<Request>()
+  for entry in near {
+    invariant every each in _rest.entries() { @requests().has(each.value) }
+    invariant every request in inside { @requests().has(request) and batch.covers(request.span) }
+    invariant every each in near.entries() {
+      if batch.covers(each.value.span) { inside.has(each.value) or _rest.entries().has(each) }
+    }
+
+    if batch.covers(entry.value.span) { inside.push(entry.value) }
+  }
+
   inside
 }

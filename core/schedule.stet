@@ -36,6 +36,7 @@ pub type Schedule {
   next_ticket: Ticket = 0,
   next_trip: TripId = 0,
 }
+  claim every ticket: Ticket { ticket < @next_ticket or @backlog.span_of(ticket) is none }
 
 pub fn Schedule.new(policy: Policy, hold: Duration) -> Schedule { Schedule { policy, hold } }
 
