@@ -5,6 +5,7 @@ must only panic explicitly
 
 import ./backlog { Backlog, Request, Ticket }
 import ./merging { Policy }
+import ./retries { Retries }
 import ./spans { Span }
 import ./splitting
 import ./suspects { Suspects }
@@ -27,11 +28,7 @@ pub type Schedule {
   // There's at most one for each fetcher, so searching them in order is quick.
   flights: List<Flight> = [],
 
-  // The halves of failed trips. They stay out of the backlog, which would merge them again.
-  retries: Deque<List<Request>> = Deque(),
-
-  // The requests in `retries` that are still wanted. The others are dropped when their turn comes.
-  retrying: Set<Ticket> = Set(),
+  retries: Retries = Retries.new(),
   suspects: Suspects = Suspects.new(),
   next_ticket: Ticket = 0,
   next_trip: TripId = 0,
@@ -63,7 +60,10 @@ pub fn Schedule.submit(edit self, span: Span, now: MonotonicTime) -> Ticket {
 // Starts a trip if one is due. Retries go first, as they've had their wait. Any other trip is built
 // around the oldest request, so none is left behind.
 pub fn Schedule.next_job(edit self, now: MonotonicTime) -> Job {
-  if @next_retry() is some(batch) { return :fetch(@depart(batch.span, batch.requests)) }
+  if @retries.take_batch(@policy) is some(batch) {
+    return :fetch(@depart(batch.span, batch.requests))
+  }
+
   (oldest, due) = @backlog.oldest() else return :idle
   if now < due { return :wait_until(due) }
   :fetch(@depart(@backlog.batch_around(oldest.span, @policy), []))
@@ -87,39 +87,22 @@ pub fn Schedule.report_failure(edit self, id: TripId) -> List<Request> {
   span = flight.trip.span
   suspect = @suspects.narrow(span)
   splitting.Split { at_fault, lower, upper } = splitting.split(span, flight.requests(), suspect)
-  @retry(lower)
-  @retry(upper)
+  @retries.add(lower)
+  @retries.add(upper)
   at_fault
 }
 
 // Ends a trip that was interrupted through no fault of its range, and retries all of its riders.
 pub fn Schedule.give_back(edit self, id: TripId) {
-  if @land(id) is some(flight) { @retry(flight.requests()) }
+  if @land(id) is some(flight) { @retries.add(flight.requests()) }
 }
 
 // Forgets a request. If it was the last rider on a trip, this ends the trip and returns its id.
 pub fn Schedule.withdraw(edit self, ticket: Ticket) -> TripId? {
-  if @backlog.remove(ticket) or @retrying.swap_remove(ticket) { return none }
+  if @backlog.remove(ticket) or @retries.remove(ticket) { return none }
   at = try @flights.find_where(flight => flight.riders.has(ticket))
   _ = @flights[at].riders.swap_remove(ticket)
   if @flights[at].riders.is_empty() { @flights.remove(at).trip.id } else { none }
-}
-
-fn Schedule.retry(edit self, take requests: List<Request>) {
-  for request in requests { _ = @retrying.add(request.ticket) }
-  if not requests.is_empty() { @retries.push_back(requests) }
-}
-
-fn Schedule.next_retry(edit self) -> splitting.Batch? {
-  while @retries.pop_front() is some(half) {
-    var batches = splitting.regroup(half.filter(request => @retrying.has(request.ticket)), @policy)
-    next = batches.pop() else continue
-    for request in next.requests { _ = @retrying.swap_remove(request.ticket) }
-    for batch in take batches { @retries.push_front(batch.requests) }
-    return next
-  }
-
-  none
 }
 
 // Starts a trip for some retried requests, if any, and for all that it covers in the backlog.

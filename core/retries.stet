@@ -1,0 +1,130 @@
+// The requests whose trips failed or were interrupted, and that are waiting for another. They stay
+// out of the backlog, which would merge them again.
+
+must only panic explicitly
+
+import ./backlog { Request, Ticket }
+import ./merging { Policy }
+import ./spans { Span }
+import ./splitting { Batch }
+
+pub type Retries {
+  halves: Deque<List<Request>> = Deque(),
+
+  // The requests in `halves` that are still wanted. The others are dropped when their turn comes.
+  wanted: Map<Ticket, Span> = Map(),
+}
+  // Each of them has a turn coming.
+  claim every ticket, span in @wanted {
+    any half in @halves { half.has(Request { ticket, span }) }
+  }
+
+// Returns the range of the request with this ticket, if it's here and still wanted.
+pub spec fn Retries.span_of(self, ticket: Ticket) -> Span? { @wanted.get(ticket) }
+
+pub fn Retries.new() -> Retries { Retries {} }
+
+// This may be false for a while after the last request has been removed.
+pub fn Retries.is_empty(self) -> Bool {
+  claim if result {
+    every ticket: Ticket { @span_of(ticket) is none }
+  }
+
+  @halves.is_empty()
+}
+
+// Adds requests that may travel together, but never with those of another call.
+pub fn Retries.add(edit self, take half: List<Request>) {
+  proved require every a in half {
+    every b in half { a.ticket != b.ticket or a == b }
+  }
+
+  claim every request in old half { @span_of(request.ticket) == request.span }
+  claim every ticket: Ticket {
+    (old half).any(each => each.ticket == ticket) or @span_of(ticket) == (old self).span_of(ticket)
+  }
+
+  for request in half { @wanted[request.ticket] = request.span }
+  if not half.is_empty() { @halves.push_back(half) }
+}
+
+// Returns false if the request wasn't here.
+pub fn Retries.remove(edit self, ticket: Ticket) -> Bool { @wanted.swap_remove(ticket) is not none }
+
+// Plans the next trip, and removes its requests. Returns none only if none are wanted.
+pub fn Retries.take_batch(edit self, policy: Policy) -> Batch? {
+  claim if result is some(batch) {
+    batch.is_planned_by(policy)
+      and every request in batch.requests { (old self).span_of(request.ticket) == request.span }
+  }
+
+  claim if result is none {
+    every ticket: Ticket { (old self).span_of(ticket) is none }
+  }
+
+  claim every ticket: Ticket {
+    is_taken = result is some(batch) and batch.requests.any(each => each.ticket == ticket)
+    @span_of(ticket) == if is_taken { none } else { (old self).span_of(ticket) }
+  }
+
+  while @halves.pop_front() is some(half) {
+    invariant every ticket, span in @wanted {
+      any each in @halves { each.has(Request { ticket, span }) }
+    }
+
+    live = half.filter(each => @wanted.get(each.ticket) == each.span)
+    prove every ticket, span in @wanted {
+      request = Request { ticket, span }
+      live.has(request) or any each in @halves { each.has(request) }
+    }
+
+    spec regrouped = live
+    var batches = splitting.regroup(live, policy)
+    spec planned = batches
+    next = batches.pop() else continue
+    prove planned == batches + [next]
+    prove every request in regrouped {
+      next.requests.has(request) or any batch in batches { batch.requests.has(request) }
+    }
+
+    forget(edit @wanted, next.requests)
+    prove every ticket, span in @wanted {
+      request = Request { ticket, span }
+      (any each in @halves { each.has(request) })
+        or any batch in batches { batch.requests.has(request) }
+    }
+
+    put_first(edit @halves, batches)
+    return next
+  }
+
+  none
+}
+
+fn forget(edit wanted: Map<Ticket, Span>, requests: [Request]) {
+  claim every ticket: Ticket {
+    is_named = requests.any(each => each.ticket == ticket)
+    wanted.get(ticket) == if is_named { none } else { (old wanted).get(ticket) }
+  }
+
+  for at, request in requests {
+    invariant every ticket: Ticket {
+      is_done = requests[..at].any(each => each.ticket == ticket)
+      wanted.get(ticket) == if is_done { none } else { (old wanted).get(ticket) }
+    }
+
+    _ = wanted.swap_remove(request.ticket)
+  }
+}
+
+fn put_first(edit halves: Deque<List<Request>>, take batches: List<Batch>) {
+  claim every half in old halves { halves.items().has(half) }
+  claim every batch in old batches { halves.items().has(batch.requests) }
+
+  for at, batch in take batches {
+    invariant every half in old halves { halves.items().has(half) }
+    invariant every each in (old batches)[..at] { halves.items().has(each.requests) }
+
+    halves.push_front(batch.requests)
+  }
+}
