@@ -15,6 +15,24 @@ pub type Ticket = Size
 
 pub data Request { ticket: Ticket, span: Span }
 
+// Whether no ticket has two different ranges.
+pub spec fn agree(requests: [Request]) -> Bool {
+  every a in requests {
+    every b in requests { a.ticket != b.ticket or a == b }
+  }
+}
+
+// Adds each request's range to a map, under its ticket.
+pub fn record(edit spans: Map<Ticket, Span>, requests: [Request]) {
+  proved require agree(requests)
+  claim every request in requests { spans.get(request.ticket) == request.span }
+  claim every ticket: Ticket {
+    requests.any(each => each.ticket == ticket) or spans.get(ticket) == (old spans).get(ticket)
+  }
+
+  for request in requests { spans[request.ticket] = request.span }
+}
+
 // A request, and the time when it's due to leave.
 pub data Held { request: Request, due: MonotonicTime }
 

@@ -35,16 +35,13 @@ pub fn Retries.is_empty(self) -> Bool {
 
 // Adds requests that may travel together, but never with those of another call.
 pub fn Retries.add(edit self, take half: List<Request>) {
-  proved require every a in half {
-    every b in half { a.ticket != b.ticket or a == b }
-  }
-
+  proved require backlog.agree(half)
   claim every request in old half { @span_of(request.ticket) == request.span }
   claim every ticket: Ticket {
     (old half).any(each => each.ticket == ticket) or @span_of(ticket) == (old self).span_of(ticket)
   }
 
-  for request in half { @wanted[request.ticket] = request.span }
+  backlog.record(edit @wanted, half)
   if not half.is_empty() { @halves.push_back(half) }
 }
 

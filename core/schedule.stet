@@ -4,6 +4,7 @@
 must only panic explicitly
 
 import ./backlog { Backlog, Request, Ticket }
+import ./gaps
 import ./merging { Policy }
 import ./retries { Retries }
 import ./spans { Span }
@@ -17,11 +18,11 @@ pub data Trip { id: TripId, span: Span }
 // What a fetcher should do next.
 pub type Job = fetch(Trip) | wait_until(MonotonicTime) | idle
 
-// A trip that's under way. It covers each of its riders.
+// A trip that's under way.
 type Flight { trip: Trip, riders: Map<Ticket, Span> }
 
 pub type Schedule {
-  policy: Policy,
+  pub readonly policy: Policy,
   hold: Duration,
   backlog: Backlog = Backlog.new(),
 
@@ -33,19 +34,110 @@ pub type Schedule {
   next_ticket: Ticket = 0,
   next_trip: TripId = 0,
 }
-  claim every ticket: Ticket { ticket < @next_ticket or @backlog.span_of(ticket) is none }
+  // A trip covers each of its riders, and there's no trip that nobody needs.
+  claim every flight in @flights {
+    not flight.riders.is_empty()
+      and every _, span in flight.riders { flight.trip.span.covers(span) }
+  }
 
-pub fn Schedule.new(policy: Policy, hold: Duration) -> Schedule { Schedule { policy, hold } }
+  // No request is in two places, and no ticket or id is used twice.
+  claim every ticket: Ticket {
+    is_held = @backlog.span_of(ticket) is not none
+    is_retried = @retries.span_of(ticket) is not none
+    not (is_held and is_retried) and (ticket < @next_ticket or not (is_held or is_retried))
+  }
+
+  claim every flight in @flights {
+    flight.trip.id < @next_trip and every ticket, _ in flight.riders {
+      ticket < @next_ticket
+        and @backlog.span_of(ticket) is none
+        and @retries.span_of(ticket) is none
+    }
+  }
+
+  claim are_apart(@flights)
+
+spec fn are_apart(flights: [Flight]) -> Bool {
+  every i, a in flights {
+    every j, b in flights {
+      i == j
+        or (a.trip.id != b.trip.id and every ticket, _ in a.riders { not b.riders.has(ticket) })
+    }
+  }
+}
+
+// Where a request is, and its range. The claims below say what each event does to every request.
+pub type Status = absent | waiting(Span) | riding(Span, Trip)
+
+pub spec fn Schedule.status(self, ticket: Ticket) -> Status {
+  claim if result is :riding(span, trip) { trip.span.covers(span) and @has_trip(trip.id) }
+
+  if (@backlog.span_of(ticket) else @retries.span_of(ticket)) is some(span) {
+    return :waiting(span)
+  }
+
+  seat_in(@flights, ticket)
+}
+
+spec fn seat_in(flights: [Flight], ticket: Ticket) -> Status {
+  flight = flights.first_where(each => each.riders.has(ticket)) else return :absent
+  :riding(flight.riders[ticket], flight.trip)
+}
+
+// Lists the requests that ride on a trip.
+pub spec fn Schedule.aboard(self, id: TripId) -> [Request] {
+  claim every request: Request {
+    result.has(request)
+      == (@status(request.ticket) is :riding(span, trip) and trip.id == id and span == request.span)
+  }
+
+  flight = @flights.first_where(each => each.trip.id == id) else return []
+  flight.riders.entry_list().map(entry => Request { ticket: entry.key, span: entry.value })
+}
+
+pub spec fn Status.is_on(self, id: TripId) -> Bool { self is :riding(_, trip) and trip.id == id }
+
+pub spec fn Schedule.has_trip(self, id: TripId) -> Bool {
+  any flight in @flights { flight.trip.id == id }
+}
+
+pub fn Schedule.new(policy: Policy, hold: Duration) -> Schedule {
+  claim every ticket: Ticket { result.status(ticket) is :absent }
+
+  Schedule { policy, hold }
+}
 
 // Whether any request may still need a trip to be started.
-pub fn Schedule.has_waiting(self) -> Bool { not (@backlog.is_empty() and @retries.is_empty()) }
+pub fn Schedule.has_waiting(self) -> Bool {
+  claim every ticket: Ticket {
+    if @status(ticket) is :waiting(_) { result }
+  }
 
-pub fn Schedule.is_empty(self) -> Bool { not @has_waiting() and @flights.is_empty() }
+  not (@backlog.is_empty() and @retries.is_empty())
+}
+
+pub fn Schedule.is_empty(self) -> Bool {
+  claim if result {
+    every ticket: Ticket { @status(ticket) is :absent }
+  }
+
+  not @has_waiting() and @flights.is_empty()
+}
 
 pub fn Schedule.time_for(self, trip: Trip) -> Duration { @policy.time_for(trip.span) }
 
 // Puts a request on a trip that's already fetching all of its bytes, or else in the backlog.
 pub fn Schedule.submit(edit self, span: Span, now: MonotonicTime) -> Ticket {
+  claim (old self).status(result) is :absent
+  claim @status(result) is :waiting(own) | :riding(own, _) and own == span
+  claim (@status(result) is :riding(_, _))
+    == any flight in old @flights { flight.trip.span.covers(span) }
+  claim every other: Ticket {
+    other == result or @status(other) == (old self).status(other)
+  }
+
+  claim every id: TripId { @has_trip(id) == (old self).has_trip(id) }
+
   ticket = @next_ticket
   @next_ticket += 1
   if edit @flights.first_where(flight => flight.trip.span.covers(span)) is some(flight) {
@@ -60,13 +152,49 @@ pub fn Schedule.submit(edit self, span: Span, now: MonotonicTime) -> Ticket {
 // Starts a trip if one is due. Retries go first, as they've had their wait. Any other trip is built
 // around the oldest request, so none is left behind.
 pub fn Schedule.next_job(edit self, now: MonotonicTime) -> Job {
+  // Every gap in the trip pays, counting only the requests that ride on it.
+  claim if result is :fetch(trip) { gaps.justifies(@policy, trip.span, @aboard(trip.id)) }
+  claim if result is :fetch(trip) { not (old self).has_trip(trip.id) }
+  claim every id: TripId {
+    @has_trip(id) == ((old self).has_trip(id) or (result is :fetch(trip) and trip.id == id))
+  }
+
+  // Some waiting requests may board it, and nothing else changes.
+  claim every ticket: Ticket {
+    before = (old self).status(ticket)
+    @status(ticket) == before
+      or (result is :fetch(trip)
+        and before is :waiting(span)
+        and @status(ticket) == :riding(span, trip))
+  }
+
+  claim if result is :idle {
+    every ticket: Ticket { @status(ticket) is not :waiting(_) }
+  }
+
+  // Unless there's a retry to make, it carries the oldest request, so none can be passed over.
+  claim if result is :fetch(trip)
+      and (every ticket: Ticket { (old @retries).span_of(ticket) is none }) {
+    every ticket: Ticket {
+      if @status(ticket) is :waiting(_) {
+        any rider in @aboard(trip.id) { rider.ticket < ticket }
+      }
+    }
+  }
+
   if @retries.take_batch(@policy) is some(batch) {
-    return :fetch(@depart(batch.span, batch.requests))
+    trip = @depart(batch.span, batch.requests)
+    proof gaps.holds_for_riders(@policy, trip.span, batch.requests, @aboard(trip.id))
+    return :fetch(trip)
   }
 
   (oldest, due) = @backlog.oldest() else return :idle
   if now < due { return :wait_until(due) }
-  :fetch(@depart(@backlog.batch_around(oldest.span, @policy), []))
+  spec held = @backlog.requests()
+  trip = @depart(@backlog.batch_around(oldest.span, @policy), [])
+  proof gaps.holds_for_riders(@policy, trip.span, held, @aboard(trip.id))
+  prove @aboard(trip.id).has(oldest)
+  :fetch(trip)
 }
 
 // Returns the requests that `deliver` would, in the same order.
@@ -77,12 +205,51 @@ pub fn Schedule.riders_on(self, id: TripId) -> List<Request> {
 
 // Ends a trip that brought its bytes, and returns the requests that it answers.
 pub fn Schedule.deliver(edit self, id: TripId) -> List<Request> {
+  claim every request: Request {
+    result.has(request)
+      == ((old self).status(request.ticket) is :riding(span, trip)
+        and trip.id == id
+        and span == request.span)
+  }
+
+  claim has_no_repeats(result)
+  claim every ticket: Ticket {
+    before = (old self).status(ticket)
+    @status(ticket) == if before.is_on(id) { :absent } else { before }
+  }
+
+  claim every other: TripId {
+    @has_trip(other) == (other != id and (old self).has_trip(other))
+  }
+
   flight = @land(id) else return []
   flight.requests()
 }
 
 // Ends a trip that failed, and returns the requests that its error concerns. The rest are retried.
 pub fn Schedule.report_failure(edit self, id: TripId) -> List<Request> {
+  // A request is blamed only if the trip was for exactly its range.
+  claim every request: Request {
+    result.has(request)
+      == ((old self).status(request.ticket)
+        == :riding(request.span, Trip { id, span: request.span }))
+  }
+
+  claim every ticket: Ticket {
+    @status(ticket) == match (old self).status(ticket) {
+      :riding(span, trip) if trip.id == id => if span == trip.span {
+        :absent
+      } else {
+        :waiting(span)
+      }
+      before => before
+    }
+  }
+
+  claim every other: TripId {
+    @has_trip(other) == (other != id and (old self).has_trip(other))
+  }
+
   flight = @land(id) else return []
   span = flight.trip.span
   suspect = @suspects.narrow(span)
@@ -94,11 +261,31 @@ pub fn Schedule.report_failure(edit self, id: TripId) -> List<Request> {
 
 // Ends a trip that was interrupted through no fault of its range, and retries all of its riders.
 pub fn Schedule.give_back(edit self, id: TripId) {
+  claim every ticket: Ticket {
+    @status(ticket) == match (old self).status(ticket) {
+      :riding(span, trip) if trip.id == id => :waiting(span)
+      before => before
+    }
+  }
+
+  claim every other: TripId {
+    @has_trip(other) == (other != id and (old self).has_trip(other))
+  }
+
   if @land(id) is some(flight) { @retries.add(flight.requests()) }
 }
 
 // Forgets a request. If it was the last rider on a trip, this ends the trip and returns its id.
 pub fn Schedule.withdraw(edit self, ticket: Ticket) -> TripId? {
+  // Everyone else stays where they were, so a trip goes on as long as anyone is on it.
+  claim @status(ticket) is :absent
+  claim every other: Ticket {
+    other == ticket or @status(other) == (old self).status(other)
+  }
+
+  claim if result is some(id) { (old self).status(ticket).is_on(id) }
+  claim every id: TripId { @has_trip(id) == (result != id and (old self).has_trip(id)) }
+
   if @backlog.remove(ticket) or @retries.remove(ticket) { return none }
   at = try @flights.find_where(flight => flight.riders.has(ticket))
   _ = @flights[at].riders.swap_remove(ticket)
@@ -107,18 +294,93 @@ pub fn Schedule.withdraw(edit self, ticket: Ticket) -> TripId? {
 
 // Starts a trip for some retried requests, if any, and for all that it covers in the backlog.
 fn Schedule.depart(edit self, span: Span, retried: [Request]) -> Trip {
+  proved require every request in retried {
+    span.covers(request.span)
+      and request.ticket < @next_ticket
+      and @status(request.ticket) is :absent
+  }
+
+  proved require backlog.agree(retried)
+  proved require retried.size > 0
+    or any request in @backlog.requests() { span.covers(request.span) }
+  claim result.span == span and not (old self).has_trip(result.id)
+  claim every id: TripId {
+    @has_trip(id) == (id == result.id or (old self).has_trip(id))
+  }
+
+  claim every request in retried { @status(request.ticket) == :riding(request.span, result) }
+  claim every ticket: Ticket {
+    retried.any(request => request.ticket == ticket)
+      or @status(ticket)
+        == if (old @backlog).span_of(ticket) is some(own) and span.covers(own) {
+          :riding(own, result)
+        } else {
+          (old self).status(ticket)
+        }
+  }
+
   trip = Trip { id: @next_trip, span }
   @next_trip += 1
-  var riders = Map.of(retried, request => (request.ticket, request.span))
-  for request in @backlog.take_inside(span) { riders[request.ticket] = request.span }
+  var riders = Map<Ticket, Span>()
+  backlog.record(edit riders, retried)
+  held = @backlog.take_inside(span)
+  prove every request in retried { not held.any(each => each.ticket == request.ticket) }
+  backlog.record(edit riders, held)
+  prove every request in retried { riders.get(request.ticket) == request.span }
+  prove retried.size > 0 or held.size > 0
+  prove riders.has(if retried.size > 0 { retried[0].ticket } else { held[0].ticket })
+  prove every ticket, own in riders {
+    span.covers(own)
+      and ticket < @next_ticket
+      and @backlog.span_of(ticket) is none
+      and @retries.span_of(ticket) is none
+  }
+
+  prove every flight in @flights {
+    every ticket, _ in riders { not flight.riders.has(ticket) }
+  }
+
   @flights.push(Flight { trip, riders })
   trip
 }
 
 fn Schedule.land(edit self, id: TripId) -> Flight? {
+  claim (result is not none) == (old self).has_trip(id)
+  claim if result is some(flight) {
+    flight.trip.id == id and every ticket: Ticket {
+      before = (old self).status(ticket)
+      if flight.riders.get(ticket) is some(span) {
+        before == :riding(span, flight.trip) and ticket < @next_ticket
+      } else {
+        not before.is_on(id)
+      }
+    }
+  }
+
+  claim every ticket: Ticket {
+    before = (old self).status(ticket)
+    @status(ticket) == if before.is_on(id) { :absent } else { before }
+  }
+
+  claim every other: TripId {
+    @has_trip(other) == (other != id and (old self).has_trip(other))
+  }
+
   @flights.remove(try @flights.find_where(flight => flight.trip.id == id))
 }
 
 fn Flight.requests(self) -> List<Request> {
+  claim every request: Request {
+    result.has(request) == (@riders.get(request.ticket) == request.span)
+  }
+
+  claim has_no_repeats(result)
+
   @riders.map((ticket, span) => Request { ticket, span })
+}
+
+pub spec fn has_no_repeats(requests: [Request]) -> Bool {
+  every j in 0..requests.size {
+    every i in 0..j { requests[i].ticket != requests[j].ticket }
+  }
 }
