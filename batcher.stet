@@ -5,7 +5,7 @@
 
 pub module
 
-part state
+part callers, state
 
 must only panic explicitly
 

@@ -2,12 +2,6 @@
 
 part of batcher
 
-internal type Answer<E> = bytes(Part) | failed(Cause<E>)
-
-// A panic or a limit can stop a caller while it waits, as in a server's request. It then never
-// comes back to the batcher, so `on_stop` wakes a fetcher to clear up after it.
-type Caller<E> { unit: UnitId, on_stop: EndWake, wake: Notify, answer: Answer<E>? = none }
-
 // A trip's outcome is `interrupted` if its fetch was canceled, whatever the fetch then returned.
 internal type Outcome<E> = bytes(Haul) | failed(Cause<E>) | interrupted
 
@@ -24,7 +18,7 @@ internal type Job = fetch(Errand, helper: Notify?) | sleep(until: MonotonicTime)
 // under the lock would only wait for the lock. If a stop loses a wake, the clearing up makes it.
 pub port type Batcher<E: Copy + Owned> {
   schedule: Schedule,
-  callers: Map<Ticket, Caller<E>> = Map(),
+  callers: Callers<E> = Map(),
   fetchers: Map<TripId, Fetcher> = Map(),
 
   // Fetchers are woken one at a time: one when a request arrives and no other is waiting, and
@@ -38,6 +32,19 @@ pub port type Batcher<E: Copy + Owned> {
   // What `tasks.end_wake_count` was when stopped callers and fetchers were last looked for.
   stops_seen: Int = 0,
 }
+  // The schedule has the range of each caller that's still waiting, and nobody else's.
+  claim every ticket: Ticket {
+    match @schedule.status(ticket) {
+      :waiting(span) | :riding(span, _) =>
+        @callers.get(ticket) is some(caller) and caller.answer is none and caller.span == span
+      :absent => not @callers.has(ticket) or @callers[ticket].answer is not none
+    }
+  }
+
+  claim every ticket, _ in @callers { ticket < @schedule.next_ticket }
+
+  // A fetcher is told that its trip is needed for exactly as long as that has riders.
+  claim every id: TripId { @fetchers.has(id) == @schedule.has_trip(id) }
 
 fn Batcher.is_closed(self) -> Bool { @owners == 0 }
 
@@ -58,7 +65,12 @@ internal fn Batcher.submit(edit self, span: Span, wake: Notify) -> (Ticket, Noti
   had_waiting = @schedule.has_waiting()
   @clear_up_after_stops()  // Every fetcher may be busy, on trips that only stopped callers wanted.
   ticket = @schedule.submit(span, Clock.monotonic())
-  @callers[ticket] = Caller { unit: tasks.current_unit(), on_stop: @alarm.wake_one_at_end(), wake }
+  @callers[ticket] = Caller {
+    span: proof_only(span),
+    unit: tasks.current_unit(),
+    on_stop: @alarm.wake_one_at_end(),
+    wake,
+  }
 
   (ticket, if @schedule.has_waiting() and not had_waiting { @roster.pick() } else { none })
 }
@@ -73,16 +85,23 @@ internal fn Batcher.collect(edit self, ticket: Ticket, is_giving_up: Bool) -> An
 
 // Returns the caller's answer if it has one, and otherwise withdraws its request.
 fn Batcher.remove_caller(edit self, ticket: Ticket) -> Answer<E>? {
+  claim identical(result, (old @callers).get(ticket)?.answer) and not @callers.has(ticket)
+  claim every other: Ticket { other == ticket or @leaves_alone(old self, other) }
+
   Caller { on_stop, answer, .. } = @callers.swap_remove(ticket) else panic("a caller leaves once")
   on_stop.cancel()
-  if answer is none { @withdraw(ticket) }
+  if answer is none and @schedule.withdraw(ticket) is some(id) {
+    fetcher = @fetchers.swap_remove(id) else panic("each trip has a fetcher")
+    fetcher.called_off.wake_all()
+  }
+
   answer
 }
 
-fn Batcher.withdraw(edit self, ticket: Ticket) {
-  id = @schedule.withdraw(ticket) else return
-  fetcher = @fetchers.swap_remove(id) else panic("each trip has a fetcher")
-  fetcher.called_off.wake_all()
+// Whether a caller has the same answer, and the same place in the schedule, as it had before.
+spec fn Batcher.leaves_alone(self, before: Batcher<E>, ticket: Ticket) -> Bool {
+  identical(@callers.get(ticket), before.callers.get(ticket))
+    and @schedule.status(ticket) == before.schedule.status(ticket)
 }
 
 internal fn Batcher.next_job(edit self, fetcher: Notify) -> Job uses tasks, Clock {
@@ -119,10 +138,7 @@ fn Batcher.clear_up_after_stops(edit self) {
   // The range may be what stopped the fetcher, so the trip counts as failed and isn't just
   // repeated.
   lost = @fetchers.filter_map((key, fetcher) => if fetcher.unit.has_ended() { key } else { none })
-  for id in lost {
-    _ = @fetchers.swap_remove(id)
-    _ = @fail_trip(id, :fetcher_stopped)
-  }
+  for id in lost { _ = @fail_trip(id, :fetcher_stopped) }
 
   // That may have answered some, and a fetcher may have been stopped before it woke its callers.
   for _, caller in @callers {
@@ -137,29 +153,57 @@ internal fn Batcher.riders_on(self, id: TripId) -> List<Request> { @schedule.rid
 // Answers a trip's callers, and returns the keys that wake them. If it leaves retries, the fetcher
 // that made it wakes another when it next asks for a job, or leaves.
 internal fn Batcher.finish(edit self, trip: Trip, outcome: Outcome<E>) -> List<Notify> {
-  _ = @fetchers.swap_remove(trip.id)
   match outcome {
-    :bytes(haul) => {
-      riders = @schedule.deliver(trip.id)
-      List.filled_by(
-        riders.size,
-        i => @answer(riders[i].ticket, :bytes(haul.part_for(i, riders[i].span))),
-      )
-    }
+    :bytes(haul) => @deliver(trip.id, haul)
     :failed(cause) => @fail_trip(trip.id, cause)
     :interrupted => {
+      _ = @fetchers.swap_remove(trip.id)
       @schedule.give_back(trip.id)
       []
     }
   }
 }
 
-fn Batcher.fail_trip(edit self, id: TripId, cause: Cause<E>) -> List<Notify> {
-  @schedule.report_failure(id).map(rider => @answer(rider.ticket, :failed(cause)))
+fn Batcher.deliver(edit self, id: TripId, haul: Haul) -> List<Notify> {
+  claim every ticket: Ticket {
+    if (old @schedule).status(ticket) is :riding(span, trip) and trip.id == id {
+      has_bytes(@callers, Request { ticket, span }, haul)
+    } else {
+      @leaves_alone(old self, ticket)
+    }
+  }
+
+  _ = @fetchers.swap_remove(id)
+  riders = @schedule.deliver(id)
+  prove every ticket: Ticket {
+    if (old @schedule).status(ticket) is :riding(span, trip) and trip.id == id {
+      riders.has(Request { ticket, span })
+    } else {
+      not riders.any(each => each.ticket == ticket)
+    }
+  }
+
+  hand_out(edit @callers, riders, haul)
 }
 
-fn Batcher.answer(edit self, ticket: Ticket, take answer: Answer<E>) -> Notify {
-  edit caller = @callers.get(ticket) else panic("a caller that leaves withdraws its request")
-  caller.answer = answer
-  caller.wake
+fn Batcher.fail_trip(edit self, id: TripId, cause: Cause<E>) -> List<Notify> {
+  claim every ticket: Ticket {
+    if (old @schedule).status(ticket) is :riding(span, trip) and trip == Trip { id, span } {
+      has_error(@callers, Request { ticket, span }, cause)
+    } else {
+      identical(@callers.get(ticket), (old @callers).get(ticket))
+    }
+  }
+
+  _ = @fetchers.swap_remove(id)
+  blamed = @schedule.report_failure(id)
+  prove every ticket: Ticket {
+    if (old @schedule).status(ticket) is :riding(span, trip) and trip == Trip { id, span } {
+      blamed.has(Request { ticket, span })
+    } else {
+      not blamed.any(each => each.ticket == ticket)
+    }
+  }
+
+  blame(edit @callers, blamed, cause)
 }

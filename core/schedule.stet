@@ -31,7 +31,7 @@ pub type Schedule {
 
   retries: Retries = Retries.new(),
   suspects: Suspects = Suspects.new(),
-  next_ticket: Ticket = 0,
+  pub readonly next_ticket: Ticket = 0,
   next_trip: TripId = 0,
 }
   // A trip covers each of its riders, and there's no trip that nobody needs.
@@ -70,6 +70,8 @@ spec fn are_apart(flights: [Flight]) -> Bool {
 pub type Status = absent | waiting(Span) | riding(Span, Trip)
 
 pub spec fn Schedule.status(self, ticket: Ticket) -> Status {
+  opaque
+
   claim if result is :riding(span, trip) { trip.span.covers(span) and @has_trip(trip.id) }
 
   if (@backlog.span_of(ticket) else @retries.span_of(ticket)) is some(span) {
@@ -103,6 +105,7 @@ pub spec fn Schedule.has_trip(self, id: TripId) -> Bool {
 
 pub fn Schedule.new(policy: Policy, hold: Duration) -> Schedule {
   claim every ticket: Ticket { result.status(ticket) is :absent }
+  claim every id: TripId { not result.has_trip(id) }
 
   Schedule { policy, hold }
 }
@@ -129,6 +132,7 @@ pub fn Schedule.time_for(self, trip: Trip) -> Duration { @policy.time_for(trip.s
 // Puts a request on a trip that's already fetching all of its bytes, or else in the backlog.
 pub fn Schedule.submit(edit self, span: Span, now: MonotonicTime) -> Ticket {
   claim (old self).status(result) is :absent
+  claim result == old @next_ticket and @next_ticket == result + 1
   claim @status(result) is :waiting(own) | :riding(own, _) and own == span
   claim (@status(result) is :riding(_, _))
     == any flight in old @flights { flight.trip.span.covers(span) }
