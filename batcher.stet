@@ -11,6 +11,7 @@ must only panic explicitly
 
 import tasks { EndWake, Notify, UnitId }
 import ./core/backlog { Request, Ticket }
+import ./core/gaps
 import ./core/haul { Haul, Loans, Part }
 import ./core/merging { Policy }
 import ./core/pacer { Pacer }
@@ -59,6 +60,11 @@ ReadError<E: Shown> is Shown {
 // every calling thread is an owner, the fetchers stop when the last of them is done.
 pub fn new<E: Copy + Owned>(options: Options, owners: Size = 1) -> Batcher<E> uses tasks {
   require owners >= 1
+  claim result.schedule.policy == Policy {
+    trip_cost: options.trip_cost,
+    bytes_per_second: options.bytes_per_second,
+    max_batch_bytes: options.max_batch_bytes,
+  }
 
   Options { trip_cost, bytes_per_second, hold, max_batch_bytes } = options
   policy = Policy { trip_cost, bytes_per_second, max_batch_bytes }

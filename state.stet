@@ -46,6 +46,36 @@ pub port type Batcher<E: Copy + Owned> {
   // A fetcher is told that its trip is needed for exactly as long as that has riders.
   claim every id: TripId { @fetchers.has(id) == @schedule.has_trip(id) }
 
+  // No step changes a caller's range, or an answer that it has been given.
+  claim every method { @keeps_callers_of(old self) }
+
+  // Nor does any change the costs that trips are planned by.
+  claim every method { @schedule.policy == (old @schedule).policy }
+
+  // Only `finish` answers a caller, unless a fetcher was stopped on a trip for exactly its range.
+  claim every method except [finish, deliver, fail_trip] { @only_blames_stops(old self) }
+
+spec fn Batcher.keeps_callers_of(self, before: Batcher<E>) -> Bool {
+  @schedule.next_ticket >= before.schedule.next_ticket and every ticket, caller in @callers {
+    if before.callers.get(ticket) is some(earlier) {
+      caller.span == earlier.span
+        and (earlier.answer is none or identical(caller.answer, earlier.answer))
+    } else {
+      ticket >= before.schedule.next_ticket and caller.answer is none
+    }
+  }
+}
+
+spec fn Batcher.only_blames_stops(self, before: Batcher<E>) -> Bool {
+  every ticket, caller in @callers {
+    if caller.answer is some(answer) and before.callers.get(ticket)?.answer is none {
+      answer is :failed(:fetcher_stopped)
+        and before.schedule.status(ticket) is :riding(span, trip)
+        and trip.span == span
+    }
+  }
+}
+
 fn Batcher.is_closed(self) -> Bool { @owners == 0 }
 
 internal fn Batcher.alarm_key(self) -> Notify { @alarm }
@@ -61,6 +91,13 @@ internal fn Batcher.wake_every_fetcher(edit self) uses tasks {
 // Returns a ticket and any fetcher to wake, or none if the batcher is closed.
 internal fn Batcher.submit(edit self, span: Span, wake: Notify) -> (Ticket, Notify?)?
     uses tasks, Clock {
+  claim (result is none) == (old self).is_closed()
+  claim if result is some((ticket, _)) {
+    ticket == (old @schedule).next_ticket
+      and @callers.get(ticket) is some(caller)
+      and caller.span == span
+  }
+
   if @is_closed() { return none }
   had_waiting = @schedule.has_waiting()
   @clear_up_after_stops()  // Every fetcher may be busy, on trips that only stopped callers wanted.
@@ -78,6 +115,22 @@ internal fn Batcher.submit(edit self, span: Span, wake: Notify) -> (Ticket, Noti
 // Returns the caller's answer and forgets the caller, or returns none if it should go on waiting.
 internal fn Batcher.collect(edit self, ticket: Ticket, is_giving_up: Bool) -> Answer<E>?
     uses tasks {
+  claim if (old @callers).get(ticket)?.answer is some(answer) {
+    identical(result, some(answer))
+  } else if is_giving_up {
+    result is some(:failed(:gave_up))
+  } else {
+    result is none and @leaves_alone(old self, ticket)
+  }
+
+  claim @callers.has(ticket) == (result is none)
+
+  // The harm to rule out: one caller giving up never takes another off its trip, or calls that off.
+  claim every other: Ticket { other == ticket or @leaves_alone(old self, other) }
+  claim every other: Ticket {
+    if other != ticket and (old @schedule).status(other) is :riding(_, trip) { @is_needed(trip.id) }
+  }
+
   caller = @callers.get(ticket) else panic("a caller collects one answer")
   if caller.answer is none and not is_giving_up { return none }
   @remove_caller(ticket) else :failed(:gave_up)
@@ -105,6 +158,18 @@ spec fn Batcher.leaves_alone(self, before: Batcher<E>, ticket: Ticket) -> Bool {
 }
 
 internal fn Batcher.next_job(edit self, fetcher: Notify) -> Job uses tasks, Clock {
+  claim if result is :fetch(errand, _) {
+    gaps.justifies(@schedule.policy, errand.trip.span, @schedule.aboard(errand.trip.id))
+      and every rider in @schedule.aboard(errand.trip.id) {
+        @schedule.status(rider.ticket) == :riding(rider.span, errand.trip)
+      }
+  }
+
+  // A fetcher is never sent home while a caller still needs an answer.
+  claim if result is :done {
+    @is_closed() and every _, caller in @callers { caller.answer is not none }
+  }
+
   @roster.remove(fetcher)
   @clear_up_after_stops()
   now = Clock.monotonic()
@@ -128,22 +193,46 @@ internal fn Batcher.next_job(edit self, fetcher: Notify) -> Job uses tasks, Cloc
 }
 
 fn Batcher.clear_up_after_stops(edit self) {
+  claim @is_cleared_from(old self)
+
   stops = tasks.end_wake_count()
   if stops == @stops_seen { return }
   @stops_seen = stops
   @wake_every_fetcher()
   gone = @callers.filter_map((key, caller) => if caller.unit.has_ended() { key } else { none })
-  for ticket in gone { _ = @remove_caller(ticket) }
+  for ticket in gone {
+    invariant @is_cleared_from(old self)
+
+    _ = @remove_caller(ticket)
+  }
 
   // The range may be what stopped the fetcher, so the trip counts as failed and isn't just
   // repeated.
   lost = @fetchers.filter_map((key, fetcher) => if fetcher.unit.has_ended() { key } else { none })
-  for id in lost { _ = @fail_trip(id, :fetcher_stopped) }
+  for id in lost {
+    invariant @is_cleared_from(old self)
+
+    _ = @fail_trip(id, :fetcher_stopped)
+  }
 
   // That may have answered some, and a fetcher may have been stopped before it woke its callers.
   for _, caller in @callers {
     if caller.answer is not none { caller.wake.wake_all() }
   }
+}
+
+// Clearing up adds no caller, and puts nobody on a trip.
+spec fn Batcher.is_cleared_from(self, before: Batcher<E>) -> Bool {
+  @keeps_callers_of(before)
+    and @only_blames_stops(before)
+    and @owners == before.owners
+    and @schedule.policy == before.schedule.policy
+    and @schedule.next_ticket == before.schedule.next_ticket
+    and every ticket: Ticket {
+      if @schedule.status(ticket) is :riding(_, _) {
+        @schedule.status(ticket) == before.schedule.status(ticket)
+      }
+    }
 }
 
 internal fn Batcher.is_needed(self, id: TripId) -> Bool { @fetchers.has(id) }
@@ -153,6 +242,20 @@ internal fn Batcher.riders_on(self, id: TripId) -> List<Request> { @schedule.rid
 // Answers a trip's callers, and returns the keys that wake them. If it leaves retries, the fetcher
 // that made it wakes another when it next asks for a job, or leaves.
 internal fn Batcher.finish(edit self, trip: Trip, outcome: Outcome<E>) -> List<Notify> {
+  // Each rider gets its own bytes, or the error if the trip was for exactly its range, or a retry.
+  claim every ticket: Ticket {
+    if (old @schedule).status(ticket) is :riding(span, ridden) and ridden.id == trip.id {
+      request = Request { ticket, span }
+      match outcome {
+        :bytes(haul) => has_bytes(@callers, request, haul)
+        :failed(cause) if span == ridden.span => has_error(@callers, request, cause)
+        else => @schedule.status(ticket) == :waiting(span)
+      }
+    } else {
+      @leaves_alone(old self, ticket)
+    }
+  }
+
   match outcome {
     :bytes(haul) => @deliver(trip.id, haul)
     :failed(cause) => @fail_trip(trip.id, cause)
@@ -188,10 +291,15 @@ fn Batcher.deliver(edit self, id: TripId, haul: Haul) -> List<Notify> {
 
 fn Batcher.fail_trip(edit self, id: TripId, cause: Cause<E>) -> List<Notify> {
   claim every ticket: Ticket {
-    if (old @schedule).status(ticket) is :riding(span, trip) and trip == Trip { id, span } {
-      has_error(@callers, Request { ticket, span }, cause)
+    if (old @schedule).status(ticket) is :riding(span, trip) and trip.id == id {
+      if span == trip.span {
+        has_error(@callers, Request { ticket, span }, cause)
+      } else {
+        identical(@callers.get(ticket), (old @callers).get(ticket))
+          and @schedule.status(ticket) == :waiting(span)
+      }
     } else {
-      identical(@callers.get(ticket), (old @callers).get(ticket))
+      @leaves_alone(old self, ticket)
     }
   }
 
