@@ -75,6 +75,18 @@ pub fn new<E: Copy + Owned>(options: Options, owners: Size = 1) -> Batcher<E> us
 // the call, as with `tasks.limit_waits`, or cancel its task. An empty read succeeds at once.
 pub fn read<E: Copy + Owned>(batcher: port Batcher<E>, offset: Size, size: Size) -> List<u8>
     fails ReadError<E> uses tasks {
+  // The bytes are those of an answer for this very range, and an error names that range.
+  claim succeeds or fails ReadError { offset, size, .. }
+  claim if succeeds {
+    if size == 0 {
+      result.size == 0
+    } else {
+      any wait_for_answer<E>(span: span) returned :bytes(part) {
+        span.start == offset and span.end == offset + size and result == part.bytes()
+      }
+    }
+  }
+
   if size == 0 { return [] }
   match wait_for_answer(batcher, Span { start: offset, end: offset + size }) {
     :bytes(part) => part.into_bytes()
@@ -160,9 +172,17 @@ fn make_trip<E: Copy + Owned>(
   trip: Trip,
   fetch: fn(Size, Size) -> List<u8> fails E,
 ) -> Outcome<E> {
+  claim before call_fetch(offset: at, size: count) {
+    at == trip.span.start and at + count == trip.span.end
+  }
+
+  claim if result is :bytes(haul) {
+    haul.trip == trip.span and last call_fetch returned bytes and bytes == haul.whole.value
+  }
+
   offset = Size.of(trip.span.start) else panic("a trip starts where a read does")
   size = Size.of(trip.span.size()) else panic("a trip is one read, or fits max_batch_bytes")
-  bytes = fetch(offset, size) catch error {
+  bytes = call_fetch(fetch, offset, size) catch error {
     return if tasks.is_canceled() { :interrupted } else { :failed(:device(error)) }
   }
 
@@ -170,6 +190,12 @@ fn make_trip<E: Copy + Owned>(
   if tasks.is_canceled() { return :interrupted }
   if bytes.size != size { return :failed(:wrong_size(bytes.size)) }
   :bytes(Haul.new(trip.span, bytes, () => batcher.riders_on(trip.id)))
+}
+
+// A claim can't name a closure's calls, so each goes through this.
+fn call_fetch<E>(fetch: fn(Size, Size) -> List<u8> fails E, offset: Size, size: Size) -> List<u8>
+    fails E {
+  fetch(offset, size)
 }
 
 // Says that one owner is done. Once they all are, new reads are refused. Those that were accepted
