@@ -2,6 +2,9 @@
 //
 // Nothing is merged until a fetcher is ready to leave. So the busier the device is, the more each
 // trip takes along, and a request that's withdrawn leaves no batch to repair.
+//
+// Here and in the rest of this folder, a function with a `proved require` is `internal`. If it were
+// `pub`, every program that imports the package would have to prove its callers again.
 
 must only panic explicitly
 
@@ -23,7 +26,7 @@ pub spec fn agree(requests: [Request]) -> Bool {
 }
 
 // Adds each request's range to a map, under its ticket.
-pub fn record(edit spans: Map<Ticket, Span>, requests: [Request]) {
+internal fn record(edit spans: Map<Ticket, Span>, requests: [Request]) {
   proved require agree(requests)
   claim every request in requests { spans.get(request.ticket) == request.span }
   claim every ticket: Ticket {
@@ -92,7 +95,7 @@ pub fn Backlog.oldest(self) -> (Request, MonotonicTime)? {
   (held.request, held.due)
 }
 
-pub fn Backlog.add(edit self, request: Request, due: MonotonicTime) {
+internal fn Backlog.add(edit self, request: Request, due: MonotonicTime) {
   proved require every ticket: Ticket { ticket < request.ticket or @span_of(ticket) is none }
   claim @span_of(request.ticket) == request.span
   claim every other: Ticket {
@@ -137,7 +140,7 @@ pub fn Backlog.remove(edit self, ticket: Ticket) -> Bool {
 }
 
 // Grows a span, first down and then up, until no waiting request is worth adding to it.
-pub fn Backlog.batch_around(self, seed: Span, policy: Policy) -> Span {
+internal fn Backlog.batch_around(self, seed: Span, policy: Policy) -> Span {
   proved require any request in @requests() { request.span == seed }
   claim result.covers(seed) and gaps.justifies(policy, result, @requests())
 

@@ -69,7 +69,7 @@ pub fn Index.oldest_first(self) -> List<Held> {
   @by_age.values()
 }
 
-pub fn Index.add(edit self, held: Held) {
+internal fn Index.add(edit self, held: Held) {
   proved require @span_of(held.request.ticket) is none
   claim @size() > 0
   claim every ticket: Ticket {
@@ -95,7 +95,7 @@ pub fn Index.remove(edit self, ticket: Ticket) -> Bool {
   true
 }
 
-pub fn Index.batch_around(self, seed: Span, policy: Policy) -> Span {
+internal fn Index.batch_around(self, seed: Span, policy: Policy) -> Span {
   proved require any request in @requests() { request.span == seed }
   claim result.covers(seed) and gaps.justifies(policy, result, @requests())
 

@@ -34,7 +34,7 @@ pub fn Retries.is_empty(self) -> Bool {
 }
 
 // Adds requests that may travel together, but never with those of another call.
-pub fn Retries.add(edit self, take half: List<Request>) {
+internal fn Retries.add(edit self, take half: List<Request>) {
   proved require backlog.agree(half)
   claim every request in old half { @span_of(request.ticket) == request.span }
   claim every ticket: Ticket {
