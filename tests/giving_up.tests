@@ -62,3 +62,21 @@ test "another fetcher takes over from one that's canceled while it times a hold"
 
   expect replies == [exact(17ms)]
 }
+
+test "a fetch that's needed is never canceled, however overdue it is" {
+  sim.set_max_delay(0ms)
+  (reply, _) = tasks.all(
+    () => {
+      replies =
+        tasks.map([Ask { offset: 0, size: 5 }, Ask { offset: 5, size: 5, patience: 1m }], rig.call)
+      Reads.close()
+      replies
+    },
+    () => batcher.serve(Reads, (offset, size) => {
+      expect tasks.sleep(24h) is :woke
+      rig.fetch(offset, size)
+    }),
+  )
+
+  expect reply == [exact(24h + 12ms), gave_up(1m)]
+}

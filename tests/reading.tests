@@ -82,3 +82,56 @@ fn message(cause: batcher.Cause<BadByte>) -> Text {
   error = ReadError { offset: 500, size: 10, cause }
   "{error}"
 }
+
+test "an empty read succeeds at any offset, even after close" {
+  Reads.close()
+  expect rig.read(each(0, rig.device_size, 1 << 56), 0) == :exact
+}
+
+test "a fetch that returns too many bytes fails its read" {
+  (got, _) = tasks.all(
+    () => {
+      got = rig.read(0, 5)
+      Reads.close()
+      got
+    },
+    () => batcher.serve(Reads, (offset, size) => rig.fetch(offset, size + 1)),
+  )
+
+  expect got == :failed(:wrong_size(6))
+}
+
+test "closing ends even a hold that has no end"
+    with Reads = batcher.new<BadByte>(batcher.Options { ..rig.options, hold: forever }) {
+  sim.set_max_delay(0ms)
+  (replies, _) = tasks.all(
+    () => play_exactly([Ask { offset: 0, size: 5 }]),
+    () => {
+      _ = tasks.sleep(1h)
+      Reads.close()
+    },
+  )
+
+  expect replies == [exact(1h + 10ms)]
+}
+
+test "after close, every fetcher stays to share the retries" {
+  sim.set_max_delay(0ms)
+  asks = [Ask { offset: 490, size: 10 }, Ask { offset: 500, size: 10 }]
+  (replies, _) = tasks.all(
+    () => play_exactly(asks),
+    () => {
+      _ = tasks.sleep(5ms)
+      Reads.close()
+    },
+  )
+
+  expect replies.map(reply => reply.at) == [22ms, 22ms]
+}
+
+// The backlog changes how it's stored above 256 reads, and changes back at 128.
+test "a long backlog reads through just the gaps that pay" {
+  asks = List.filled_by(600, i => Ask { offset: 600 + i / 2 * 25 + i % 2 * 12, size: 3 })
+  expect play_exactly(asks).all(reply => reply.got is :exact)
+  expect Device.trips().sorted() == List.filled_by(300, i => (600 + 25 * i, 15))
+}

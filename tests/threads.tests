@@ -2,6 +2,7 @@
 
 import batcher
 import cores
+import sim
 import tasks
 import ./rig { Ask, BadByte, Device, FakeDevice, Reads }
 
@@ -93,6 +94,31 @@ test "callers who join or leave as a large trip lands change nobody's bytes" {
     simulate(only: [], () => run(asks.size, fetch_anywhere, i => {
       got = rig.call(asks[i]).got
       expect got is :exact or (i == 0 and got is :failed(:gave_up))
+    }))
+  }
+}
+
+test "a trip is called off at once, even if its last caller gives up just as it leaves"
+    with Reads = batcher.new<BadByte>(rig.options) {
+  simulate(only: [], () => {
+    sim.set_max_delay(0ms)
+    start = Clock.monotonic()
+    run(1, rig.fetch, _ => call_and_check(Caller { offset: 0, size: 5, at: 0, patience: 2 }))
+    expect Clock.monotonic() - start == 2ms
+  })
+}
+
+test "a fetcher that's canceled at any time changes nobody's answer" (
+  callers: Callers,
+  lifetime: Millis,
+) {
+  with Reads = batcher.new<BadByte>(rig.options, owners: callers.size) {
+    simulate(only: [], () => cores.each(callers.size + 2, thread => if thread < callers.size {
+      call_and_check(callers[thread])
+      Reads.close()
+    } else {
+      limit = if thread == callers.size { 1ms * lifetime } else { forever }
+      tasks.limit_waits(limit, () => batcher.serve(Reads, rig.fetch))
     }))
   }
 }
