@@ -10,6 +10,9 @@
   200 µs a read. For now, every read that finds a fetcher free is held.
 - May a fuller batch leave before an older read? In a simulation that sped up a hot region by about
   5%, but slowed its slowest reads by a third. For now, the oldest goes first.
+- SPEC.md lets latecomers join fetches, but if they may join every retry, they can keep other reads
+  waiting for good, against rule 5. For now, a retry takes none after eight failures in a row. Is
+  that the right number, or should it be an option?
 
 ## Rules that must always hold
 1. I get exactly the bytes that I asked for, or an error.
@@ -22,6 +25,9 @@
 ## Other rules
 - A latecomer joins a fetch only if that covers all of its range. Sharing a part would save no trip.
 - The halves of a failed batch go ahead of new reads, with no second hold.
+- Once a batch has failed eight times in a row, its retries take on no other reads. Those wait for a
+  trip of their own.
+- A gap is judged as its trip leaves. If a caller then gives up, its bytes are still read.
 - An empty read succeeds at any offset, with no trip, even after `close`.
 - If a fetcher is canceled, its trip is made again by another. While no fetcher is running, reads
   wait until one starts or they give up.

@@ -3,7 +3,8 @@ A Stet package for many threads that read small byte ranges from a slow device, 
 a high fixed cost. It holds reads briefly, merges those that are worth fetching together, and hands
 the batches to a fixed set of fetchers. Each caller wakes with just its own bytes.
 
-- A read joins a fetch that's already under way, if that covers its range.
+- A read joins a fetch that's already under way, if that covers its range and isn't the retry of a
+  batch that has failed eight times in a row.
 - A failed batch is split and retried, until the error belongs to one range.
 - A caller can give up at any time. A fetch is canceled only when nobody needs it.
 

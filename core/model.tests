@@ -23,14 +23,33 @@ type Step =
 const max_batch_bytes = 60
 const hold = 2ms
 
-data Caller { ticket: Ticket, span: Span, since: MonotonicTime, trip: Int?, is_retried: Bool }
+data Caller {
+  ticket: Ticket,
+  span: Span,
+  since: MonotonicTime,
+  trip: Int?,
+  is_retried: Bool,
+  failures: Int = 0,
+}
 
 type World {
-  schedule: Schedule = Schedule.new(policy(max_batch_bytes), hold),
+  schedule: Schedule,
+  open_rounds: Int,
   now: MonotonicTime = MonotonicTime.distant_past(),
   callers: List<Caller> = [],
   trips: List<Trip> = [],
+
+  // For each trip that has left, by id, how many failures in a row led to it.
+  failures: Map<Int, Int> = Map(),
 }
+
+// The usual eight rounds are seldom used up in a run.
+fn new_world() -> World {
+  open_rounds = each(2, 8)
+  World { schedule: Schedule.new(policy(max_batch_bytes), hold, open_rounds), open_rounds }
+}
+
+fn World.is_open(self, trip: Trip) -> Bool { @failures[trip.id] < @open_rounds }
 
 fn World.take_step(edit self, step: Step) {
   match step {
@@ -54,7 +73,7 @@ fn is_inside(part: Span, whole: Span) -> Bool {
 
 fn World.ask(edit self, wanted: Span) {
   ticket = @schedule.submit(wanted, @now)
-  trip = @trips.first_where(each => is_inside(wanted, each.span))?.id
+  trip = @trips.first_where(each => @is_open(each) and is_inside(wanted, each.span))?.id
   @callers.push(Caller { ticket, span: wanted, since: @now, trip, is_retried: false })
 }
 
@@ -75,9 +94,18 @@ fn World.start(edit self) {
       expect aboard.all(request => waiting.any(caller => request_of(caller) == request))
       expect aboard.all(request => is_inside(request.span, trip.span))
       expect waiting.any(caller => caller.is_retried) or aboard.has(request_of(waiting[0]))
+      @failures[trip.id] = waiting
+          .filter(caller => aboard.has(request_of(caller)))
+          .map(caller => caller.failures)
+          .max()
+        else 0
+      is_open = @is_open(trip)
       for edit caller in @callers {
+        if caller.trip is none and not caller.is_retried {
+          expect aboard.has(request_of(caller)) == (is_open and is_inside(caller.span, trip.span))
+        }
+
         if aboard.has(request_of(caller)) { caller.trip = trip.id }
-        expect caller.trip is not none or caller.is_retried or not is_inside(caller.span, trip.span)
       }
     }
   }
@@ -96,17 +124,19 @@ fn World.go_wrong(edit self, trip: Trip) {
   exact = @callers.filter(caller => caller.trip == trip.id and caller.span == trip.span)
   expect blamed == exact.map(request_of)
   @callers.retain(caller => not exact.has(caller))
-  @retry_riders(trip)
+  @retry_riders(trip, @failures[trip.id] + 1)
 }
 
 fn World.interrupt(edit self, trip: Trip) {
   @schedule.give_back(trip.id)
-  @retry_riders(trip)
+  @retry_riders(trip, @failures[trip.id])
 }
 
-fn World.retry_riders(edit self, trip: Trip) {
+fn World.retry_riders(edit self, trip: Trip, failures: Int) {
   for edit caller in @callers {
-    if caller.trip == trip.id { caller = Caller { ..caller, trip: none, is_retried: true } }
+    if caller.trip == trip.id {
+      caller = Caller { ..caller, trip: none, is_retried: true, failures }
+    }
   }
 }
 
@@ -130,14 +160,14 @@ fn World.expect_to_drain(edit self) {
 }
 
 test "a schedule keeps the rules in any order of events" (steps: List<Step>) {
-  var world = World {}
+  var world = new_world()
   for step in steps { world.take_step(step) }
   world.expect_to_drain()
 }
 
 // Generated lists are short, so they seldom fail a retry that a latecomer has joined.
 test "a schedule keeps the rules in a long, busy run" (seed: u32) {
-  var world = World {}, rng = random.new(seed)
+  var world = new_world(), rng = random.new(seed)
   for _ in 0..300 {
     pick = u8(rng.below(256))
     world.take_step(match rng.below(13) {

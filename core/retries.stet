@@ -8,15 +8,18 @@ import ./merging { Policy }
 import ./spans { Span }
 import ./splitting { Batch }
 
+// Requests that may travel together. `open_rounds` is that of their next trip (see schedule.stet).
+data Half { requests: List<Request>, open_rounds: Size }
+
 pub type Retries {
-  halves: Deque<List<Request>> = Deque(),
+  halves: Deque<Half> = Deque(),
 
   // The requests in `halves` that are still wanted. The others are dropped when their turn comes.
   wanted: Map<Ticket, Span> = Map(),
 }
   // Each of them has a turn coming.
   claim every ticket, span in @wanted {
-    any half in @halves { half.has(Request { ticket, span }) }
+    any half in @halves { half.requests.has(Request { ticket, span }) }
   }
 
 // Returns the range of the request with this ticket, if it's here and still wanted.
@@ -34,7 +37,7 @@ pub fn Retries.is_empty(self) -> Bool {
 }
 
 // Adds requests that may travel together, but never with those of another call.
-internal fn Retries.add(edit self, take half: List<Request>) {
+internal fn Retries.add(edit self, take half: List<Request>, open_rounds: Size) {
   proved require backlog.agree(half)
   claim every request in old half { @span_of(request.ticket) == request.span }
   claim every ticket: Ticket {
@@ -42,15 +45,16 @@ internal fn Retries.add(edit self, take half: List<Request>) {
   }
 
   backlog.record(edit @wanted, half)
-  if not half.is_empty() { @halves.push_back(half) }
+  if not half.is_empty() { @halves.push_back(Half { requests: half, open_rounds }) }
 }
 
 // Returns false if the request wasn't here.
 pub fn Retries.remove(edit self, ticket: Ticket) -> Bool { @wanted.swap_remove(ticket) is not none }
 
-// Plans the next trip, and removes its requests. Returns none only if none are wanted.
-pub fn Retries.take_batch(edit self, policy: Policy) -> Batch? {
-  claim if result is some(batch) {
+// Removes the requests for the next trip, and returns its plan and its open rounds. Returns none
+// only if none are wanted.
+pub fn Retries.take_batch(edit self, policy: Policy) -> (Batch, Size)? {
+  claim if result is some((batch, _)) {
     batch.is_planned_by(policy)
       and every request in batch.requests { (old self).span_of(request.ticket) == request.span }
   }
@@ -60,42 +64,57 @@ pub fn Retries.take_batch(edit self, policy: Policy) -> Batch? {
   }
 
   claim every ticket: Ticket {
-    is_taken = result is some(batch) and batch.requests.any(each => each.ticket == ticket)
+    is_taken = result is some((batch, _)) and batch.requests.any(each => each.ticket == ticket)
     @span_of(ticket) == if is_taken { none } else { (old self).span_of(ticket) }
   }
 
   while @halves.pop_front() is some(half) {
     invariant every ticket, span in @wanted {
-      any each in @halves { each.has(Request { ticket, span }) }
+      any each in @halves { each.requests.has(Request { ticket, span }) }
     }
 
-    live = half.filter(each => @wanted.get(each.ticket) == each.span)
-    prove every ticket, span in @wanted {
-      request = Request { ticket, span }
-      live.has(request) or any each in @halves { each.has(request) }
-    }
-
-    spec regrouped = live
-    var batches = splitting.regroup(live, policy)
+    var batches = plan(half, @wanted, policy)
     spec planned = batches
     next = batches.pop() else continue
     prove planned == batches + [next]
-    prove every request in regrouped {
-      next.requests.has(request) or any batch in batches { batch.requests.has(request) }
+    prove every ticket, span in @wanted {
+      request = Request { ticket, span }
+      not half.requests.has(request)
+        or next.requests.has(request)
+        or any batch in batches { batch.requests.has(request) }
     }
 
     forget(edit @wanted, next.requests)
     prove every ticket, span in @wanted {
       request = Request { ticket, span }
-      (any each in @halves { each.has(request) })
-        or any batch in batches { batch.requests.has(request) }
+      if half.requests.has(request) {
+        any batch in batches { batch.requests.has(request) }
+      } else {
+        any each in @halves { each.requests.has(request) }
+      }
     }
 
-    put_first(edit @halves, batches)
-    return next
+    put_first(edit @halves, batches, half.open_rounds)
+    return (next, half.open_rounds)
   }
 
   none
+}
+
+// Plans trips for those of a half's requests that are still wanted.
+fn plan(half: Half, wanted: Map<Ticket, Span>, policy: Policy) -> List<Batch> {
+  claim every batch in result {
+    batch.is_planned_by(policy)
+      and every each in batch.requests { wanted.get(each.ticket) == each.span }
+  }
+
+  claim every each in half.requests {
+    if wanted.get(each.ticket) == each.span {
+      any batch in result { batch.requests.has(each) }
+    }
+  }
+
+  splitting.regroup(half.requests.filter(each => wanted.get(each.ticket) == each.span), policy)
 }
 
 fn forget(edit wanted: Map<Ticket, Span>, requests: [Request]) {
@@ -114,14 +133,18 @@ fn forget(edit wanted: Map<Ticket, Span>, requests: [Request]) {
   }
 }
 
-fn put_first(edit halves: Deque<List<Request>>, take batches: List<Batch>) {
+fn put_first(edit halves: Deque<Half>, take batches: List<Batch>, open_rounds: Size) {
   claim every half in old halves { halves.items().has(half) }
-  claim every batch in old batches { halves.items().has(batch.requests) }
+  claim every batch in old batches {
+    halves.items().has(Half { requests: batch.requests, open_rounds })
+  }
 
   for at, batch in take batches {
     invariant every half in old halves { halves.items().has(half) }
-    invariant every each in (old batches)[..at] { halves.items().has(each.requests) }
+    invariant every each in (old batches)[..at] {
+      halves.items().has(Half { requests: each.requests, open_rounds })
+    }
 
-    halves.push_front(batch.requests)
+    halves.push_front(Half { requests: batch.requests, open_rounds })
   }
 }

@@ -18,12 +18,19 @@ pub data Trip { id: TripId, span: Span }
 // What a fetcher should do next.
 pub type Job = fetch(Trip) | wait_until(MonotonicTime) | idle
 
-// A trip that's under way.
-type Flight { trip: Trip, riders: Map<Ticket, Span> }
+// A trip that's under way. Each failure uses up one of its `open_rounds`, and a retry that has none
+// left takes on no other requests. Otherwise latecomers could keep both halves nearly as long as
+// the trip that failed, again and again, and all other reads would wait behind them.
+type Flight { trip: Trip, riders: Map<Ticket, Span>, open_rounds: Size }
+
+fn Flight.can_take(self, span: Span) -> Bool { @open_rounds > 0 and @trip.span.covers(span) }
+
+pub type Rounds = Size where it >= 1
 
 pub type Schedule {
   pub readonly policy: Policy,
   hold: Duration,
+  open_rounds: Rounds,  // What a first trip starts with.
   backlog: Backlog = Backlog.new(),
 
   // There's at most one for each fetcher, so searching them in order is quick.
@@ -103,11 +110,12 @@ pub spec fn Schedule.has_trip(self, id: TripId) -> Bool {
   any flight in @flights { flight.trip.id == id }
 }
 
-pub fn Schedule.new(policy: Policy, hold: Duration) -> Schedule {
+// Eight rounds of halving are enough to isolate one of 256 reads.
+pub fn Schedule.new(policy: Policy, hold: Duration, open_rounds: Rounds = 8) -> Schedule {
   claim every ticket: Ticket { result.status(ticket) is :absent }
   claim every id: TripId { not result.has_trip(id) }
 
-  Schedule { policy, hold }
+  Schedule { policy, hold, open_rounds }
 }
 
 // Whether any request may still need a trip to be started.
@@ -135,7 +143,7 @@ pub fn Schedule.submit(edit self, span: Span, now: MonotonicTime) -> Ticket {
   claim result == old @next_ticket and @next_ticket == result + 1
   claim @status(result) is :waiting(own) | :riding(own, _) and own == span
   claim (@status(result) is :riding(_, _))
-    == any flight in old @flights { flight.trip.span.covers(span) }
+    == any flight in old @flights { flight.open_rounds > 0 and flight.trip.span.covers(span) }
   claim every other: Ticket {
     other == result or @status(other) == (old self).status(other)
   }
@@ -144,7 +152,7 @@ pub fn Schedule.submit(edit self, span: Span, now: MonotonicTime) -> Ticket {
 
   ticket = @next_ticket
   @next_ticket += 1
-  if edit @flights.first_where(flight => flight.trip.span.covers(span)) is some(flight) {
+  if edit @flights.first_where(flight => flight.can_take(span)) is some(flight) {
     flight.riders[ticket] = span
   } else {
     @backlog.add(Request { ticket, span }, now + @hold)
@@ -186,8 +194,8 @@ pub fn Schedule.next_job(edit self, now: MonotonicTime) -> Job {
     }
   }
 
-  if @retries.take_batch(@policy) is some(batch) {
-    trip = @depart(batch.span, batch.requests)
+  if @retries.take_batch(@policy) is some((batch, open_rounds)) {
+    trip = @depart(batch.span, batch.requests, open_rounds)
     proof gaps.holds_for_riders(@policy, trip.span, batch.requests, @aboard(trip.id))
     return :fetch(trip)
   }
@@ -195,7 +203,7 @@ pub fn Schedule.next_job(edit self, now: MonotonicTime) -> Job {
   (oldest, due) = @backlog.oldest() else return :idle
   if now < due { return :wait_until(due) }
   spec held = @backlog.requests()
-  trip = @depart(@backlog.batch_around(oldest.span, @policy), [])
+  trip = @depart(@backlog.batch_around(oldest.span, @policy), [], @open_rounds)
   proof gaps.holds_for_riders(@policy, trip.span, held, @aboard(trip.id))
   prove @aboard(trip.id).has(oldest)
   :fetch(trip)
@@ -258,8 +266,9 @@ pub fn Schedule.report_failure(edit self, id: TripId) -> List<Request> {
   span = flight.trip.span
   suspect = @suspects.narrow(span)
   splitting.Split { at_fault, lower, upper } = splitting.split(span, flight.requests(), suspect)
-  @retries.add(lower)
-  @retries.add(upper)
+  open_rounds = max(flight.open_rounds - 1, 0)
+  @retries.add(lower, open_rounds)
+  @retries.add(upper, open_rounds)
   at_fault
 }
 
@@ -276,7 +285,7 @@ pub fn Schedule.give_back(edit self, id: TripId) {
     @has_trip(other) == (other != id and (old self).has_trip(other))
   }
 
-  if @land(id) is some(flight) { @retries.add(flight.requests()) }
+  if @land(id) is some(flight) { @retries.add(flight.requests(), flight.open_rounds) }
 }
 
 // Forgets a request. If it was the last rider on a trip, this ends the trip and returns its id.
@@ -296,8 +305,9 @@ pub fn Schedule.withdraw(edit self, ticket: Ticket) -> TripId? {
   if @flights[at].riders.is_empty() { @flights.remove(at).trip.id } else { none }
 }
 
-// Starts a trip for some retried requests, if any, and for all that it covers in the backlog.
-fn Schedule.depart(edit self, span: Span, retried: [Request]) -> Trip {
+// Starts a trip for some retried requests, if any. If it's open, it also takes all that it covers
+// in the backlog.
+fn Schedule.depart(edit self, span: Span, retried: [Request], open_rounds: Size) -> Trip {
   proved require every request in retried {
     span.covers(request.span)
       and request.ticket < @next_ticket
@@ -306,7 +316,7 @@ fn Schedule.depart(edit self, span: Span, retried: [Request]) -> Trip {
 
   proved require backlog.agree(retried)
   proved require retried.size > 0
-    or any request in @backlog.requests() { span.covers(request.span) }
+    or (open_rounds > 0 and any request in @backlog.requests() { span.covers(request.span) })
   claim result.span == span and not (old self).has_trip(result.id)
   claim every id: TripId {
     @has_trip(id) == (id == result.id or (old self).has_trip(id))
@@ -316,7 +326,7 @@ fn Schedule.depart(edit self, span: Span, retried: [Request]) -> Trip {
   claim every ticket: Ticket {
     retried.any(request => request.ticket == ticket)
       or @status(ticket)
-        == if (old @backlog).span_of(ticket) is some(own) and span.covers(own) {
+        == if open_rounds > 0 and (old @backlog).span_of(ticket) is some(own) and span.covers(own) {
           :riding(own, result)
         } else {
           (old self).status(ticket)
@@ -327,7 +337,7 @@ fn Schedule.depart(edit self, span: Span, retried: [Request]) -> Trip {
   @next_trip += 1
   var riders = Map<Ticket, Span>()
   backlog.record(edit riders, retried)
-  held = @backlog.take_inside(span)
+  held = if open_rounds > 0 { @backlog.take_inside(span) } else { List<Request>() }
   prove every request in retried { not held.any(each => each.ticket == request.ticket) }
   backlog.record(edit riders, held)
   prove every request in retried { riders.get(request.ticket) == request.span }
@@ -344,7 +354,7 @@ fn Schedule.depart(edit self, span: Span, retried: [Request]) -> Trip {
     every ticket, _ in riders { not flight.riders.has(ticket) }
   }
 
-  @flights.push(Flight { trip, riders })
+  @flights.push(Flight { trip, riders, open_rounds })
   trip
 }
 

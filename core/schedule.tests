@@ -158,3 +158,22 @@ test "a request that withdraws while it waits is never fetched" {
   expect schedule.start().span == span(5, 10)
   expect schedule.next_job(at(100)) == :idle
 }
+
+// Each failure leaves two trips that are a byte shorter, so their number could double for thousands
+// of rounds. But only 255 trips are open, and each of the 513 riders then costs at most two more.
+test "latecomers who join every retry can't keep an earlier read waiting" {
+  (nearby, far) = (span(500, 510), span(9000, 9001))
+  var schedule = schedule_of([span(0, 4096), nearby, far]), served = List<Ticket>()
+  for _ in 0..255 + 2 * 513 {
+    trip = schedule.start()
+    if trip.span.covers(span(2000, 2001)) {
+      Span { start, end } = trip.span
+      for late in [span(start, end - 1), span(start + 1, end)] { _ = schedule.submit(late, at(0)) }
+      _ = schedule.report_failure(trip.id)
+    } else {
+      served.extend(tickets(schedule.deliver(trip.id)))
+    }
+  }
+
+  expect served == [1, 2]
+}

@@ -135,3 +135,10 @@ test "a long backlog reads through just the gaps that pay" {
   expect play_exactly(asks).all(reply => reply.got is :exact)
   expect Device.trips().sorted() == List.filled_by(300, i => (600 + 25 * i, 15))
 }
+
+// There are 60 different ranges, and each may cost two trips.
+test "a stream of later reads that keep failing doesn't hold up an earlier one" {
+  stream = List.filled_by(1500, i => Ask { offset: 470 + i * 7 % 60, size: 10, at: 1ms * i })
+  replies = play_exactly([Ask { offset: 9000, size: 5, at: 20ms }] + stream, fetchers: 1)
+  expect replies[0].got == :exact and replies[0].at <= 20ms + 2 * 60 * 10ms
+}
