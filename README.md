@@ -100,16 +100,39 @@ time and 24 MB of memory. The scans vary by a fifth from run to run.
 Scattered reads, and one thread's, are within 4% of what the slower device and the hold allow.
 
 ## What's proved, and what's tested
-Two decisions are proved, for every input:
-- **Merging.** A read is added to a batch exactly when the batch already covers it, or when the
-  result fits `max_batch_bytes` and any gap between them takes less time than a trip. The merged
-  trip never takes longer than the two would, by the costs that you gave.
-- **Splitting.** Of the reads on a failed trip, just those for its exact range are blamed. Each of
-  the others is put in one of two halves, and neither half reaches both ends of that trip.
+Callers and fetchers share one state, and change it in steps under a lock. These are proved of those
+steps, for every input and every order that they can come in:
+- **Your own bytes.** When a trip lands, each caller on it is given exactly its own range of what
+  `fetch` returned, whether that was cut early, cut late or left in the trip's buffer. A trip covers
+  each of its callers, and `fetch` is asked for just the trip's range. An answer never changes once
+  it's given.
+- **Your own error.** A failed trip's error goes to just the callers who asked for its exact range.
+  Each of the others waits for a retry, in one half and not both. Neither half reaches both ends of
+  the trip that failed.
+- **Gaps.** As a trip leaves, both of its ends are wanted by callers on it, and each stretch that
+  none of them asked for takes less time than a trip, by the costs that you gave. It fits
+  `max_batch_bytes`, unless it's one read's range. That holds for a short backlog, a long one and a
+  retry.
+- **Giving up.** A caller that gives up changes no other caller's answer or trip. A trip is marked
+  as needed for exactly as long as anyone is on it.
+- **No read is dropped.** A caller with no answer is always either waiting for a trip or on one. A
+  fetcher isn't told that it's done until every caller has an answer. Unless there's a retry to
+  make, each trip carries the oldest waiting read.
+- **Merging.** Two ranges that are compared are merged exactly when one adds nothing to the batch,
+  or the result fits and the gap pays. The merged trip never takes longer than the two would.
 
-The code that finds the reads for those decisions, and acts on them, is only tested. So is all the
-rest: that each caller gets its own bytes, latecomers, giving up, fairness, the limit on trips at
-once, where a failed trip is split, the timing of holds, and that no wake is lost. The tests compare
-the schedule with a plain model, compare the two ways that waiting reads are stored, simulate many
-orders of threads, and run 16,000 reads at once on real threads. The size of each fetch's result is
-checked at run time.
+The proofs stop at the lock. They cover calls that return, with the error types and closures that
+this project uses, and they rely on the claims of Stet's libraries. These are only tested:
+- The code that waits between steps. A caller has to collect with its own ticket. A fetcher has to
+  report each trip's outcome, discard what a canceled fetch returns, and cancel a fetch only when
+  it's no longer marked as needed or the fetcher itself is canceled.
+- That every read is answered in the end: no wake is lost, a trip leaves when it's due, and retries
+  come to an end.
+- That trips are few: a batch finds all that's worth adding, and a failed one is split well.
+- Telling which callers and fetchers a panic has stopped, the limit on trips at once, and polling.
+
+The tests compare the schedule with a plain model, compare the two ways that waiting reads are
+stored, simulate many orders of threads, and run 16,000 reads at once on real threads.
+
+The size of each fetch's result is checked at run time. So is the match between a fetcher's buffer
+and the callers that it's handed to: if it didn't cover one, the program would panic.
