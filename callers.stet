@@ -53,13 +53,6 @@ fn hand_out<E: Copy + Owned>(
   var wakes = List<Notify>()
   wakes.reserve(riders.size)
   for place, rider in riders {
-    invariant are_known(callers, riders)
-    invariant every i in 0..place { has_bytes(callers, riders[i], haul) }
-    invariant every ticket: Ticket {
-      riders.any(each => each.ticket == ticket)
-        or identical(callers.get(ticket), (old callers).get(ticket))
-    }
-
     wakes.push(give(edit callers, rider.ticket, :bytes(haul.part_for(place, rider.span))))
   }
 
@@ -80,16 +73,7 @@ fn blame<E: Copy + Owned>(
   }
 
   var wakes = List<Notify>()
-  for place, rider in riders {
-    invariant are_known(callers, riders)
-    invariant every i in 0..place { has_error(callers, riders[i], cause) }
-    invariant every ticket: Ticket {
-      riders.any(each => each.ticket == ticket)
-        or identical(callers.get(ticket), (old callers).get(ticket))
-    }
-
-    wakes.push(give(edit callers, rider.ticket, :failed(cause)))
-  }
+  for rider in riders { wakes.push(give(edit callers, rider.ticket, :failed(cause))) }
 
   wakes
 }

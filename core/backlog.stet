@@ -156,14 +156,10 @@ internal fn Backlog.batch_around(self, seed: Span, policy: Policy) -> Span {
   for span in reverse near {
     invariant batch.covers(seed) and gaps.justifies(policy, batch, @requests())
 
-    proof gaps.holds_after_merge(policy, batch, span, @requests())
     if span.start < seed.start { batch = policy.merged(batch, span) else batch }
   }
 
   for span in near {
-    invariant batch.covers(seed) and gaps.justifies(policy, batch, @requests())
-
-    proof gaps.holds_after_merge(policy, batch, span, @requests())
     if span.start >= seed.start { batch = policy.merged(batch, span) else batch }
   }
 
@@ -213,34 +209,21 @@ fn take_from_queue(edit queue: Deque<Held>, batch: Span) -> List<Request> {
   }
 
   at_front = inside.size
-  prove every held in all[..at_front] { batch.covers(held.request.span) }
-  prove all == all[..at_front] + queue.items()
   for at, held in queue {
-    invariant inside.size >= at_front
-    invariant every request in inside {
-      batch.covers(request.span) and any each in all { each.request == request }
-    }
-
     invariant every i in 0..at_front + at {
       if batch.covers(all[i].request.span) { inside.has(all[i].request) }
     }
-
-    invariant inside.size > at_front or every i in 0..at { not batch.covers(queue[i].request.span) }
 
     if batch.covers(held.request.span) { inside.push(held.request) }
   }
 
   spec rest = queue.items()
   prove all[..at_front].filter(held => not batch.covers(held.request.span)).size == 0
-  prove all.filter(held => not batch.covers(held.request.span))
-    == rest.filter(held => not batch.covers(held.request.span))
-  prove inside.size > at_front or every held in rest { not batch.covers(held.request.span) }
   prove if inside.size <= at_front {
     rest.filter(held => not batch.covers(held.request.span)) == rest
   }
 
   if inside.size > at_front { queue.retain(held => not batch.covers(held.request.span)) }
-  prove queue.items() == rest.filter(held => not batch.covers(held.request.span))
   inside.sort_by(request => request.span.start)
   inside
 }

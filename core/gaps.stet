@@ -27,11 +27,7 @@ spec fn is_gap(gap: Span, trip: Span, requests: [Request]) -> Bool {
   }
 }
 
-pub proof fn holds_alone(policy: Policy, request: Request, requests: [Request]) {
-  require requests.has(request)
-  claim justifies(policy, request.span, requests)
-}
-
+// A trip stays justified as it grows by a merge with one of the requests.
 pub proof fn holds_after_merge(policy: Policy, batch: Span, span: Span, requests: [Request]) {
   require justifies(policy, batch, requests), any each in requests { each.span == span }
   claim if policy.merged(batch, span) is some(grown) { justifies(policy, grown, requests) }

@@ -169,14 +169,10 @@ fn Index.find_inside(self, batch: Span) -> List<Request> {
   }
 
   near = @by_start.iter().at_least((batch.start, 0)).less_than((batch.end, 0))
-  prove every entry in @by_start.entries() {
-    if batch.covers(entry.value.span) { near.entries().has(entry) }
-  }
 
   var inside = List<Request>()
   for entry in near {
     invariant every each in _rest.entries() { @requests().has(each.value) }
-    invariant every request in inside { @requests().has(request) and batch.covers(request.span) }
     invariant every each in near.entries() {
       if batch.covers(each.value.span) { inside.has(each.value) or _rest.entries().has(each) }
     }

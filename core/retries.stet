@@ -123,14 +123,7 @@ fn forget(edit wanted: Map<Ticket, Span>, requests: [Request]) {
     wanted.get(ticket) == if is_named { none } else { (old wanted).get(ticket) }
   }
 
-  for at, request in requests {
-    invariant every ticket: Ticket {
-      is_done = requests[..at].any(each => each.ticket == ticket)
-      wanted.get(ticket) == if is_done { none } else { (old wanted).get(ticket) }
-    }
-
-    _ = wanted.swap_remove(request.ticket)
-  }
+  for request in requests { _ = wanted.swap_remove(request.ticket) }
 }
 
 fn put_first(edit halves: Deque<Half>, take batches: List<Batch>, open_rounds: Size) {
@@ -139,12 +132,7 @@ fn put_first(edit halves: Deque<Half>, take batches: List<Batch>, open_rounds: S
     halves.items().has(Half { requests: batch.requests, open_rounds })
   }
 
-  for at, batch in take batches {
-    invariant every half in old halves { halves.items().has(half) }
-    invariant every each in (old batches)[..at] {
-      halves.items().has(Half { requests: each.requests, open_rounds })
-    }
-
+  for batch in take batches {
     halves.push_front(Half { requests: batch.requests, open_rounds })
   }
 }

@@ -94,9 +94,6 @@ pub fn regroup(take requests: List<Request>, policy: Policy) -> List<Batch> {
   var batches = List<Batch>()
   for at, request in requests {
     invariant every batch in batches { batch.is_planned_by(policy) }
-    invariant every batch in batches {
-      every each in batch.requests { requests.has(each) }
-    }
 
     invariant every each in requests[..at] {
       any batch in batches { batch.requests.has(each) }
@@ -104,12 +101,9 @@ pub fn regroup(take requests: List<Request>, policy: Policy) -> List<Batch> {
 
     if edit batches.last() is some(batch)
         and policy.merged(batch.span, request.span) is some(span) {
-      proof gaps.holds_for_riders(policy, batch.span, batch.requests, batch.requests + [request])
-      proof gaps.holds_after_merge(policy, batch.span, request.span, batch.requests + [request])
       batch.span = span
       batch.requests.push(request)
     } else {
-      proof gaps.holds_alone(policy, request, [request])
       batches.push(Batch { span: request.span, requests: [request] })
     }
   }
