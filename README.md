@@ -107,8 +107,8 @@ steps, for every input and every order that they can come in:
   each of its callers, and `fetch` is asked for just the trip's range. An answer never changes once
   it's given.
 - **Your own error.** A failed trip's error goes to just the callers who asked for its exact range.
-  Each of the others waits for a retry, in one half and not both. Neither half reaches both ends of
-  the trip that failed.
+  Each of the others waits for a retry. The split puts each in just one half, and neither half
+  reaches both ends of the trip that failed.
 - **Gaps.** As a trip leaves, both of its ends are wanted by callers on it, and each stretch that
   none of them asked for takes less time than a trip, by the costs that you gave. It fits
   `max_batch_bytes`, unless it's one read's range. That holds for a short backlog, a long one and a
@@ -126,8 +126,8 @@ this project uses, and they rely on the claims of Stet's libraries. These are on
 - The code that waits between steps. A caller has to collect with its own ticket. A fetcher has to
   report each trip's outcome, discard what a canceled fetch returns, and cancel a fetch only when
   it's no longer marked as needed or the fetcher itself is canceled.
-- That every read is answered in the end: no wake is lost, a trip leaves when it's due, and retries
-  come to an end.
+- That every read is answered in the end: no wake is lost, a trip leaves when it's due, the halves
+  of a split stay apart, and retries come to an end.
 - That trips are few: a batch finds all that's worth adding, and a failed one is split well.
 - Telling which callers and fetchers a panic has stopped, the limit on trips at once, and polling.
 
