@@ -89,3 +89,24 @@ test "another fetcher takes over from one that's stopped while it rests or times
 
   expect replies == [exact(17ms)]
 }
+
+fn fetch_or_hang(offset: Size, size: Size) -> List<u8> fails BadByte {
+  if offset == 400 { _ = tasks.sleep(24h) }
+  rig.fetch(offset, size)
+}
+
+test "a stopped caller's fetch doesn't hold up a read that was already waiting" {
+  sim.allow_panics(1)
+  sim.set_max_delay(0ms)
+  (reply, _, _) = tasks.all(
+    () => {
+      reply = rig.call(Ask { offset: 5, size: 5, at: 3ms })
+      Reads.close()
+      reply
+    },
+    () => stop_after(5ms, () => { _ = rig.read(400, 5) }),
+    () => batcher.serve(Reads, fetch_or_hang),
+  )
+
+  expect reply == exact(15ms)
+}
