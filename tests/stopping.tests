@@ -110,3 +110,43 @@ test "a stopped caller's fetch doesn't hold up a read that was already waiting" 
 
   expect reply == exact(15ms)
 }
+
+type Millis = Int where 1 <= it <= 40
+type FetcherCount = Size where 1 <= it <= 3
+
+// A caller of five bytes, who gives up or is stopped after a while.
+data Leaver { offset: u8, at: Millis, stay: Millis, is_stopped: Bool }
+
+type Leavers = List<Leaver> where 1 <= it.size <= 5
+
+fn Leaver.call(self) {
+  _ = tasks.sleep(1ms * @at)
+  if @is_stopped {
+    stop_after(1ms * @stay, () => { _ = rig.read(@offset, 5) })
+  } else {
+    _ = tasks.limit_waits(1ms * @stay, () => rig.read(@offset, 5))
+  }
+}
+
+test "no fetch outlasts the callers of its bytes, however they leave" (
+  leavers: Leavers,
+  fetchers: FetcherCount,
+) {
+  sim.allow_panics(leavers.count(leaver => leaver.is_stopped))
+  sim.set_max_delay(0ms)
+  start = Clock.monotonic()
+  _ = tasks.all(
+    () => {
+      tasks.each_index(leavers.size, i => leavers[i].call())
+      _ = tasks.sleep(1h)
+      Reads.close()
+    },
+    () => tasks.each_index(fetchers, _ => batcher.serve(Reads, (offset, size) => {
+      _ = tasks.sleep(24h)
+      inside = leavers.filter(leaver => offset <= leaver.offset <= offset + size - 5)
+      ended = Clock.monotonic() - start
+      expect inside.any(leaver => ended == 1ms * (leaver.at + leaver.stay))
+      []
+    })),
+  )
+}
