@@ -110,7 +110,7 @@ fn wait_for_answer<E: Copy + Owned>(batcher: port Batcher<E>, span: Span) -> Ans
 // when the batcher is closed and has no reads left, or when this task is canceled.
 //
 // `fetch` has to return all of the bytes or fail, and should limit its own time if the device can
-// hang. Once every caller on a trip has given up, its waits are canceled.
+// hang. Once every caller on a trip has given up or been stopped, its waits are canceled.
 //
 // So as not to oversleep, the fetcher polls for up to `max_poll` as each hold or trip is due to
 // end. Pass 0s to save that processor time.
@@ -132,7 +132,7 @@ pub fn serve<E: Copy + Owned>(
         outcome = tasks.cancel_when_with(
           edit pacer,
           () => make_trip(batcher, errand.trip, fetch),
-          (edit lent) => wait_until_unneeded(batcher, errand, edit lent),
+          (edit lent) => wait_until_unneeded(batcher, errand, alarm, edit lent),
         )
 
         for caller in batcher.finish(errand.trip, outcome) { caller.wake_all() }
@@ -155,16 +155,22 @@ pub fn serve<E: Copy + Owned>(
 fn wait_until_unneeded<E: Copy + Owned>(
   batcher: port Batcher<E>,
   errand: Errand,
+  alarm: Notify,
   edit pacer: Pacer,
 ) {
   // This lets the fetch go first, so the rest is done while the device works.
-  if tasks.sleep(0s) is not :woke or not batcher.is_needed(errand.trip.id) { return }
+  if tasks.sleep(0s) is not :woke or not batcher.check_trip(errand.trip.id) { return }
   tasks.cancel_on_wake(
-    errand.called_off,
-    () => pacer.be_awake_at(errand.due_back, () => batcher.now()),
+    alarm,
+    () => tasks.cancel_on_wake(
+      errand.called_off,
+      () => pacer.be_awake_at(errand.due_back, () => batcher.now()),
+    ),
   )
-  if tasks.is_canceled() { return }
-  _ = errand.called_off.wait_until(() => not batcher.is_needed(errand.trip.id))
+
+  while not tasks.is_canceled() and batcher.check_trip(errand.trip.id) {
+    _ = tasks.cancel_on_wake(alarm, () => errand.called_off.wait())
+  }
 }
 
 fn make_trip<E: Copy + Owned>(

@@ -25,7 +25,7 @@ pub port type Batcher<E: Copy + Owned> {
   // another whenever a fetcher starts a trip that leaves some behind.
   roster: Roster = Roster.new(),
 
-  // They all wait on this as well, for rare news: a close, a stop, or a fetcher that has left.
+  // Busy or not, they all wait on this for rare news: a close, a stop, or a fetcher that has left.
   alarm: Notify,
   owners: Size,
 
@@ -100,7 +100,7 @@ internal fn Batcher.submit(edit self, span: Span, wake: Notify) -> (Ticket, Noti
 
   if @is_closed() { return none }
   had_waiting = @schedule.has_waiting()
-  @clear_up_after_stops()  // Every fetcher may be busy, on trips that only stopped callers wanted.
+  @clear_up_after_stops()  // Every fetcher may be blocked, or none may be running.
   ticket = @schedule.submit(span, Clock.monotonic())
   @callers[ticket] = Caller {
     span: proof_only(span),
@@ -235,7 +235,15 @@ spec fn Batcher.is_cleared_from(self, before: Batcher<E>) -> Bool {
     }
 }
 
-internal fn Batcher.is_needed(self, id: TripId) -> Bool { @fetchers.has(id) }
+fn Batcher.is_needed(self, id: TripId) -> Bool { @fetchers.has(id) }
+
+// Returns whether a trip is still needed, now that some of its callers may have been stopped.
+internal fn Batcher.check_trip(edit self, id: TripId) -> Bool uses tasks {
+  claim result == @schedule.has_trip(id)
+
+  @clear_up_after_stops()
+  @is_needed(id)
+}
 
 internal fn Batcher.riders_on(self, id: TripId) -> List<Request> { @schedule.riders_on(id) }
 
