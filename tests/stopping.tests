@@ -64,6 +64,33 @@ test "a range that makes fetchers panic fails only its own caller" {
   expect got == [:exact, :exact, :failed(:fetcher_stopped), :exact]
 }
 
+// Runs some fetchers in one unit of work, and starts them again whenever a panic stops that.
+fn serve_together(fetchers: Size) {
+  loop {
+    tasks.isolated(
+      () => tasks.each_index(fetchers, _ => batcher.serve(Reads, fetch_with_a_bug))
+    ) catch tasks.StopReport(_) {
+      continue
+    }
+
+    return
+  }
+}
+
+test "a panic in one fetch doesn't fail a read that another fetcher in its unit was making" {
+  sim.allow_panics(2)
+  (got, _) = tasks.all(
+    () => {
+      all = tasks.map([10, 900], offset => rig.read(offset, 5))
+      Reads.close()
+      all
+    },
+    () => serve_together(2),
+  )
+
+  expect got == [:failed(:fetcher_stopped), :exact]
+}
+
 test "a new read frees a fetcher whose callers were all stopped" {
   sim.allow_panics(1)
   sim.set_max_delay(0ms)
