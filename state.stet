@@ -52,7 +52,8 @@ pub port type Batcher<E: Copy + Owned> {
   // Nor does any change the costs that trips are planned by.
   claim every method { @schedule.policy == (old @schedule).policy }
 
-  // Only `finish` answers a caller, unless a fetcher was stopped on a trip for exactly its range.
+  // Only `finish` answers a caller, unless a fetcher was stopped on a trip for exactly its range,
+  // and no other trip's fetch could have been the cause.
   claim every method except [finish, deliver, fail_trip] { @only_blames_stops(old self) }
 
 spec fn Batcher.keeps_callers_of(self, before: Batcher<E>) -> Bool {
@@ -72,8 +73,15 @@ spec fn Batcher.only_blames_stops(self, before: Batcher<E>) -> Bool {
       answer is :failed(:fetcher_stopped)
         and before.schedule.status(ticket) is :riding(span, trip)
         and trip.span == span
+        and before.is_alone_in_unit(trip.id)
     }
   }
+}
+
+// Whether a trip's is the only fetch under way in its unit of work.
+spec fn Batcher.is_alone_in_unit(self, id: TripId) -> Bool {
+  @fetchers.get(id) is some(own)
+    and every other, fetcher in @fetchers { other == id or fetcher.unit != own.unit }
 }
 
 fn Batcher.is_closed(self) -> Bool { @owners == 0 }

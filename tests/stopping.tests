@@ -177,3 +177,34 @@ test "no fetch outlasts the callers of its bytes, however they leave" (
     })),
   )
 }
+
+type Offset = Int where 0 <= it < 80
+
+data Reader { offset: Offset, at: Millis, patience: Millis? }
+
+type Readers = List<Reader> where 2 <= it.size <= 6
+
+fn Reader.call_and_check(self) {
+  patience = @patience.map(ms => 1ms * ms) else forever
+  got = rig.call(Ask { offset: @offset, size: 15, at: 1ms * @at, patience }).got
+  if @patience is not none and got is :failed(:gave_up) { return }
+  expect got == if @offset <= 12 { :failed(:fetcher_stopped) } else { :exact }
+}
+
+// A fetch at an even offset panics even after it's called off.
+test "only a caller of the range that panics is failed, however fetchers share units of work" (
+  readers: Readers,
+  units: FetcherCount,
+  fetchers_each: FetcherCount,
+) {
+  sim.allow_panics(3 * readers.size)
+  simulate(only: [], () => {
+    _ = tasks.all(
+      () => {
+        tasks.each_index(readers.size, i => readers[i].call_and_check())
+        Reads.close()
+      },
+      () => tasks.each_index(units, _ => serve_together(fetchers_each)),
+    )
+  })
+}
