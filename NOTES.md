@@ -31,6 +31,9 @@
 - An empty read succeeds at any offset, with no trip, even after `close`.
 - If a fetcher is canceled, its trip is made again by another. While no fetcher is running, reads
   wait until one starts or they give up.
+- If a fetcher's unit of work is stopped during one fetch, that trip counts as failed. If it's stopped
+  during several, none does. They're made again, and each unit makes one trip at a time until their
+  callers have left.
 - The last 16 places where trips failed are remembered, and a failed batch is split at one if it can
   be. That changes only how many trips it takes, so a range that has healed reads as usual.
 - Each fetcher keeps up to 64 of the small buffers that it handed out, at most 1 MiB, until it

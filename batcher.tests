@@ -30,12 +30,13 @@ test "nothing is kept for callers who have left, at whatever stage" {
   var batcher = new_batcher()
   retried = [batcher.ask(0, 5), batcher.ask(5, 10)]
   expect batcher.finish(batcher.start(), :failed(:device(Broken {}))).is_empty()
-  _ = batcher.start()
+  called_off = batcher.start()
   held = batcher.ask(100, 105)
   for ticket in [retried[0], retried[1], held] {
     expect batcher.collect(ticket, is_giving_up: true) is some(:failed(:gave_up))
   }
 
+  expect batcher.finish(called_off, :interrupted).is_empty()
   expect batcher.next_job(Notify.new()) is :idle
   expect batcher.callers.is_empty() and batcher.fetchers.is_empty() and batcher.schedule.is_empty()
 }

@@ -5,7 +5,7 @@ part of batcher
 // A trip's outcome is `interrupted` if its fetch was canceled, whatever the fetch then returned.
 internal type Outcome<E> = bytes(Haul) | failed(Cause<E>) | interrupted
 
-// What the batcher keeps for a trip that's under way and still needed.
+// What the batcher keeps for a fetch that's under way, even if its trip has been called off.
 type Fetcher { unit: UnitId, called_off: Notify }
 
 internal data Errand { trip: Trip, due_back: MonotonicTime, called_off: Notify }
@@ -31,6 +31,10 @@ pub port type Batcher<E: Copy + Owned> {
 
   // What `tasks.end_wake_count` was when stopped callers and fetchers were last looked for.
   stops_seen: Int = 0,
+
+  // The callers whose fetches were stopped along with others, so that none could be blamed. Until
+  // they've all left, each unit of work makes one trip at a time.
+  in_doubt: Set<Ticket> = Set(),
 }
   // The schedule has the range of each caller that's still waiting, and nobody else's.
   claim every ticket: Ticket {
@@ -43,8 +47,7 @@ pub port type Batcher<E: Copy + Owned> {
 
   claim every ticket, _ in @callers { ticket < @schedule.next_ticket }
 
-  // A fetcher is told that its trip is needed for exactly as long as that has riders.
-  claim every id: TripId { @fetchers.has(id) == @schedule.has_trip(id) }
+  claim every id: TripId { @fetchers.has(id) or not @schedule.has_trip(id) }
 
   // No step changes a caller's range, or an answer that it has been given.
   claim every method { @keeps_callers_of(old self) }
@@ -136,7 +139,9 @@ internal fn Batcher.collect(edit self, ticket: Ticket, is_giving_up: Bool) -> An
   // The harm to rule out: one caller giving up never takes another off its trip, or calls that off.
   claim every other: Ticket { other == ticket or @leaves_alone(old self, other) }
   claim every other: Ticket {
-    if other != ticket and (old @schedule).status(other) is :riding(_, trip) { @is_needed(trip.id) }
+    if other != ticket and (old @schedule).status(other) is :riding(_, trip) {
+      @schedule.has_trip(trip.id)
+    }
   }
 
   caller = @callers.get(ticket) else panic("a caller collects one answer")
@@ -148,14 +153,15 @@ internal fn Batcher.collect(edit self, ticket: Ticket, is_giving_up: Bool) -> An
 fn Batcher.remove_caller(edit self, ticket: Ticket) -> Answer<E>? {
   claim identical(result, (old @callers).get(ticket)?.answer) and not @callers.has(ticket)
   claim every other: Ticket { other == ticket or @leaves_alone(old self, other) }
+  claim identical(@fetchers, old @fetchers)
 
   Caller { on_stop, answer, .. } = @callers.swap_remove(ticket) else panic("a caller leaves once")
   on_stop.cancel()
   if answer is none and @schedule.withdraw(ticket) is some(id) {
-    fetcher = @fetchers.swap_remove(id) else panic("each trip has a fetcher")
-    fetcher.called_off.wake_all()
+    @fetchers[id].called_off.wake_all()
   }
 
+  if @in_doubt.swap_remove(ticket) and @in_doubt.is_empty() { @wake_every_fetcher() }
   answer
 }
 
@@ -180,11 +186,18 @@ internal fn Batcher.next_job(edit self, fetcher: Notify) -> Job uses tasks, Cloc
 
   @roster.remove(fetcher)
   @clear_up_after_stops()
+  unit = tasks.current_unit()
+  if not @in_doubt.is_empty() and @fetchers.any((_, other) => other.unit == unit) {
+    // It stays off the roster, and passes on the wake that it may have been given.
+    if @schedule.has_waiting() and @roster.pick() is some(other) { other.wake_all() }
+    return :idle
+  }
+
   now = Clock.monotonic()
   match @schedule.next_job(if @is_closed() { MonotonicTime.distant_future() } else { now }) {
     :fetch(trip) => {
       called_off = Notify.new()
-      @fetchers[trip.id] = Fetcher { unit: tasks.current_unit(), called_off }
+      @fetchers[trip.id] = Fetcher { unit, called_off }
       errand = Errand { trip, due_back: now + @schedule.time_for(trip), called_off }
       :fetch(errand, if @schedule.has_waiting() { @roster.pick() } else { none })
     }
@@ -214,13 +227,11 @@ fn Batcher.clear_up_after_stops(edit self) {
     _ = @remove_caller(ticket)
   }
 
-  // The range may be what stopped the fetcher, so the trip counts as failed and isn't just
-  // repeated.
-  lost = @fetchers.filter_map((key, fetcher) => if fetcher.unit.has_ended() { key } else { none })
-  for id in lost {
+  ended = @fetchers.filter_map((_, each) => if each.unit.has_ended() { each.unit } else { none })
+  for unit in ended {
     invariant @is_cleared_from(old self)
 
-    _ = @fail_trip(id, :fetcher_stopped)
+    @end_trips_of(unit)
   }
 
   // That may have answered some, and a fetcher may have been stopped before it woke its callers.
@@ -229,11 +240,40 @@ fn Batcher.clear_up_after_stops(edit self) {
   }
 }
 
-// Clearing up adds no caller, and puts nobody on a trip.
+// Ends the trips of a unit of work that was stopped. A lone trip counts as failed and isn't just
+// repeated, since its range may be the cause. Of several, any might be, so they're tried again.
+fn Batcher.end_trips_of(edit self, unit: UnitId) {
+  claim @is_cleared_from(old self)
+
+  lost = @fetchers.filter_map((id, fetcher) => if fetcher.unit == unit { id } else { none })
+  if lost is [id] {
+    _ = @fail_trip(id, :fetcher_stopped)
+    return
+  }
+
+  for at, id in lost {
+    invariant @starts_nothing_since(old self) and identical(@callers, old @callers)
+    invariant every other: TripId {
+      @fetchers.get(other) == if lost[..at].has(other) { none } else { (old @fetchers).get(other) }
+    }
+
+    @in_doubt.extend(@schedule.riders_on(id).map(rider => rider.ticket))
+    @give_back(id)
+  }
+}
+
+// Clearing up adds no caller, puts nobody on a trip, and ends all of a unit's fetches or none.
 spec fn Batcher.is_cleared_from(self, before: Batcher<E>) -> Bool {
   @keeps_callers_of(before)
     and @only_blames_stops(before)
-    and @owners == before.owners
+    and @starts_nothing_since(before)
+    and every id: TripId {
+      if @is_alone_in_unit(id) { before.is_alone_in_unit(id) }
+    }
+}
+
+spec fn Batcher.starts_nothing_since(self, before: Batcher<E>) -> Bool {
+  @owners == before.owners
     and @schedule.policy == before.schedule.policy
     and @schedule.next_ticket == before.schedule.next_ticket
     and every ticket: Ticket {
@@ -243,14 +283,12 @@ spec fn Batcher.is_cleared_from(self, before: Batcher<E>) -> Bool {
     }
 }
 
-fn Batcher.is_needed(self, id: TripId) -> Bool { @fetchers.has(id) }
-
 // Returns whether a trip is still needed, now that some of its callers may have been stopped.
 internal fn Batcher.check_trip(edit self, id: TripId) -> Bool uses tasks {
   claim result == @schedule.has_trip(id)
 
   @clear_up_after_stops()
-  @is_needed(id)
+  @schedule.has_trip(id)
 }
 
 internal fn Batcher.riders_on(self, id: TripId) -> List<Request> { @schedule.riders_on(id) }
@@ -276,11 +314,15 @@ internal fn Batcher.finish(edit self, trip: Trip, outcome: Outcome<E>) -> List<N
     :bytes(haul) => @deliver(trip.id, haul)
     :failed(cause) => @fail_trip(trip.id, cause)
     :interrupted => {
-      _ = @fetchers.swap_remove(trip.id)
-      @schedule.give_back(trip.id)
+      @give_back(trip.id)
       []
     }
   }
+}
+
+fn Batcher.give_back(edit self, id: TripId) {
+  _ = @fetchers.swap_remove(id)
+  @schedule.give_back(id)
 }
 
 fn Batcher.deliver(edit self, id: TripId, haul: Haul) -> List<Notify> {

@@ -106,9 +106,7 @@ pub spec fn Schedule.aboard(self, id: TripId) -> [Request] {
 
 pub spec fn Status.is_on(self, id: TripId) -> Bool { self is :riding(_, trip) and trip.id == id }
 
-pub spec fn Schedule.has_trip(self, id: TripId) -> Bool {
-  any flight in @flights { flight.trip.id == id }
-}
+pub fn Schedule.has_trip(self, id: TripId) -> Bool { @flights.any(flight => flight.trip.id == id) }
 
 // Eight rounds of halving are enough to isolate one of 256 reads.
 pub fn Schedule.new(policy: Policy, hold: Duration, open_rounds: Rounds = 8) -> Schedule {

@@ -91,6 +91,47 @@ test "a panic in one fetch doesn't fail a read that another fetcher in its unit 
   expect got == [:failed(:fetcher_stopped), :exact]
 }
 
+test "a unit's fetchers all go back to work once the range that panics is found" {
+  sim.allow_panics(2)
+  sim.set_max_delay(0ms)
+  later = [500, 600].map(offset => Ask { offset, size: 5, at: 15ms })
+  asks = later + [Ask { offset: 10, size: 5 }, Ask { offset: 900, size: 5 }]
+  (replies, _) = tasks.all(
+    () => {
+      all = tasks.map(asks, rig.call)
+      Reads.close()
+      all
+    },
+    () => serve_together(2),
+  )
+
+  expect replies.map(reply => reply.at.ms()).sorted() == [22, 32, 42, 42]
+}
+
+test "while a panic's cause is in doubt, every unit of work still makes a trip" {
+  sim.allow_panics(1)
+  sim.set_max_delay(0ms)
+  (replies, _, _) = tasks.all(
+    () => {
+      all = tasks.map_index(4, i => rig.call(Ask {
+        offset: 500 + 100 * i,
+        size: 5,
+        at: 10ms * (i / 2),
+      }))
+
+      Reads.close()
+      all
+    },
+    () => stop_after(9ms, () => tasks.each_index(2, _ => batcher.serve(Reads, rig.fetch))),
+    () => tasks.each_index(4, _ => {
+      _ = tasks.sleep(3ms)
+      serve_together(2)
+    }),
+  )
+
+  expect replies == [exact(19ms), exact(19ms), exact(22ms), exact(22ms)]
+}
+
 test "a new read frees a fetcher whose callers were all stopped" {
   sim.allow_panics(1)
   sim.set_max_delay(0ms)
