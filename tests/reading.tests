@@ -142,3 +142,10 @@ test "a stream of later reads that keep failing doesn't hold up an earlier one" 
   replies = play_exactly([Ask { offset: 9000, size: 5, at: 20ms }] + stream, fetchers: 1)
   expect replies[0].got == :exact and replies[0].at <= 20ms + 2 * 60 * 10ms
 }
+
+test "a good read doesn't wait for each of the bad ones that start where it does" {
+  bad = List.filled_by(127, i => Ask { offset: 500, size: 10 + i })
+  replies = play_exactly([Ask { offset: 500, size: 2 }] + bad, fetchers: 64)
+  expect replies[0].got == :exact
+  expect replies[0].at <= 2ms + 8 * 10ms
+}
