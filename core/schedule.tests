@@ -1,3 +1,4 @@
+import random
 import ./helpers { policy, span }
 
 fn at(ms: Int) -> MonotonicTime { MonotonicTime.distant_past() + 1ms * ms }
@@ -176,4 +177,35 @@ test "latecomers who join every retry can't keep an earlier read waiting" {
   }
 
   expect served == [1, 2]
+}
+
+// Makes all the trips that are due at once, round after round, and counts the rounds.
+fn Schedule.count_rounds(edit self, bad: Span) -> Int {
+  var rounds = 0
+  while not @is_empty() {
+    rounds += 1
+    var trips = List<Trip>()
+    while @next_job(at(100)) is :fetch(trip) { trips.push(trip) }
+    for trip in trips {
+      _ = if trip.span.overlap(bad) is none { @deliver(trip.id) } else { @report_failure(trip.id) }
+    }
+  }
+
+  rounds
+}
+
+// Perfect halving would take eight rounds. The later batches are split at suspects too.
+test "128 reads of any shape are answered within twice the rounds of halving" (seed: u32) {
+  var rng = random.new(seed), schedule = schedule_of([])
+  (starts, ends) = (1 << rng.below(9), 1 << rng.below(9))
+  lowest_end = 1 + rng.below(256)
+  for _ in 0..3 {
+    for _ in 0..128 {
+      start = rng.below(starts)
+      _ = schedule.submit(span(start, max(lowest_end + rng.below(ends), start + 1)), at(0))
+    }
+
+    bad = rng.below(lowest_end + ends)
+    expect schedule.count_rounds(span(bad, bad + (1 << rng.below(9)))) <= 16
+  }
 }
