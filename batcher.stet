@@ -60,6 +60,7 @@ ReadError<E: Shown> is Shown {
 // every calling thread is an owner, the fetchers stop when the last of them is done.
 pub fn new<E: Copy + Owned>(options: Options, owners: Size = 1) -> Batcher<E> uses tasks {
   require owners >= 1
+  claim result.owners == owners
   claim result.schedule.policy == Policy {
     trip_cost: options.trip_cost,
     bytes_per_second: options.bytes_per_second,
@@ -77,6 +78,10 @@ pub fn read<E: Copy + Owned>(batcher: port Batcher<E>, offset: Size, size: Size)
     fails ReadError<E> uses tasks {
   // The bytes are those of an answer for this very range, and an error names that range.
   claim succeeds or fails ReadError { offset, size, .. }
+  claim succeeds or any wait_for_answer<E>(span: span) returned :failed(cause) {
+    span.start == offset and span.end == offset + size and fails ReadError { cause, .. }
+  }
+
   claim if succeeds {
     if size == 0 {
       result.size == 0
@@ -186,6 +191,16 @@ fn make_trip<E: Copy + Owned>(
     haul.trip == trip.span and last call_fetch returned bytes and bytes == haul.whole.value
   }
 
+  // A trip fails only if its fetch failed, or returned the wrong number of bytes.
+  claim if result is :failed(cause) {
+    match cause {
+      :device(_) => call_fetch failed _
+      :wrong_size(count) =>
+        count != trip.span.size() and last call_fetch returned bytes and bytes.size == count
+      else => false
+    }
+  }
+
   offset = Size.of(trip.span.start) else panic("a trip starts where a read does")
   size = Size.of(trip.span.size()) else panic("a trip is one read, or fits max_batch_bytes")
   bytes = call_fetch(fetch, offset, size) catch error {
@@ -207,6 +222,8 @@ fn call_fetch<E>(fetch: fn(Size, Size) -> List<u8> fails E, offset: Size, size: 
 // Says that one owner is done. Once they all are, new reads are refused. Those that were accepted
 // are still answered, and are no longer held.
 pub fn Batcher.close(edit self) uses tasks {
+  claim @owners == max(old @owners - 1, 0) and @is_closed() == (old @owners <= 1)
+
   if @is_closed() { return }
   @owners -= 1
   if @is_closed() { @wake_every_fetcher() }

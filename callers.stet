@@ -31,6 +31,18 @@ spec fn has_error<E>(callers: Callers<E>, request: Request, cause: Cause<E>) -> 
     and identical(given, cause)
 }
 
+// Whether a caller has the same key as before, and that's one of `wakes`.
+spec fn is_woken_by<E>(
+  callers: Callers<E>,
+  before: Callers<E>,
+  ticket: Ticket,
+  wakes: [Notify],
+) -> Bool {
+  callers.get(ticket) is some(caller)
+    and before.get(ticket)?.wake == caller.wake
+    and wakes.has(caller.wake)
+}
+
 spec fn are_known<E>(callers: Callers<E>, requests: [Request]) -> Bool {
   every request in requests {
     callers.get(request.ticket) is some(caller) and caller.span == request.span
@@ -45,6 +57,7 @@ fn hand_out<E: Copy + Owned>(
 ) -> List<Notify> {
   proved require are_known(callers, riders)
   claim every rider in riders { has_bytes(callers, rider, haul) }
+  claim every rider in riders { is_woken_by(callers, old callers, rider.ticket, result) }
   claim every ticket: Ticket {
     riders.any(each => each.ticket == ticket)
       or identical(callers.get(ticket), (old callers).get(ticket))
@@ -67,6 +80,7 @@ fn blame<E: Copy + Owned>(
 ) -> List<Notify> {
   proved require are_known(callers, riders)
   claim every rider in riders { has_error(callers, rider, cause) }
+  claim every rider in riders { is_woken_by(callers, old callers, rider.ticket, result) }
   claim every ticket: Ticket {
     riders.any(each => each.ticket == ticket)
       or identical(callers.get(ticket), (old callers).get(ticket))
@@ -87,6 +101,8 @@ fn give<E: Copy + Owned>(
   claim callers.get(ticket) is some(caller)
     and (old callers).get(ticket) is some(before)
     and caller.span == before.span
+    and caller.wake == before.wake
+    and result == caller.wake
     and identical(caller.answer, some(old answer))
   claim every other: Ticket {
     other == ticket or identical(callers.get(other), (old callers).get(other))

@@ -55,6 +55,21 @@ pub port type Batcher<E: Copy + Owned> {
   // Nor does any change the costs that trips are planned by.
   claim every method { @schedule.policy == (old @schedule).policy }
 
+  // Only its owners close a batcher.
+  claim every method except [close] { @owners == old @owners }
+
+  // A caller is forgotten only when it collects, or by a step that clears up after stops.
+  claim every method except [
+    collect,
+    remove_caller,
+    submit,
+    next_job,
+    check_trip,
+    clear_up_after_stops,
+  ] {
+    every ticket, _ in old @callers { @callers.has(ticket) }
+  }
+
   // Only `finish` answers a caller, unless a fetcher was stopped on a trip for exactly its range,
   // and no other trip's fetch could have been the cause.
   claim every method except [finish, deliver, fail_trip] { @only_blames_stops(old self) }
@@ -63,6 +78,7 @@ spec fn Batcher.keeps_callers_of(self, before: Batcher<E>) -> Bool {
   @schedule.next_ticket >= before.schedule.next_ticket and every ticket, caller in @callers {
     if before.callers.get(ticket) is some(earlier) {
       caller.span == earlier.span
+        and caller.wake == earlier.wake
         and (earlier.answer is none or identical(caller.answer, earlier.answer))
     } else {
       ticket >= before.schedule.next_ticket and caller.answer is none
@@ -107,6 +123,7 @@ internal fn Batcher.submit(edit self, span: Span, wake: Notify) -> (Ticket, Noti
     ticket == (old @schedule).next_ticket
       and @callers.get(ticket) is some(caller)
       and caller.span == span
+      and caller.wake == wake
   }
 
   if @is_closed() { return none }
@@ -310,12 +327,23 @@ internal fn Batcher.finish(edit self, trip: Trip, outcome: Outcome<E>) -> List<N
     }
   }
 
+  claim @wakes_all_answered(old self, result)
+
   match outcome {
     :bytes(haul) => @deliver(trip.id, haul)
     :failed(cause) => @fail_trip(trip.id, cause)
     :interrupted => {
       @give_back(trip.id)
       []
+    }
+  }
+}
+
+// Whether `wakes` has the key of each caller that has been answered since `before`.
+spec fn Batcher.wakes_all_answered(self, before: Batcher<E>, wakes: [Notify]) -> Bool {
+  every ticket, caller in @callers {
+    if caller.answer is not none and before.callers.get(ticket)?.answer is none {
+      wakes.has(caller.wake)
     }
   }
 }
@@ -333,6 +361,8 @@ fn Batcher.deliver(edit self, id: TripId, haul: Haul) -> List<Notify> {
       @leaves_alone(old self, ticket)
     }
   }
+
+  claim @wakes_all_answered(old self, result)
 
   _ = @fetchers.swap_remove(id)
   riders = @schedule.deliver(id)
@@ -360,6 +390,8 @@ fn Batcher.fail_trip(edit self, id: TripId, cause: Cause<E>) -> List<Notify> {
       @leaves_alone(old self, ticket)
     }
   }
+
+  claim @wakes_all_answered(old self, result)
 
   _ = @fetchers.swap_remove(id)
   blamed = @schedule.report_failure(id)
