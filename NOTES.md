@@ -13,6 +13,12 @@
 - SPEC.md lets latecomers join fetches, but if they may join every retry, they can keep other reads
   waiting for good, against rule 5. For now, a retry takes none after eight failures in a row. Is
   that the right number, or should it be an option?
+- Does a stopped fetcher's error concern the range that it was fetching? The batcher can't tell a
+  panic in `fetch` from a limit, or from a bug in another task of that unit of work. For now, a lone
+  trip is blamed either way, so a good read can fail with `fetcher_stopped`. Trying it once more
+  would spare that read, but each range that does panic would stop one more fetcher.
+- Should a small read join a huge fetch while a fetcher is free? For now it does, which saves a
+  trip. But at 200 MB/s, 4 KiB inside a 1 GiB read then waits up to 5 s, and not 2 ms.
 
 ## Rules that must always hold
 1. I get exactly the bytes that I asked for, or an error.
@@ -31,10 +37,10 @@
 - An empty read succeeds at any offset, with no trip, even after `close`.
 - If a fetcher is canceled, its trip is made again by another. While no fetcher is running, reads
   wait until one starts or they give up.
-- If a fetcher's unit of work is stopped during one fetch, that trip counts as failed. If it's stopped
-  during several, none does. They're made again, and each unit makes one trip at a time until their
-  callers have left.
+- If a fetcher's unit of work is stopped during one fetch, that trip counts as failed. If it's
+  stopped during several, none does. They're made again, and each unit makes one trip at a time
+  until their callers have left.
 - The last 16 places where trips failed are remembered, and a failed batch is split at one if it can
   be. That changes only how many trips it takes, so a range that has healed reads as usual.
-- Each fetcher keeps up to 64 of the small buffers that it handed out, at most 1 MiB, until it
-  returns.
+- Each fetcher keeps up to 64 of the small buffers that it handed out, until it returns. That's at
+  most 1 MiB, plus any spare room that `fetch` left in them.

@@ -63,6 +63,10 @@ The bytes mustn't change while they're being read, as a latecomer shares a fetch
 its call. Nothing is cached, and a range that fails by itself isn't tried again. If your device can
 hang, have `fetch` fail after a time, so that the batch is split.
 
+A panic in `fetch` stops its fetcher's whole unit of work, such as a `tasks.isolated` call, and it
+may take several stops to find the range at fault. So start stopped fetchers again. It's quickest
+with a unit for each, as those that share one have to take turns during the search.
+
 A sleeping thread wakes 50 to 100 µs late, so a fetcher polls for up to `max_poll` as each hold or
 trip is due to end. It leaves off polling for trips while processors are short. Pass `max_poll: 0s`
 to spend no processor time on that. A `fetch` that blocks its thread gets no polling for its trips.
@@ -108,31 +112,37 @@ steps, for every input and every order that they can come in:
   it's given.
 - **Your own error.** A failed trip's error goes to just the callers who asked for its exact range.
   Each of the others waits for a retry. The split puts each in just one half, and neither half
-  reaches both ends of the trip that failed.
+  reaches both ends of the trip that failed. A stop is blamed on a trip only if no other fetch was
+  under way in its unit of work.
 - **Gaps.** As a trip leaves, both of its ends are wanted by callers on it, and each stretch that
   none of them asked for takes less time than a trip, by the costs that you gave. It fits
   `max_batch_bytes`, unless it's one read's range. That holds for a short backlog, a long one and a
   retry.
-- **Giving up.** A caller that gives up changes no other caller's answer or trip. A trip is marked
-  as needed for exactly as long as anyone is on it.
-- **No read is dropped.** A caller with no answer is always either waiting for a trip or on one. A
-  fetcher isn't told that it's done until every caller has an answer. Unless there's a retry to
-  make, each trip carries the oldest waiting read.
+- **Giving up.** A caller that gives up changes no other caller's answer or trip. A fetcher is told
+  that its trip is needed for exactly as long as anyone is on it.
+- **No read is dropped,** except by the steps that clear up after stops. Any other caller with no
+  answer is either waiting for a trip or on one. A fetcher is told to wake each caller that its trip
+  answered, and isn't told that it's done until every caller has an answer. Unless there's a retry
+  to make, each trip carries the oldest waiting read.
+- **Closing.** A read is refused exactly when `close` has been called for every owner, unless it's
+  empty.
 - **Merging.** Two ranges that are compared are merged exactly when one adds nothing to the batch,
   or the result fits and the gap pays. The merged trip never takes longer than the two would.
 
 The proofs stop at the lock. They cover calls that return, with the error types and closures that
 this project uses, and they rely on the claims of Stet's libraries. These are only tested:
 - The code that waits between steps. A caller has to collect with its own ticket. A fetcher has to
-  report each trip's outcome, discard what a canceled fetch returns, and cancel a fetch only when
-  it's no longer marked as needed or the fetcher itself is canceled.
+  report each trip's outcome, pass on the very error that `fetch` gave, discard what a canceled
+  fetch returns, and cancel a fetch just when it's no longer needed or the fetcher is canceled.
 - That every read is answered in the end: no wake is lost, a trip leaves when it's due, the halves
   of a split stay apart, and retries come to an end.
 - That trips are few: a batch finds all that's worth adding, and a failed one is split well.
-- Telling which callers and fetchers a panic has stopped, the limit on trips at once, and polling.
+- That clearing up drops only the callers, and fails only the trips, that really were stopped.
+- The limit on trips at once, and polling.
 
 The tests compare the schedule with a plain model, compare the two ways that waiting reads are
-stored, simulate many orders of threads, and run 16,000 reads at once on real threads.
+stored, and simulate many orders of threads. On real threads, they run 16,000 reads at once, and
+stop callers and fetchers with panics.
 
 The size of each fetch's result is checked at run time. So is the match between a fetcher's buffer
 and the callers that it's handed to: if it didn't cover one, the program would panic.

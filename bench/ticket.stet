@@ -1,4 +1,4 @@
-// Times the load in TICKET.md. On each device, one batcher serves every phase in turn.
+// Times a longer load than main.stet's. On each device, one batcher serves every phase in turn.
 
 import batcher
 import cores
