@@ -112,20 +112,20 @@ steps, for every input and every order that they can come in:
   it's given.
 - **Your own error.** A failed trip's error goes to just the callers who asked for its exact range.
   Each of the others waits for a retry. The split puts each in just one half, and neither half
-  reaches both ends of the trip that failed. A stop is blamed on a trip only if no other fetch was
-  under way in its unit of work.
+  reaches both ends of the trip that failed. A stop fails a read only if no other fetch is on
+  record as under way in that unit of work.
 - **Gaps.** As a trip leaves, both of its ends are wanted by callers on it, and each stretch that
   none of them asked for takes less time than a trip, by the costs that you gave. It fits
   `max_batch_bytes`, unless it's one read's range. That holds for a short backlog, a long one and a
   retry.
 - **Giving up.** A caller that gives up changes no other caller's answer or trip. A fetcher is told
   that its trip is needed for exactly as long as anyone is on it.
-- **No read is dropped,** except by the steps that clear up after stops. Any other caller with no
+- **No read is dropped,** except by the steps that clear up after stops. A caller with no
   answer is either waiting for a trip or on one. A fetcher is told to wake each caller that its trip
   answered, and isn't told that it's done until every caller has an answer. Unless there's a retry
   to make, each trip carries the oldest waiting read.
-- **Closing.** A read is refused exactly when `close` has been called for every owner, unless it's
-  empty.
+- **Closing.** The step that takes in a read refuses it exactly when `close` has been called for
+  every owner.
 - **Merging.** Two ranges that are compared are merged exactly when one adds nothing to the batch,
   or the result fits and the gap pays. The merged trip never takes longer than the two would.
 
@@ -138,7 +138,7 @@ this project uses, and they rely on the claims of Stet's libraries. These are on
   of a split stay apart, and retries come to an end.
 - That trips are few: a batch finds all that's worth adding, and a failed one is split well.
 - That clearing up drops only the callers, and fails only the trips, that really were stopped.
-- The limit on trips at once, and polling.
+- The record of each unit's fetches, the limit on trips at once, and polling.
 
 The tests compare the schedule with a plain model, compare the two ways that waiting reads are
 stored, and simulate many orders of threads. On real threads, they run 16,000 reads at once, and
