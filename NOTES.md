@@ -1,18 +1,6 @@
 # Notes
 
 ## Open questions
-- SPEC.md lets a latecomer join a fetch that began before its call, so it may get bytes from before
-  its call. The package assumes that bytes don't change while they're being read. Should there be a
-  way to say that a range was written?
-- SPEC.md gives no figures for "few" trips or a "short" delay. The benchmark compares both with
-  each thread making its own trips to the same device.
-- May a read skip its hold when no other thread has been reading? That would save a lone thread
-  200 µs a read. For now, every read that finds a fetcher free is held.
-- May a fuller batch leave before an older read? In a simulation that sped up a hot region by about
-  5%, but slowed its slowest reads by a third. For now, the oldest goes first.
-- SPEC.md lets latecomers join fetches, but if they may join every retry, they can keep other reads
-  waiting for good, against rule 5. For now, a retry takes none after eight failures in a row. Is
-  that the right number, or should it be an option?
 - Does a stopped fetcher's error concern the range that it was fetching? The batcher can't tell a
   panic in `fetch` from a limit, or from a bug in another task of that unit of work. For now, a lone
   trip is blamed either way, so a good read can fail with `fetcher_stopped`. Trying it once more
@@ -29,10 +17,16 @@
 6. The device never has more trips under way than there are fetchers.
 
 ## Other rules
+- Bytes mustn't change while they're being read, and there's no way to say that a range was written.
+- SPEC.md's "few" trips and "short" delay are measured against each thread making its own trips to
+  the same device.
 - A latecomer joins a fetch only if that covers all of its range. Sharing a part would save no trip.
+- A read that finds a fetcher free is held, even if no other thread has been reading. A user with
+  one thread can set the hold to zero.
+- The oldest read goes first, even if later ones would make a fuller batch.
 - The halves of a failed batch go ahead of new reads, with no second hold.
 - Once a batch has failed eight times in a row, its retries take on no other reads. Those wait for a
-  trip of their own.
+  trip of their own. The number isn't an option.
 - A gap is judged as its trip leaves. If a caller then gives up, its bytes are still read.
 - An empty read succeeds at any offset, with no trip, even after `close`.
 - If a fetcher is canceled, its trip is made again by another. While no fetcher is running, reads
