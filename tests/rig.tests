@@ -41,8 +41,11 @@ fn FakeDevice.trips(self) -> List<(Int, Int)> { @seen }
 
 fn FakeDevice.peak(self) -> Int { @most_under_way }
 
+// The bytes repeat after 251, so a large range is made by doubling.
 pub fn contents(offset: Int, size: Size) -> List<u8> {
-  List.filled_by(size, i => u8((offset + i) % 251))
+  var bytes = List.filled_by(min(size, 251), i => u8((offset + i) % 251))
+  while bytes.size < size { bytes.append(copy bytes.first_items(size - bytes.size)) }
+  bytes
 }
 
 // Takes 10 ms, and returns too few bytes at the device's end. If it's canceled, it fails
@@ -81,18 +84,20 @@ pub fn read(offset: Size, size: Size) -> Got {
   if bytes == contents(offset, size) { :exact } else { :wrong_bytes }
 }
 
-// Runs the callers and the fetchers at once, and closes the batcher when the callers are done.
-pub fn play(asks: [Ask], fetchers: Size = 2) -> List<Reply> {
-  (replies, _) = tasks.all(
-    () => {
-      all = tasks.map(asks, call)
-      Reads.close()
-      all
-    },
-    () => tasks.each_index(fetchers, _ => serve()),
-  )
+// Runs the callers beside the fetchers, and closes the batcher when the callers are done.
+pub fn play_beside(asks: [Ask], run_fetchers: concurrent fn()) -> List<Reply> {
+  (replies, _) = tasks.all(() => {
+    all = tasks.map(asks, call)
+    Reads.close()
+    all
+  }, run_fetchers)
 
   replies
+}
+
+// The same, with fetchers that call `fetch`.
+pub fn play(asks: [Ask], fetchers: Size = 2) -> List<Reply> {
+  play_beside(asks, () => tasks.each_index(fetchers, _ => serve()))
 }
 
 // A user's function may list its ports like this, so `serve` can't come to need another.
