@@ -8,6 +8,13 @@ pub fn policy(max_batch_bytes: Size = 1000) -> Policy {
   Policy { trip_cost: 10ms, bytes_per_second: 1000, max_batch_bytes }
 }
 
+// The plain version of the rule on who may ride on a trip.
+pub fn may_ride(wanted: Span, trip: Span, max_batch_bytes: Size) -> Bool {
+  is_inside = trip.start <= wanted.start and wanted.end <= trip.end
+  is_dwarfed = trip.size() > max_batch_bytes and trip.size() - wanted.size() > wanted.size()
+  is_inside and not is_dwarfed
+}
+
 // The plain version of the rule on gaps, for `policy`. Goes through a trip byte by byte, and says
 // whether both of its ends are wanted, and every gap inside it is cheaper than a trip.
 pub fn wastes_nothing(trip: Span, wanted: [Span]) -> Bool {

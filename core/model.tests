@@ -3,7 +3,7 @@
 
 import random
 import ./backlog { Request, Ticket }
-import ./helpers { policy, span, wastes_nothing }
+import ./helpers { may_ride, policy, span, wastes_nothing }
 import ./schedule { Schedule, Trip }
 import ./spans { Span }
 
@@ -20,7 +20,6 @@ type Step =
   | interrupt(u8)
   | give_up(u8)
 
-const max_batch_bytes = 60
 const hold = 2ms
 
 data Caller {
@@ -34,6 +33,7 @@ data Caller {
 
 type World {
   schedule: Schedule,
+  max_batch_bytes: Size,
   open_rounds: Int,
   now: MonotonicTime = MonotonicTime.distant_past(),
   callers: List<Caller> = [],
@@ -43,13 +43,17 @@ type World {
   failures: Map<Int, Int> = Map(),
 }
 
-// The usual eight rounds are seldom used up in a run.
+// The usual eight rounds are seldom used up in a run. Most reads are larger than the lower limit.
 fn new_world() -> World {
-  open_rounds = each(2, 8)
-  World { schedule: Schedule.new(policy(max_batch_bytes), hold, open_rounds), open_rounds }
+  (max_batch_bytes, open_rounds) = (each(60, 12), each(2, 8))
+  schedule = Schedule.new(policy(max_batch_bytes), hold, open_rounds)
+  World { schedule, max_batch_bytes, open_rounds }
 }
 
-fn World.is_open(self, trip: Trip) -> Bool { @failures[trip.id] < @open_rounds }
+// Whether a trip has to take on a read that isn't a retry.
+fn World.takes(self, trip: Trip, wanted: Span) -> Bool {
+  @failures[trip.id] < @open_rounds and may_ride(wanted, trip.span, @max_batch_bytes)
+}
 
 fn World.take_step(edit self, step: Step) {
   match step {
@@ -67,13 +71,9 @@ fn World.take_step(edit self, step: Step) {
   }
 }
 
-fn is_inside(part: Span, whole: Span) -> Bool {
-  whole.start <= part.start and part.end <= whole.end
-}
-
 fn World.ask(edit self, wanted: Span) {
   ticket = @schedule.submit(wanted, @now)
-  trip = @trips.first_where(each => @is_open(each) and is_inside(wanted, each.span))?.id
+  trip = @trips.first_where(each => @takes(each, wanted))?.id
   @callers.push(Caller { ticket, span: wanted, since: @now, trip, is_retried: false })
 }
 
@@ -84,27 +84,29 @@ fn World.start(edit self) {
     :idle => expect waiting.is_empty()
     :wait_until(time) => expect not is_due and time == waiting[0].since + hold
     :fetch(trip) => {
-      expect is_due and trip.span.size() <= max_batch_bytes
+      expect is_due
       @trips.push(trip)
 
       // A copy of the schedule says who's aboard, since the retries could be grouped in many ways.
       var peek = copy @schedule
       aboard = peek.deliver(trip.id)
+      expect trip.span.size() <= @max_batch_bytes or aboard.any(each => each.span == trip.span)
       expect wastes_nothing(trip.span, aboard.map(request => request.span))
       expect aboard.all(request => waiting.any(caller => request_of(caller) == request))
-      expect aboard.all(request => is_inside(request.span, trip.span))
+      expect aboard.all(request => may_ride(request.span, trip.span, @max_batch_bytes))
       expect waiting.any(caller => caller.is_retried) or aboard.has(request_of(waiting[0]))
       @failures[trip.id] = waiting
           .filter(caller => aboard.has(request_of(caller)))
           .map(caller => caller.failures)
           .max()
         else 0
-      is_open = @is_open(trip)
-      for edit caller in @callers {
-        if caller.trip is none and not caller.is_retried {
-          expect aboard.has(request_of(caller)) == (is_open and is_inside(caller.span, trip.span))
+      for caller in waiting {
+        if not caller.is_retried {
+          expect aboard.has(request_of(caller)) == @takes(trip, caller.span)
         }
+      }
 
+      for edit caller in @callers {
         if aboard.has(request_of(caller)) { caller.trip = trip.id }
       }
     }

@@ -47,6 +47,14 @@ pub type Schedule {
       and every _, span in flight.riders { flight.trip.span.covers(span) }
   }
 
+  // The harm to rule out: nobody rides on a trip that's both over the limit and more than twice
+  // the size of their own range.
+  claim every flight in @flights {
+    every _, span in flight.riders {
+      flight.trip.span.size() <= max(@policy.max_batch_bytes, 2 * span.size())
+    }
+  }
+
   // No request is in two places, and no ticket or id is used twice.
   claim every ticket: Ticket {
     is_held = @backlog.span_of(ticket) is not none
