@@ -5,8 +5,6 @@
   panic in `fetch` from a limit, or from a bug in another task of that unit of work. For now, a lone
   trip is blamed either way, so a good read can fail with `fetcher_stopped`. Trying it once more
   would spare that read, but each range that does panic would stop one more fetcher.
-- Should a small read join a huge fetch while a fetcher is free? For now it does, which saves a
-  trip. But at 200 MB/s, 4 KiB inside a 1 GiB read then waits up to 5 s, and not 2 ms.
 
 ## Rules that must always hold
 1. I get exactly the bytes that I asked for, or an error.
@@ -15,6 +13,9 @@
 4. Another caller giving up never cancels a fetch that I still need.
 5. While a fetcher is running, my read is never lost, and later reads can't keep it waiting forever.
 6. The device never has more trips under way than there are fetchers.
+7. My read never rides on a trip that's both larger than `max_batch_bytes` and more than twice my
+   size.
+8. Every read that's turned away from a trip is still answered.
 
 ## Other rules
 - Bytes mustn't change while they're being read, and there's no way to say that a range was written.

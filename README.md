@@ -5,6 +5,8 @@ the batches to a fixed set of fetchers. Each caller wakes with just its own byte
 
 - A read joins a fetch that's already under way, if that covers its range and isn't the retry of a
   batch that has failed eight times in a row.
+- A trip that's larger than `max_batch_bytes` carries only reads of at least half its size. The
+  others wait, merge and travel as if it weren't there, even if no fetcher is free.
 - A failed batch is split and retried, until the error belongs to one range.
 - A caller can give up at any time. A fetch is canceled only when nobody needs it.
 

@@ -28,7 +28,8 @@ pub data Options {
   // How long a read waits for company, if a fetcher is free.
   hold: Duration = 200us,
 
-  // Merging stops at this size. A single read may be larger, and is then fetched whole.
+  // Merging stops at this size. A single read may be larger. It's then fetched whole, on a trip
+  // that carries only reads of at least half its size.
   max_batch_bytes: Size = 1 << 20,
 } where trip_cost >= 0s, bytes_per_second > 0, hold >= 0s
 

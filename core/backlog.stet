@@ -142,7 +142,7 @@ pub fn Backlog.remove(edit self, ticket: Ticket) -> Bool {
 // Grows a span, first down and then up, until no waiting request is worth adding to it.
 internal fn Backlog.batch_around(self, seed: Span, policy: Policy) -> Span {
   proved require any request in @requests() { request.span == seed }
-  claim result.covers(seed) and gaps.justifies(policy, result, @requests())
+  claim policy.may_carry(result, seed) and gaps.justifies(policy, result, @requests())
 
   if @is_long() { return @index.batch_around(seed, policy) }
   var near = @queue.filter_map(held => {
@@ -154,7 +154,7 @@ internal fn Backlog.batch_around(self, seed: Span, policy: Policy) -> Span {
   near.sort_by(span => span.start)
   var batch = seed
   for span in reverse near {
-    invariant batch.covers(seed) and gaps.justifies(policy, batch, @requests())
+    invariant policy.may_carry(batch, seed) and gaps.justifies(policy, batch, @requests())
 
     if span.start < seed.start { batch = policy.merged(batch, span) else batch }
   }
@@ -166,74 +166,84 @@ internal fn Backlog.batch_around(self, seed: Span, policy: Policy) -> Span {
   batch
 }
 
-// Removes and returns the requests that lie wholly inside a span, in order of their starts.
-pub fn Backlog.take_inside(edit self, batch: Span) -> List<Request> {
+// Removes and returns the requests that a batch may carry, in order of their starts.
+pub fn Backlog.take_riders(edit self, batch: Span, policy: Policy) -> List<Request> {
   claim every request: Request {
     result.has(request)
-      == ((old self).span_of(request.ticket) == request.span and batch.covers(request.span))
+      == ((old self).span_of(request.ticket) == request.span
+        and policy.may_carry(batch, request.span))
   }
 
   claim every ticket: Ticket {
     @span_of(ticket)
-      == if (old self).span_of(ticket) is some(span) and not batch.covers(span) {
+      == if (old self).span_of(ticket) is some(span) and not policy.may_carry(batch, span) {
         span
       } else {
         none
       }
   }
 
-  if @is_long() { @take_from_index(batch) } else { take_from_queue(edit @queue, batch) }
+  if @is_long() {
+    @take_from_index(batch, policy)
+  } else {
+    take_from_queue(edit @queue, batch, policy)
+  }
 }
 
-fn take_from_queue(edit queue: Deque<Held>, batch: Span) -> List<Request> {
+fn take_from_queue(edit queue: Deque<Held>, batch: Span, policy: Policy) -> List<Request> {
   spec all = (old queue).items()
 
   claim every request in result {
-    batch.covers(request.span) and any held in all { held.request == request }
+    policy.may_carry(batch, request.span) and any held in all { held.request == request }
   }
 
   claim every held in all {
-    if batch.covers(held.request.span) { result.has(held.request) }
+    if policy.may_carry(batch, held.request.span) { result.has(held.request) }
   }
 
-  claim queue.items() == all.filter(held => not batch.covers(held.request.span))
+  claim queue.items() == all.filter(held => not policy.may_carry(batch, held.request.span))
 
   // The oldest often travels alone, and then the others needn't move.
-  var inside = List<Request>()
-  while queue.first() is some(held) and batch.covers(held.request.span) {
-    invariant inside.size <= all.size and queue.items() == all[inside.size..]
-    invariant every i, each in inside { each == all[i].request and batch.covers(each.span) }
+  var riders = List<Request>()
+  while queue.first() is some(held) and policy.may_carry(batch, held.request.span) {
+    invariant riders.size <= all.size and queue.items() == all[riders.size..]
+    invariant every i, each in riders {
+      each == all[i].request and policy.may_carry(batch, each.span)
+    }
 
-    inside.push(held.request)
+    riders.push(held.request)
     queue.pop_front()
   }
 
-  at_front = inside.size
+  at_front = riders.size
   for at, held in queue {
     invariant every i in 0..at_front + at {
-      if batch.covers(all[i].request.span) { inside.has(all[i].request) }
+      if policy.may_carry(batch, all[i].request.span) { riders.has(all[i].request) }
     }
 
-    if batch.covers(held.request.span) { inside.push(held.request) }
+    if policy.may_carry(batch, held.request.span) { riders.push(held.request) }
   }
 
   spec rest = queue.items()
-  prove all[..at_front].filter(held => not batch.covers(held.request.span)).size == 0
-  prove if inside.size <= at_front {
-    rest.filter(held => not batch.covers(held.request.span)) == rest
+  prove all[..at_front].filter(held => not policy.may_carry(batch, held.request.span)).size == 0
+  prove if riders.size <= at_front {
+    rest.filter(held => not policy.may_carry(batch, held.request.span)) == rest
   }
 
-  if inside.size > at_front { queue.retain(held => not batch.covers(held.request.span)) }
-  inside.sort_by(request => request.span.start)
-  inside
+  if riders.size > at_front {
+    queue.retain(held => not policy.may_carry(batch, held.request.span))
+  }
+
+  riders.sort_by(request => request.span.start)
+  riders
 }
 
 // A backlog that has halved goes back to the queue.
-fn Backlog.take_from_index(edit self, batch: Span) -> List<Request> {
-  inside = @index.take_inside(batch)
+fn Backlog.take_from_index(edit self, batch: Span, policy: Policy) -> List<Request> {
+  riders = @index.take_riders(batch, policy)
   if @index.size() <= @max_queued / 2 {
     @queue = Deque.of(replace(edit @index, Index.new()).oldest_first())
   }
 
-  inside
+  riders
 }

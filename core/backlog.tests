@@ -1,5 +1,5 @@
 import random
-import ./helpers { policy, span, wastes_nothing }
+import ./helpers { may_ride, policy, span, wastes_nothing }
 
 fn backlog_of(wanted: [Span]) -> Backlog {
   var backlog = Backlog.new(max_queued: each(0, 4, 256))
@@ -23,7 +23,7 @@ test "a long request is found behind a short one that's out of reach" {
 test "a request that would overfill the batch is passed over" {
   var backlog = backlog_of([span(0, 10), span(5, 40), span(12, 20)])
   expect backlog.batch_around(span(0, 10), policy(20)) == span(0, 20)
-  expect backlog.take_inside(span(0, 20)).map(request => request.ticket) == [0, 2]
+  expect backlog.take_riders(span(0, 20), policy(20)).map(request => request.ticket) == [0, 2]
   expect backlog.oldest() is some((request, _)) and request.ticket == 1
 }
 
@@ -46,9 +46,10 @@ test "batches waste nothing, and leave out nothing that would pay" (
   while backlog.oldest() is some((oldest, _)) {
     expect oldest == left[0]
     batch = backlog.batch_around(oldest.span, policy(limit))
-    taken = backlog.take_inside(batch)
+    taken = backlog.take_riders(batch, policy(limit))
     expect taken.has(oldest)
-    expect taken.sorted_by(each => each.ticket) == left.filter(each => batch.covers(each.span))
+    expect taken.sorted_by(each => each.ticket)
+      == left.filter(each => may_ride(each.span, batch, limit))
     expect batch.size() <= limit or batch == oldest.span
     expect wastes_nothing(batch, taken.map(each => each.span))
 
@@ -82,7 +83,7 @@ test "a backlog gives the same answers however it's stored" (seed: u32, limit: u
       else => if plain.oldest() is some((oldest, _)) {
         batch = plain.batch_around(oldest.span, policy(limit))
         expect backlog.batch_around(oldest.span, policy(limit)) == batch
-        expect backlog.take_inside(batch) == plain.take_inside(batch)
+        expect backlog.take_riders(batch, policy(limit)) == plain.take_riders(batch, policy(limit))
       }
     }
 

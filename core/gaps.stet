@@ -33,11 +33,11 @@ pub proof fn holds_after_merge(policy: Policy, batch: Span, span: Span, requests
   claim if policy.merged(batch, span) is some(grown) { justifies(policy, grown, requests) }
 }
 
-// A trip stays justified as long as it keeps the requests that it covers.
+// A trip stays justified as long as it keeps the requests that it may carry.
 pub proof fn holds_for_riders(policy: Policy, trip: Span, before: [Request], after: [Request]) {
   require justifies(policy, trip, before)
   require every each in before {
-    if trip.covers(each.span) { after.has(each) }
+    if policy.may_carry(trip, each.span) { after.has(each) }
   }
 
   claim justifies(policy, trip, after)

@@ -97,11 +97,11 @@ pub fn Index.remove(edit self, ticket: Ticket) -> Bool {
 
 internal fn Index.batch_around(self, seed: Span, policy: Policy) -> Span {
   proved require any request in @requests() { request.span == seed }
-  claim result.covers(seed) and gaps.justifies(policy, result, @requests())
+  claim policy.may_carry(result, seed) and gaps.justifies(policy, result, @requests())
 
   var batch = seed
   for entry in @by_start.iter().less_than((seed.start, 0)).descending() {
-    invariant batch.covers(seed) and gaps.justifies(policy, batch, @requests())
+    invariant policy.may_carry(batch, seed) and gaps.justifies(policy, batch, @requests())
     invariant every each in _rest.entries() { @requests().has(each.value) }
 
     span = entry.value.span
@@ -114,7 +114,7 @@ internal fn Index.batch_around(self, seed: Span, policy: Policy) -> Span {
   }
 
   for entry in @by_start.iter().at_least((seed.start, 0)) {
-    invariant batch.covers(seed) and gaps.justifies(policy, batch, @requests())
+    invariant policy.may_carry(batch, seed) and gaps.justifies(policy, batch, @requests())
     invariant every each in _rest.entries() { @requests().has(each.value) }
 
     span = entry.value.span
@@ -127,26 +127,27 @@ internal fn Index.batch_around(self, seed: Span, policy: Policy) -> Span {
   batch
 }
 
-pub fn Index.take_inside(edit self, batch: Span) -> List<Request> {
+pub fn Index.take_riders(edit self, batch: Span, policy: Policy) -> List<Request> {
   claim every request: Request {
     result.has(request)
-      == ((old self).span_of(request.ticket) == request.span and batch.covers(request.span))
+      == ((old self).span_of(request.ticket) == request.span
+        and policy.may_carry(batch, request.span))
   }
 
   claim every ticket: Ticket {
     @span_of(ticket)
-      == if (old self).span_of(ticket) is some(span) and not batch.covers(span) {
+      == if (old self).span_of(ticket) is some(span) and not policy.may_carry(batch, span) {
         span
       } else {
         none
       }
   }
 
-  inside = @find_inside(batch)
-  for at, request in inside {
+  riders = @find_riders(batch, policy)
+  for at, request in riders {
     invariant every ticket: Ticket {
       @span_of(ticket)
-        == if inside[..at].any(each => each.ticket == ticket) {
+        == if riders[..at].any(each => each.ticket == ticket) {
           none
         } else {
           (old self).span_of(ticket)
@@ -156,29 +157,31 @@ pub fn Index.take_inside(edit self, batch: Span) -> List<Request> {
     _ = @remove(request.ticket)
   }
 
-  inside
+  riders
 }
 
-fn Index.find_inside(self, batch: Span) -> List<Request> {
+fn Index.find_riders(self, batch: Span, policy: Policy) -> List<Request> {
   claim every request in result {
-    @span_of(request.ticket) == request.span and batch.covers(request.span)
+    @span_of(request.ticket) == request.span and policy.may_carry(batch, request.span)
   }
 
   claim every request in @requests() {
-    if batch.covers(request.span) { result.has(request) }
+    if policy.may_carry(batch, request.span) { result.has(request) }
   }
 
   near = @by_start.iter().at_least((batch.start, 0)).less_than((batch.end, 0))
 
-  var inside = List<Request>()
+  var riders = List<Request>()
   for entry in near {
     invariant every each in _rest.entries() { @requests().has(each.value) }
     invariant every each in near.entries() {
-      if batch.covers(each.value.span) { inside.has(each.value) or _rest.entries().has(each) }
+      if policy.may_carry(batch, each.value.span) {
+        riders.has(each.value) or _rest.entries().has(each)
+      }
     }
 
-    if batch.covers(entry.value.span) { inside.push(entry.value) }
+    if policy.may_carry(batch, entry.value.span) { riders.push(entry.value) }
   }
 
-  inside
+  riders
 }

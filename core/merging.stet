@@ -19,12 +19,25 @@ pub fn Policy.time_for(self, trip: Span) -> Duration {
   @trip_cost + 1us * micros
 }
 
+// Whether a request may ride on a trip. One that's over the limit can take any length of time, so
+// it's kept for the requests that would take at least half as long by themselves.
+pub fn Policy.may_carry(self, trip: Span, request: Span) -> Bool {
+  // Other claims rest on this, so it says who's turned away.
+  spec whole = trip.end - trip.start
+  spec unwanted = (request.start - trip.start) + (trip.end - request.end)
+
+  claim (not result)
+    == (not trip.covers(request) or (whole > @max_batch_bytes and 2 * unwanted > whole))
+
+  trip.covers(request) and (trip.size() <= @max_batch_bytes or trip.size() <= 2 * request.size())
+}
+
 // Returns a batch that has grown to take in a request, or none if the two should travel apart.
 pub fn Policy.merged(self, batch: Span, request: Span) -> Span? {
   spec whole = max(batch.end, request.end) - min(batch.start, request.start)
   spec unwanted = whole - (batch.end - batch.start) - (request.end - request.start)
   spec pays = unwanted <= 0 or unwanted * 1_000_000 < @trip_cost.micros() * @bytes_per_second
-  spec is_free = whole == batch.end - batch.start
+  spec is_free = whole == batch.end - batch.start and whole <= 2 * (request.end - request.start)
 
   claim (result is not none) == (is_free or (pays and whole <= @max_batch_bytes))
   claim if result is some(span) {
@@ -34,7 +47,7 @@ pub fn Policy.merged(self, batch: Span, request: Span) -> Span? {
   // The harm to rule out: one merged trip never takes longer than the two that it replaces.
   claim if result is some(span) { @work(span) <= @work(batch) + @work(request) }
 
-  if batch.covers(request) { return batch }
+  if @may_carry(batch, request) { return batch }
   hull = batch.hull(request)
   if hull.size() <= @max_batch_bytes and @is_worth_reading(batch.gap_to(request)) {
     hull

@@ -13,10 +13,13 @@ test "if trips are free, only ranges that touch are merged" {
   expect free.merged(span(0, 5), span(6, 9)) is none
 }
 
-test "a batch doesn't grow past its limit, but what it already covers is free" {
+test "a batch doesn't grow past its limit, and over that it takes only reads of half its size" {
   expect policy(20).merged(span(0, 10), span(10, 20)) == span(0, 20)
   expect policy(20).merged(span(0, 10), span(10, 21)) is none
-  expect policy(20).merged(span(0, 500), span(30, 40)) == span(0, 500)
+  expect policy(20).merged(span(0, 20), span(3, 4)) == span(0, 20)
+  expect policy(20).merged(span(0, 500), span(30, 280)) == span(0, 500)
+  expect policy(20).merged(span(0, 501), span(30, 280)) is none
+  expect policy(20).merged(span(0, 500), span(30, 40)) is none
 }
 
 test "the largest costs and offsets don't overflow" {

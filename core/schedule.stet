@@ -23,7 +23,9 @@ pub type Job = fetch(Trip) | wait_until(MonotonicTime) | idle
 // the trip that failed, again and again, and all other reads would wait behind them.
 type Flight { trip: Trip, riders: Map<Ticket, Span>, open_rounds: Size }
 
-fn Flight.can_take(self, span: Span) -> Bool { @open_rounds > 0 and @trip.span.covers(span) }
+fn Flight.can_take(self, span: Span, policy: Policy) -> Bool {
+  @open_rounds > 0 and policy.may_carry(@trip.span, span)
+}
 
 pub type Rounds = Size where it >= 1
 
@@ -143,13 +145,15 @@ pub fn Schedule.is_empty(self) -> Bool {
 
 pub fn Schedule.time_for(self, trip: Trip) -> Duration { @policy.time_for(trip.span) }
 
-// Puts a request on a trip that's already fetching all of its bytes, or else in the backlog.
+// Puts a request on a trip that's under way and may carry it, or else in the backlog.
 pub fn Schedule.submit(edit self, span: Span, now: MonotonicTime) -> Ticket {
   claim (old self).status(result) is :absent
   claim result == old @next_ticket and @next_ticket == result + 1
   claim @status(result) is :waiting(own) | :riding(own, _) and own == span
-  claim (@status(result) is :riding(_, _))
-    == any flight in old @flights { flight.open_rounds > 0 and flight.trip.span.covers(span) }
+  claim (@status(result) is :riding(_, _)) == any flight in old @flights {
+    flight.open_rounds > 0 and @policy.may_carry(flight.trip.span, span)
+  }
+
   claim every other: Ticket {
     other == result or @status(other) == (old self).status(other)
   }
@@ -158,7 +162,7 @@ pub fn Schedule.submit(edit self, span: Span, now: MonotonicTime) -> Ticket {
 
   ticket = @next_ticket
   @next_ticket += 1
-  if edit @flights.first_where(flight => flight.can_take(span)) is some(flight) {
+  if edit @flights.first_where(flight => flight.can_take(span, @policy)) is some(flight) {
     flight.riders[ticket] = span
   } else {
     @backlog.add(Request { ticket, span }, now + @hold)
@@ -311,18 +315,19 @@ pub fn Schedule.withdraw(edit self, ticket: Ticket) -> TripId? {
   if @flights[at].riders.is_empty() { @flights.remove(at).trip.id } else { none }
 }
 
-// Starts a trip for some retried requests, if any. If it's open, it also takes all that it covers
-// in the backlog.
+// Starts a trip for some retried requests, if any. If it's open, it also takes all that it may
+// carry from the backlog.
 fn Schedule.depart(edit self, span: Span, retried: [Request], open_rounds: Size) -> Trip {
   proved require every request in retried {
-    span.covers(request.span)
+    @policy.may_carry(span, request.span)
       and request.ticket < @next_ticket
       and @status(request.ticket) is :absent
   }
 
   proved require backlog.agree(retried)
   proved require retried.size > 0
-    or (open_rounds > 0 and any request in @backlog.requests() { span.covers(request.span) })
+    or (open_rounds > 0
+      and any request in @backlog.requests() { @policy.may_carry(span, request.span) })
   claim result.span == span and not (old self).has_trip(result.id)
   claim every id: TripId {
     @has_trip(id) == (id == result.id or (old self).has_trip(id))
@@ -332,25 +337,27 @@ fn Schedule.depart(edit self, span: Span, retried: [Request], open_rounds: Size)
   claim every ticket: Ticket {
     retried.any(request => request.ticket == ticket)
       or @status(ticket)
-        == if open_rounds > 0 and (old @backlog).span_of(ticket) is some(own) and span.covers(own) {
-          :riding(own, result)
-        } else {
-          (old self).status(ticket)
-        }
+        == if open_rounds > 0
+            and (old @backlog).span_of(ticket) is some(own)
+            and @policy.may_carry(span, own) {
+              :riding(own, result)
+            } else {
+              (old self).status(ticket)
+            }
   }
 
   trip = Trip { id: @next_trip, span }
   @next_trip += 1
   var riders = Map<Ticket, Span>()
   backlog.record(edit riders, retried)
-  held = if open_rounds > 0 { @backlog.take_inside(span) } else { List<Request>() }
+  held = if open_rounds > 0 { @backlog.take_riders(span, @policy) } else { List<Request>() }
   prove every request in retried { not held.any(each => each.ticket == request.ticket) }
   backlog.record(edit riders, held)
   prove every request in retried { riders.get(request.ticket) == request.span }
   prove retried.size > 0 or held.size > 0
   prove riders.has(if retried.size > 0 { retried[0].ticket } else { held[0].ticket })
   prove every ticket, own in riders {
-    span.covers(own)
+    @policy.may_carry(span, own)
       and ticket < @next_ticket
       and @backlog.span_of(ticket) is none
       and @retries.span_of(ticket) is none

@@ -94,7 +94,7 @@ pub data Batch { span: Span, requests: List<Request> }
 
 pub spec fn Batch.is_planned_by(self, policy: Policy) -> Bool {
   gaps.justifies(policy, @span, @requests)
-    and every request in @requests { @span.covers(request.span) }
+    and every request in @requests { policy.may_carry(@span, request.span) }
 }
 
 // Plans trips for one half. It may need several, if what bridged a gap went to the other half.
