@@ -95,7 +95,7 @@ pub fn Backlog.oldest(self) -> (Request, MonotonicTime)? {
   (held.request, held.due)
 }
 
-internal fn Backlog.add(edit self, request: Request, due: MonotonicTime) {
+internal fn Backlog.add(edit self, request: Request, due: MonotonicTime, policy: Policy) {
   proved require every ticket: Ticket { ticket < request.ticket or @span_of(ticket) is none }
   claim @span_of(request.ticket) == request.span
   claim every other: Ticket {
@@ -114,10 +114,10 @@ internal fn Backlog.add(edit self, request: Request, due: MonotonicTime) {
       (span_in(@queue.items(), ticket) else @index.span_of(ticket)) == (old self).span_of(ticket)
     }
 
-    @index.add(held)
+    @index.add(held, policy)
   }
 
-  @index.add(Held { request, due })
+  @index.add(Held { request, due }, policy)
 }
 
 // Returns false if the request wasn't here.

@@ -1,10 +1,10 @@
 import random
 import ./helpers { may_ride, policy, span, wastes_nothing }
 
-fn backlog_of(wanted: [Span]) -> Backlog {
+fn backlog_of(wanted: [Span], limit: Size = 1000) -> Backlog {
   var backlog = Backlog.new(max_queued: each(0, 4, 256))
   for ticket, each in wanted {
-    backlog.add(Request { ticket, span: each }, MonotonicTime.distant_past())
+    backlog.add(Request { ticket, span: each }, MonotonicTime.distant_past(), policy(limit))
   }
 
   backlog
@@ -20,8 +20,13 @@ test "a long request is found behind a short one that's out of reach" {
   expect backlog.batch_around(span(100, 105), policy()) == span(10, 105)
 }
 
+test "a request as long as the limit is found there too, beside one that's over it" {
+  backlog = backlog_of([span(100, 101), span(20, 21), span(10, 101), span(0, 500)], limit: 91)
+  expect backlog.batch_around(span(100, 101), policy(91)) == span(10, 101)
+}
+
 test "a request that would overfill the batch is passed over" {
-  var backlog = backlog_of([span(0, 10), span(5, 40), span(12, 20)])
+  var backlog = backlog_of([span(0, 10), span(5, 40), span(12, 20)], limit: 20)
   expect backlog.batch_around(span(0, 10), policy(20)) == span(0, 20)
   expect backlog.take_riders(span(0, 20), policy(20)).map(request => request.ticket) == [0, 2]
   expect backlog.oldest() is some((request, _)) and request.ticket == 1
@@ -41,7 +46,7 @@ test "batches waste nothing, and leave out nothing that would pay" (
   limit: u8,
 ) {
   wanted = reads.map(((start, size)) => span(start, start + size))
-  var backlog = backlog_of(wanted)
+  var backlog = backlog_of(wanted, limit)
   var left = List.filled_by(wanted.size, ticket => Request { ticket, span: wanted[ticket] })
   while backlog.oldest() is some((oldest, _)) {
     expect oldest == left[0]
@@ -73,8 +78,8 @@ test "a backlog gives the same answers however it's stored" (seed: u32, limit: u
         start = rng.below(400)
         request = Request { ticket, span: span(start, start + 1 + rng.below(40)) }
         due = MonotonicTime.distant_past() + 1ms * ticket
-        backlog.add(request, due)
-        plain.add(request, due)
+        backlog.add(request, due, policy(limit))
+        plain.add(request, due, policy(limit))
       }
       5 => {
         leaver = max(ticket - rng.below(20), 0)

@@ -12,7 +12,8 @@ pub type Index {
   by_age: SortedMap<Ticket, Held> = SortedMap.new(),
   by_start: SortedMap<(Int, Int), Request> = SortedMap.new(),
 
-  // No waiting request is longer than this, which limits how far back a search has to look.
+  // No waiting request that could be merged is longer than this, which limits how far back a search
+  // has to look. One that's over `max_batch_bytes` never is, so it doesn't slow the others.
   longest: Position = 0,
 }
   claim @by_age.is_valid() and @by_start.is_valid()
@@ -69,7 +70,7 @@ pub fn Index.oldest_first(self) -> List<Held> {
   @by_age.values()
 }
 
-internal fn Index.add(edit self, held: Held) {
+internal fn Index.add(edit self, held: Held, policy: Policy) {
   proved require @span_of(held.request.ticket) is none
   claim @size() > 0
   claim every ticket: Ticket {
@@ -78,7 +79,8 @@ internal fn Index.add(edit self, held: Held) {
   }
 
   request = held.request
-  @longest = if @size() == 0 { request.span.size() } else { max(@longest, request.span.size()) }
+  if @size() == 0 { @longest = 0 }
+  if request.span.size() <= policy.max_batch_bytes { @longest = max(@longest, request.span.size()) }
   _ = @by_age.put(request.ticket, held)
   _ = @by_start.put((request.span.start, request.ticket), request)
 }

@@ -165,7 +165,7 @@ pub fn Schedule.submit(edit self, span: Span, now: MonotonicTime) -> Ticket {
   if edit @flights.first_where(flight => flight.can_take(span, @policy)) is some(flight) {
     flight.riders[ticket] = span
   } else {
-    @backlog.add(Request { ticket, span }, now + @hold)
+    @backlog.add(Request { ticket, span }, now + @hold, @policy)
   }
 
   ticket
