@@ -5,25 +5,14 @@ import sim
 import tasks
 import ./rig { Ask, BadByte, Device, FakeDevice, Reads, Reply }
 
-const options = batcher.Options { trip_cost: 2ms, bytes_per_second: 200_000_000 }
 const mib = 1 << 20
 
-with Reads = batcher.new<BadByte>(options), Device = FakeDevice {}
-
-// Takes as long as the options say.
-fn fetch(offset: Size, size: Size) -> List<u8> fails BadByte {
-  bad = Device.begin(offset, size)
-  is_cut_short = tasks.sleep(2ms + 1us * (size / 200)) is not :woke
-  Device.end()
-  if is_cut_short { fail BadByte { at: -1 } }
-  if bad is some(at) { fail BadByte { at } }
-  rig.contents(offset, size)
-}
+with Reads = batcher.new<BadByte>(rig.disk_options), Device = FakeDevice {}
 
 fn play(asks: [Ask], fetchers: Size = 2) -> List<Reply> {
   sim.set_max_delay(0ms)
   rig.play_beside(asks, () => tasks.each_index(fetchers, _ => {
-    tasks.isolated(() => batcher.serve(Reads, fetch))
+    tasks.isolated(() => batcher.serve(Reads, rig.fetch_from_disk))
   }))
 }
 

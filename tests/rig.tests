@@ -60,6 +60,18 @@ pub fn fetch(offset: Size, size: Size) -> List<u8> fails BadByte {
   contents(offset, min(size, max(device_size - offset, 0)))
 }
 
+pub const disk_options = Options { trip_cost: 2ms, bytes_per_second: 200_000_000 }
+
+// Takes as long as `disk_options` say, on a device that has no end.
+pub fn fetch_from_disk(offset: Size, size: Size) -> List<u8> fails BadByte {
+  bad = Device.begin(offset, size)
+  is_cut_short = tasks.sleep(2ms + 1us * (size / 200)) is not :woke
+  Device.end()
+  if is_cut_short { fail BadByte { at: -1 } }
+  if bad is some(at) { fail BadByte { at } }
+  contents(offset, size)
+}
+
 // One caller, which starts at some time after the test does.
 pub data Ask { offset: Size, size: Size, at: Duration = 0s, patience: Duration = forever }
 
@@ -110,3 +122,19 @@ pub fn play_exactly(asks: [Ask], fetchers: Size = 2) -> List<Reply> {
 }
 
 pub fn exact(at: Duration) -> Reply { Reply { got: :exact, at } }
+
+// Runs `work` in a unit of work that a panic stops after a while.
+pub fn stop_after(time: Duration, work: concurrent fn()) {
+  _ = tasks.isolated(() => tasks.all(work, () => {
+    _ = tasks.sleep(time)
+    panic("a bug elsewhere in the request")
+  })) catch tasks.StopReport(_) {}
+}
+
+// Runs `work` in a unit of work, and starts it again whenever that's stopped.
+pub fn keep_running(work: concurrent fn()) {
+  loop {
+    tasks.isolated(work) catch tasks.StopReport(_) { continue }
+    return
+  }
+}

@@ -3,17 +3,9 @@
 import batcher
 import sim
 import tasks
-import ./rig { Ask, BadByte, Device, FakeDevice, Reads, exact }
+import ./rig { Ask, BadByte, Device, FakeDevice, Reads, exact, stop_after }
 
 with Reads = batcher.new<BadByte>(rig.options), Device = FakeDevice {}
-
-// Runs `work` in a unit of work that a panic stops after a while.
-fn stop_after(time: Duration, work: concurrent fn()) {
-  _ = tasks.isolated(() => tasks.all(work, () => {
-    _ = tasks.sleep(time)
-    panic("a bug elsewhere in the request")
-  })) catch tasks.StopReport(_) {}
-}
 
 test "a stopped caller's fetch goes on for another caller that needs it" {
   sim.allow_panics(1)
@@ -66,15 +58,7 @@ test "a range that makes fetchers panic fails only its own caller" {
 
 // Runs some fetchers in one unit of work, and starts them again whenever a panic stops that.
 fn serve_together(fetchers: Size) {
-  loop {
-    tasks.isolated(
-      () => tasks.each_index(fetchers, _ => batcher.serve(Reads, fetch_with_a_bug))
-    ) catch tasks.StopReport(_) {
-      continue
-    }
-
-    return
-  }
+  rig.keep_running(() => tasks.each_index(fetchers, _ => batcher.serve(Reads, fetch_with_a_bug)))
 }
 
 test "a panic in one fetch doesn't fail a read that another fetcher in its unit was making" {
