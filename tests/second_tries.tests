@@ -19,8 +19,12 @@ fn fetch(offset: Size, size: Size) -> List<u8> fails BadByte {
 // Runs `work` in a unit of work that's stopped at each of these times, and started again at once.
 fn run_with_stops(times: [Duration], work: concurrent fn()) {
   start = Clock.monotonic()
-  for time in times { stop_after(start + time - Clock.monotonic(), work) }
-  work()
+  for time in times {
+    // A panic in `work` may stop it sooner.
+    while Clock.monotonic() < start + time { stop_after(start + time - Clock.monotonic(), work) }
+  }
+
+  keep_running(work)
 }
 
 fn play(asks: [Ask], stops: [Duration]) -> List<Reply> {
@@ -83,4 +87,71 @@ test "500 good reads all get their bytes, though the fetchers are stopped every 
   }))
 
   expect replies.count(reply => reply.got is not :exact) == 0
+}
+
+// The ranges of the fetches that have begun and not returned. In the end, they're the stopped ones.
+locked port Unfinished = Ranges { add, remove, count }
+
+data Ranges { counts: Map<(Size, Size), Int> = Map() }
+
+fn Ranges.add(edit self, offset: Size, size: Size) { @counts.get_or_insert((offset, size), 0) += 1 }
+fn Ranges.remove(edit self, offset: Size, size: Size) { @counts[(offset, size)] -= 1 }
+fn Ranges.count(self, offset: Size, size: Size) -> Int { @counts.get((offset, size)) else 0 }
+
+fn is_deadly(offset: Size, size: Size) -> Bool { offset <= 12 < offset + size }
+
+fn fetch_and_record(offset: Size, size: Size) -> List<u8> fails BadByte {
+  Unfinished.add(offset, size)
+  is_whole = tasks.sleep(30ms) is :woke
+  if is_whole and is_deadly(offset, size) { panic("a byte can't be decoded") }
+  Unfinished.remove(offset, size)
+  if not is_whole { fail BadByte { at: -1 } }
+  rig.contents(offset, size)
+}
+
+type Block = Size where it <= 2
+type Tick = Int where 0 <= it <= 8
+type Count = Size where 1 <= it <= 2
+
+// Ranges are made of blocks of five bytes, so that they're often the same. A tick is 10 ms.
+data Reader { first: Block, blocks: Count, at: Tick, patience: Tick? }
+
+type Readers = List<Reader> where 1 <= it.size <= 5
+type Stops = List<Tick> where it.size <= 4
+
+fn Reader.ask(self) -> Ask {
+  patience = @patience.map(ticks => 10ms * ticks) else forever
+  Ask { offset: 5 * @first, size: 5 * @blocks, at: 10ms * @at, patience }
+}
+
+test "a read fails only after two trips for its range were stopped, whatever stops them" (
+  readers: Readers,
+  stops: Stops,
+  units: Count,
+  fetchers_each: Count,
+)
+    with Reads = batcher.new<BadByte>(batcher.Options { ..options, hold: 10ms }),
+      Unfinished = Ranges {} {
+  sim.allow_panics(units * stops.size + 4 * readers.size)
+  sim.set_max_delay(0ms)
+
+  // Each stop is a different time past its tick, so none comes just as a fetch begins or returns.
+  ticks = stops.sorted()
+  times = List.filled_by(ticks.size, i => 10ms * ticks[i] + 1ms * (i + 1))
+  asks = readers.map(reader => reader.ask())
+  replies = rig.play_beside(asks, () => tasks.each_index(units, _ => run_with_stops(times, () => {
+    tasks.each_index(fetchers_each, _ => batcher.serve(Reads, fetch_and_record))
+  })))
+
+  for i, reply in replies {
+    Ask { offset, size, patience, .. } = asks[i]
+    match reply.got {
+      :exact => expect not is_deadly(offset, size)
+      :failed(:fetcher_stopped) => {
+        expect Unfinished.count(offset, size) >= 2
+        expect is_deadly(offset, size) or stops.size >= 2
+      }
+      else => expect reply.got == :failed(:gave_up) and reply.at == asks[i].at + patience
+    }
+  }
 }
