@@ -1,14 +1,12 @@
 # Notes
 
 ## Open questions
-- Does a stopped fetcher's error concern the range that it was fetching? The batcher can't tell a
-  panic in `fetch` from a limit, or from a bug in another task of that unit of work. For now, a lone
-  trip is blamed either way, so a good read can fail with `fetcher_stopped`. Trying it once more
-  would spare that read, but each range that does panic would stop one more fetcher.
+None.
 
 ## Rules that must always hold
 1. I get exactly the bytes that I asked for, or an error.
-2. If I get an error, it's about my own range. Someone else's bad range never fails my read.
+2. If I get an error, it's about my own range. Someone else's bad range never fails my read. The one
+   exception is that two unrelated stops in a row can fail a good read.
 3. A gap that nobody asked for is read only if that costs less than another trip.
 4. Another caller giving up never cancels a fetch that I still need.
 5. While a fetcher is running, my read is never lost, and later reads can't keep it waiting forever.
@@ -16,6 +14,8 @@
 7. My read never rides on a trip that's both larger than `max_batch_bytes` and more than twice my
    size.
 8. Every read that's turned away from a trip is still answered.
+9. I get `fetcher_stopped` only after two trips for exactly my range were stopped. A range that
+   always panics still gets that error in the end, and fails nobody else.
 
 ## Other rules
 - Bytes mustn't change while they're being read, and there's no way to say that a range was written.
@@ -35,6 +35,11 @@
 - If a fetcher's unit of work is stopped during one fetch, that trip counts as failed. If it's
   stopped during several, none does. They're made again, and each unit makes one trip at a time
   until their callers have left.
+- A second try after a stop goes behind the halves of the trip's other reads, and ahead of new reads,
+  with no second hold. The stop is one of the eight failures.
+- If a second try is stopped during one fetch, all on it who asked for exactly its range fail,
+  latecomers included. If it's canceled, or stopped along with other fetches, it's made again as a
+  second try, unless those callers have all left. A later read, on a new trip, starts afresh.
 - The last 16 places where trips failed are remembered, and a failed batch is split at one if it can
   be. That changes only how many trips it takes, so a range that has healed reads as usual.
 - Each fetcher keeps up to 64 of the small buffers that it handed out, until it returns. That's at

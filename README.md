@@ -62,12 +62,16 @@ fn main() {
 | `max_batch_bytes` | Where merging stops. The default is 1 MiB. A larger read is fetched whole. |
 
 The bytes mustn't change while they're being read, as a latecomer shares a fetch that began before
-its call. Nothing is cached, and a range that fails by itself isn't tried again. If your device can
-hang, have `fetch` fail after a time, so that the batch is split.
+its call. Nothing is cached, and a range that gets a device's error or a wrong size by itself isn't
+tried again. If your device can hang, have `fetch` fail after a time, so that the batch is split.
 
 A panic in `fetch` stops its fetcher's whole unit of work, such as a `tasks.isolated` call, and it
 may take several stops to find the range at fault. So start stopped fetchers again. It's quickest
 with a unit for each, as those that share one have to take turns during the search.
+
+Nobody can tell what caused a stop, so a range that's stopped by itself gets one more try, and fails
+with `fetcher_stopped` only if that's stopped too. Two unrelated stops in a row can still fail a good
+read.
 
 A sleeping thread wakes 50 to 100 µs late, so a fetcher polls for up to `max_poll` as each hold or
 trip is due to end. It leaves off polling for trips while processors are short. Pass `max_poll: 0s`

@@ -37,7 +37,7 @@ pub data Options {
 pub type Cause<E> =
   | device(E)         // The fetch failed with this.
   | wrong_size(Size)  // The fetch returned this many bytes, as it may at the device's end.
-  | fetcher_stopped   // A panic or a limit stopped the fetcher's unit of work.
+  | fetcher_stopped   // A panic or a limit stopped the fetcher's unit of work, on two trips.
   | gave_up           // The caller was canceled, or passed its deadline.
   | closed            // The read came after `close`.
 

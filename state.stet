@@ -70,8 +70,8 @@ pub port type Batcher<E: Copy + Owned> {
     every ticket, _ in old @callers { @callers.has(ticket) }
   }
 
-  // Only `finish` answers a caller, unless a fetcher was stopped on a trip for exactly its range,
-  // and no other trip's fetch could have been the cause.
+  // Only `finish` answers a caller, unless a fetcher was stopped on a second try for exactly its
+  // range, and no other trip's fetch could have been the cause.
   claim every method except [finish, deliver, fail_trip] { @only_blames_stops(old self) }
 
 spec fn Batcher.keeps_callers_of(self, before: Batcher<E>) -> Bool {
@@ -92,6 +92,7 @@ spec fn Batcher.only_blames_stops(self, before: Batcher<E>) -> Bool {
       answer is :failed(:fetcher_stopped)
         and before.schedule.status(ticket) is :riding(span, trip)
         and trip.span == span
+        and trip.is_second_try
         and before.is_alone_in_unit(trip.id)
     }
   }
@@ -319,7 +320,8 @@ internal fn Batcher.finish(edit self, trip: Trip, outcome: Outcome<E>) -> List<N
       request = Request { ticket, span }
       match outcome {
         :bytes(haul) => has_bytes(@callers, request, haul)
-        :failed(cause) if span == ridden.span => has_error(@callers, request, cause)
+        :failed(cause) if ridden.blames(span, cause is :fetcher_stopped) =>
+          has_error(@callers, request, cause)
         else => @schedule.status(ticket) == :waiting(span)
       }
     } else {
@@ -380,7 +382,7 @@ fn Batcher.deliver(edit self, id: TripId, haul: Haul) -> List<Notify> {
 fn Batcher.fail_trip(edit self, id: TripId, cause: Cause<E>) -> List<Notify> {
   claim every ticket: Ticket {
     if (old @schedule).status(ticket) is :riding(span, trip) and trip.id == id {
-      if span == trip.span {
+      if trip.blames(span, cause is :fetcher_stopped) {
         has_error(@callers, Request { ticket, span }, cause)
       } else {
         identical(@callers.get(ticket), (old @callers).get(ticket))
@@ -394,9 +396,11 @@ fn Batcher.fail_trip(edit self, id: TripId, cause: Cause<E>) -> List<Notify> {
   claim @wakes_all_answered(old self, result)
 
   _ = @fetchers.swap_remove(id)
-  blamed = @schedule.report_failure(id)
+  blamed = @schedule.report_failure(id, is_stop: cause is :fetcher_stopped)
   prove every ticket: Ticket {
-    if (old @schedule).status(ticket) is :riding(span, trip) and trip == Trip { id, span } {
+    if (old @schedule).status(ticket) is :riding(span, trip)
+        and trip.id == id
+        and trip.blames(span, cause is :fetcher_stopped) {
       blamed.has(Request { ticket, span })
     } else {
       not blamed.any(each => each.ticket == ticket)

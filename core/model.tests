@@ -17,6 +17,7 @@ type Step =
   | start
   | succeed(u8)
   | go_wrong(u8)
+  | stop(u8)
   | interrupt(u8)
   | give_up(u8)
 
@@ -29,6 +30,7 @@ data Caller {
   trip: Int?,
   is_retried: Bool,
   failures: Int = 0,
+  is_on_last_try: Bool = false,
 }
 
 type World {
@@ -41,6 +43,9 @@ type World {
 
   // For each trip that has left, by id, how many failures in a row led to it.
   failures: Map<Int, Int> = Map(),
+
+  // The ids of the trips whose stop would be the second for their range.
+  last_tries: Set<Int> = Set(),
 }
 
 // The usual eight rounds are seldom used up in a run. Most reads are larger than the lower limit.
@@ -61,8 +66,8 @@ fn World.take_step(edit self, step: Step) {
     :tick => @now += 1ms
     :start => @start()
     :succeed(pick) => if not @trips.is_empty() { @succeed(@trips.remove(Int(pick) % @trips.size)) }
-    :go_wrong(pick) => if not @trips.is_empty() {
-      @go_wrong(@trips.remove(Int(pick) % @trips.size))
+    :go_wrong(pick) | :stop(pick) => if not @trips.is_empty() {
+      @go_wrong(@trips.remove(Int(pick) % @trips.size), is_stop: step is :stop(_))
     }
     :interrupt(pick) => if not @trips.is_empty() {
       @interrupt(@trips.remove(Int(pick) % @trips.size))
@@ -101,6 +106,11 @@ fn World.start(edit self) {
           .max()
         else 0
       for caller in waiting {
+        if caller.is_on_last_try and aboard.has(request_of(caller)) {
+          expect trip.span == caller.span
+          @last_tries.add(trip.id)
+        }
+
         if not caller.is_retried {
           expect aboard.has(request_of(caller)) == @takes(trip, caller.span)
         }
@@ -121,23 +131,26 @@ fn World.succeed(edit self, trip: Trip) {
   @callers.retain(caller => caller.trip != trip.id)
 }
 
-fn World.go_wrong(edit self, trip: Trip) {
-  blamed = @schedule.report_failure(trip.id).sorted_by(request => request.ticket)
-  exact = @callers.filter(caller => caller.trip == trip.id and caller.span == trip.span)
-  expect blamed == exact.map(request_of)
-  @callers.retain(caller => not exact.has(caller))
-  @retry_riders(trip, @failures[trip.id] + 1)
+fn World.go_wrong(edit self, trip: Trip, is_stop: Bool) {
+  blamed = @schedule.report_failure(trip.id, is_stop).sorted_by(request => request.ticket)
+  is_final = not is_stop or @last_tries.has(trip.id)
+  failed =
+    @callers.filter(caller => is_final and caller.trip == trip.id and caller.span == trip.span)
+  expect blamed == failed.map(request_of)
+  @callers.retain(caller => not failed.has(caller))
+  @retry_riders(trip, @failures[trip.id] + 1, has_had_stop: is_stop)
 }
 
 fn World.interrupt(edit self, trip: Trip) {
   @schedule.give_back(trip.id)
-  @retry_riders(trip, @failures[trip.id])
+  @retry_riders(trip, @failures[trip.id], has_had_stop: @last_tries.has(trip.id))
 }
 
-fn World.retry_riders(edit self, trip: Trip, failures: Int) {
+fn World.retry_riders(edit self, trip: Trip, failures: Int, has_had_stop: Bool) {
   for edit caller in @callers {
     if caller.trip == trip.id {
-      caller = Caller { ..caller, trip: none, is_retried: true, failures }
+      is_on_last_try = has_had_stop and caller.span == trip.span
+      caller = Caller { ..caller, trip: none, is_retried: true, failures, is_on_last_try }
     }
   }
 }
@@ -151,11 +164,13 @@ fn World.give_up(edit self, index: Int) {
 }
 
 // Even if every trip fails from now on, each caller is answered within two trips for each of them.
+// If every trip is stopped, that takes one more for each.
 fn World.expect_to_drain(edit self) {
+  (trips_each, step) = each((2, Step.go_wrong(0)), (3, Step.stop(0)))
   @now += hold
-  for _ in 0..2 * @callers.size + @trips.size {
+  for _ in 0..trips_each * @callers.size + @trips.size {
     @start()
-    @take_step(:go_wrong(0))
+    @take_step(step)
   }
 
   expect @callers.is_empty() and @schedule.next_job(@now) == :idle
@@ -172,13 +187,14 @@ test "a schedule keeps the rules in a long, busy run" (seed: u32) {
   var world = new_world(), rng = random.new(seed)
   for _ in 0..300 {
     pick = u8(rng.below(256))
-    world.take_step(match rng.below(13) {
+    world.take_step(match rng.below(15) {
       0..=3 => :ask(rng.below(120), 1 + rng.below(30))
       4 => :tick
       5..=7 => :start
       8 => :succeed(pick)
       9..=10 => :go_wrong(pick)
       11 => :interrupt(pick)
+      12..=13 => :stop(pick)
       else => :give_up(pick)
     })
   }

@@ -8,8 +8,12 @@ import ./merging { Policy }
 import ./spans { Span }
 import ./splitting { Batch }
 
-// Requests that may travel together. `open_rounds` is that of their next trip (see schedule.stet).
-data Half { requests: List<Request>, open_rounds: Size }
+// What a retry inherits from the trips before it (see schedule.stet). `stopped` is a range that has
+// had one stop, and is owed a second try.
+pub data History { open_rounds: Size, stopped: Span? = none }
+
+// Requests that may travel together.
+data Half { requests: List<Request>, history: History }
 
 pub type Retries {
   halves: Deque<Half> = Deque(),
@@ -37,7 +41,7 @@ pub fn Retries.is_empty(self) -> Bool {
 }
 
 // Adds requests that may travel together, but never with those of another call.
-internal fn Retries.add(edit self, take half: List<Request>, open_rounds: Size) {
+internal fn Retries.add(edit self, take half: List<Request>, history: History) {
   proved require backlog.agree(half)
   claim every request in old half { @span_of(request.ticket) == request.span }
   claim every ticket: Ticket {
@@ -45,15 +49,15 @@ internal fn Retries.add(edit self, take half: List<Request>, open_rounds: Size) 
   }
 
   backlog.record(edit @wanted, half)
-  if not half.is_empty() { @halves.push_back(Half { requests: half, open_rounds }) }
+  if not half.is_empty() { @halves.push_back(Half { requests: half, history }) }
 }
 
 // Returns false if the request wasn't here.
 pub fn Retries.remove(edit self, ticket: Ticket) -> Bool { @wanted.swap_remove(ticket) is not none }
 
-// Removes the requests for the next trip, and returns its plan and its open rounds. Returns none
-// only if none are wanted.
-pub fn Retries.take_batch(edit self, policy: Policy) -> (Batch, Size)? {
+// Removes the requests for the next trip, and returns its plan and its history. Returns none only
+// if none are wanted.
+pub fn Retries.take_batch(edit self, policy: Policy) -> (Batch, History)? {
   claim if result is some((batch, _)) {
     batch.is_planned_by(policy)
       and every request in batch.requests { (old self).span_of(request.ticket) == request.span }
@@ -94,8 +98,8 @@ pub fn Retries.take_batch(edit self, policy: Policy) -> (Batch, Size)? {
       }
     }
 
-    put_first(edit @halves, batches, half.open_rounds)
-    return (next, half.open_rounds)
+    put_first(edit @halves, batches, half.history)
+    return (next, half.history)
   }
 
   none
@@ -126,13 +130,13 @@ fn forget(edit wanted: Map<Ticket, Span>, requests: [Request]) {
   for request in requests { _ = wanted.swap_remove(request.ticket) }
 }
 
-fn put_first(edit halves: Deque<Half>, take batches: List<Batch>, open_rounds: Size) {
+fn put_first(edit halves: Deque<Half>, take batches: List<Batch>, history: History) {
   claim every half in old halves { halves.items().has(half) }
   claim every batch in old batches {
-    halves.items().has(Half { requests: batch.requests, open_rounds })
+    halves.items().has(Half { requests: batch.requests, history })
   }
 
   for batch in take batches {
-    halves.push_front(Half { requests: batch.requests, open_rounds })
+    halves.push_front(Half { requests: batch.requests, history })
   }
 }

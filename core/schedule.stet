@@ -6,14 +6,21 @@ must only panic explicitly
 import ./backlog { Backlog, Request, Ticket }
 import ./gaps
 import ./merging { Policy }
-import ./retries { Retries }
+import ./retries { History, Retries }
 import ./spans { Span }
 import ./splitting
 import ./suspects { Suspects }
 
 pub type TripId = Size
 
-pub data Trip { id: TripId, span: Span }
+// A second try is for a range whose earlier trip was stopped. It stays one if it's interrupted and
+// made again, and only its stop fails a read.
+pub data Trip { id: TripId, span: Span, is_second_try: Bool = false }
+
+// Whether a request gets its trip's error. A stop may have had nothing to do with the range.
+pub spec fn Trip.blames(self, span: Span, is_stop: Bool) -> Bool {
+  span == @span and (@is_second_try or not is_stop)
+}
 
 // What a fetcher should do next.
 pub type Job = fetch(Trip) | wait_until(MonotonicTime) | idle
@@ -204,8 +211,11 @@ pub fn Schedule.next_job(edit self, now: MonotonicTime) -> Job {
     }
   }
 
-  if @retries.take_batch(@policy) is some((batch, open_rounds)) {
-    trip = @depart(batch.span, batch.requests, open_rounds)
+  if @retries.take_batch(@policy) is some((batch, history)) {
+    // If those who asked for the stopped range have all left, any who ask now start afresh.
+    is_second_try =
+      history.stopped == batch.span and batch.requests.any(each => each.span == batch.span)
+    trip = @depart(batch.span, batch.requests, history.open_rounds, is_second_try)
     proof gaps.holds_for_riders(@policy, trip.span, batch.requests, @aboard(trip.id))
     return :fetch(trip)
   }
@@ -213,7 +223,8 @@ pub fn Schedule.next_job(edit self, now: MonotonicTime) -> Job {
   (oldest, due) = @backlog.oldest() else return :idle
   if now < due { return :wait_until(due) }
   spec held = @backlog.requests()
-  trip = @depart(@backlog.batch_around(oldest.span, @policy), [], @open_rounds)
+  trip =
+    @depart(@backlog.batch_around(oldest.span, @policy), [], @open_rounds, is_second_try: false)
   proof gaps.holds_for_riders(@policy, trip.span, held, @aboard(trip.id))
   prove @aboard(trip.id).has(oldest)
   :fetch(trip)
@@ -248,18 +259,21 @@ pub fn Schedule.deliver(edit self, id: TripId) -> List<Request> {
   flight.requests()
 }
 
-// Ends a trip that failed, and returns the requests that its error concerns. The rest are retried.
-pub fn Schedule.report_failure(edit self, id: TripId) -> List<Request> {
-  // A request is blamed only if the trip was for exactly its range.
+// Ends a trip that failed or was stopped, and returns the requests that its error concerns. The
+// rest are retried.
+pub fn Schedule.report_failure(edit self, id: TripId, is_stop: Bool = false) -> List<Request> {
+  // A request is blamed only if the trip was for exactly its range, and never for a first stop.
   claim every request: Request {
     result.has(request)
-      == ((old self).status(request.ticket)
-        == :riding(request.span, Trip { id, span: request.span }))
+      == ((old self).status(request.ticket) is :riding(span, trip)
+        and trip.id == id
+        and span == request.span
+        and trip.blames(span, is_stop))
   }
 
   claim every ticket: Ticket {
     @status(ticket) == match (old self).status(ticket) {
-      :riding(span, trip) if trip.id == id => if span == trip.span {
+      :riding(span, trip) if trip.id == id => if trip.blames(span, is_stop) {
         :absent
       } else {
         :waiting(span)
@@ -277,9 +291,11 @@ pub fn Schedule.report_failure(edit self, id: TripId) -> List<Request> {
   suspect = @suspects.narrow(span)
   splitting.Split { at_fault, lower, upper } = splitting.split(span, flight.requests(), suspect)
   open_rounds = max(flight.open_rounds - 1, 0)
-  @retries.add(lower, open_rounds)
-  @retries.add(upper, open_rounds)
-  at_fault
+  @retries.add(lower, History { open_rounds })
+  @retries.add(upper, History { open_rounds })
+  if not is_stop or flight.trip.is_second_try { return at_fault }
+  @retries.add(at_fault, History { open_rounds, stopped: span })
+  []
 }
 
 // Ends a trip that was interrupted through no fault of its range, and retries all of its riders.
@@ -295,7 +311,9 @@ pub fn Schedule.give_back(edit self, id: TripId) {
     @has_trip(other) == (other != id and (old self).has_trip(other))
   }
 
-  if @land(id) is some(flight) { @retries.add(flight.requests(), flight.open_rounds) }
+  flight = @land(id) else return
+  stopped = if flight.trip.is_second_try { some(flight.trip.span) } else { none }
+  @retries.add(flight.requests(), History { open_rounds: flight.open_rounds, stopped })
 }
 
 // Forgets a request. If it was the last rider on a trip, this ends the trip and returns its id.
@@ -317,7 +335,13 @@ pub fn Schedule.withdraw(edit self, ticket: Ticket) -> TripId? {
 
 // Starts a trip for some retried requests, if any. If it's open, it also takes all that it may
 // carry from the backlog.
-fn Schedule.depart(edit self, span: Span, retried: [Request], open_rounds: Size) -> Trip {
+fn Schedule.depart(
+  edit self,
+  span: Span,
+  retried: [Request],
+  open_rounds: Size,
+  is_second_try: Bool,
+) -> Trip {
   proved require every request in retried {
     @policy.may_carry(span, request.span)
       and request.ticket < @next_ticket
@@ -346,7 +370,7 @@ fn Schedule.depart(edit self, span: Span, retried: [Request], open_rounds: Size)
             }
   }
 
-  trip = Trip { id: @next_trip, span }
+  trip = Trip { id: @next_trip, span, is_second_try }
   @next_trip += 1
   var riders = Map<Ticket, Span>()
   backlog.record(edit riders, retried)

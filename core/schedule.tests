@@ -135,6 +135,43 @@ test "a latecomer isn't blamed for the rest of the trip that it joined" {
   expect schedule.start().span == span(0, 5)
 }
 
+fn Schedule.stop(edit self, trip: Trip) -> List<Ticket> {
+  tickets(@report_failure(trip.id, is_stop: true))
+}
+
+test "a stopped trip's other riders are split, and each range gets its own second try" {
+  var schedule = schedule_of([span(0, 20), span(0, 5), span(15, 20)])
+  expect schedule.stop(schedule.start()).is_empty()
+  trips = List.filled_by(3, _ => schedule.start())
+  expect trips.map(trip => trip.span) == [span(0, 5), span(15, 20), span(0, 20)]
+  expect trips.flat_map(trip => schedule.stop(trip)) == [0]
+  expect schedule.stop(schedule.start()) == [1]
+  expect schedule.stop(schedule.start()) == [2]
+}
+
+test "an interrupted try neither counts as a stop nor clears one, even for a latecomer" {
+  var schedule = schedule_of([span(0, 10)])
+  schedule.give_back(schedule.start().id)
+  expect schedule.stop(schedule.start()).is_empty()
+  second = schedule.start()
+  late = schedule.submit(span(0, 10), at(100))
+  expect schedule.withdraw(0) is none
+  schedule.give_back(second.id)
+  expect schedule.stop(schedule.start()) == [late]
+}
+
+test "a stop is forgotten once its callers have left, even if others merge into the same range" {
+  var schedule = schedule_of([span(0, 10)])
+  expect schedule.stop(schedule.start()).is_empty()
+  second = schedule.start()
+  for late in [span(0, 5), span(5, 10)] { _ = schedule.submit(late, at(100)) }
+  schedule.give_back(second.id)
+  expect schedule.withdraw(0) is none
+  _ = schedule.submit(span(0, 10), at(100))
+  trip = schedule.start()
+  expect trip.span == span(0, 10) and schedule.stop(trip).is_empty()
+}
+
 test "a trip is called off only when its last rider withdraws" {
   var schedule = schedule_of([span(0, 5), span(5, 10)])
   trip = schedule.start()

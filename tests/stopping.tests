@@ -41,14 +41,14 @@ fn fetch_with_a_bug(offset: Size, size: Size) -> List<u8> fails BadByte {
 }
 
 test "a range that makes fetchers panic fails only its own caller" {
-  sim.allow_panics(3)
+  sim.allow_panics(4)
   (got, _) = tasks.all(
     () => {
       all = tasks.map_index(4, i => rig.read(5 * i, 5))
       Reads.close()
       all
     },
-    () => tasks.each_index(4, _ => {
+    () => tasks.each_index(5, _ => {
       tasks.isolated(() => batcher.serve(Reads, fetch_with_a_bug)) catch tasks.StopReport(_) {}
     }),
   )
@@ -62,7 +62,7 @@ fn serve_together(fetchers: Size) {
 }
 
 test "a panic in one fetch doesn't fail a read that another fetcher in its unit was making" {
-  sim.allow_panics(2)
+  sim.allow_panics(3)
   (got, _) = tasks.all(
     () => {
       all = tasks.map([10, 900], offset => rig.read(offset, 5))
@@ -76,7 +76,7 @@ test "a panic in one fetch doesn't fail a read that another fetcher in its unit 
 }
 
 test "a unit's fetchers all go back to work once the range that panics is found" {
-  sim.allow_panics(2)
+  sim.allow_panics(3)
   sim.set_max_delay(0ms)
   later = [500, 600].map(offset => Ask { offset, size: 5, at: 15ms })
   asks = later + [Ask { offset: 10, size: 5 }, Ask { offset: 900, size: 5 }]
@@ -89,7 +89,7 @@ test "a unit's fetchers all go back to work once the range that panics is found"
     () => serve_together(2),
   )
 
-  expect replies.map(reply => reply.at.ms()).sorted() == [22, 32, 42, 42]
+  expect replies.map(reply => reply.at.ms()).sorted() == [32, 42, 52, 52]
 }
 
 test "while a panic's cause is in doubt, every unit of work still makes a trip" {
@@ -222,7 +222,7 @@ test "only a caller of the range that panics is failed, however fetchers share u
   units: FetcherCount,
   fetchers_each: FetcherCount,
 ) {
-  sim.allow_panics(3 * readers.size)
+  sim.allow_panics(4 * readers.size)
   simulate(only: [], () => {
     _ = tasks.all(
       () => {
