@@ -29,6 +29,11 @@ pub type Retries {
 // Returns the range of the request with this ticket, if it's here and still wanted.
 pub spec fn Retries.span_of(self, ticket: Ticket) -> Span? { @wanted.get(ticket) }
 
+// Whether some retry is on record as following a stop of this range.
+pub spec fn Retries.follows_stop(self, span: Span) -> Bool {
+  any half in @halves { half.history.stopped == span }
+}
+
 pub fn Retries.new() -> Retries { Retries {} }
 
 // This may be false for a while after the last request has been removed.
@@ -46,6 +51,10 @@ internal fn Retries.add(edit self, take half: List<Request>, history: History) {
   claim every request in old half { @span_of(request.ticket) == request.span }
   claim every ticket: Ticket {
     (old half).any(each => each.ticket == ticket) or @span_of(ticket) == (old self).span_of(ticket)
+  }
+
+  claim every span: Span {
+    if @follows_stop(span) { (old self).follows_stop(span) or history.stopped == span }
   }
 
   backlog.record(edit @wanted, half)
@@ -72,7 +81,16 @@ pub fn Retries.take_batch(edit self, policy: Policy) -> (Batch, History)? {
     @span_of(ticket) == if is_taken { none } else { (old self).span_of(ticket) }
   }
 
+  claim if result is some((_, history)) and history.stopped is some(span) {
+    (old self).follows_stop(span)
+  }
+
+  claim every span: Span {
+    if @follows_stop(span) { (old self).follows_stop(span) }
+  }
+
   while @halves.pop_front() is some(half) {
+    invariant every each in @halves { (old @halves).items().has(each) }
     invariant every ticket, span in @wanted {
       any each in @halves { each.requests.has(Request { ticket, span }) }
     }
@@ -132,6 +150,7 @@ fn forget(edit wanted: Map<Ticket, Span>, requests: [Request]) {
 
 fn put_first(edit halves: Deque<Half>, take batches: List<Batch>, history: History) {
   claim every half in old halves { halves.items().has(half) }
+  claim every half in halves { (old halves).items().has(half) or half.history == history }
   claim every batch in old batches {
     halves.items().has(Half { requests: batch.requests, history })
   }

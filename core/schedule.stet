@@ -49,6 +49,9 @@ pub type Schedule {
   suspects: Suspects = Suspects.new(),
   pub readonly next_ticket: Ticket = 0,
   next_trip: TripId = 0,
+
+  // The range of each trip that has been reported as stopped.
+  stopped: ProofOnly<List<Span>> = proof_only([]),
 }
   // A trip covers each of its riders, and there's no trip that nobody needs.
   claim every flight in @flights {
@@ -80,6 +83,17 @@ pub type Schedule {
   }
 
   claim are_apart(@flights)
+
+  // A second try always follows a stopped trip for the very same range.
+  claim every flight in @flights {
+    if flight.trip.is_second_try { @stopped.has(flight.trip.span) }
+  }
+
+  claim every span: Span {
+    if @retries.follows_stop(span) { @stopped.has(span) }
+  }
+
+  claim every method except [report_failure] { @stopped == old @stopped }
 
 spec fn are_apart(flights: [Flight]) -> Bool {
   every i, a in flights {
@@ -271,6 +285,16 @@ pub fn Schedule.report_failure(edit self, id: TripId, is_stop: Bool = false) -> 
         and trip.blames(span, is_stop))
   }
 
+  // The harm to rule out: a stop that fails a read before two trips for its range were stopped.
+  claim every request in result {
+    if is_stop { @stopped.count(span => span == request.span) >= 2 }
+  }
+
+  claim @stopped == old @stopped
+    or (is_stop and any flight in old @flights {
+      flight.trip.id == id and @stopped == old @stopped + [flight.trip.span]
+    })
+
   claim every ticket: Ticket {
     @status(ticket) == match (old self).status(ticket) {
       :riding(span, trip) if trip.id == id => if trip.blames(span, is_stop) {
@@ -288,6 +312,7 @@ pub fn Schedule.report_failure(edit self, id: TripId, is_stop: Bool = false) -> 
 
   flight = @land(id) else return []
   span = flight.trip.span
+  if is_stop { @stopped = proof_only(@stopped + [span]) }
   suspect = @suspects.narrow(span)
   splitting.Split { at_fault, lower, upper } = splitting.split(span, flight.requests(), suspect)
   open_rounds = max(flight.open_rounds - 1, 0)
@@ -349,6 +374,7 @@ fn Schedule.depart(
   }
 
   proved require backlog.agree(retried)
+  proved require not is_second_try or @stopped.has(span)
   proved require retried.size > 0
     or (open_rounds > 0
       and any request in @backlog.requests() { @policy.may_carry(span, request.span) })
