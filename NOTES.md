@@ -35,8 +35,8 @@ None.
 - If a fetcher's unit of work is stopped during one fetch, that trip counts as failed. If it's
   stopped during several, none does. They're made again, and each unit makes one trip at a time
   until their callers have left.
-- A second try after a stop goes behind the halves of the trip's other reads, and ahead of new reads,
-  with no second hold. The stop is one of the eight failures.
+- A second try after a stop goes behind the halves of the trip's other reads, and ahead of new
+  reads, with no second hold. The stop is one of the eight failures.
 - If a second try is stopped during one fetch, all on it who asked for exactly its range fail,
   latecomers included. If it's canceled, or stopped along with other fetches, it's made again as a
   second try, unless those callers have all left. A later read, on a new trip, starts afresh.

@@ -3,10 +3,10 @@ A Stet package for many threads that read small byte ranges from a slow device, 
 a high fixed cost. It holds reads briefly, merges those that are worth fetching together, and hands
 the batches to a fixed set of fetchers. Each caller wakes with just its own bytes.
 
-- A read joins a fetch that's already under way, if that covers its range and isn't the retry of a
-  batch that has failed eight times in a row.
 - A trip that's larger than `max_batch_bytes` carries only reads of at least half its size. The
   others wait, merge and travel as if it weren't there, even if no fetcher is free.
+- Otherwise, a read joins a fetch that's already under way, if that covers its range and isn't the
+  retry of a batch that has failed eight times in a row.
 - A failed batch is split and retried, until the error belongs to one range.
 - A caller can give up at any time. A fetch is canceled only when nobody needs it.
 
@@ -70,8 +70,8 @@ may take several stops to find the range at fault. So start stopped fetchers aga
 with a unit for each, as those that share one have to take turns during the search.
 
 Nobody can tell what caused a stop, so a range that's stopped by itself gets one more try, and fails
-with `fetcher_stopped` only if that's stopped too. Two unrelated stops in a row can still fail a good
-read.
+with `fetcher_stopped` only if that's stopped too. Two unrelated stops in a row can still fail a
+good read.
 
 A sleeping thread wakes 50 to 100 µs late, so a fetcher polls for up to `max_poll` as each hold or
 trip is due to end. It leaves off polling for trips while processors are short. Pass `max_poll: 0s`
@@ -118,8 +118,12 @@ steps, for every input and every order that they can come in:
   it's given.
 - **Your own error.** A failed trip's error goes to just the callers who asked for its exact range.
   Each of the others waits for a retry. The split puts each in just one half, and neither half
-  reaches both ends of the trip that failed. A stop fails a read only if no other fetch is on
-  record as under way in that unit of work.
+  reaches both ends of the trip that failed.
+- **Stops.** A stop fails a read only if an earlier trip for exactly its range is on record as
+  stopped too, and no other fetch is on record as under way in that unit of work. After a first
+  stop, every caller on the trip waits for a retry.
+- **Large trips.** No read ever rides on a trip that's both larger than `max_batch_bytes` and more
+  than twice its size. One that's turned away stays among the waiting reads.
 - **Gaps.** As a trip leaves, both of its ends are wanted by callers on it, and each stretch that
   none of them asked for takes less time than a trip, by the costs that you gave. It fits
   `max_batch_bytes`, unless it's one read's range. That holds for a short backlog, a long one and a
@@ -132,8 +136,9 @@ steps, for every input and every order that they can come in:
   to make, each trip carries the oldest waiting read.
 - **Closing.** The step that takes in a read refuses it exactly when `close` has been called for
   every owner.
-- **Merging.** Two ranges that are compared are merged exactly when one adds nothing to the batch,
-  or the result fits and the gap pays. The merged trip never takes longer than the two would.
+- **Merging.** Two ranges that are compared are merged exactly when one adds nothing to the batch
+  and is at least half its size, or the result fits and the gap pays. The merged trip never takes
+  longer than the two would.
 
 The proofs stop at the lock. They cover calls that return, with the error types and closures that
 this project uses, and they rely on the claims of Stet's libraries. These are only tested:
@@ -142,6 +147,8 @@ this project uses, and they rely on the claims of Stet's libraries. These are on
   fetch returns, and cancel a fetch just when it's no longer needed or the fetcher is canceled.
 - That every read is answered in the end: no wake is lost, a trip leaves when it's due, the halves
   of a split stay apart, and retries come to an end.
+- Which trip is a second try: that a range that always panics fails on it, that a canceled try keeps
+  the count, and that a later read starts afresh.
 - That trips are few: a batch finds all that's worth adding, and a failed one is split well.
 - That clearing up drops only the callers, and fails only the trips, that really were stopped.
 - The record of each unit's fetches, the limit on trips at once, and polling.
