@@ -16,9 +16,13 @@ None.
 8. Every read that's turned away from a trip is still answered.
 9. I get `fetcher_stopped` only after two trips for exactly my range were stopped. A range that
    always panics still gets that error in the end, and fails nobody else.
+10. A read that begins after I've reported a change never gets any of those bytes from a fetch that
+    began before the report.
+11. No more than `cache_bytes` are ever kept.
+12. However often changes are reported, none of them cancels a fetch, fails a read or keeps one
+    waiting forever.
 
 ## Other rules
-- Bytes mustn't change while they're being read, and there's no way to say that a range was written.
 - SPEC.md's "few" trips and "short" delay are measured against each thread making its own trips to
   the same device.
 - A latecomer joins a fetch only if that covers all of its range. Sharing a part would save no trip.
@@ -44,3 +48,16 @@ None.
   be. That changes only how many trips it takes, so a range that has healed reads as usual.
 - Each fetcher keeps up to 64 of the small buffers that it handed out, until it returns. That's at
   most 1 MiB, plus any spare room that `fetch` left in them.
+- A read that's wholly kept needs no wait, so it's answered even if its caller is already canceled
+  or past its deadline. Once the batcher is closed, such a caller gets `gave_up`.
+- A read that's only partly kept uses no trip's bytes, so it doesn't save them from being dropped.
+  Nor is a waiting read answered by bytes that come to be kept after it began.
+- If a read's bytes come from one trip, then another, then the first again, the first was used last.
+- A trip that lands takes over the bytes that it shares with others before any room is made.
+- A trip is measured against `cache_bytes` whole, even if reports leave less of it to keep.
+- A trip's reported bytes drop nothing as it lands, so a newer trip's copy of them stays.
+- A trip is under way from when a fetcher takes it, which is just before `fetch` is called.
+- A trip whose callers have all left keeps nothing, even if `fetch` had just returned its bytes.
+- Closing drops no kept bytes, and both counts can still be asked for.
+- A report doesn't change the counts of failures or stops. A trip that starts after it, a retry
+  included, is shared and kept as usual.
