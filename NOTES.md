@@ -48,8 +48,8 @@ None.
   be. That changes only how many trips it takes, so a range that has healed reads as usual.
 - Each fetcher keeps up to 64 of the small buffers that it handed out, until it returns. That's at
   most 1 MiB, plus any spare room that `fetch` left in them.
-- A read that's wholly kept needs no wait, so it's answered even if its caller is already canceled
-  or past its deadline. Once the batcher is closed, such a caller gets `gave_up`.
+- A caller that's already canceled or past its deadline gets `gave_up`, even if its bytes are kept.
+  Otherwise a loop of reads might never notice.
 - A read that's only partly kept uses no trip's bytes, so it doesn't save them from being dropped.
   Nor is a waiting read answered by bytes that come to be kept after it began.
 - If a read's bytes come from one trip, then another, then the first again, the first was used last.

@@ -36,3 +36,13 @@ pub fn Span.overlap(self, other: Span) -> Span? {
   (start, end) = (max(@start, other.start), min(@end, other.end))
   if start < end { Span { start, end } } else { none }
 }
+
+// Returns the bytes that come before `other`, if there are any.
+pub fn Span.below(self, other: Span) -> Span? {
+  if @start < other.start { Span { start: @start, end: min(@end, other.start) } } else { none }
+}
+
+// Returns the bytes that come after `other`, if there are any.
+pub fn Span.above(self, other: Span) -> Span? {
+  if other.end < @end { Span { start: max(@start, other.end), end: @end } } else { none }
+}
