@@ -220,6 +220,14 @@ fn call_fetch<E>(fetch: fn(Size, Size) -> List<u8> fails E, offset: Size, size: 
   fetch(offset, size)
 }
 
+// Says that a write of `size` bytes at `offset` has finished. A read that begins after this call
+// gets none of them from a fetch that began before it. A read that began earlier may get old bytes,
+// new ones or a mix. It never waits for the device or fails, even after `close`.
+pub fn Batcher.report_change(edit self, offset: Size, size: Size) {
+  if size == 0 { return }
+  @schedule.report_change(Span { start: offset, end: offset + size })
+}
+
 // Says that one owner is done. Once they all are, new reads are refused. Those that were accepted
 // are still answered, and are no longer held.
 pub fn Batcher.close(edit self) uses tasks {

@@ -20,6 +20,7 @@ type Step =
   | stop(u8)
   | interrupt(u8)
   | give_up(u8)
+  | change(Start, Length)
 
 const hold = 2ms
 
@@ -46,6 +47,9 @@ type World {
 
   // The ids of the trips whose stop would be the second for their range.
   last_tries: Set<Int> = Set(),
+
+  // Each range that was reported as changed, with the id of a trip that was under way.
+  changes: List<(Int, Span)> = [],
 }
 
 // The usual eight rounds are seldom used up in a run. Most reads are larger than the lower limit.
@@ -57,7 +61,9 @@ fn new_world() -> World {
 
 // Whether a trip has to take on a read that isn't a retry.
 fn World.takes(self, trip: Trip, wanted: Span) -> Bool {
-  @failures[trip.id] < @open_rounds and may_ride(wanted, trip.span, @max_batch_bytes)
+  @failures[trip.id] < @open_rounds
+    and may_ride(wanted, trip.span, @max_batch_bytes)
+    and not @changes.any(((id, changed)) => id == trip.id and changed.overlap(wanted) is not none)
 }
 
 fn World.take_step(edit self, step: Step) {
@@ -73,7 +79,13 @@ fn World.take_step(edit self, step: Step) {
       @interrupt(@trips.remove(Int(pick) % @trips.size))
     }
     :give_up(pick) => if not @callers.is_empty() { @give_up(Int(pick) % @callers.size) }
+    :change(start, size) => @change(span(start, start + size))
   }
+}
+
+fn World.change(edit self, changed: Span) {
+  @schedule.report_change(changed)
+  @changes.extend(@trips.map(trip => (trip.id, changed)))
 }
 
 fn World.ask(edit self, wanted: Span) {
@@ -185,9 +197,9 @@ test "a schedule keeps the rules in any order of events" (steps: List<Step>) {
 // Generated lists are short, so they seldom fail a retry that a latecomer has joined.
 test "a schedule keeps the rules in a long, busy run" (seed: u32) {
   var world = new_world(), rng = random.new(seed)
-  for _ in 0..300 {
+  for _ in 0..320 {
     pick = u8(rng.below(256))
-    world.take_step(match rng.below(15) {
+    world.take_step(match rng.below(16) {
       0..=3 => :ask(rng.below(120), 1 + rng.below(30))
       4 => :tick
       5..=7 => :start
@@ -195,6 +207,7 @@ test "a schedule keeps the rules in a long, busy run" (seed: u32) {
       9..=10 => :go_wrong(pick)
       11 => :interrupt(pick)
       12..=13 => :stop(pick)
+      14 => :change(rng.below(120), 1 + rng.below(30))
       else => :give_up(pick)
     })
   }

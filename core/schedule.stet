@@ -7,6 +7,7 @@ import ./backlog { Backlog, Request, Ticket }
 import ./gaps
 import ./merging { Policy }
 import ./retries { History, Retries }
+import ./span_map { SpanSet }
 import ./spans { Span }
 import ./splitting
 import ./suspects { Suspects }
@@ -28,10 +29,15 @@ pub type Job = fetch(Trip) | wait_until(MonotonicTime) | idle
 // A trip that's under way. Each failure uses up one of its `open_rounds`, and a retry that has none
 // left takes on no other requests. Otherwise latecomers could keep both halves nearly as long as
 // the trip that failed, again and again, and all other reads would wait behind them.
-type Flight { trip: Trip, riders: Map<Ticket, Span>, open_rounds: Size }
+type Flight {
+  trip: Trip,
+  riders: Map<Ticket, Span>,
+  open_rounds: Size,
+  fresh: SpanSet,  // The trip's bytes that haven't been reported as changed since it left.
+}
 
 fn Flight.can_take(self, span: Span, policy: Policy) -> Bool {
-  @open_rounds > 0 and policy.may_carry(@trip.span, span)
+  @open_rounds > 0 and policy.may_carry(@trip.span, span) and @fresh.covering(span) is not none
 }
 
 pub type Rounds = Size where it >= 1
@@ -172,7 +178,9 @@ pub fn Schedule.submit(edit self, span: Span, now: MonotonicTime) -> Ticket {
   claim result == old @next_ticket and @next_ticket == result + 1
   claim @status(result) is :waiting(own) | :riding(own, _) and own == span
   claim (@status(result) is :riding(_, _)) == any flight in old @flights {
-    flight.open_rounds > 0 and @policy.may_carry(flight.trip.span, span)
+    flight.open_rounds > 0
+      and @policy.may_carry(flight.trip.span, span)
+      and flight.fresh.covering(span) is not none
   }
 
   claim every other: Ticket {
@@ -190,6 +198,11 @@ pub fn Schedule.submit(edit self, span: Span, now: MonotonicTime) -> Ticket {
   }
 
   ticket
+}
+
+// Has the trips that are under way take no more requests that touch `span`. Their riders stay.
+pub fn Schedule.report_change(edit self, span: Span) {
+  for edit flight in @flights { span_map.subtract(edit flight.fresh, span) }
 }
 
 // Starts a trip if one is due. Retries go first, as they've had their wait. Any other trip is built
@@ -417,7 +430,7 @@ fn Schedule.depart(
     every ticket, _ in riders { not flight.riders.has(ticket) }
   }
 
-  @flights.push(Flight { trip, riders, open_rounds })
+  @flights.push(Flight { trip, riders, open_rounds, fresh: span_map.set_of(span) })
   trip
 }
 
