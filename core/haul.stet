@@ -25,12 +25,29 @@ pub fn Part.into_bytes(take self) -> List<u8> {
   copy @buffer[@from..@from + @size]
 }
 
-data Piece { span: Span, bytes: Frozen<List<u8>> }
+// Returns a part that has all of `bytes`.
+pub fn Part.of(take bytes: List<u8>) -> Part {
+  size = bytes.size
+  Part { buffer: Frozen.of(bytes), from: 0, size }
+}
+
+// Some of a trip's bytes, in a buffer of their own.
+pub data Piece { span: Span, bytes: Frozen<List<u8>> }
+
+// Returns the bytes of a range inside the piece. Unless that's all of them, they're a copy.
+pub fn Piece.narrowed(self, span: Span) -> Frozen<List<u8>> {
+  if span == @span { return @bytes }
+  bytes = @bytes.slice(span.start - @span.start, span.end - @span.start)
+  Frozen.of(copy bytes else panic("a piece only shrinks"))
+}
 
 pub type Haul {
   pub readonly trip: Span,
   pub readonly whole: Frozen<List<u8>>,
   pieces: List<Piece> = [],
+
+  // What's to be kept.
+  pub readonly blocks: List<Piece> = [],
 } where whole.size == trip.end - trip.start
   claim every piece in @pieces { @has_bytes(piece.span, piece.bytes.value) }
 
@@ -56,6 +73,19 @@ pub fn Haul.new(trip: Span, take bytes: List<u8>, find_riders: fn() -> List<Requ
   }
 
   haul
+}
+
+// Copies out the ranges that are to be kept, since that needs no lock either. They're cut at each
+// multiple of `small`, so that dropping part of a block later takes only a short copy.
+pub fn Haul.cut_blocks(edit self, spans: [Span]) {
+  for span in spans {
+    var start = span.start
+    while start < span.end {
+      block = Span { start, end: min(start - start % small + small, span.end) }
+      @blocks.push(Piece { span: block, bytes: @cut(block) })
+      start = block.end
+    }
+  }
 }
 
 // Returns the part for the rider at `place` in the trip's list. That may have changed since the
