@@ -11,6 +11,7 @@ must only panic explicitly
 
 import tasks { EndWake, Notify, UnitId }
 import ./core/backlog { Request, Ticket }
+import ./core/cache { Cache, Hit }
 import ./core/gaps
 import ./core/haul { Haul, Loans, Part }
 import ./core/merging { Policy }
@@ -31,6 +32,9 @@ pub data Options {
   // Merging stops at this size. A single read may be larger. It's then fetched whole, on a trip
   // that carries only reads of at least half its size.
   max_batch_bytes: Size = 1 << 20,
+
+  // How many of the bytes that trips bring back are kept, to answer later reads with no trip.
+  cache_bytes: Size = 0,
 } where trip_cost >= 0s, bytes_per_second > 0, hold >= 0s
 
 // Why a read has no bytes. The first three describe a trip for exactly the caller's range.
@@ -68,13 +72,15 @@ pub fn new<E: Copy + Owned>(options: Options, owners: Size = 1) -> Batcher<E> us
     max_batch_bytes: options.max_batch_bytes,
   }
 
-  Options { trip_cost, bytes_per_second, hold, max_batch_bytes } = options
+  Options { trip_cost, bytes_per_second, hold, max_batch_bytes, cache_bytes } = options
   policy = Policy { trip_cost, bytes_per_second, max_batch_bytes }
-  Batcher { schedule: Schedule.new(policy, hold), alarm: Notify.new(), owners }
+  cache = Cache.new(cache_bytes)
+  Batcher { schedule: Schedule.new(policy, hold), cache, alarm: Notify.new(), owners }
 }
 
 // Waits for `size` bytes at `offset`, and returns exactly those. To give up, put a deadline around
-// the call, as with `tasks.limit_waits`, or cancel its task. An empty read succeeds at once.
+// the call, as with `tasks.limit_waits`, or cancel its task. An empty read succeeds at once, and so
+// does one whose bytes are all kept.
 pub fn read<E: Copy + Owned>(batcher: port Batcher<E>, offset: Size, size: Size) -> List<u8>
     fails ReadError<E> uses tasks {
   // The bytes are those of an answer for this very range, and an error names that range.
@@ -103,8 +109,15 @@ pub fn read<E: Copy + Owned>(batcher: port Batcher<E>, offset: Size, size: Size)
 fn wait_for_answer<E: Copy + Owned>(batcher: port Batcher<E>, span: Span) -> Answer<E> {
   if not tasks.may_wait() { return :failed(:gave_up) }
   wake = Notify.new()
-  (ticket, fetcher) = batcher.submit(span, wake) else return :failed(:closed)
-  if fetcher is some(key) { key.wake_all() }
+  ticket = match batcher.submit(span, wake) {
+    :refused => return :failed(:closed)
+    :kept(hit) => return :bytes(Part.of(hit.copy_bytes()))
+    :taken(ticket, fetcher) => {
+      if fetcher is some(key) { key.wake_all() }
+      ticket
+    }
+  }
+
   loop {
     // Nothing may wait between a call of the batcher and this, or a wake could be missed.
     is_giving_up = wake.wait() is not :woke
@@ -137,7 +150,7 @@ pub fn serve<E: Copy + Owned>(
         if helper is some(key) { key.wake_all() }
         outcome = tasks.cancel_when_with(
           edit pacer,
-          () => make_trip(batcher, errand.trip, fetch),
+          () => make_trip(batcher, errand.trip, errand.may_be_kept, fetch),
           (edit lent) => wait_until_unneeded(batcher, errand, alarm, edit lent),
         )
 
@@ -182,6 +195,7 @@ fn wait_until_unneeded<E: Copy + Owned>(
 fn make_trip<E: Copy + Owned>(
   batcher: port Batcher<E>,
   trip: Trip,
+  may_be_kept: Bool,
   fetch: fn(Size, Size) -> List<u8> fails E,
 ) -> Outcome<E> {
   claim before call_fetch(offset: at, size: count) {
@@ -211,7 +225,9 @@ fn make_trip<E: Copy + Owned>(
   // A fetch that ignored its cancel may have returned a buffer that it never filled.
   if tasks.is_canceled() { return :interrupted }
   if bytes.size != size { return :failed(:wrong_size(bytes.size)) }
-  :bytes(Haul.new(trip.span, bytes, () => batcher.riders_on(trip.id)))
+  var haul = Haul.new(trip.span, bytes, () => batcher.riders_on(trip.id))
+  if may_be_kept { haul.cut_blocks(batcher.fresh_parts_of(trip)) }
+  :bytes(haul)
 }
 
 // A claim can't name a closure's calls, so each goes through this.
@@ -225,8 +241,16 @@ fn call_fetch<E>(fetch: fn(Size, Size) -> List<u8> fails E, offset: Size, size: 
 // new ones or a mix. It never waits for the device or fails, even after `close`.
 pub fn Batcher.report_change(edit self, offset: Size, size: Size) {
   if size == 0 { return }
-  @schedule.report_change(Span { start: offset, end: offset + size })
+  span = Span { start: offset, end: offset + size }
+  @cache.forget(span)
+  @schedule.report_change(span)
 }
+
+// Returns how many bytes are kept now.
+pub fn Batcher.cached_bytes(self) -> Size { @cache.size() }
+
+// Returns how many reads have been answered by kept bytes. Empty reads don't count.
+pub fn Batcher.cache_hits(self) -> Size { @cache.hits }
 
 // Says that one owner is done. Once they all are, new reads are refused. Those that were accepted
 // are still answered, and are no longer held.

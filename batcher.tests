@@ -2,12 +2,13 @@
 
 data Broken {}
 
-fn new_batcher() -> Batcher<Broken> {
-  new<Broken>(Options { trip_cost: 10ms, bytes_per_second: 1000, hold: 0s })
+fn new_batcher(cache_bytes: Size = 0) -> Batcher<Broken> {
+  new<Broken>(Options { trip_cost: 10ms, bytes_per_second: 1000, hold: 0s, cache_bytes })
 }
 
 fn Batcher.ask(edit self, start: Size, end: Size) -> Ticket {
-  (ticket, _) = @submit(Span { start, end }, Notify.new()) else panic("it's closed")
+  :taken(ticket, _) =
+    @submit(Span { start, end }, Notify.new()) else panic("it's closed, or the bytes are kept")
   ticket
 }
 
@@ -39,4 +40,28 @@ test "nothing is kept for callers who have left, at whatever stage" {
   expect batcher.finish(called_off, :interrupted).is_empty()
   expect batcher.next_job(Notify.new()) is :idle
   expect batcher.callers.is_empty() and batcher.fetchers.is_empty() and batcher.schedule.is_empty()
+}
+
+fn Batcher.haul_of(self, trip: Trip) -> Haul {
+  var haul = Haul.new(trip.span, List.filled(trip.span.size(), u8(7)), () => [])
+  haul.cut_blocks(@fresh_parts_of(trip))
+  haul
+}
+
+test "a report that comes between the cutting and the landing still counts" {
+  var batcher = new_batcher(cache_bytes: 100)
+  _ = batcher.ask(0, 10)
+  trip = batcher.start()
+  haul = batcher.haul_of(trip)
+  batcher.report_change(4, 2)
+  expect batcher.finish(trip, :bytes(haul)).size == 1 and batcher.cached_bytes() == 8
+}
+
+test "a trip that's called off as it lands keeps nothing, since reports no longer reach it" {
+  var batcher = new_batcher(cache_bytes: 100)
+  ticket = batcher.ask(0, 10)
+  trip = batcher.start()
+  haul = batcher.haul_of(trip)
+  expect batcher.collect(ticket, is_giving_up: true) is some(:failed(:gave_up))
+  expect batcher.finish(trip, :bytes(haul)).is_empty() and batcher.cached_bytes() == 0
 }

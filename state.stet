@@ -8,9 +8,12 @@ internal type Outcome<E> = bytes(Haul) | failed(Cause<E>) | interrupted
 // What the batcher keeps for a fetch that's under way, even if its trip has been called off.
 type Fetcher { unit: UnitId, called_off: Notify }
 
-internal data Errand { trip: Trip, due_back: MonotonicTime, called_off: Notify }
+internal data Errand { trip: Trip, due_back: MonotonicTime, called_off: Notify, may_be_kept: Bool }
 
 internal type Job = fetch(Errand, helper: Notify?) | sleep(until: MonotonicTime) | idle | done
+
+// What becomes of a new read. One that's taken comes with any fetcher to wake.
+internal type Admission = taken(Ticket, fetcher: Notify?) | kept(Hit) | refused
 
 // E is the type that the fetch function fails with.
 //
@@ -18,6 +21,7 @@ internal type Job = fetch(Errand, helper: Notify?) | sleep(until: MonotonicTime)
 // under the lock would only wait for the lock. If a stop loses a wake, the clearing up makes it.
 pub port type Batcher<E: Copy + Owned> {
   schedule: Schedule,
+  cache: Cache,
   callers: Callers<E> = Map(),
   fetchers: Map<TripId, Fetcher> = Map(),
 
@@ -116,18 +120,18 @@ internal fn Batcher.wake_every_fetcher(edit self) uses tasks {
   @alarm.wake_all()
 }
 
-// Returns a ticket and any fetcher to wake, or none if the batcher is closed.
-internal fn Batcher.submit(edit self, span: Span, wake: Notify) -> (Ticket, Notify?)?
-    uses tasks, Clock {
-  claim (result is none) == (old self).is_closed()
-  claim if result is some((ticket, _)) {
+// Looks for kept bytes and for a trip in one step, so that no trip can land between the two.
+internal fn Batcher.submit(edit self, span: Span, wake: Notify) -> Admission uses tasks, Clock {
+  claim (result is :refused) == (old self).is_closed()
+  claim if result is :taken(ticket, _) {
     ticket == (old @schedule).next_ticket
       and @callers.get(ticket) is some(caller)
       and caller.span == span
       and caller.wake == wake
   }
 
-  if @is_closed() { return none }
+  if @is_closed() { return :refused }
+  if @cache.recall(span) is some(hit) { return :kept(hit) }
   had_waiting = @schedule.has_waiting()
   @clear_up_after_stops()  // Every fetcher may be blocked, or none may be running.
   ticket = @schedule.submit(span, Clock.monotonic())
@@ -138,7 +142,7 @@ internal fn Batcher.submit(edit self, span: Span, wake: Notify) -> (Ticket, Noti
     wake,
   }
 
-  (ticket, if @schedule.has_waiting() and not had_waiting { @roster.pick() } else { none })
+  :taken(ticket, if @schedule.has_waiting() and not had_waiting { @roster.pick() } else { none })
 }
 
 // Returns the caller's answer and forgets the caller, or returns none if it should go on waiting.
@@ -216,7 +220,8 @@ internal fn Batcher.next_job(edit self, fetcher: Notify) -> Job uses tasks, Cloc
     :fetch(trip) => {
       called_off = Notify.new()
       @fetchers[trip.id] = Fetcher { unit, called_off }
-      errand = Errand { trip, due_back: now + @schedule.time_for(trip), called_off }
+      may_be_kept = @cache.has_room_for(trip.span)
+      errand = Errand { trip, due_back: now + @schedule.time_for(trip), called_off, may_be_kept }
       :fetch(errand, if @schedule.has_waiting() { @roster.pick() } else { none })
     }
     :wait_until(due) => if @roster.keep_time(fetcher) { :sleep(due) } else { :idle }
@@ -311,6 +316,10 @@ internal fn Batcher.check_trip(edit self, id: TripId) -> Bool uses tasks {
 
 internal fn Batcher.riders_on(self, id: TripId) -> List<Request> { @schedule.riders_on(id) }
 
+internal fn Batcher.fresh_parts_of(self, trip: Trip) -> List<Span> {
+  @schedule.fresh_on(trip.id)?.parts_of(trip.span) else []
+}
+
 // Answers a trip's callers, and returns the keys that wake them. If it leaves retries, the fetcher
 // that made it wakes another when it next asks for a job, or leaves.
 internal fn Batcher.finish(edit self, trip: Trip, outcome: Outcome<E>) -> List<Notify> {
@@ -367,6 +376,7 @@ fn Batcher.deliver(edit self, id: TripId, haul: Haul) -> List<Notify> {
   claim @wakes_all_answered(old self, result)
 
   _ = @fetchers.swap_remove(id)
+  if @schedule.fresh_on(id) is some(fresh) { @cache.keep(id, haul, fresh) }
   riders = @schedule.deliver(id)
   prove every ticket: Ticket {
     if (old @schedule).status(ticket) is :riding(span, trip) and trip.id == id {

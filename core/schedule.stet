@@ -263,6 +263,11 @@ pub fn Schedule.riders_on(self, id: TripId) -> List<Request> {
   flight.requests()
 }
 
+// Returns a trip's bytes that haven't been reported as changed, or none if the trip has ended.
+pub fn Schedule.fresh_on(self, id: TripId) -> read SpanSet? {
+  (try @flights.first_where(each => each.trip.id == id)).fresh
+}
+
 // Ends a trip that brought its bytes, and returns the requests that it answers.
 pub fn Schedule.deliver(edit self, id: TripId) -> List<Request> {
   claim every request: Request {

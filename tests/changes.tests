@@ -6,7 +6,7 @@ import tasks
 import ./rig { BadByte, Reads }
 import ./store { FakeStore, Store, change, hold_and_trip, read, run }
 
-with Reads = store.new_batcher(), Store = FakeStore {}
+with Reads = store.new_batcher(cache_bytes: 0), Store = FakeStore {}
 
 test "a trip takes no more latecomers that touch a change, and still takes others" {
   run(() => {

@@ -47,8 +47,9 @@ pub fn fetch(offset: Size, size: Size) -> List<u8> fails BadByte {
 }
 
 // Gaps of up to 9 bytes are read through. A test's timers round the hold up to 1 ms.
-pub fn new_batcher(owners: Size = 1) -> batcher.Batcher<BadByte> {
-  batcher.new<BadByte>(batcher.Options { trip_cost: 10ms, bytes_per_second: 1000 }, owners)
+pub fn new_batcher(cache_bytes: Size, owners: Size = 1) -> batcher.Batcher<BadByte> {
+  options = batcher.Options { trip_cost: 10ms, bytes_per_second: 1000, cache_bytes }
+  batcher.new<BadByte>(options, owners)
 }
 
 // Runs `work` beside two fetchers, with no delays but the hold and the device's.
