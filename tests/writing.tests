@@ -1,0 +1,65 @@
+// Writers and readers on several cores, which the simulator interleaves at every operation.
+
+import batcher
+import cores
+import random
+import tasks
+import ./rig { BadByte, Reads }
+import ./store { FakeStore, Store }
+
+// A write adds one to each of its bytes, so on a device that starts blank they count its writes.
+with Store = FakeStore { bytes: List.filled(40, u8(0)) }
+
+locked port Reported = Ledger { add, counts }
+
+// How many writes of each byte have been reported.
+type Ledger { writes: List<u8> = List.filled(40, u8(0)) }
+
+fn Ledger.add(edit self, offset: Size, size: Size) {
+  for edit count in @writes[offset..offset + size] { count += 1 }
+}
+
+fn Ledger.counts(self, offset: Size, size: Size) -> List<u8> { copy @writes[offset..offset + size] }
+
+fn read_and_check(offset: Size, size: Size, patience: Duration) {
+  least = Reported.counts(offset, size)
+  bytes = tasks.limit_waits(patience, () => batcher.read(Reads, offset, size)) catch error {
+    expect error.cause is :gave_up and patience != forever
+    return
+  }
+
+  most = Store.bytes_at(offset, size)
+  expect bytes.size == size
+  for i, byte in bytes { expect least[i] <= byte <= most[i] }
+}
+
+// Its pauses are in steps that often fall just as a trip leaves or lands.
+fn act(edit rng: random.Rng) {
+  _ = tasks.sleep(rng.choice([0ms, 0ms, 1ms, 5ms, 10ms, 11ms]) else 0ms)
+  (offset, size) = (rng.below(20), 1 + rng.below(20))
+  match rng.below(6) {
+    0..=1 => {
+      store.change(offset, size)
+      Reported.add(offset, size)
+    }
+    2 => read_and_check(offset, size, patience: 11ms)
+    else => read_and_check(offset, size, patience: forever)
+  }
+}
+
+test "no read misses a write that was reported before it began" (seed: u32) {
+  cache_bytes = each(0, 25, 100)
+  with Reads = store.new_batcher(cache_bytes, owners: 3), Reported = Ledger {} {
+    simulate(only: [], () => cores.each(3 + 2, thread => if thread < 3 {
+      var rng = random.stream(seed, thread)
+      for _ in 0..6 {
+        act(edit rng)
+        expect Reads.cached_bytes() <= cache_bytes
+      }
+
+      Reads.close()
+    } else {
+      batcher.serve(Reads, store.fetch)
+    }))
+  }
+}
