@@ -1,0 +1,92 @@
+// Keeps 100,000 separate ranges, and then one of 256 MiB, and prints how long each kind of call
+// takes. A wrong answer or count panics.
+
+import batcher
+import cores
+import random
+import ../bench/device
+
+data Never {}
+
+locked port Reads = batcher.Batcher<Never>
+
+const ranges = 100_000
+const size = 100
+const large = 256 << 20
+
+// No gap is read through.
+fn new_batcher(cache_bytes: Size, owners: Size) -> batcher.Batcher<Never> {
+  options = batcher.Options { trip_cost: 0s, bytes_per_second: 1, hold: 0s, cache_bytes }
+  batcher.new<Never>(options, owners)
+}
+
+fn read_and_check(offset: Size, count: Size) {
+  bytes = batcher.read(Reads, offset, count) catch _ { panic("a read failed") }
+  if bytes != device.contents(offset, count) { panic("the read at {offset} is wrong") }
+}
+
+fn check_counts(bytes: Size, hits: Size) {
+  if Reads.cached_bytes() != bytes or Reads.cache_hits() != hits { panic("a count is wrong") }
+}
+
+fn time(name: Str, calls: Size, call: fn(Size)) {
+  var order = List.filled_by(calls, i => i), rng = random.new(1)
+  rng.shuffle(edit order)
+  start = Clock.monotonic()
+  for i in order { call(i) }
+  Console.print("{name}: {(Clock.monotonic() - start).micros() * 1000 / calls} ns each")
+}
+
+fn keep_many_ranges() {
+  time("a trip", ranges, i => read_and_check(i * 1000, size))
+  time("a trip that drops another", ranges, i => read_and_check(i * 1000 + 500, size))
+  time("a kept read", ranges, i => read_and_check(i * 1000 + 500, size))
+  check_counts(ranges * size, hits: ranges)
+  time("a report that splits a range", ranges, i => Reads.report_change(i * 1000 + 550, 1))
+  check_counts(ranges * (size - 1), hits: ranges)
+  time("a report of the whole device", 1, _ => Reads.report_change(0, 1 << 56))
+  check_counts(0, hits: ranges)
+}
+
+// The first thread reads all of the range again and again, and the second reads a little of it.
+fn share_a_large_range(thread: Int) {
+  if thread == 0 {
+    read_and_check(0, large)
+    time("a kept read of 256 MiB", 4, _ => read_and_check(0, large))
+    time("a report inside it", ranges, i => Reads.report_change(size + i * 2000, 1))
+    if Reads.cached_bytes() != large - ranges { panic("a count is wrong") }
+    return
+  }
+
+  while Reads.cached_bytes() == 0 { _ = Timer.sleep(1ms) }
+  var slowest = 0s, is_whole = true
+  while is_whole {
+    start = Clock.monotonic()
+    read_and_check(0, size)
+    is_whole = Reads.cached_bytes() == large
+    slowest = max(slowest, Clock.monotonic() - start)
+    _ = Timer.sleep(100us)
+  }
+
+  Console.print("the slowest small read beside the large ones: {slowest}")
+}
+
+fn main() {
+  with Reads = new_batcher(ranges * size, owners: 1) {
+    cores.each(2, thread => if thread == 0 {
+      keep_many_ranges()
+      Reads.close()
+    } else {
+      batcher.serve(Reads, device.contents)
+    })
+  }
+
+  with Reads = new_batcher(large, owners: 2) {
+    cores.each(3, thread => if thread < 2 {
+      share_a_large_range(thread)
+      Reads.close()
+    } else {
+      batcher.serve(Reads, device.contents)
+    })
+  }
+}
