@@ -30,3 +30,9 @@ test "reads that can't be merged are delayed by no more than the hold" {
   expect with_batcher.usage == without.usage
   expect with_batcher.percentile(100) <= without.percentile(100) + load.hold
 }
+
+test "a hot region that's kept costs the device under half the bytes" {
+  load = Workload { ..small(:within(1 << 16), 32), reads_each: 8 }
+  expect batched(Workload { ..load, cache_bytes: 1 << 17 }).usage.bytes * 2
+    < batched(load).usage.bytes
+}
