@@ -17,7 +17,7 @@ import ./core/haul { Haul, Loans, Part }
 import ./core/merging { Policy }
 import ./core/pacer { Pacer }
 import ./core/roster { Roster }
-import ./core/schedule { Schedule, Trip, TripId }
+import ./core/schedule { Change, Schedule, Trip, TripId }
 import ./core/spans { Span }
 
 pub data Options {
@@ -65,7 +65,7 @@ ReadError<E: Shown> is Shown {
 // every calling thread is an owner, the fetchers stop when the last of them is done.
 pub fn new<E: Copy + Owned>(options: Options, owners: Size = 1) -> Batcher<E> uses tasks {
   require owners >= 1
-  claim result.owners == owners
+  claim result.owners == owners and result.cache.limit == options.cache_bytes
   claim result.schedule.policy == Policy {
     trip_cost: options.trip_cost,
     bytes_per_second: options.bytes_per_second,
@@ -240,6 +240,28 @@ fn call_fetch<E>(fetch: fn(Size, Size) -> List<u8> fails E, offset: Size, size: 
 // gets none of them from a fetch that began before it. A read that began earlier may get old bytes,
 // new ones or a mix. It never waits for the device or fails, even after `close`.
 pub fn Batcher.report_change(edit self, offset: Size, size: Size) {
+  // It drops the kept bytes in its range and no others, and is on record for the trips under way.
+  claim every byte: Int {
+    @cache.at(byte) == if offset <= byte < offset + size { none } else { (old @cache).at(byte) }
+  }
+
+  claim if size == 0 {
+    identical(self, old self)
+  } else {
+    @schedule.changes
+      == old @schedule.changes + [
+        Change {
+          span: Span { start: offset, end: offset + size },
+          next_ticket: old @schedule.next_ticket,
+          next_trip: old @schedule.next_trip,
+        },
+      ]
+  }
+
+  // The harm to rule out: it never fails a read, takes one off its trip or calls a trip off.
+  claim every ticket: Ticket { @leaves_alone(old self, ticket) }
+  claim every id: TripId { @schedule.has_trip(id) == (old @schedule).has_trip(id) }
+
   if size == 0 { return }
   span = Span { start: offset, end: offset + size }
   @cache.forget(span)
@@ -247,7 +269,11 @@ pub fn Batcher.report_change(edit self, offset: Size, size: Size) {
 }
 
 // Returns how many bytes are kept now.
-pub fn Batcher.cached_bytes(self) -> Size { @cache.size() }
+pub fn Batcher.cached_bytes(self) -> Size {
+  claim result <= @cache.limit
+
+  @cache.size()
+}
 
 // Returns how many reads have been answered by kept bytes. Empty reads don't count.
 pub fn Batcher.cache_hits(self) -> Size { @cache.hits }

@@ -59,6 +59,16 @@ pub port type Batcher<E: Copy + Owned> {
   // Nor does any change the costs that trips are planned by.
   claim every method { @schedule.policy == (old @schedule).policy }
 
+  // The harm to rule out: no byte is kept from a trip that left before a report of that byte.
+  claim is_up_to_date(@cache, @schedule.changes, @schedule.next_trip)
+  claim every method except [report_change] { @schedule.changes == old @schedule.changes }
+
+  // Only a read, a landing or a report changes what's kept, and nothing changes the limit.
+  claim every method except [submit, finish, deliver, report_change] {
+    identical(@cache, old @cache)
+  }
+  claim every method { @cache.limit == old @cache.limit }
+
   // Only its owners close a batcher.
   claim every method except [close] { @owners == old @owners }
 
@@ -77,6 +87,14 @@ pub port type Batcher<E: Copy + Owned> {
   // Only `finish` answers a caller, unless a fetcher was stopped on a second try for exactly its
   // range, and no other trip's fetch could have been the cause.
   claim every method except [finish, deliver, fail_trip] { @only_blames_stops(old self) }
+
+spec fn is_up_to_date(cache: Cache, changes: [Change], next_trip: TripId) -> Bool {
+  every byte: Int {
+    if cache.at(byte) is some(kept) {
+      kept.trip < next_trip and not schedule.is_outdated(changes, kept.trip, byte)
+    }
+  }
+}
 
 spec fn Batcher.keeps_callers_of(self, before: Batcher<E>) -> Bool {
   @schedule.next_ticket >= before.schedule.next_ticket and every ticket, caller in @callers {
@@ -123,6 +141,10 @@ internal fn Batcher.wake_every_fetcher(edit self) uses tasks {
 // Looks for kept bytes and for a trip in one step, so that no trip can land between the two.
 internal fn Batcher.submit(edit self, span: Span, wake: Notify) -> Admission uses tasks, Clock {
   claim (result is :refused) == (old self).is_closed()
+
+  // An open batcher answers at once just when all of the bytes are kept, and with those bytes.
+  claim (result is :kept(_)) == (not (old self).is_closed() and (old @cache).has_all(span))
+  claim if result is :kept(hit) { (old @cache).gives(hit, span) }
   claim if result is :taken(ticket, _) {
     ticket == (old @schedule).next_ticket
       and @callers.get(ticket) is some(caller)
@@ -299,6 +321,9 @@ spec fn Batcher.starts_nothing_since(self, before: Batcher<E>) -> Bool {
   @owners == before.owners
     and @schedule.policy == before.schedule.policy
     and @schedule.next_ticket == before.schedule.next_ticket
+    and @schedule.next_trip >= before.schedule.next_trip
+    and @schedule.changes == before.schedule.changes
+    and identical(@cache, before.cache)
     and every ticket: Ticket {
       if @schedule.status(ticket) is :riding(_, _) {
         @schedule.status(ticket) == before.schedule.status(ticket)
@@ -340,6 +365,13 @@ internal fn Batcher.finish(edit self, trip: Trip, outcome: Outcome<E>) -> List<N
 
   claim @wakes_all_answered(old self, result)
 
+  // What's kept is just as a trip brought it. One that fails or is called off changes none of it.
+  claim if outcome is :bytes(haul) and (old @schedule).fresh_on(trip.id) is some(fresh) {
+    @cache.adds_only(old @cache, trip.id, haul, fresh)
+  } else {
+    identical(@cache, old @cache)
+  }
+
   match outcome {
     :bytes(haul) => @deliver(trip.id, haul)
     :failed(cause) => @fail_trip(trip.id, cause)
@@ -374,6 +406,11 @@ fn Batcher.deliver(edit self, id: TripId, haul: Haul) -> List<Notify> {
   }
 
   claim @wakes_all_answered(old self, result)
+  claim if (old @schedule).fresh_on(id) is some(fresh) {
+    @cache.adds_only(old @cache, id, haul, fresh)
+  } else {
+    identical(@cache, old @cache)
+  }
 
   _ = @fetchers.swap_remove(id)
   if @schedule.fresh_on(id) is some(fresh) { @cache.keep(id, haul, fresh) }

@@ -27,6 +27,8 @@ pub fn Part.into_bytes(take self) -> List<u8> {
 
 // Returns a part that has all of `bytes`.
 pub fn Part.of(take bytes: List<u8>) -> Part {
+  claim result.bytes() == old bytes
+
   size = bytes.size
   Part { buffer: Frozen.of(bytes), from: 0, size }
 }
@@ -36,6 +38,10 @@ pub data Piece { span: Span, bytes: Frozen<List<u8>> }
 
 // Returns the bytes of a range inside the piece. Unless that's all of them, they're a copy.
 pub fn Piece.narrowed(self, span: Span) -> Frozen<List<u8>> {
+  claim if @bytes.size == @span.size() {
+    @span.covers(span) and result.value == @bytes[span.start - @span.start..span.end - @span.start]
+  }
+
   if span == @span { return @bytes }
   bytes = @bytes.slice(span.start - @span.start, span.end - @span.start)
   Frozen.of(copy bytes else panic("a piece only shrinks"))
@@ -50,6 +56,7 @@ pub type Haul {
   pub readonly blocks: List<Piece> = [],
 } where whole.size == trip.end - trip.start
   claim every piece in @pieces { @has_bytes(piece.span, piece.bytes.value) }
+  claim every block in @blocks { @has_bytes(block.span, block.bytes.value) }
 
 // Whether the trip covered `span`, and these are the bytes that it brought back for that range.
 pub spec fn Haul.has_bytes(self, span: Span, bytes: [u8]) -> Bool {

@@ -37,7 +37,17 @@ type Flight {
 }
 
 fn Flight.can_take(self, span: Span, policy: Policy) -> Bool {
+  claim result == (@open_rounds > 0 and policy.may_carry(@trip.span, span) and @fresh.has_all(span))
+
   @open_rounds > 0 and policy.may_carry(@trip.span, span) and @fresh.covering(span) is not none
+}
+
+// A reported change. The requests and trips that came before it have lower numbers than these.
+pub data Change { span: Span, next_ticket: Ticket, next_trip: TripId }
+
+// Whether a byte has been reported as changed since a trip left.
+pub spec fn is_outdated(changes: [Change], id: TripId, byte: Int) -> Bool {
+  any change in changes { id < change.next_trip and change.span.has(byte) }
 }
 
 pub type Rounds = Size where it >= 1
@@ -54,10 +64,13 @@ pub type Schedule {
   retries: Retries = Retries.new(),
   suspects: Suspects = Suspects.new(),
   pub readonly next_ticket: Ticket = 0,
-  next_trip: TripId = 0,
+  pub readonly next_trip: TripId = 0,
 
   // The range of each trip that has been reported as stopped.
   stopped: ProofOnly<List<Span>> = proof_only([]),
+
+  // Every change that has been reported.
+  pub readonly changes: ProofOnly<List<Change>> = proof_only([]),
 }
   // A trip covers each of its riders, and there's no trip that nobody needs.
   claim every flight in @flights {
@@ -100,6 +113,43 @@ pub type Schedule {
   }
 
   claim every method except [report_failure] { @stopped == old @stopped }
+
+  // A trip's fresh bytes are just those that no report has touched since it left.
+  claim every flight in @flights { is_fresh_after(@changes, flight.trip, flight.fresh) }
+
+  // The harm to rule out: nobody who came after a report rides on a trip that left before it, if
+  // they want any of its bytes.
+  claim every flight in @flights {
+    every ticket, span in flight.riders { is_in_time(@changes, ticket, span, flight.trip.id) }
+  }
+
+  claim every change in @changes {
+    change.next_ticket <= @next_ticket and change.next_trip <= @next_trip
+  }
+
+  claim every method except [report_change] { @changes == old @changes }
+  claim every method { @next_trip >= old @next_trip }
+
+pub spec fn is_fresh_after(changes: [Change], trip: Trip, fresh: SpanSet) -> Bool {
+  opaque
+
+  every byte: Int {
+    fresh.has(byte) == (trip.span.has(byte) and not is_outdated(changes, trip.id, byte))
+  }
+}
+
+// Whether a trip left after each change to a request's bytes that was reported before the request.
+spec fn is_in_time(changes: [Change], ticket: Ticket, span: Span, id: TripId) -> Bool {
+  opaque
+
+  every change in changes {
+    if ticket >= change.next_ticket
+        and span.start < change.span.end
+        and change.span.start < span.end {
+      id >= change.next_trip
+    }
+  }
+}
 
 spec fn are_apart(flights: [Flight]) -> Bool {
   every i, a in flights {
@@ -180,7 +230,7 @@ pub fn Schedule.submit(edit self, span: Span, now: MonotonicTime) -> Ticket {
   claim (@status(result) is :riding(_, _)) == any flight in old @flights {
     flight.open_rounds > 0
       and @policy.may_carry(flight.trip.span, span)
-      and flight.fresh.covering(span) is not none
+      and flight.fresh.has_all(span)
   }
 
   claim every other: Ticket {
@@ -192,6 +242,7 @@ pub fn Schedule.submit(edit self, span: Span, now: MonotonicTime) -> Ticket {
   ticket = @next_ticket
   @next_ticket += 1
   if edit @flights.first_where(flight => flight.can_take(span, @policy)) is some(flight) {
+    proof may_join(@changes, flight.trip, flight.fresh, ticket, span)
     flight.riders[ticket] = span
   } else {
     @backlog.add(Request { ticket, span }, now + @hold, @policy)
@@ -200,9 +251,40 @@ pub fn Schedule.submit(edit self, span: Span, now: MonotonicTime) -> Ticket {
   ticket
 }
 
+proof fn may_join(changes: [Change], trip: Trip, fresh: SpanSet, ticket: Ticket, span: Span) {
+  require is_fresh_after(changes, trip, fresh), fresh.has_all(span)
+  claim is_in_time(changes, ticket, span, trip.id)
+
+  prove every change in changes {
+    first = max(span.start, change.span.start)
+    if span.has(first) {
+      fresh.has(first) and not is_outdated(changes, trip.id, first)
+    }
+  }
+}
+
 // Has the trips that are under way take no more requests that touch `span`. Their riders stay.
 pub fn Schedule.report_change(edit self, span: Span) {
-  for edit flight in @flights { span_map.subtract(edit flight.fresh, span) }
+  claim @changes
+    == old @changes + [Change { span, next_ticket: @next_ticket, next_trip: @next_trip }]
+  claim @next_ticket == old @next_ticket and @next_trip == old @next_trip
+
+  // It moves nobody, and ends no trip.
+  claim every ticket: Ticket { @status(ticket) == (old self).status(ticket) }
+  claim every id: TripId { @has_trip(id) == (old self).has_trip(id) }
+
+  @changes =
+    proof_only(@changes + [Change { span, next_ticket: @next_ticket, next_trip: @next_trip }])
+  for at in 0..@flights.size {
+    invariant @flights.size == (old @flights).size
+    invariant every i, flight in @flights {
+      before = (old @flights)[i]
+      identical(flight, Flight { ..before, fresh: flight.fresh })
+        and is_fresh_after(if i < at { @changes } else { old @changes }, flight.trip, flight.fresh)
+    }
+
+    span_map.subtract(edit @flights[at].fresh, span)
+  }
 }
 
 // Starts a trip if one is due. Retries go first, as they've had their wait. Any other trip is built
@@ -265,6 +347,12 @@ pub fn Schedule.riders_on(self, id: TripId) -> List<Request> {
 
 // Returns a trip's bytes that haven't been reported as changed, or none if the trip has ended.
 pub fn Schedule.fresh_on(self, id: TripId) -> read SpanSet? {
+  claim (result is not none) == @has_trip(id)
+  claim if result is some(fresh) {
+    id < @next_trip
+      and every byte: Int { not (fresh.has(byte) and is_outdated(@changes, id, byte)) }
+  }
+
   (try @flights.first_where(each => each.trip.id == id)).fresh
 }
 
@@ -435,7 +523,10 @@ fn Schedule.depart(
     every ticket, _ in riders { not flight.riders.has(ticket) }
   }
 
-  @flights.push(Flight { trip, riders, open_rounds, fresh: span_map.set_of(span) })
+  fresh = span_map.set_of(span)
+  prove is_fresh_after(@changes, trip, fresh)
+  prove every ticket, own in riders { is_in_time(@changes, ticket, own, trip.id) }
+  @flights.push(Flight { trip, riders, open_rounds, fresh })
   trip
 }
 

@@ -17,7 +17,7 @@ pub fn Span.covers(self, other: Span) -> Bool {
   @start <= other.start and other.end <= @end
 }
 
-spec fn Span.has(self, byte: Int) -> Bool { @start <= byte < @end }
+pub spec fn Span.has(self, byte: Int) -> Bool { @start <= byte < @end }
 
 // Returns the smallest span that covers both.
 pub fn Span.hull(self, other: Span) -> Span {
