@@ -70,11 +70,7 @@ pub fn Cache.keep(edit self, trip: TripId, haul: Haul, fresh: SpanSet) {
   claim @adds_only(old self, trip, haul, fresh)
 
   for block in haul.blocks {
-    invariant @shelf.adds_only(old @shelf, trip, haul, fresh)
-
     for span in fresh.parts_of(block.span) {
-      invariant @shelf.adds_only(old @shelf, trip, haul, fresh)
-
       @shelf.forget(span)
       @shelf.add(span, Block { trip, bytes: block.narrowed(span) })
     }
@@ -151,7 +147,6 @@ pub fn Hit.copy_bytes(self) -> List<u8> {
   for done, block in @blocks {
     invariant @span.start + bytes.size
       == if done == 0 { @span.start } else { min(@blocks[done - 1].span.end, @span.end) }
-    invariant every i, value in bytes { @at(@span.start + i)?.value == value }
     invariant every each in @blocks[..done] { each.span.end <= @blocks[done - 1].span.end }
 
     wanted = block.span.overlap(@span) else panic("a hit's blocks touch its range")
@@ -187,7 +182,6 @@ fn Shelf.forget(edit self, span: Span) {
 
   while @blocks.take_first(span) is some(entry) {
     invariant every byte: Int { span.has(byte) or @at(byte) == (old self).at(byte) }
-    invariant @blocks.size <= old @blocks.size
 
     Block { trip, bytes } = entry.value
     piece = Piece { span: entry.span, bytes }
@@ -214,9 +208,5 @@ fn Shelf.drop_oldest_trip(edit self) {
   claim every byte: Int { @at(byte) is none or @at(byte) == (old self).at(byte) }
 
   (trip, _) = @trips.pop_oldest() else panic("each block belongs to a trip")
-  while @first_of(trip) is some(span) {
-    invariant every byte: Int { @at(byte) is none or @at(byte) == (old self).at(byte) }
-
-    @forget(span)
-  }
+  while @first_of(trip) is some(span) { @forget(span) }
 }

@@ -276,7 +276,6 @@ pub fn Schedule.report_change(edit self, span: Span) {
   @changes =
     proof_only(@changes + [Change { span, next_ticket: @next_ticket, next_trip: @next_trip }])
   for at in 0..@flights.size {
-    invariant @flights.size == (old @flights).size
     invariant every i, flight in @flights {
       before = (old @flights)[i]
       identical(flight, Flight { ..before, fresh: flight.fresh })

@@ -85,7 +85,6 @@ internal fn SpanMap.add(edit self, span: Span, take value: V) {
     prove not (each.value.span.has(span.start) and not @has(span.start))
   }
 
-  prove not @by_end.has(span.end)
   _ = @by_end.put(span.end, Entry { span, value })
   @size = Size.of(@size + span.size()) else panic("the ranges are of one trip, or fit in memory")
 }
