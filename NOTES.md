@@ -49,7 +49,8 @@ None.
 - Each fetcher keeps up to 64 of the small buffers that it handed out, until it returns. That's at
   most 1 MiB, plus any spare room that `fetch` left in them.
 - A caller that's already canceled or past its deadline gets `gave_up`, even if its bytes are kept.
-  Otherwise a loop of reads might never notice.
+  Otherwise a loop of reads might never notice. Once the copying has begun, a cancel is too late:
+  the read succeeds, and the rest is copied without letting its thread's other tasks run.
 - A read that's only partly kept uses no trip's bytes, so it doesn't save them from being dropped.
   Nor is a waiting read answered by bytes that come to be kept after it began.
 - If a read's bytes come from one trip, then another, then the first again, the first was used last.

@@ -111,7 +111,7 @@ fn wait_for_answer<E: Copy + Owned>(batcher: port Batcher<E>, span: Span) -> Ans
   wake = Notify.new()
   ticket = match batcher.submit(span, wake) {
     :refused => return :failed(:closed)
-    :kept(hit) => return :bytes(Part.of(hit.copy_bytes()))
+    :kept(hit) => return :bytes(Part.of(copy_kept_bytes(hit)))
     :taken(ticket, fetcher) => {
       if fetcher is some(key) { key.wake_all() }
       ticket
@@ -123,6 +123,13 @@ fn wait_for_answer<E: Copy + Owned>(batcher: port Batcher<E>, span: Span) -> Ans
     is_giving_up = wake.wait() is not :woke
     if batcher.collect(ticket, is_giving_up) is some(answer) { return answer }
   }
+}
+
+// A long copy lets the thread's other tasks run. The read has been answered, so after a cancel it's
+// finished in one go, as a task that kept on yielding then would be stopped.
+fn copy_kept_bytes(hit: Hit) -> List<u8> {
+  var may_yield = true
+  hit.copy_bytes(() => if may_yield { may_yield = tasks.yield_now() })
 }
 
 // Acts as one fetcher, which makes one trip at a time by calling `fetch(offset, size)`. Returns

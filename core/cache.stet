@@ -138,7 +138,8 @@ pub spec fn Hit.at(self, byte: Int) -> Kept? {
   kept_in(try @blocks.first_where(block => block.span.has(byte)), byte)
 }
 
-pub fn Hit.copy_bytes(self) -> List<u8> {
+// Calls `pause` between blocks.
+pub fn Hit.copy_bytes(self, pause: fn()) -> List<u8> {
   claim result.size == @span.size()
   claim every i, value in result { @at(@span.start + i)?.value == value }
 
@@ -149,6 +150,7 @@ pub fn Hit.copy_bytes(self) -> List<u8> {
       == if done == 0 { @span.start } else { min(@blocks[done - 1].span.end, @span.end) }
     invariant every each in @blocks[..done] { each.span.end <= @blocks[done - 1].span.end }
 
+    if done > 0 { pause() }
     wanted = block.span.overlap(@span) else panic("a hit's blocks touch its range")
     bytes.extend(block.value.bytes[wanted.start - block.span.start..wanted.end - block.span.start])
   }

@@ -48,7 +48,7 @@ fn World.land(edit self, range: Span, changes: [Span]) {
 }
 
 fn World.read(edit self, range: Span) {
-  got = @cache.recall(range)?.copy_bytes()
+  got = @cache.recall(range)?.copy_bytes(() => {})
   owners = @owners[range.start - base..range.end - base].filter_map(owner => owner)
   if owners.size < range.size() {
     expect got is none
@@ -115,5 +115,5 @@ test "a large trip is kept in small blocks, and a hit outlasts them" {
   expect hit.blocks.all(block => block.value.bytes.size <= 16 << 10)
   cache.forget(span(0, 1 << 57))
   expect cache.size() == 0
-  expect hit.copy_bytes() == List.filled_by(79_998, i => byte_from(0, 20_001 + i))
+  expect hit.copy_bytes(() => {}) == List.filled_by(79_998, i => byte_from(0, 20_001 + i))
 }

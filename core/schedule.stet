@@ -522,6 +522,19 @@ fn Schedule.depart(
     every ticket, _ in riders { not flight.riders.has(ticket) }
   }
 
+  // This step is for speed: the last claim needs the longer search without it.
+  prove every ticket: Ticket {
+    retried.any(request => request.ticket == ticket)
+      or if riders.get(ticket) is some(own) {
+        open_rounds > 0 and (old @backlog).span_of(ticket) == own
+      } else {
+        @backlog.span_of(ticket) == (old @backlog).span_of(ticket)
+          and not (open_rounds > 0
+            and @backlog.span_of(ticket) is some(own)
+            and @policy.may_carry(span, own))
+      }
+  }
+
   fresh = span_map.set_of(span)
   prove is_fresh_after(@changes, trip, fresh)
   prove every ticket, own in riders { is_in_time(@changes, ticket, own, trip.id) }

@@ -4,6 +4,7 @@
 import batcher
 import cores
 import random
+import tasks
 import ../bench/device
 
 data Never {}
@@ -71,22 +72,47 @@ fn share_a_large_range(thread: Int) {
   Console.print("the slowest small read beside the large ones: {slowest}")
 }
 
-fn main() {
-  with Reads = new_batcher(ranges * size, owners: 1) {
-    cores.each(2, thread => if thread == 0 {
-      keep_many_ranges()
-      Reads.close()
-    } else {
-      batcher.serve(Reads, device.contents)
-    })
-  }
+// A large read's copying takes many milliseconds, so another task has time for some small reads.
+fn share_a_thread() {
+  read_and_check(0, large)
+  _ = tasks.all(
+    () => {
+      _ = batcher.read(Reads, 0, large) catch _ { panic("a read failed") }
+      if Reads.cache_hits() != 1 + 3 { panic("a large read held up its thread") }
+    },
+    () => for _ in 0..3 {
+      _ = tasks.sleep(0s)
+      read_and_check(0, size)
+    },
+  )
+}
 
-  with Reads = new_batcher(large, owners: 2) {
-    cores.each(3, thread => if thread < 2 {
-      share_a_large_range(thread)
-      Reads.close()
-    } else {
-      batcher.serve(Reads, device.contents)
+// The deadline passes during the copying, which is too late to matter.
+fn outlast_a_deadline() {
+  tasks.isolated(
+    () => tasks.limit_waits(50ms, () => read_and_check(0, large))
+  ) catch tasks.StopReport(_) {
+    panic("the read was stopped")
+  }
+}
+
+// Runs `work` on some threads, beside a fetcher that has its own.
+fn run(threads: Size, work: concurrent fn(Int)) {
+  cores.each(threads + 1, thread => if thread < threads {
+    work(thread)
+    Reads.close()
+  } else {
+    batcher.serve(Reads, device.contents)
+  })
+}
+
+fn main() {
+  with Reads = new_batcher(ranges * size, owners: 1) { run(1, _ => keep_many_ranges()) }
+  with Reads = new_batcher(large, owners: 2) { run(2, share_a_large_range) }
+  with Reads = new_batcher(large, owners: 1) {
+    run(1, _ => {
+      share_a_thread()
+      outlast_a_deadline()
     })
   }
 }
