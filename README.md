@@ -6,9 +6,11 @@ the batches to a fixed set of fetchers. Each caller wakes with just its own byte
 - A trip that's larger than `max_batch_bytes` carries only reads of at least half its size. The
   others wait, merge and travel as if it weren't there, even if no fetcher is free.
 - Otherwise, a read joins a fetch that's already under way, if that covers its range and isn't the
-  retry of a batch that has failed eight times in a row.
+  retry of a batch that has failed eight times in a row, and none of the read's bytes have been
+  reported as changed since it left.
 - A failed batch is split and retried, until the error belongs to one range.
 - A caller can give up at any time. A fetch is canceled only when nobody needs it.
+- It can keep the bytes that trips bring back, and answer later reads with no trip.
 
 ## Using it
 Add the package with `stet add PATH/TO/batcher local/batcher`, and put the line
@@ -53,6 +55,9 @@ fn main() {
 | `new<E>(options, owners = 1)` | Makes a batcher. |
 | `read(Reads, offset, size)` | Waits for the bytes, or fails with a `ReadError`, which has the range and a `cause`. To give up, wrap it in `tasks.limit_waits`, or cancel its task. |
 | `serve(Reads, fetch, max_poll = 200us)` | Acts as one fetcher. Run as many as the device can work for at once. If `fetch` blocks, give each its own thread. |
+| `Reads.report_change(offset, size)` | Says that a write has finished. Any thread can call it, for any range, even after `close`. It never fails or waits for the device. |
+| `Reads.cached_bytes()` | Says how many bytes are kept now. |
+| `Reads.cache_hits()` | Says how many reads kept bytes have answered. Empty reads don't count. |
 | `Reads.close()` | Once each owner has called it, new reads are refused, and the fetchers finish the rest and return. |
 
 | Option | Meaning |
@@ -60,10 +65,10 @@ fn main() {
 | `trip_cost`, `bytes_per_second` | The device's costs. A gap is read through only if that takes less time than a trip. |
 | `hold` | How long a read waits for company when a fetcher is free. The default is 200 µs. While they're all busy, reads go on merging. |
 | `max_batch_bytes` | Where merging stops. The default is 1 MiB. A larger read is fetched whole. |
+| `cache_bytes` | How many bytes are kept. The default is 0, which keeps nothing. |
 
-The bytes mustn't change while they're being read, as a latecomer shares a fetch that began before
-its call. Nothing is cached, and a range that gets a device's error or a wrong size by itself isn't
-tried again. If your device can hang, have `fetch` fail after a time, so that the batch is split.
+A range that gets a device's error or a wrong size by itself isn't tried again. If your device can
+hang, have `fetch` fail after a time, so that the batch is split.
 
 A panic in `fetch` stops its fetcher's whole unit of work, such as a `tasks.isolated` call, and it
 may take several stops to find the range at fault. So start stopped fetchers again. It's quickest
@@ -79,6 +84,46 @@ to spend no processor time on that. A `fetch` that blocks its thread gets no pol
 
 demo/main.stet shows a bad sector being isolated. Build it with
 `stet build demo/main.stet -o tmp/demo`, and run `tmp/demo`.
+
+### Writing
+Write to the device yourself, and report the range once the write has finished. Do that even with
+`cache_bytes` at 0, or a read could join a fetch that began before the write. Here the file comes
+from `io.open_to_write`.
+
+```stet
+fn write_page(file: io.File, offset: Size, page: [u8]) {
+  file.write_at(offset, page) catch error {
+    Reads.report_change(offset, page.size)  // A write that failed may have changed some bytes.
+    fail error
+  }
+
+  Reads.report_change(offset, page.size)
+}
+```
+
+A read that begins after the report never gets any of those bytes from a fetch that began before it.
+**A read that began before the report may get old bytes, new ones or a mix.**
+
+A report drops the kept bytes in its range, and no others. A trip that's under way goes on, with all
+who are on it. But it takes no more latecomers that touch the range, and those bytes of it aren't
+kept. An empty report does nothing.
+
+### Keeping bytes
+A trip that succeeds has its bytes kept, gaps included, unless it's larger than `cache_bytes`.
+Errors are never kept. If all of a read's bytes are kept when it begins, it's answered at once, with
+no hold or fetcher. Any other read travels whole. A closed batcher refuses both kinds.
+
+Each byte belongs to the last trip that had it kept. To make room, all that's left of the trip that
+was used longest ago is dropped. A trip is used when it lands, and when its bytes answer a read.
+
+Kept bytes are copied into blocks of at most 16 KiB, and a block that loses some is copied again, so
+a few bytes never hold on to a large buffer. These aren't counted in `cache_bytes`:
+- Bookkeeping takes about 280 bytes for each block. That's 2% for large trips and 7% for separate
+  pages of 4 KiB, but 28 MB for 100,000 tiny ranges. Its tables needn't shrink when blocks go.
+- The allocator rounds an odd size up, such as 4,097 bytes by an eighth. It also holds on to some of
+  what's freed. With 64 threads that read and report, keeping 32 MiB added 38 to 55 MB in all.
+- A trip's blocks are made before others are dropped for them, and a read holds on to its blocks
+  until it has copied them.
 
 ## How it performs
 Build the benchmark with `stet build bench/main.stet -o tmp/bench`, and run `tmp/bench`. Its
@@ -109,6 +154,18 @@ time and 24 MB of memory. The scans vary by a fifth from run to run.
 
 Scattered reads, and one thread's, are within 4% of what the slower device and the hold allow.
 
+bench/cache.stet times that hot 16 MiB load on the slower device, where 64 threads read 52 MB.
+
+| `cache_bytes` | Time | Trips | The device sends | Median | 99th percentile |
+|-|-|-|-|-|-|
+| 0 | 2.75 s | 2,300 | 1,250 MB | 13 ms | 27 ms |
+| 32 MiB | 0.1 s | 115 | 25 MB | 1 µs | 14 ms |
+
+test/large_cache.stet keeps 100,000 separate ranges. A kept read then takes under 1 µs, and a small
+report 2 µs. A report holds the lock for about 1 µs for each block that it drops. Large reads are
+copied without the lock, and let their thread's other tasks run. Beside kept reads of 256 MiB,
+another thread's slowest read took 0.6 ms. Keeping a trip of that size holds the lock for 6 ms.
+
 ## What's proved, and what's tested
 Callers and fetchers share one state, and change it in steps under a lock. These are proved of those
 steps, for every input and every order that they can come in:
@@ -136,6 +193,15 @@ steps, for every input and every order that they can come in:
   to make, each trip carries the oldest waiting read.
 - **Closing.** The step that takes in a read refuses it exactly when `close` has been called for
   every owner.
+- **Kept bytes.** An open batcher answers a read at once exactly when all of its bytes are kept, and
+  with just those bytes. Each is as a trip brought it. A trip that fails or was called off changes
+  nothing that's kept.
+- **The limit.** No more than `cache_bytes` are ever kept, and no block's buffer has more bytes than
+  are counted for it.
+- **Reports.** No byte is ever kept from a trip that left before a report of that byte. No read that
+  came after a report, and wants any of its bytes, ever rides on a trip that left before it. A
+  report drops the kept bytes in its range and no others. It changes no caller's answer or trip, and
+  calls no trip off.
 - **Merging.** Two ranges that are compared are merged exactly when one adds nothing to the batch
   and is at least half its size, or the result fits and the gap pays. The merged trip never takes
   longer than the two would.
@@ -150,12 +216,15 @@ this project uses, and they rely on the claims of Stet's libraries. These are on
 - Which trip is a second try: that a range that always panics fails on it, that a canceled try keeps
   the count, and that a later read starts afresh.
 - That trips are few: a batch finds all that's worth adding, and a failed one is split well.
+- That a trip's fresh bytes do get kept unless it's too large, which trips are dropped to make room,
+  and that a caller is handed the copy of its kept bytes. Real memory was only measured.
+- That a report leaves the counts of failures and stops alone.
 - That clearing up drops only the callers, and fails only the trips, that really were stopped.
 - The record of each unit's fetches, the limit on trips at once, and polling.
 
-The tests compare the schedule with a plain model, compare the two ways that waiting reads are
-stored, and simulate many orders of threads. On real threads, they run 16,000 reads at once, and
-stop callers and fetchers with panics.
+The tests compare the schedule and the kept bytes with plain models, compare the two ways that
+waiting reads are stored, and simulate many orders of threads. On real threads, they run 16,000
+reads at once, stop callers and fetchers with panics, and have 64 threads write and read back pages.
 
 The size of each fetch's result is checked at run time. So is the match between a fetcher's buffer
 and the callers that it's handed to: if it didn't cover one, the program would panic.
