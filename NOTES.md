@@ -1,7 +1,10 @@
 # Notes
 
 ## Open questions
-None.
+- Should a retry read ahead? The ticket says that every batch does, and doesn't mention failures.
+  But the extra bytes may be what failed, as at a bad sector or the device's end, and then a good
+  read would either fail or be retried forever, against rules 2, 5 and 9. One half's extra bytes
+  would also run into the other half. So after a failure or a stop, retries read nothing ahead.
 
 ## Rules that must always hold
 1. I get exactly the bytes that I asked for, or an error.
@@ -21,6 +24,9 @@ None.
 11. No more than `cache_bytes` are ever kept.
 12. However often changes are reported, none of them cancels a fetch, fails a read or keeps one
     waiting forever.
+13. Reading ahead never takes a trip over `max_batch_bytes` or `cache_bytes`.
+14. A trip's extra bytes are never more than `read_ahead_bytes`, and take less time than another
+    trip.
 
 ## Other rules
 - SPEC.md's "few" trips and "short" delay are measured against each thread making its own trips to
@@ -62,3 +68,10 @@ None.
 - Closing drops no kept bytes, and both counts can still be asked for.
 - A report doesn't change the counts of failures or stops. A trip that starts after it, a retry
   included, is shared and kept as usual.
+- A trip with extra bytes fails as a whole, and counts as one of the eight failures. Its error or
+  stop counts against a read only if that asked for the whole trip, extra bytes included.
+- Where the device ends, or a trip failed before, doesn't shorten a new batch's extra bytes. A fetch
+  that comes back short answers nobody and keeps nothing, even if only extra bytes are missing.
+- A trip that's made again with no failure, as when its fetcher is canceled, reads ahead again. It
+  does so from the end of the reads that it now has, latecomers included, and takes along the
+  waiting reads that it covers.
