@@ -26,3 +26,15 @@ pub fn wastes_nothing(trip: Span, wanted: [Span]) -> Bool {
 
   true
 }
+
+// The plain version of the rule on reading ahead. Adds a byte at a time, for as long as it may.
+pub fn read_past(batch: Span, limits: Policy) -> Span {
+  var trip = batch
+  for extra in 1..=limits.read_ahead_bytes {
+    is_full = trip.size() >= limits.max_batch_bytes or trip.size() >= limits.cache_bytes
+    if is_full or 1s * extra >= limits.trip_cost * limits.bytes_per_second { break }
+    trip = span(trip.start, trip.end + 1)
+  }
+
+  trip
+}

@@ -1,11 +1,16 @@
-// Decides which ranges are worth fetching together.
+// Decides which ranges are worth fetching together, and how far to read past them.
 
 must not panic
 
-import ./spans { Span }
+import ./spans { Span, max_position }
 
-pub data Policy { trip_cost: Duration, bytes_per_second: Int, max_batch_bytes: Size }
-  where trip_cost >= 0s, bytes_per_second > 0
+pub data Policy {
+  trip_cost: Duration,
+  bytes_per_second: Int,
+  max_batch_bytes: Size,
+  cache_bytes: Size = 0,
+  read_ahead_bytes: Size = 0,
+} where trip_cost >= 0s, bytes_per_second > 0
 
 // Whether reading through a gap takes less time than another trip. A tie goes to the trip.
 pub fn Policy.is_worth_reading(self, gap: Int) -> Bool {
@@ -54,6 +59,35 @@ pub fn Policy.merged(self, batch: Span, request: Span) -> Span? {
   } else {
     none
   }
+}
+
+// Returns a batch's range, followed by as many extra bytes as it may have.
+pub fn Policy.with_read_ahead(self, batch: Span) -> Span {
+  claim @may_read_ahead(batch, result)
+  claim every trip: Span {
+    if @may_read_ahead(batch, trip) { trip.end <= result.end }
+  }
+
+  room = min(@max_batch_bytes, @cache_bytes) - batch.size()
+  wanted = min(@read_ahead_bytes, room)
+  if wanted <= 0 { return batch }
+
+  // As with a gap, a tie goes to the trip.
+  worthwhile = max(i128(@trip_cost.micros()) * i128(@bytes_per_second) - 1, 0) / 1_000_000
+  extra = Int(min(i128(wanted), worthwhile))
+  Span { start: batch.start, end: min(batch.end + extra, max_position) }
+}
+
+// Whether a trip is a batch, followed by no extra bytes or by some that keep to every limit.
+pub spec fn Policy.may_read_ahead(self, batch: Span, trip: Span) -> Bool {
+  extra = trip.end - batch.end
+  whole = trip.end - trip.start
+  trip == batch
+    or (trip.start == batch.start
+      and 0 < extra <= @read_ahead_bytes
+      and extra * 1_000_000 < @trip_cost.micros() * @bytes_per_second
+      and whole <= @max_batch_bytes
+      and whole <= @cache_bytes)
 }
 
 // The microseconds that a trip takes, multiplied by the rate.

@@ -1,4 +1,4 @@
-import ./helpers { policy, span }
+import ./helpers { policy, read_past, span }
 
 test "a gap is read through only if it's cheaper than a trip" {
   expect policy().merged(span(0, 5), span(14, 20)) == span(0, 20)
@@ -35,4 +35,30 @@ test "the largest costs and offsets don't overflow" {
 test "a trip's time is its fixed cost, plus that of its bytes" {
   expect policy().time_for(span(5, 30)) == 35ms
   expect Policy { ..policy(), bytes_per_second: 1 }.time_for(span(0, 1 << 56)) == forever
+}
+
+test "a batch reads ahead as far as the option, the costs and both limits allow" {
+  batch = span(100, 110)
+  limits = Policy {
+    trip_cost: each(0ms, 1ms, 10ms, 10_001us),
+    bytes_per_second: 1000,
+    max_batch_bytes: each(9, 10, 11, 15, 1000),
+    cache_bytes: each(0, 10, 11, 14, 1000),
+    read_ahead_bytes: each(0, 1, 9, 500),
+  }
+
+  expect limits.with_read_ahead(batch) == read_past(batch, limits)
+}
+
+test "reading ahead doesn't overflow with the largest costs, limits and offsets" {
+  most = 1 << 56
+  boundless = Policy {
+    trip_cost: Duration.from_ms(Int.max_value()),
+    bytes_per_second: Int.max_value(),
+    max_batch_bytes: most,
+    cache_bytes: most,
+    read_ahead_bytes: most,
+  }
+
+  expect boundless.with_read_ahead(span(most, most + 1)) == span(most, 2 * most)
 }

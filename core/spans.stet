@@ -2,8 +2,10 @@
 
 must not panic
 
-// An offset plus a size, each of which is a Size.
-pub type Position = Int where 0 <= it <= 1 << 57
+// The most for an offset plus a size, each of which is a Size.
+pub const max_position = 1 << 57
+
+pub type Position = Int where 0 <= it <= max_position
 
 // The bytes from start up to, but not including, end.
 pub data Span { start: Position, end: Position } where start < end
