@@ -217,7 +217,7 @@ spec fn Batcher.leaves_alone(self, before: Batcher<E>, ticket: Ticket) -> Bool {
 
 internal fn Batcher.next_job(edit self, fetcher: Notify) -> Job uses tasks, Clock {
   claim if result is :fetch(errand, _) {
-    gaps.justifies(@schedule.policy, errand.trip.span, @schedule.aboard(errand.trip.id))
+    gaps.justifies(@schedule.policy, errand.trip.batch, @schedule.aboard(errand.trip.id))
       and every rider in @schedule.aboard(errand.trip.id) {
         @schedule.status(rider.ticket) == :riding(rider.span, errand.trip)
       }

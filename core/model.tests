@@ -3,7 +3,8 @@
 
 import random
 import ./backlog { Request, Ticket }
-import ./helpers { may_ride, policy, span, wastes_nothing }
+import ./helpers { may_ride, policy, read_past, span, wastes_nothing }
+import ./merging { Policy }
 import ./schedule { Schedule, Trip }
 import ./spans { Span }
 
@@ -36,7 +37,7 @@ data Caller {
 
 type World {
   schedule: Schedule,
-  max_batch_bytes: Size,
+  limits: Policy,
   open_rounds: Int,
   now: MonotonicTime = MonotonicTime.distant_past(),
   callers: List<Caller> = [],
@@ -55,14 +56,14 @@ type World {
 // The usual eight rounds are seldom used up in a run. Most reads are larger than the lower limit.
 fn new_world() -> World {
   (max_batch_bytes, open_rounds) = (each(60, 12), each(2, 8))
-  schedule = Schedule.new(policy(max_batch_bytes), hold, open_rounds)
-  World { schedule, max_batch_bytes, open_rounds }
+  limits = Policy { ..policy(max_batch_bytes), cache_bytes: 40, read_ahead_bytes: each(0, 7) }
+  World { schedule: Schedule.new(limits, hold, open_rounds), limits, open_rounds }
 }
 
 // Whether a trip has to take on a read that isn't a retry.
 fn World.takes(self, trip: Trip, wanted: Span) -> Bool {
   @failures[trip.id] < @open_rounds
-    and may_ride(wanted, trip.span, @max_batch_bytes)
+    and may_ride(wanted, trip.span, @limits.max_batch_bytes)
     and not @changes.any(((id, changed)) => id == trip.id and changed.overlap(wanted) is not none)
 }
 
@@ -107,16 +108,23 @@ fn World.start(edit self) {
       // A copy of the schedule says who's aboard, since the retries could be grouped in many ways.
       var peek = copy @schedule
       aboard = peek.deliver(trip.id)
-      expect trip.span.size() <= @max_batch_bytes or aboard.any(each => each.span == trip.span)
-      expect wastes_nothing(trip.span, aboard.map(request => request.span))
+      limit = @limits.max_batch_bytes
+      expect trip.span.size() <= limit or aboard.any(each => each.span == trip.span)
+      expect wastes_nothing(trip.batch, aboard.map(request => request.span))
       expect aboard.all(request => waiting.any(caller => request_of(caller) == request))
-      expect aboard.all(request => may_ride(request.span, trip.span, @max_batch_bytes))
+      expect aboard.all(request => may_ride(request.span, trip.span, limit))
       expect waiting.any(caller => caller.is_retried) or aboard.has(request_of(waiting[0]))
       @failures[trip.id] = waiting
           .filter(caller => aboard.has(request_of(caller)))
           .map(caller => caller.failures)
           .max()
         else 0
+      has_failed = @failures[trip.id] > 0
+      expect trip.span == if has_failed { trip.batch } else { read_past(trip.batch, @limits) }
+
+      // Only a trip that's made again can find a waiting read that reaches into its extra bytes.
+      expect waiting.any(caller => caller.is_retried)
+        or aboard.all(request => trip.batch.covers(request.span))
       for caller in waiting {
         if caller.is_on_last_try and aboard.has(request_of(caller)) {
           expect trip.span == caller.span

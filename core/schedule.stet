@@ -14,9 +14,11 @@ import ./suspects { Suspects }
 
 pub type TripId = Size
 
+// A trip fetches `span`, which is its `batch` followed by any extra bytes.
+//
 // A second try is for a range whose earlier trip was stopped. It stays one if it's interrupted and
 // made again, and only its stop fails a read.
-pub data Trip { id: TripId, span: Span, is_second_try: Bool = false }
+pub data Trip { id: TripId, span: Span, batch: Span, is_second_try: Bool = false }
 
 // Whether a request gets its trip's error. A stop may have had nothing to do with the range.
 pub spec fn Trip.blames(self, span: Span, is_stop: Bool) -> Bool {
@@ -289,8 +291,8 @@ pub fn Schedule.report_change(edit self, span: Span) {
 // Starts a trip if one is due. Retries go first, as they've had their wait. Any other trip is built
 // around the oldest request, so none is left behind.
 pub fn Schedule.next_job(edit self, now: MonotonicTime) -> Job {
-  // Every gap in the trip pays, counting only the requests that ride on it.
-  claim if result is :fetch(trip) { gaps.justifies(@policy, trip.span, @aboard(trip.id)) }
+  // Every gap in the batch pays, counting only the requests that ride on it.
+  claim if result is :fetch(trip) { gaps.justifies(@policy, trip.batch, @aboard(trip.id)) }
   claim if result is :fetch(trip) { not (old self).has_trip(trip.id) }
   claim every id: TripId {
     @has_trip(id) == ((old self).has_trip(id) or (result is :fetch(trip) and trip.id == id))
@@ -320,20 +322,17 @@ pub fn Schedule.next_job(edit self, now: MonotonicTime) -> Job {
   }
 
   if @retries.take_batch(@policy) is some((batch, history)) {
-    // If those who asked for the stopped range have all left, any who ask now start afresh.
-    is_second_try =
-      history.stopped == batch.span and batch.requests.any(each => each.span == batch.span)
-    trip = @depart(batch.span, batch.requests, history.open_rounds, is_second_try)
-    proof gaps.holds_for_riders(@policy, trip.span, batch.requests, @aboard(trip.id))
+    trip = @depart(batch.span, batch.requests, history)
+    proof gaps.holds_for_riders(@policy, trip.batch, batch.requests, @aboard(trip.id))
     return :fetch(trip)
   }
 
   (oldest, due) = @backlog.oldest() else return :idle
   if now < due { return :wait_until(due) }
   spec held = @backlog.requests()
-  trip =
-    @depart(@backlog.batch_around(oldest.span, @policy), [], @open_rounds, is_second_try: false)
-  proof gaps.holds_for_riders(@policy, trip.span, held, @aboard(trip.id))
+  batch = @backlog.batch_around(oldest.span, @policy)
+  trip = @depart(batch, [], History { open_rounds: @open_rounds })
+  proof gaps.holds_for_riders(@policy, trip.batch, held, @aboard(trip.id))
   prove @aboard(trip.id).has(oldest)
   :fetch(trip)
 }
@@ -465,25 +464,19 @@ pub fn Schedule.withdraw(edit self, ticket: Ticket) -> TripId? {
 
 // Starts a trip for some retried requests, if any. If it's open, it also takes all that it may
 // carry from the backlog.
-fn Schedule.depart(
-  edit self,
-  span: Span,
-  retried: [Request],
-  open_rounds: Size,
-  is_second_try: Bool,
-) -> Trip {
+fn Schedule.depart(edit self, batch: Span, retried: [Request], history: History) -> Trip {
   proved require every request in retried {
-    @policy.may_carry(span, request.span)
+    @policy.may_carry(batch, request.span)
       and request.ticket < @next_ticket
       and @status(request.ticket) is :absent
   }
 
   proved require backlog.agree(retried)
-  proved require not is_second_try or @stopped.has(span)
+  proved require if history.stopped is some(span) { @stopped.has(span) }
   proved require retried.size > 0
-    or (open_rounds > 0
-      and any request in @backlog.requests() { @policy.may_carry(span, request.span) })
-  claim result.span == span and not (old self).has_trip(result.id)
+    or (history.open_rounds > 0
+      and any request in @backlog.requests() { @policy.may_carry(batch, request.span) })
+  claim result.batch == batch and not (old self).has_trip(result.id)
   claim every id: TripId {
     @has_trip(id) == (id == result.id or (old self).has_trip(id))
   }
@@ -492,16 +485,22 @@ fn Schedule.depart(
   claim every ticket: Ticket {
     retried.any(request => request.ticket == ticket)
       or @status(ticket)
-        == if open_rounds > 0
+        == if history.open_rounds > 0
             and (old @backlog).span_of(ticket) is some(own)
-            and @policy.may_carry(span, own) {
+            and @policy.may_carry(result.span, own) {
               :riding(own, result)
             } else {
               (old self).status(ticket)
             }
   }
 
-  trip = Trip { id: @next_trip, span, is_second_try }
+  // After a failure there are no extra bytes, since they may have been its cause.
+  open_rounds = history.open_rounds
+  span = if open_rounds < @open_rounds { batch } else { @policy.with_read_ahead(batch) }
+
+  // If those who asked for the stopped range have all left, any who ask now start afresh.
+  is_second_try = history.stopped == span and retried.any(each => each.span == span)
+  trip = Trip { id: @next_trip, span, batch, is_second_try }
   @next_trip += 1
   var riders = Map<Ticket, Span>()
   backlog.record(edit riders, retried)

@@ -23,9 +23,9 @@ test "a request is held, and takes along neighbors that aren't due yet" {
   _ = schedule.submit(span(8, 12), at(1))
   _ = schedule.submit(span(90, 95), at(1))
   expect schedule.next_job(at(1)) == :wait_until(at(2))
-  expect schedule.next_job(at(2)) == :fetch(Trip { id: 0, span: span(0, 12) })
+  expect schedule.next_job(at(2)) == :fetch(Trip { id: 0, span: span(0, 12), batch: span(0, 12) })
   expect schedule.next_job(at(2)) == :wait_until(at(3))
-  expect schedule.next_job(at(3)) == :fetch(Trip { id: 1, span: span(90, 95) })
+  expect schedule.next_job(at(3)) == :fetch(Trip { id: 1, span: span(90, 95), batch: span(90, 95) })
   expect schedule.next_job(at(3)) == :idle
   expect tickets(schedule.deliver(1)) == [2]
   expect tickets(schedule.deliver(0)) == [0, 1]
