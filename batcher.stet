@@ -35,6 +35,11 @@ pub data Options {
 
   // How many of the bytes that trips bring back are kept, to answer later reads with no trip.
   cache_bytes: Size = 0,
+
+  // How far a trip goes on past its batch, so that those bytes are kept too. It reads only as many
+  // as take less time than a trip, and leave it within `max_batch_bytes` and `cache_bytes`. They
+  // may be past the device's end. If the trip fails, its reads are tried again without them.
+  read_ahead_bytes: Size = 0,
 } where trip_cost >= 0s, bytes_per_second > 0, hold >= 0s
 
 // Why a read has no bytes. The first three describe a trip for exactly the caller's range.
@@ -70,10 +75,13 @@ pub fn new<E: Copy + Owned>(options: Options, owners: Size = 1) -> Batcher<E> us
     trip_cost: options.trip_cost,
     bytes_per_second: options.bytes_per_second,
     max_batch_bytes: options.max_batch_bytes,
+    cache_bytes: options.cache_bytes,
+    read_ahead_bytes: options.read_ahead_bytes,
   }
 
-  Options { trip_cost, bytes_per_second, hold, max_batch_bytes, cache_bytes } = options
-  policy = Policy { trip_cost, bytes_per_second, max_batch_bytes }
+  Options { trip_cost, bytes_per_second, hold, max_batch_bytes, cache_bytes, read_ahead_bytes } =
+    options
+  policy = Policy { trip_cost, bytes_per_second, max_batch_bytes, cache_bytes, read_ahead_bytes }
   cache = Cache.new(cache_bytes)
   Batcher { schedule: Schedule.new(policy, hold), cache, alarm: Notify.new(), owners }
 }

@@ -52,6 +52,14 @@ pub fn new_batcher(cache_bytes: Size, owners: Size = 1) -> batcher.Batcher<BadBy
   batcher.new<BadByte>(options, owners)
 }
 
+// Gaps of up to 99 bytes are read through.
+pub const reading_ahead = batcher.Options {
+  trip_cost: 10ms,
+  bytes_per_second: 10_000,
+  cache_bytes: 1000,
+  read_ahead_bytes: 30,
+}
+
 // Runs `work` beside two fetchers, with no delays but the hold and the device's.
 pub fn run(work: concurrent fn()) {
   sim.set_max_delay(0ms)
