@@ -1,0 +1,89 @@
+// Trips with extra bytes that fail, are stopped or are made again.
+
+import batcher
+import sim
+import tasks
+import ./rig { Ask, BadByte, Device, FakeDevice, Got, Reads, device_size }
+import ./store { reading_ahead }
+
+with Reads = batcher.new<BadByte>(reading_ahead), Device = FakeDevice { bad: [25] }
+
+const first = Ask { offset: 0, size: 10 }
+const bad: Got = :failed(:device(BadByte { at: 25 }))
+
+fn play(asks: [Ask]) -> List<Got> { rig.play_exactly(asks).map(reply => reply.got) }
+
+test "a bad byte among the extra ones fails nobody, and later reads still read ahead" {
+  expect play([first, Ask { offset: 100, size: 10, at: 50ms }]) == [:exact, :exact]
+  expect Device.trips() == [(0, 40), (0, 10), (100, 40)] and Reads.cached_bytes() == 50
+}
+
+test "a read's error comes from a trip for just its own range" {
+  expect play([Ask { offset: 20, size: 10 }]) == [bad]
+  expect Device.trips() == [(20, 40), (20, 10)]
+}
+
+test "extra bytes past the device's end fail nobody" {
+  (left, got) = each((39, Got.exact), (10, Got.exact), (4, Got.failed(:wrong_size(4))))
+  offset = device_size - left
+  expect play([Ask { offset, size: 10 }]) == [got]
+  expect Device.trips() == [(offset, 40), (offset, 10)]
+}
+
+test "the halves of a failed batch don't read ahead into each other" {
+  asks = [first, Ask { offset: 10, size: 10 }, Ask { offset: 20, size: 10 }]
+  expect play(asks) == [:exact, :exact, bad]
+  expect Device.trips().sorted() == [(0, 10), (0, 60), (10, 10), (10, 20), (20, 10)]
+}
+
+test "a latecomer fails only if the extra bytes that it wants are bad" {
+  asks = [first, Ask { offset: 24, size: 2, at: 4ms }, Ask { offset: 30, size: 10, at: 4ms }]
+  expect play(asks) == [:exact, bad, :exact]
+}
+
+test "a latecomer who wants the whole trip gets its error" {
+  expect play([first, Ask { offset: 0, size: 40, at: 4ms }]) == [:exact, bad]
+  expect Device.trips() == [(0, 40), (0, 10)]
+}
+
+test "a panic fails a read only after two trips for just its own range" {
+  sim.allow_panics(3)
+  deadly = each(15, 5)
+  replies = rig.play_beside([first], () => rig.keep_running(() => {
+    batcher.serve(Reads, (offset, size) => {
+      _ = Device.begin(offset, size)
+      if offset <= deadly < offset + size { panic("a byte can't be decoded") }
+      rig.contents(offset, size)
+    })
+  }))
+
+  if deadly == 15 {
+    expect replies[0].got is :exact and Device.trips() == [(0, 40), (0, 10)]
+  } else {
+    expect replies[0].got is :failed(:fetcher_stopped)
+    expect Device.trips() == [(0, 40), (0, 10), (0, 10)]
+  }
+}
+
+// One fetcher is canceled after a while, and another takes over.
+fn play_with_cancel(asks: [Ask], after: Duration) -> List<Got> {
+  sim.set_max_delay(0ms)
+  replies = rig.play_beside(asks, () => {
+    tasks.limit_waits(after, () => batcher.serve(Reads, rig.fetch))
+    batcher.serve(Reads, rig.fetch)
+  })
+
+  replies.map(reply => reply.got)
+}
+
+test "a canceled fetcher's trip reads ahead again, past any latecomer" {
+  (late, again) = each((100, (100, 40)), (130, (100, 70)))
+  asks = [Ask { offset: 100, size: 10 }, Ask { offset: late, size: 10, at: 3ms }]
+  expect play_with_cancel(asks, after: 5ms) == [:exact, :exact]
+  expect Device.trips() == [(100, 40), again]
+}
+
+test "a canceled retry is made again with no extra bytes" {
+  expect play_with_cancel([first], after: 15ms) == [:exact]
+  expect Device.trips() == [(0, 40), (0, 10), (0, 10)]
+}
