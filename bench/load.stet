@@ -19,6 +19,7 @@ pub data Workload {
   model: Model = Model {},
   hold: Duration = 200us,
   cache_bytes: Size = 0,
+  read_ahead_bytes: Size = 0,
 }
 
 // The latencies are sorted.
@@ -55,8 +56,8 @@ pub fn direct(load: Workload) -> Measurement {
 // There's a fetcher for each of the device's channels.
 pub fn batched(load: Workload) -> Measurement {
   Model { trip_cost, bytes_per_second, channels, .. } = load.model
-  Workload { hold, cache_bytes, .. } = load
-  options = batcher.Options { trip_cost, bytes_per_second, hold, cache_bytes }
+  Workload { hold, cache_bytes, read_ahead_bytes, .. } = load
+  options = batcher.Options { trip_cost, bytes_per_second, hold, cache_bytes, read_ahead_bytes }
   with Device = device.new(load.model),
       Latencies = Samples {},
       Reads = batcher.new<BadByte>(options, owners: load.threads) {

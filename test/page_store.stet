@@ -15,7 +15,9 @@ const fetchers = 4
 const pages_each = 4
 const page_size = 4096
 
-type Pages { bytes: List<u8> = List.filled(threads * pages_each * page_size, u8(0)) }
+const disk_size = threads * pages_each * page_size
+
+type Pages { bytes: List<u8> = List.filled(disk_size, u8(0)) }
 
 fn Pages.write(edit self, offset: Size, page: [u8]) {
   @bytes[offset..offset + page.size].copy_from(page)
@@ -23,9 +25,9 @@ fn Pages.write(edit self, offset: Size, page: [u8]) {
 
 fn Pages.bytes_at(self, offset: Size, size: Size) -> List<u8> { copy @bytes[offset..offset + size] }
 
-// Brings the bytes that the device had when the trip began.
+// Brings the bytes that the device had when the trip began, and too few at its end.
 fn fetch(offset: Size, size: Size) -> List<u8> fails Canceled {
-  bytes = Disk.bytes_at(offset, size)
+  bytes = Disk.bytes_at(offset, min(size, disk_size - offset))
   if Timer.sleep(2ms + 1us * (size / 200)) is not :woke { panic("a fetch was canceled") }
   bytes
 }
@@ -47,8 +49,19 @@ fn write_and_read_back(thread: Int, cache_bytes: Size) {
 }
 
 fn main() {
-  for cache_bytes in [0, 65_536, 2_097_152] {
-    options = batcher.Options { trip_cost: 2ms, bytes_per_second: 200_000_000, cache_bytes }
+  for (cache_bytes, read_ahead_bytes) in [
+    (0, 0),
+    (65_536, 0),
+    (2_097_152, 0),
+    (2_097_152, 32_768),
+  ] {
+    options = batcher.Options {
+      trip_cost: 2ms,
+      bytes_per_second: 200_000_000,
+      cache_bytes,
+      read_ahead_bytes,
+    }
+
     with Disk = Pages {}, Reads = batcher.new<Canceled>(options, owners: threads) {
       cores.each(threads + fetchers, thread => if thread < threads {
         write_and_read_back(thread, cache_bytes)

@@ -47,8 +47,18 @@ pub fn fetch(offset: Size, size: Size) -> List<u8> fails BadByte {
 }
 
 // Gaps of up to 9 bytes are read through. A test's timers round the hold up to 1 ms.
-pub fn new_batcher(cache_bytes: Size, owners: Size = 1) -> batcher.Batcher<BadByte> {
-  options = batcher.Options { trip_cost: 10ms, bytes_per_second: 1000, cache_bytes }
+pub fn new_batcher(
+  cache_bytes: Size,
+  owners: Size = 1,
+  read_ahead_bytes: Size = 0,
+) -> batcher.Batcher<BadByte> {
+  options = batcher.Options {
+    trip_cost: 10ms,
+    bytes_per_second: 1000,
+    cache_bytes,
+    read_ahead_bytes,
+  }
+
   batcher.new<BadByte>(options, owners)
 }
 

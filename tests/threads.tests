@@ -41,8 +41,8 @@ fn call_and_check(caller: Caller) {
   expect got == if is_bad { :failed(:device(BadByte { at: bad_byte })) } else { :exact }
 }
 
-fn race(callers: [Caller]) {
-  with Reads = batcher.new<BadByte>(rig.options, owners: callers.size) {
+fn race(callers: [Caller], options: batcher.Options = rig.options) {
+  with Reads = batcher.new<BadByte>(options, owners: callers.size) {
     simulate(only: [], () => run(callers.size, rig.fetch, i => call_and_check(callers[i])))
   }
 
@@ -51,6 +51,10 @@ fn race(callers: [Caller]) {
 
 test "each caller gets its own bytes or its own error, whoever else gives up" (callers: Callers) {
   race(callers)
+}
+
+test "reading ahead changes nobody's answer" (callers: Callers) {
+  race(callers, batcher.Options { ..rig.options, cache_bytes: 40, read_ahead_bytes: 9 })
 }
 
 test "a caller that gives up around the time a trip leaves, fails or lands harms nobody" {

@@ -8,7 +8,7 @@ import ./rig { BadByte, Reads }
 import ./store { FakeStore, Store }
 
 // A write adds one to each of its bytes, so on a device that starts blank they count its writes.
-with Store = FakeStore { bytes: List.filled(40, u8(0)) }
+with Store = FakeStore { bytes: List.filled(50, u8(0)) }
 
 locked port Reported = Ledger { add, counts }
 
@@ -48,8 +48,8 @@ fn act(edit rng: random.Rng) {
 }
 
 test "no read misses a write that was reported before it began" (seed: u32) {
-  cache_bytes = each(0, 25, 100)
-  with Reads = store.new_batcher(cache_bytes, owners: 3), Reported = Ledger {} {
+  (cache_bytes, read_ahead_bytes) = each((0, 0), (25, 0), (100, 0), (25, 9), (100, 9))
+  with Reads = store.new_batcher(cache_bytes, owners: 3, read_ahead_bytes), Reported = Ledger {} {
     simulate(only: [], () => cores.each(3 + 2, thread => if thread < 3 {
       var rng = random.stream(seed, thread)
       for _ in 0..6 {
