@@ -36,3 +36,9 @@ test "a hot region that's kept costs the device under half the bytes" {
   expect batched(Workload { ..load, cache_bytes: 1 << 17 }).usage.bytes * 2
     < batched(load).usage.bytes
 }
+
+test "reading ahead saves a walk's trips, and only adds bytes to scattered ones" {
+  (pattern, trips) = each((Pattern.scan(from: 0), 1), (Pattern.within(1 << 40), 4))
+  load = Workload { ..small(pattern, 1), cache_bytes: 1 << 17, read_ahead_bytes: 3 * read_size }
+  expect batched(load).usage == Usage { trips, bytes: trips * 4 * read_size }
+}
