@@ -1,5 +1,5 @@
-// Keeps 100,000 separate ranges, and then one of 256 MiB, and prints how long each kind of call
-// takes. A wrong answer or count panics.
+// Keeps 100,000 separate ranges, and then one of 256 MiB, and reads that much ahead. Prints how
+// long each kind of call takes. A wrong answer or count panics.
 
 import batcher
 import cores
@@ -106,6 +106,21 @@ fn run(threads: Size, work: concurrent fn(Int)) {
   })
 }
 
+// Only `cache_bytes` holds back the extra bytes.
+const far_ahead = batcher.Options {
+  trip_cost: 1s,
+  bytes_per_second: 1 << 56,
+  max_batch_bytes: 1 << 56,
+  cache_bytes: large,
+  read_ahead_bytes: 1 << 56,
+}
+
+fn read_far_ahead() {
+  time("a trip that reads 256 MiB ahead", 1, _ => read_and_check(0, size))
+  read_and_check(0, large)
+  check_counts(large, hits: 1)
+}
+
 fn main() {
   with Reads = new_batcher(ranges * size, owners: 1) { run(1, _ => keep_many_ranges()) }
   with Reads = new_batcher(large, owners: 2) { run(2, share_a_large_range) }
@@ -115,4 +130,6 @@ fn main() {
       outlast_a_deadline()
     })
   }
+
+  with Reads = batcher.new<Never>(far_ahead) { run(1, _ => read_far_ahead()) }
 }
