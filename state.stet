@@ -68,6 +68,7 @@ pub port type Batcher<E: Copy + Owned> {
     identical(@cache, old @cache)
   }
   claim every method { @cache.limit == old @cache.limit }
+  claim @schedule.policy.cache_bytes == @cache.limit
 
   // Only its owners close a batcher.
   claim every method except [close] { @owners == old @owners }
@@ -218,6 +219,7 @@ spec fn Batcher.leaves_alone(self, before: Batcher<E>, ticket: Ticket) -> Bool {
 internal fn Batcher.next_job(edit self, fetcher: Notify) -> Job uses tasks, Clock {
   claim if result is :fetch(errand, _) {
     gaps.justifies(@schedule.policy, errand.trip.batch, @schedule.aboard(errand.trip.id))
+      and @schedule.policy.may_read_ahead(errand.trip.batch, errand.trip.span)
       and every rider in @schedule.aboard(errand.trip.id) {
         @schedule.status(rider.ticket) == :riding(rider.span, errand.trip)
       }

@@ -68,6 +68,9 @@ pub fn Policy.with_read_ahead(self, batch: Span) -> Span {
     if @may_read_ahead(batch, trip) { trip.end <= result.end }
   }
 
+  // The harm to rule out: extra bytes that nobody comes to want double the wait for the batch.
+  claim @work(result) < 2 * @work(batch)
+
   room = min(@max_batch_bytes, @cache_bytes) - batch.size()
   wanted = min(@read_ahead_bytes, room)
   if wanted <= 0 { return batch }

@@ -88,6 +88,12 @@ pub type Schedule {
     }
   }
 
+  // Extra bytes keep to their limits, and a trip that follows a failure has none.
+  claim every flight in @flights {
+    @policy.may_read_ahead(flight.trip.batch, flight.trip.span)
+      and (flight.open_rounds >= @open_rounds or flight.trip.span == flight.trip.batch)
+  }
+
   // No request is in two places, and no ticket or id is used twice.
   claim every ticket: Ticket {
     is_held = @backlog.span_of(ticket) is not none
@@ -293,6 +299,7 @@ pub fn Schedule.report_change(edit self, span: Span) {
 pub fn Schedule.next_job(edit self, now: MonotonicTime) -> Job {
   // Every gap in the batch pays, counting only the requests that ride on it.
   claim if result is :fetch(trip) { gaps.justifies(@policy, trip.batch, @aboard(trip.id)) }
+  claim if result is :fetch(trip) { @policy.may_read_ahead(trip.batch, trip.span) }
   claim if result is :fetch(trip) { not (old self).has_trip(trip.id) }
   claim every id: TripId {
     @has_trip(id) == ((old self).has_trip(id) or (result is :fetch(trip) and trip.id == id))
@@ -319,6 +326,12 @@ pub fn Schedule.next_job(edit self, now: MonotonicTime) -> Job {
         any rider in @aboard(trip.id) { rider.ticket < ticket }
       }
     }
+  }
+
+  // Such a trip also reads as far ahead as it may.
+  claim if result is :fetch(trip)
+      and (every ticket: Ticket { (old @retries).span_of(ticket) is none }) {
+    trip.span == @policy.with_read_ahead(trip.batch)
   }
 
   if @retries.take_batch(@policy) is some((batch, history)) {
@@ -477,6 +490,8 @@ fn Schedule.depart(edit self, batch: Span, retried: [Request], history: History)
     or (history.open_rounds > 0
       and any request in @backlog.requests() { @policy.may_carry(batch, request.span) })
   claim result.batch == batch and not (old self).has_trip(result.id)
+  claim result.span
+    == if history.open_rounds < @open_rounds { batch } else { @policy.with_read_ahead(batch) }
   claim every id: TripId {
     @has_trip(id) == (id == result.id or (old self).has_trip(id))
   }
