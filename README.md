@@ -11,6 +11,7 @@ the batches to a fixed set of fetchers. Each caller wakes with just its own byte
 - A failed batch is split and retried, until the error belongs to one range.
 - A caller can give up at any time. A fetch is canceled only when nobody needs it.
 - It can keep the bytes that trips bring back, and answer later reads with no trip.
+- It can read a little past each batch, for a thread that walks through a file.
 
 ## Using it
 Add the package with `stet add PATH/TO/batcher local/batcher`, and put the line
@@ -66,9 +67,10 @@ fn main() {
 | `hold` | How long a read waits for company when a fetcher is free. The default is 200 µs. While they're all busy, reads go on merging. |
 | `max_batch_bytes` | Where merging stops. The default is 1 MiB. A larger read is fetched whole. |
 | `cache_bytes` | How many bytes are kept. The default is 0, which keeps nothing. |
+| `read_ahead_bytes` | How far a trip goes on past its batch. The default is 0. It does nothing without `cache_bytes`. |
 
-A range that gets a device's error or a wrong size by itself isn't tried again. If your device can
-hang, have `fetch` fail after a time, so that the batch is split.
+A range that gets a device's error or a wrong size by itself, with no extra bytes, isn't tried
+again. If your device can hang, have `fetch` fail after a time, so that the batch is split.
 
 A panic in `fetch` stops its fetcher's whole unit of work, such as a `tasks.isolated` call, and it
 may take several stops to find the range at fault. So start stopped fetchers again. It's quickest
@@ -125,6 +127,22 @@ a few bytes never hold on to a large buffer. These aren't counted in `cache_byte
 - A trip's blocks are made before others are dropped for them, and a read holds on to its blocks
   until it has copied them.
 
+### Reading ahead
+When a batch leaves, even a batch of one read, its trip goes on for `read_ahead_bytes` past its end,
+whether or not those bytes are kept already. It reads fewer where it must: as many as take less time
+than a trip, and leave it within both `max_batch_bytes` and `cache_bytes`. The extra bytes play no
+part in what merges. They're kept, counted, dropped and reported like the rest of their trip, and a
+latecomer that they cover can join. A read that kept bytes answer starts no trip.
+
+**Leave it at 0 if your reads are scattered.** Each trip then pays for bytes that nobody wants, and
+can take almost twice as long. Those bytes also push useful ones out of what's kept. With 252 KiB
+read ahead, the scattered reads below take 60 to 70% longer, and the device sends 64 times as much.
+
+**`fetch` may be asked for bytes past the device's end.** It should return those that there are, or
+fail. When a trip fails, comes back short or is stopped, its reads are tried again with no extra
+bytes, so trouble in those fails nobody who didn't ask for them. But that trip is wasted. So a walk
+takes two trips for each read once its extra bytes would reach a bad sector or the device's end.
+
 ## How it performs
 Build the benchmark with `stet build bench/main.stet -o tmp/bench`, and run `tmp/bench`. Its
 simulated device takes 2 ms a trip, reads 200 MB/s, and works on four trips at once. Here 64 threads
@@ -161,6 +179,15 @@ bench/cache.stet times that hot 16 MiB load on the slower device, where 64 threa
 | 0 | 2.75 s | 2,300 | 1,250 MB | 13 ms | 27 ms |
 | 32 MiB | 0.1 s | 115 | 25 MB | 1 µs | 14 ms |
 
+bench/read_ahead.stet reads pages of 4 KiB from that device, with 8 MiB kept. Each cell is with
+`read_ahead_bytes` at 0 → at 258,048, which makes each trip 256 KiB.
+
+| Reads | Time | Trips | The device sends | Median |
+|-|-|-|-|-|
+| One thread walks through 4 MiB | 2.39 → 0.06 s | 1,024 → 16 | 4 → 4 MB | 2.3 ms → 1 µs |
+| One thread, 1,024 scattered | 2.39 → 3.9 s | 1,024 → 1,024 | 4 → 268 MB | 2.3 → 3.8 ms |
+| 64 threads, 6,400 scattered | 3.3 → 5.6 s | 6,400 → 6,400 | 26 → 1,680 MB | 33 → 56 ms |
+
 test/large_cache.stet keeps 100,000 separate ranges. A kept read then takes under 1 µs, and a small
 report 2 µs. A report holds the lock for about 1 µs for each block that it drops. Large reads are
 copied without the lock, and let their thread's other tasks run. Beside kept reads of 256 MiB,
@@ -181,10 +208,13 @@ steps, for every input and every order that they can come in:
   stop, every caller on the trip waits for a retry.
 - **Large trips.** No read ever rides on a trip that's both larger than `max_batch_bytes` and more
   than twice its size. One that's turned away stays among the waiting reads.
-- **Gaps.** As a trip leaves, both of its ends are wanted by callers on it, and each stretch that
-  none of them asked for takes less time than a trip, by the costs that you gave. It fits
-  `max_batch_bytes`, unless it's one read's range. That holds for a short backlog, a long one and a
-  retry.
+- **Gaps.** As a trip leaves, both ends of its batch are wanted by callers on it, and each stretch
+  of the batch that none of them asked for takes less time than a trip, by the costs that you gave.
+  It fits `max_batch_bytes`, unless it's one read's range. That holds for a short backlog, a long
+  one and a retry.
+- **Reading ahead.** A trip is its batch, followed by any extra bytes. Those are never more than
+  `read_ahead_bytes`, take less time than a trip, and never take it over `max_batch_bytes` or
+  `cache_bytes`. Unless there's a retry to make, a trip has as many as those limits allow.
 - **Giving up.** A caller that gives up changes no other caller's answer or trip. A fetcher is told
   that its trip is needed for exactly as long as anyone is on it.
 - **No read is dropped,** except by the steps that clear up after stops. A caller with no
@@ -215,6 +245,8 @@ this project uses, and they rely on the claims of Stet's libraries. These are on
   of a split stay apart, and retries come to an end.
 - Which trip is a second try: that a range that always panics fails on it, that a canceled try keeps
   the count, and that a later read starts afresh.
+- That a retry after a failure or a stop reads nothing ahead, and that a trip which was only
+  interrupted does. That extra bytes don't change what merges.
 - That trips are few: a batch finds all that's worth adding, and a failed one is split well.
 - That a trip's fresh bytes do get kept unless it's too large, which trips are dropped to make room,
   and that a caller is handed the copy of its kept bytes. Real memory was only measured.
