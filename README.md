@@ -194,65 +194,65 @@ copied without the lock, and let their thread's other tasks run. Beside kept rea
 another thread's slowest read took 0.6 ms. Keeping a trip of that size holds the lock for 6 ms.
 
 ## What's proved, and what's tested
-Callers and fetchers share one state, and change it in steps under a lock. These are proved of those
-steps, for every input and every order that they can come in:
-- **Your own bytes.** When a trip lands, each caller on it is given exactly its own range of what
-  `fetch` returned, whether that was cut early, cut late or left in the trip's buffer. A trip covers
-  each of its callers, and `fetch` is asked for just the trip's range. An answer never changes once
-  it's given.
-- **Your own error.** A failed trip's error goes to just the callers who asked for its exact range.
-  Each of the others waits for a retry. The split puts each in just one half, and neither half
-  reaches both ends of the trip that failed.
-- **Stops.** A stop fails a read only if an earlier trip for exactly its range is on record as
-  stopped too, and no other fetch is on record as under way in that unit of work. After a first
-  stop, every caller on the trip waits for a retry.
+Callers and fetchers share one state, and change it in steps under a lock. The rules below are
+proved of those steps, for every input and in any order. A *trip* is one call of `fetch`. Its range
+is a *batch* of merged reads, followed by any extra bytes that it reads ahead. A *stop* is a panic
+or a limit that ends a unit of work.
+- **Your own bytes.** `fetch` is asked for just the trip's range, which covers every read on it.
+  Each caller is given exactly its own part of what came back, and an answer never changes.
+- **Your own error.** A failed trip's error goes only to callers who asked for its whole range,
+  extra bytes included. The others wait for a retry. They're split into two groups, and each group
+  spans less than the trip did.
+- **Stops.** A stop fails a read only if two trips for exactly its range have been stopped, and the
+  second was the only fetch on record in its unit of work. After a first stop, everyone on the trip
+  waits for a retry.
 - **Large trips.** No read ever rides on a trip that's both larger than `max_batch_bytes` and more
-  than twice its size. One that's turned away stays among the waiting reads.
-- **Gaps.** As a trip leaves, both ends of its batch are wanted by callers on it, and each stretch
-  of the batch that none of them asked for takes less time than a trip, by the costs that you gave.
-  It fits `max_batch_bytes`, unless it's one read's range. That holds for a short backlog, a long
-  one and a retry.
-- **Reading ahead.** A trip is its batch, followed by any extra bytes. Those are never more than
-  `read_ahead_bytes`, take less time than a trip, and never take it over `max_batch_bytes` or
-  `cache_bytes`. Unless there's a retry to make, a trip has as many as those limits allow.
+  than twice its size. One that's turned away waits for another trip.
+- **Gaps.** When a trip leaves, its batch starts and ends with bytes that its callers want. Each gap
+  in it takes less time than a trip, by the costs that you gave. The batch fits `max_batch_bytes`,
+  unless it's one read's range. All of that holds for retries too.
+- **Merging.** When a read is weighed against a batch, it's taken in if the result fits
+  `max_batch_bytes` and any gap takes less time than a trip. It's also taken in if it lies inside
+  the batch and is at least half its size, and in no other case. By your costs, the merged batch
+  never takes longer than the two would apart.
+- **Reading ahead.** A trip's extra bytes are never more than `read_ahead_bytes`, take less time
+  than a trip by your costs, and never take it over `max_batch_bytes` or `cache_bytes`. Unless a
+  retry is waiting, a trip has as many as those limits allow.
 - **Giving up.** A caller that gives up changes no other caller's answer or trip. A fetcher is told
   that its trip is needed for exactly as long as anyone is on it.
-- **No read is dropped,** except by the steps that clear up after stops. A caller with no
-  answer is either waiting for a trip or on one. A fetcher is told to wake each caller that its trip
-  answered, and isn't told that it's done until every caller has an answer. Unless there's a retry
-  to make, each trip carries the oldest waiting read.
-- **Closing.** The step that takes in a read refuses it exactly when `close` has been called for
-  every owner.
+- **Waiting reads.** Each read on record has an answer, is on a trip or is waiting for one. Unless a
+  retry is waiting, each trip carries the oldest waiting read. A fetcher is told to wake each caller
+  that its trip answered, and isn't told that it's done while a read on record has no answer.
+- **Closing.** A new read that wants any bytes is refused exactly when `close` has been called
+  `owners` times, whoever made those calls.
 - **Kept bytes.** An open batcher answers a read at once exactly when all of its bytes are kept, and
-  with just those bytes. Each is as a trip brought it. A trip that fails or was called off changes
+  with just those bytes. Each is as a trip brought it. A trip that fails or is canceled changes
   nothing that's kept.
-- **The limit.** No more than `cache_bytes` are ever kept, and no block's buffer has more bytes than
+- **The limit.** No more than `cache_bytes` are ever kept, and no kept block holds more bytes than
   are counted for it.
-- **Reports.** No byte is ever kept from a trip that left before a report of that byte. No read that
-  came after a report, and wants any of its bytes, ever rides on a trip that left before it. A
-  report drops the kept bytes in its range and no others. It changes no caller's answer or trip, and
-  calls no trip off.
-- **Merging.** Two ranges that are compared are merged exactly when one adds nothing to the batch
-  and is at least half its size, or the result fits and the gap pays. The merged trip never takes
-  longer than the two would.
+- **Reports.** After a byte is reported, no copy of it from an earlier trip is ever kept, and no new
+  read that wants it rides on such a trip. A report drops the kept bytes in its range and no others.
+  It changes no caller's answer or trip, and ends no trip.
 
-The proofs stop at the lock. They cover calls that return, with the error types and closures that
-this project uses, and they rely on the claims of Stet's libraries. These are only tested:
-- The code that waits between steps. A caller has to collect with its own ticket. A fetcher has to
-  report each trip's outcome, pass on the very error that `fetch` gave, discard what a canceled
-  fetch returns, and cancel a fetch just when it's no longer needed or the fetcher is canceled.
-- That every read is answered in the end: no wake is lost, a trip leaves when it's due, the halves
-  of a split stay apart, and retries come to an end.
-- Which trip is a second try: that a range that always panics fails on it, that a canceled try keeps
-  the count, and that a later read starts afresh.
-- That a retry after a failure or a stop reads nothing ahead, and that a trip which was only
-  interrupted does. That extra bytes don't change what merges.
-- That trips are few: a batch finds all that's worth adding, and a failed one is split well.
-- That a trip's fresh bytes do get kept unless it's too large, which trips are dropped to make room,
-  and that a caller is handed the copy of its kept bytes. Real memory was only measured.
-- That a report leaves the counts of failures and stops alone.
-- That clearing up drops only the callers, and fails only the trips, that really were stopped.
-- The record of each unit's fetches, the limit on trips at once, and polling.
+The proofs say nothing of how long a read waits, and little of the code outside the lock. They cover
+calls that return, with the error types and closures that this project uses, and they rely on the
+claims of Stet's libraries. These are only tested:
+- **That no read is lost.** Taking in a read, starting a trip and checking on one all clear up after
+  stops, and the proofs would let those steps drop any read. Tests check that they drop only callers
+  that were stopped, and fail only trips that were.
+- **That every read is answered in the end.** No wake is missed, a trip leaves when it's due, the
+  two groups of a split stay apart, and retries come to an end.
+- **The code between steps.** A caller collects its own answer, or the copy of its kept bytes. A
+  fetcher reports how each trip ended, passes on the very error that `fetch` gave, and discards what
+  a canceled fetch returns. It cancels a fetch only when nobody needs it or it's canceled itself.
+- **The counts of stops and failures.** A range that always panics fails on its second try, and a
+  later read starts afresh. A canceled try or a report leaves the counts alone.
+- **Which retries read ahead.** One after a failure or a stop doesn't, and one after a cancel does.
+- **That trips are few.** A batch finds all that's worth adding, extra bytes don't change what
+  merges, and a failed batch is split well.
+- **What's kept.** A trip's unreported bytes do get kept unless it's too large, and the trip that
+  was used longest ago makes room. Real memory was only measured.
+- **The fetchers.** The record of each unit's fetches, the limit on trips at once, and polling.
 
 The tests compare the schedule and the kept bytes with plain models, compare the two ways that
 waiting reads are stored, and simulate many orders of threads. On real threads, they run 16,000
