@@ -87,3 +87,39 @@ test "a canceled retry is made again with no extra bytes" {
   expect play_with_cancel([first], after: 15ms) == [:exact]
   expect Device.trips() == [(0, 40), (0, 10), (0, 10)]
 }
+
+test "trips that are stopped together are made again with no extra bytes" {
+  sim.allow_panics(2)
+  sim.set_max_delay(0ms)
+  replies = rig.play_beside([first, Ask { offset: 900, size: 10 }], () => rig.keep_running(() => {
+    tasks.each_index(2, _ => batcher.serve(Reads, (offset, size) => {
+      is_deadly = Device.begin(offset, size) is not none
+      _ = tasks.sleep(if offset == 0 { 10ms } else { 20ms })
+      if is_deadly { panic("a byte can't be decoded") }
+      rig.contents(offset, size)
+    }))
+  }))
+
+  expect replies.map(reply => reply.got) == [:exact, :exact]
+  expect Device.trips().sorted() == [(0, 10), (0, 40), (900, 10), (900, 40)]
+}
+
+test "a fetcher that's restarted every 500 ms doesn't go back to a slow extra byte"
+    with Reads = batcher.new<BadByte>(rig.disk_reading_ahead),
+      Device = FakeDevice { bad: [200_000] } {
+  sim.set_max_delay(0ms)
+  asks = [
+    Ask { offset: 0, size: 4096, at: 10ms, patience: 5s },
+    Ask { offset: 50_000_000, size: 4096, at: 20ms, patience: 5s },
+  ]
+
+  replies = rig.play_beside(
+    asks,
+    () => for _ in 0..10 {
+      tasks.limit_waits(500ms, () => batcher.serve(Reads, rig.fetch_from_worn_disk))
+    },
+  )
+
+  expect replies.all(reply => reply.got is :exact and reply.at <= 600ms)
+  expect Device.trips() == [(0, 262_144), (0, 4096), (50_000_000, 262_144)]
+}

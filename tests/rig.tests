@@ -62,10 +62,32 @@ pub fn fetch(offset: Size, size: Size) -> List<u8> fails BadByte {
 
 pub const disk_options = Options { trip_cost: 2ms, bytes_per_second: 200_000_000 }
 
+// A trip for one page of 4 KiB reads 256 KiB.
+pub const disk_reading_ahead = Options {
+  ..disk_options,
+  cache_bytes: 8 << 20,
+  read_ahead_bytes: 258_048,
+}
+
 // Takes as long as `disk_options` say, on a device that has no end.
 pub fn fetch_from_disk(offset: Size, size: Size) -> List<u8> fails BadByte {
   bad = Device.begin(offset, size)
   is_cut_short = tasks.sleep(2ms + 1us * (size / 200)) is not :woke
+  Device.end()
+  if is_cut_short { fail BadByte { at: -1 } }
+  if bad is some(at) { fail BadByte { at } }
+  contents(offset, size)
+}
+
+// The same, but a fetch that covers a bad byte takes a second to fail.
+pub fn fetch_from_worn_disk(offset: Size, size: Size) -> List<u8> fails BadByte {
+  fetch_or_fail_slowly(offset, size, 2ms + 1us * (size / 200))
+}
+
+// Takes `time`, or fails after a second if it covers a bad byte.
+pub fn fetch_or_fail_slowly(offset: Size, size: Size, time: Duration) -> List<u8> fails BadByte {
+  bad = Device.begin(offset, size)
+  is_cut_short = tasks.sleep(if bad is none { time } else { 1s }) is not :woke
   Device.end()
   if is_cut_short { fail BadByte { at: -1 } }
   if bad is some(at) { fail BadByte { at } }
