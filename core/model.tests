@@ -119,12 +119,9 @@ fn World.start(edit self) {
           .map(caller => caller.failures)
           .max()
         else 0
-      has_failed = @failures[trip.id] > 0
-      expect trip.span == if has_failed { trip.batch } else { read_past(trip.batch, @limits) }
-
-      // Only a trip that's made again can find a waiting read that reaches into its extra bytes.
-      expect waiting.any(caller => caller.is_retried)
-        or aboard.all(request => trip.batch.covers(request.span))
+      is_made_again = waiting.any(caller => caller.is_retried and aboard.has(request_of(caller)))
+      expect trip.span == if is_made_again { trip.batch } else { read_past(trip.batch, @limits) }
+      expect aboard.all(request => trip.batch.covers(request.span))
       for caller in waiting {
         if caller.is_on_last_try and aboard.has(request_of(caller)) {
           expect trip.span == caller.span

@@ -111,6 +111,13 @@ pub type Schedule {
 
   claim are_apart(@flights)
 
+  // Only new requests enter the backlog, so nobody in it has been on a trip.
+  claim every method {
+    every ticket in 0..old @next_ticket {
+      if @backlog.span_of(ticket) is not none { (old @backlog).span_of(ticket) is not none }
+    }
+  }
+
   // A second try always follows a stopped trip for the very same range.
   claim every flight in @flights {
     if flight.trip.is_second_try { @stopped.has(flight.trip.span) }
@@ -328,7 +335,12 @@ pub fn Schedule.next_job(edit self, now: MonotonicTime) -> Job {
     }
   }
 
-  // Such a trip also reads as far ahead as it may.
+  // The harm to rule out: a read that's sent back to the extra bytes that held it up.
+  claim if result is :fetch(trip) and trip.span != trip.batch {
+    every rider in @aboard(trip.id) { (old @backlog).span_of(rider.ticket) is not none }
+  }
+
+  // With no retry to make, it reads as far ahead as it may.
   claim if result is :fetch(trip)
       and (every ticket: Ticket { (old @retries).span_of(ticket) is none }) {
     trip.span == @policy.with_read_ahead(trip.batch)
