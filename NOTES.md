@@ -1,10 +1,7 @@
 # Notes
 
 ## Open questions
-- Should a retry read ahead? The ticket says that every batch does, and doesn't mention failures.
-  But the extra bytes may be what failed, as at a bad sector or the device's end, and then a good
-  read would either fail or be retried forever, against rules 2, 5 and 9. One half's extra bytes
-  would also run into the other half. So after a failure or a stop, retries read nothing ahead.
+None.
 
 ## Rules that must always hold
 1. I get exactly the bytes that I asked for, or an error.
@@ -27,6 +24,7 @@
 13. Reading ahead never takes a trip over `max_batch_bytes` or `cache_bytes`.
 14. A trip's extra bytes are never more than `read_ahead_bytes`, and take less time than another
     trip.
+15. A trip that's made again has no extra bytes.
 
 ## Other rules
 - SPEC.md's "few" trips and "short" delay are measured against each thread making its own trips to
@@ -72,6 +70,3 @@
   stop counts against a read only if that asked for the whole trip, extra bytes included.
 - Where the device ends, or a trip failed before, doesn't shorten a new batch's extra bytes. A fetch
   that comes back short answers nobody and keeps nothing, even if only extra bytes are missing.
-- A trip that's made again with no failure, as when its fetcher is canceled, reads ahead again. It
-  does so from the end of the reads that it now has, latecomers included, and takes along the
-  waiting reads that it covers.

@@ -139,9 +139,10 @@ can take almost twice as long. Those bytes also push useful ones out of what's k
 read ahead, the scattered reads below take 60 to 70% longer, and the device sends 64 times as much.
 
 **`fetch` may be asked for bytes past the device's end.** It should return those that there are, or
-fail. When a trip fails, comes back short or is stopped, its reads are tried again with no extra
-bytes, so trouble in those fails nobody who didn't ask for them. But that trip is wasted. So a walk
-takes two trips for each read once its extra bytes would reach a bad sector or the device's end.
+fail. When a trip fails, comes back short, is stopped or has its fetcher canceled, its reads are
+tried again with no extra bytes, so trouble in those fails nobody who didn't ask for them. But that
+trip is wasted. So a walk takes two trips for each read once its extra bytes would reach a bad
+sector or the device's end.
 
 ## How it performs
 Build the benchmark with `stet build bench/main.stet -o tmp/bench`, and run `tmp/bench`. Its
@@ -216,8 +217,8 @@ or a limit that ends a unit of work.
   the batch and is at least half its size, and in no other case. By your costs, the merged batch
   never takes longer than the two would apart.
 - **Reading ahead.** A trip's extra bytes are never more than `read_ahead_bytes`, take less time
-  than a trip by your costs, and never take it over `max_batch_bytes` or `cache_bytes`. Unless a
-  retry is waiting, a trip has as many as those limits allow.
+  than a trip by your costs, and never take it over `max_batch_bytes` or `cache_bytes`. A trip
+  that's made again has none. Unless a retry is waiting, a trip has as many as those limits allow.
 - **Giving up.** A caller that gives up changes no other caller's answer or trip. A fetcher is told
   that its trip is needed for exactly as long as anyone is on it.
 - **Waiting reads.** Each read on record has an answer, is on a trip or is waiting for one. Unless a
@@ -247,7 +248,6 @@ claims of Stet's libraries. These are only tested:
   a canceled fetch returns. It cancels a fetch only when nobody needs it or it's canceled itself.
 - **The counts of stops and failures.** A range that always panics fails on its second try, and a
   later read starts afresh. A canceled try or a report leaves the counts alone.
-- **Which retries read ahead.** One after a failure or a stop doesn't, and one after a cancel does.
 - **That trips are few.** A batch finds all that's worth adding, extra bytes don't change what
   merges, and a failed batch is split well.
 - **What's kept.** A trip's unreported bytes do get kept unless it's too large, and the trip that

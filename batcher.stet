@@ -38,7 +38,7 @@ pub data Options {
 
   // How far a trip goes on past its batch, so that those bytes are kept too. It reads only as many
   // as take less time than a trip, and leave it within `max_batch_bytes` and `cache_bytes`. They
-  // may be past the device's end. If the trip fails, its reads are tried again without them.
+  // may be past the device's end. A trip that's made again, for any reason, has none.
   read_ahead_bytes: Size = 0,
 } where trip_cost >= 0s, bytes_per_second > 0, hold >= 0s
 

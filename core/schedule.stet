@@ -499,11 +499,10 @@ fn Schedule.depart(edit self, batch: Span, retried: [Request], history: History)
   proved require backlog.agree(retried)
   proved require if history.stopped is some(span) { @stopped.has(span) }
   proved require retried.size > 0
-    or (history.open_rounds > 0
+    or (history.open_rounds == @open_rounds
       and any request in @backlog.requests() { @policy.may_carry(batch, request.span) })
   claim result.batch == batch and not (old self).has_trip(result.id)
-  claim result.span
-    == if history.open_rounds < @open_rounds { batch } else { @policy.with_read_ahead(batch) }
+  claim result.span == if retried.size > 0 { batch } else { @policy.with_read_ahead(batch) }
   claim every id: TripId {
     @has_trip(id) == (id == result.id or (old self).has_trip(id))
   }
@@ -521,9 +520,9 @@ fn Schedule.depart(edit self, batch: Span, retried: [Request], history: History)
             }
   }
 
-  // After a failure there are no extra bytes, since they may have been its cause.
+  // A trip that's made again has no extra bytes, since they may be why the last one never landed.
+  span = if retried.is_empty() { @policy.with_read_ahead(batch) } else { batch }
   open_rounds = history.open_rounds
-  span = if open_rounds < @open_rounds { batch } else { @policy.with_read_ahead(batch) }
 
   // If those who asked for the stopped range have all left, any who ask now start afresh.
   is_second_try = history.stopped == span and retried.any(each => each.span == span)

@@ -76,8 +76,8 @@ fn play_with_cancel(asks: [Ask], after: Duration) -> List<Got> {
   replies.map(reply => reply.got)
 }
 
-test "a canceled fetcher's trip reads ahead again, past any latecomer" {
-  (late, again) = each((100, (100, 40)), (130, (100, 70)))
+test "a canceled fetcher's trip is made again only as far as its last latecomer" {
+  (late, again) = each((100, (100, 10)), (120, (100, 30)), (130, (100, 40)))
   asks = [Ask { offset: 100, size: 10 }, Ask { offset: late, size: 10, at: 3ms }]
   expect play_with_cancel(asks, after: 5ms) == [:exact, :exact]
   expect Device.trips() == [(100, 40), again]
@@ -89,7 +89,7 @@ test "a canceled retry is made again with no extra bytes" {
 }
 
 test "trips that are stopped together are made again with no extra bytes" {
-  sim.allow_panics(2)
+  sim.allow_panics(1)
   sim.set_max_delay(0ms)
   replies = rig.play_beside([first, Ask { offset: 900, size: 10 }], () => rig.keep_running(() => {
     tasks.each_index(2, _ => batcher.serve(Reads, (offset, size) => {
