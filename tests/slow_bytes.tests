@@ -1,0 +1,105 @@
+// Trips that are late, and the ranges that they make suspect.
+
+import batcher { Options }
+import random
+import sim
+import tasks
+import ./rig { Ask, BadByte, Device, FakeDevice, Got, Reads, Reply, exact }
+
+// Gaps of up to 99 bytes are read through. A test's timers round the hold up to 1 ms.
+const small_options = Options { trip_cost: 10ms, bytes_per_second: 10_000 }
+
+with Reads = batcher.new<BadByte>(small_options), Device = FakeDevice { bad: [30] }
+
+fn play(asks: [Ask]) -> List<Reply> {
+  sim.set_max_delay(0ms)
+  rig.play_beside(asks, () => tasks.each_index(2, _ => {
+    batcher.serve(Reads, (offset, size) => rig.fetch_or_fail_slowly(offset, size, 10ms))
+  }))
+}
+
+// Two reads of ten bytes, with a gap of 40 between them.
+fn pair(at: Duration, offset: Size = 0) -> List<Ask> {
+  [Ask { offset, size: 10, at }, Ask { offset: offset + 50, size: 10, at }]
+}
+
+test "a late trip goes on without latecomers, and its range is avoided for a minute after it fails" {
+  late = [100ms, 200ms].map(at => Ask { offset: 0, size: 10, at })
+  wanted = Ask { offset: 25, size: 10, at: 31s }
+  replies = play(pair(0s) + late + pair(30s) + pair(30s, offset: 200) + [wanted] + pair(95s))
+  expect replies[..4] == [exact(1011ms), exact(1011ms), exact(1011ms), exact(211ms)]
+  expect replies[8].got == :failed(:device(BadByte { at: 30 }))
+  expect replies.count(reply => reply.got is :exact) == 10
+
+  trips = Device.trips()
+  expect trips[..4] == [(0, 60), (0, 10), (0, 10), (50, 10)]
+  expect trips[4..7].sorted() == [(0, 10), (50, 10), (200, 60)]
+  expect trips[7..] == [(25, 10), (0, 60), (0, 10), (50, 10)]
+}
+
+test "a late trip that brings its bytes answers its callers, and leaves nothing suspect"
+    with Device = FakeDevice {} {
+  sim.set_max_delay(0ms)
+  replies = rig.play_beside(pair(0s) + pair(600ms), () => tasks.each_index(2, _ => {
+    batcher.serve(Reads, (offset, size) => {
+      rig.fetch_or_fail_slowly(offset, size, if Device.trips().is_empty() { 500ms } else { 10ms })
+    })
+  }))
+
+  expect replies == [exact(501ms), exact(501ms), exact(611ms), exact(611ms)]
+  expect Device.trips() == [(0, 60), (0, 60)]
+}
+
+const page_size = 4096
+
+// Runs the callers beside the disk's fetchers, and returns what they got and how long that took.
+fn read_worn_disk(fetchers: Size, callers: fn() -> List<Got>) -> (List<Got>, Duration) {
+  sim.set_max_delay(0ms)
+  start = Clock.monotonic()
+  (got, _) = tasks.all(
+    () => {
+      all = callers()
+      Reads.close()
+      all
+    },
+    () => tasks.each_index(fetchers, _ => batcher.serve(Reads, rig.fetch_from_worn_disk)),
+  )
+
+  (got, Clock.monotonic() - start)
+}
+
+fn read_page(page: Size, patience: Duration) -> Got {
+  tasks.limit_waits(patience, () => rig.read(page * page_size, page_size))
+}
+
+test "a slow byte in a gap holds up few of 3,200 good reads"
+    with Reads = batcher.new<BadByte>(rig.disk_options), Device = FakeDevice { bad: [500_000] } {
+  patience = each(100ms, forever)
+  (got, time) = read_worn_disk(
+    fetchers: 4,
+    () => tasks
+      .map_index(64, thread => {
+        var rng = random.stream(1, thread)
+        List.filled_by(50, _ => {
+          page = rng.below(255)
+          read_page(if page < 500_000 / page_size { page } else { page + 1 }, patience)
+        })
+      })
+      .flatten(),
+  )
+
+  gave_up = got.count(each => each is :failed(:gave_up))
+  expect got.count(each => each is :exact) == 3200 - gave_up
+  expect if patience == forever { gave_up == 0 and time <= 5s } else { gave_up < 320 }
+}
+
+test "a slow byte among the extra ones holds up only the first read of a walk"
+    with Reads = batcher.new<BadByte>(rig.disk_reading_ahead),
+      Device = FakeDevice { bad: [200_000] } {
+  (patience, first, retried) = each((100ms, Got.failed(:gave_up), 1), (forever, Got.exact, 0))
+  (got, time) = read_worn_disk(fetchers: 1, () => List.filled_by(48, i => read_page(i, patience)))
+  expect got == [first] + List.filled(47, Got.exact) and time <= 1.5s
+
+  pages = List.filled_by(48, i => (i * page_size, page_size))
+  expect Device.trips() == [(0, 262_144)] + pages[retried..]
+}
