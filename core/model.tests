@@ -11,10 +11,18 @@ import ./spans { Span }
 type Start = Int where 0 <= it < 120
 type Length = Int where 1 <= it <= 30
 
+// Trips are late after 110 to 700 ms, and these steps often end right at a limit.
+table Pause | time: Duration {
+  short     | 10ms
+  long      | 200ms
+  very_long | 30s
+}
+
 // A step's u8 picks one of the callers or trips that there are.
 type Step =
   | ask(Start, Length)
   | tick
+  | wait(Pause)
   | start
   | succeed(u8)
   | go_wrong(u8)
@@ -43,6 +51,15 @@ type World {
   callers: List<Caller> = [],
   trips: List<Trip> = [],
 
+  // The ids of the trips that nobody needs. They go on until their fetchers say how they ended.
+  called_off: Set<Int> = Set(),
+
+  // When each trip left, by id.
+  departures: Map<Int, MonotonicTime> = Map(),
+
+  // The range of each late trip that has ended without its bytes, and when it did.
+  letdowns: List<(Span, MonotonicTime)> = [],
+
   // For each trip that has left, by id, how many failures in a row led to it.
   failures: Map<Int, Int> = Map(),
 
@@ -60,9 +77,22 @@ fn new_world() -> World {
   World { schedule: Schedule.new(limits, hold, open_rounds), limits, open_rounds }
 }
 
+// A trip costs 10 ms, and 1 ms for each byte.
+fn World.is_late(self, trip: Trip) -> Bool {
+  age = @now - @departures[trip.id]
+  age > 20ms and age > (10ms + 1ms * trip.span.size()) * 10
+}
+
+fn World.suspect(self) -> List<Span> {
+  @trips.filter(trip => @is_late(trip)).map(trip => trip.span)
+    + @letdowns.last_items(16).filter(((_, ended)) => @now - ended < 1m).map(((range, _)) => range)
+}
+
 // Whether a trip has to take on a read that isn't a retry.
 fn World.takes(self, trip: Trip, wanted: Span) -> Bool {
   @failures[trip.id] < @open_rounds
+    and not @called_off.has(trip.id)
+    and not @is_late(trip)
     and may_ride(wanted, trip.span, @limits.max_batch_bytes)
     and not @changes.any(((id, changed)) => id == trip.id and changed.overlap(wanted) is not none)
 }
@@ -71,6 +101,7 @@ fn World.take_step(edit self, step: Step) {
   match step {
     :ask(start, size) => @ask(span(start, start + size))
     :tick => @now += 1ms
+    :wait(pause) => @now += pause.time
     :start => @start()
     :succeed(pick) => if not @trips.is_empty() { @succeed(@trips.remove(Int(pick) % @trips.size)) }
     :go_wrong(pick) | :stop(pick) => if not @trips.is_empty() {
@@ -103,14 +134,16 @@ fn World.start(edit self) {
     :wait_until(time) => expect not is_due and time == waiting[0].since + hold
     :fetch(trip) => {
       expect is_due
+      suspect = @suspect()
       @trips.push(trip)
+      @departures[trip.id] = @now
 
       // A copy of the schedule says who's aboard, since the retries could be grouped in many ways.
       var peek = copy @schedule
       aboard = peek.deliver(trip.id)
       limit = @limits.max_batch_bytes
       expect trip.span.size() <= limit or aboard.any(each => each.span == trip.span)
-      expect wastes_nothing(trip.batch, aboard.map(request => request.span))
+      expect wastes_nothing(trip.batch, aboard.map(request => request.span), suspect)
       expect aboard.all(request => waiting.any(caller => request_of(caller) == request))
       expect aboard.all(request => may_ride(request.span, trip.span, limit))
       expect waiting.any(caller => caller.is_retried) or aboard.has(request_of(waiting[0]))
@@ -120,7 +153,8 @@ fn World.start(edit self) {
           .max()
         else 0
       is_made_again = waiting.any(caller => caller.is_retried and aboard.has(request_of(caller)))
-      expect trip.span == if is_made_again { trip.batch } else { read_past(trip.batch, @limits) }
+      expect trip.span
+        == if is_made_again { trip.batch } else { read_past(trip.batch, @limits, suspect) }
       expect aboard.all(request => trip.batch.covers(request.span))
       for caller in waiting {
         if caller.is_on_last_try and aboard.has(request_of(caller)) {
@@ -164,6 +198,7 @@ fn World.interrupt(edit self, trip: Trip) {
 }
 
 fn World.retry_riders(edit self, trip: Trip, failures: Int, has_had_stop: Bool) {
+  if @is_late(trip) { @letdowns.push((trip.span, @now)) }
   for edit caller in @callers {
     if caller.trip == trip.id {
       is_on_last_try = has_had_stop and caller.span == trip.span
@@ -177,7 +212,7 @@ fn World.give_up(edit self, index: Int) {
   is_shared = @callers.any(other => other.trip == caller.trip)
   called_off = @schedule.withdraw(caller.ticket)
   expect called_off == if is_shared { none } else { caller.trip }
-  @trips.retain(trip => called_off != trip.id)
+  if called_off is some(id) { @called_off.add(id) }
 }
 
 // Even if every trip fails from now on, each caller is answered within two trips for each of them.
@@ -202,9 +237,9 @@ test "a schedule keeps the rules in any order of events" (steps: List<Step>) {
 // Generated lists are short, so they seldom fail a retry that a latecomer has joined.
 test "a schedule keeps the rules in a long, busy run" (seed: u32) {
   var world = new_world(), rng = random.new(seed)
-  for _ in 0..320 {
+  for _ in 0..360 {
     pick = u8(rng.below(256))
-    world.take_step(match rng.below(16) {
+    world.take_step(match rng.below(18) {
       0..=3 => :ask(rng.below(120), 1 + rng.below(30))
       4 => :tick
       5..=7 => :start
@@ -213,6 +248,7 @@ test "a schedule keeps the rules in a long, busy run" (seed: u32) {
       11 => :interrupt(pick)
       12..=13 => :stop(pick)
       14 => :change(rng.below(120), 1 + rng.below(30))
+      15..=16 => :wait(if pick < 16 { :very_long } else if pick < 64 { :short } else { :long })
       else => :give_up(pick)
     })
   }
