@@ -5,12 +5,12 @@ must only panic explicitly
 
 import ./backlog { Backlog, Request, Ticket }
 import ./gaps
+import ./hints { Hints }
 import ./merging { Policy }
 import ./retries { History, Retries }
 import ./span_map { SpanSet }
 import ./spans { Span }
 import ./splitting
-import ./suspects { Suspects }
 
 pub type TripId = Size
 
@@ -64,7 +64,7 @@ pub type Schedule {
   flights: List<Flight> = [],
 
   retries: Retries = Retries.new(),
-  suspects: Suspects = Suspects.new(),
+  hints: Hints = Hints.new(),
   pub readonly next_ticket: Ticket = 0,
   pub readonly next_trip: TripId = 0,
 
@@ -442,8 +442,8 @@ pub fn Schedule.report_failure(edit self, id: TripId, is_stop: Bool = false) -> 
   flight = @land(id) else return []
   span = flight.trip.span
   if is_stop { @stopped = proof_only(@stopped + [span]) }
-  suspect = @suspects.narrow(span)
-  splitting.Split { at_fault, lower, upper } = splitting.split(span, flight.requests(), suspect)
+  hint = @hints.narrow(span)
+  splitting.Split { at_fault, lower, upper } = splitting.split(span, flight.requests(), hint)
   open_rounds = max(flight.open_rounds - 1, 0)
   @retries.add(lower, History { open_rounds })
   @retries.add(upper, History { open_rounds })

@@ -95,7 +95,7 @@ test "a bad range that was found before is isolated in two splits, or by halving
   expect outcome.trips <= 1 + 2 * splits and outcome.failed == [64 + bad] and outcome.served == 63
 }
 
-test "a suspect near a trip's end doesn't leave nearly all of its riders together" {
+test "a hint near a trip's end doesn't leave nearly all of its riders together" {
   var schedule = schedule_of([])
   _ = schedule.read_a_row(span(43, 44))
   for i in 0..64 { _ = schedule.submit(span(i * 10, i * 10 + 8), at(0)) }
@@ -231,7 +231,7 @@ fn Schedule.count_rounds(edit self, bad: Span) -> Int {
   rounds
 }
 
-// Perfect halving would take eight rounds. The later batches are split at suspects too.
+// Perfect halving would take eight rounds. The later batches are split at hints too.
 test "128 reads of any shape are answered within twice the rounds of halving" (seed: u32) {
   var rng = random.new(seed), schedule = schedule_of([])
   (starts, ends) = (1 << rng.below(9), 1 << rng.below(9))

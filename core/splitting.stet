@@ -16,8 +16,8 @@ type Pivot = (Int, Int)
 
 // Divides the riders of a failed trip. A device doesn't say which byte was bad, so only a request
 // for the trip's exact range is at fault. The others are tried again, in two halves.
-// They're parted at `suspect`, if there is one and it has enough riders on both sides.
-pub fn split(trip: Span, riders: [Request], suspect: Span?) -> Split {
+// They're parted at `hint`, if there is one and it has enough riders on both sides.
+pub fn split(trip: Span, riders: [Request], hint: Span?) -> Split {
   claim result.at_fault == riders.filter(rider => rider.span == trip)
 
   // Each rider goes to just one place, so nobody is in both halves, or blamed and also retried.
@@ -41,7 +41,7 @@ pub fn split(trip: Span, riders: [Request], suspect: Span?) -> Split {
   }
 
   retried = riders.filter(rider => rider.span != trip)
-  pivot = choose_pivot(retried, suspect) else (0, 0)
+  pivot = choose_pivot(retried, hint) else (0, 0)
   parts_ends = reach_both_ends(trip, retried)
   Split {
     at_fault: riders.filter(rider => side(trip, pivot, parts_ends, rider.span) is :at_fault),
@@ -55,10 +55,10 @@ fn reach_both_ends(trip: Span, riders: [Request]) -> Bool {
     and riders.any(rider => rider.span.end == trip.end)
 }
 
-// A rider that covers the suspect is left at the top of the lower half. When that fails too, the
-// suspect's start parts it from the rest.
-fn choose_pivot(riders: [Request], suspect: Span?) -> Pivot? {
-  span = suspect else return middle_range(riders)
+// A rider that covers the hint is left at the top of the lower half. When that fails too, the
+// hint's start parts it from the rest.
+fn choose_pivot(riders: [Request], hint: Span?) -> Pivot? {
+  span = hint else return middle_range(riders)
   center = span.start + span.size() / 2
   fewer = smaller_side(riders, center)
   if fewer == 0 and smaller_side(riders, span.start) > 0 { return (span.start, 0) }

@@ -8,23 +8,23 @@ must only panic explicitly
 
 import ./spans { Span }
 
-const max_suspects = 16
+const max_hints = 16
 
 // They don't overlap, and the one that failed a trip most recently is last.
-pub type Suspects { spans: List<Span> = [] }
+pub type Hints { spans: List<Span> = [] }
 
-pub fn Suspects.new() -> Suspects { Suspects {} }
+pub fn Hints.new() -> Hints { Hints {} }
 
 // Records a failed trip. Returns the part that its bad byte is likely in, if earlier failures have
 // ruled out at least half of the trip.
-pub fn Suspects.narrow(edit self, trip: Span) -> Span? {
+pub fn Hints.narrow(edit self, trip: Span) -> Span? {
   at = @spans.find_last_where(span => span.overlap(trip) is not none) else {
-    if @spans.size >= max_suspects { _ = @spans.remove(0) }
+    if @spans.size >= max_hints { _ = @spans.remove(0) }
     @spans.push(trip)
     return none
   }
 
-  suspect = @spans.remove(at).overlap(trip) else panic("it was found by its overlap")
-  @spans.push(suspect)
-  if suspect.size() <= trip.size() / 2 { suspect } else { none }
+  hint = @spans.remove(at).overlap(trip) else panic("it was found by its overlap")
+  @spans.push(hint)
+  if hint.size() <= trip.size() / 2 { hint } else { none }
 }
