@@ -240,7 +240,7 @@ internal fn Batcher.next_job(edit self, fetcher: Notify) -> Job uses tasks, Cloc
   }
 
   now = Clock.monotonic()
-  match @schedule.next_job(if @is_closed() { MonotonicTime.distant_future() } else { now }) {
+  match @schedule.next_job(now, skips_hold: @is_closed()) {
     :fetch(trip) => {
       called_off = Notify.new()
       @fetchers[trip.id] = Fetcher { unit, called_off }

@@ -24,6 +24,9 @@ pub fn Policy.time_for(self, trip: Span) -> Duration {
   @trip_cost + 1us * micros
 }
 
+// How long a trip may run before it's late.
+pub fn Policy.patience_for(self, trip: Span) -> Duration { max(20ms, @time_for(trip) * 10) }
+
 // Whether a request may ride on a trip. One that's over the limit can take any length of time, so
 // it's kept for the requests that would take at least half as long by themselves.
 pub fn Policy.may_carry(self, trip: Span, request: Span) -> Bool {

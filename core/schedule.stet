@@ -35,13 +35,16 @@ type Flight {
   trip: Trip,
   riders: Map<Ticket, Span>,
   open_rounds: Size,
+  late_after: MonotonicTime,
   fresh: SpanSet,  // The trip's bytes that haven't been reported as changed since it left.
 }
 
-fn Flight.can_take(self, span: Span, policy: Policy) -> Bool {
-  claim result == (@open_rounds > 0 and policy.may_carry(@trip.span, span) and @fresh.has_all(span))
+fn Flight.is_open(self, now: MonotonicTime) -> Bool { @open_rounds > 0 and now <= @late_after }
 
-  @open_rounds > 0 and policy.may_carry(@trip.span, span) and @fresh.covering(span) is not none
+fn Flight.can_take(self, span: Span, policy: Policy, now: MonotonicTime) -> Bool {
+  claim result == (@is_open(now) and policy.may_carry(@trip.span, span) and @fresh.has_all(span))
+
+  @is_open(now) and policy.may_carry(@trip.span, span) and @fresh.covering(span) is not none
 }
 
 // A reported change. The requests and trips that came before it have lower numbers than these.
@@ -244,6 +247,7 @@ pub fn Schedule.submit(edit self, span: Span, now: MonotonicTime) -> Ticket {
   claim @status(result) is :waiting(own) | :riding(own, _) and own == span
   claim (@status(result) is :riding(_, _)) == any flight in old @flights {
     flight.open_rounds > 0
+      and now <= flight.late_after
       and @policy.may_carry(flight.trip.span, span)
       and flight.fresh.has_all(span)
   }
@@ -256,7 +260,7 @@ pub fn Schedule.submit(edit self, span: Span, now: MonotonicTime) -> Ticket {
 
   ticket = @next_ticket
   @next_ticket += 1
-  if edit @flights.first_where(flight => flight.can_take(span, @policy)) is some(flight) {
+  if edit @flights.first_where(flight => flight.can_take(span, @policy, now)) is some(flight) {
     proof may_join(@changes, flight.trip, flight.fresh, ticket, span)
     flight.riders[ticket] = span
   } else {
@@ -303,7 +307,7 @@ pub fn Schedule.report_change(edit self, span: Span) {
 
 // Starts a trip if one is due. Retries go first, as they've had their wait. Any other trip is built
 // around the oldest request, so none is left behind.
-pub fn Schedule.next_job(edit self, now: MonotonicTime) -> Job {
+pub fn Schedule.next_job(edit self, now: MonotonicTime, skips_hold: Bool = false) -> Job {
   // Every gap in the batch pays, counting only the requests that ride on it.
   claim if result is :fetch(trip) { gaps.justifies(@policy, trip.batch, @aboard(trip.id)) }
   claim if result is :fetch(trip) { @policy.may_read_ahead(trip.batch, trip.span) }
@@ -347,16 +351,16 @@ pub fn Schedule.next_job(edit self, now: MonotonicTime) -> Job {
   }
 
   if @retries.take_batch(@policy) is some((batch, history)) {
-    trip = @depart(batch.span, batch.requests, history)
+    trip = @depart(batch.span, batch.requests, history, now)
     proof gaps.holds_for_riders(@policy, trip.batch, batch.requests, @aboard(trip.id))
     return :fetch(trip)
   }
 
   (oldest, due) = @backlog.oldest() else return :idle
-  if now < due { return :wait_until(due) }
+  if now < due and not skips_hold { return :wait_until(due) }
   spec held = @backlog.requests()
   batch = @backlog.batch_around(oldest.span, @policy)
-  trip = @depart(batch, [], History { open_rounds: @open_rounds })
+  trip = @depart(batch, [], History { open_rounds: @open_rounds }, now)
   proof gaps.holds_for_riders(@policy, trip.batch, held, @aboard(trip.id))
   prove @aboard(trip.id).has(oldest)
   :fetch(trip)
@@ -489,7 +493,13 @@ pub fn Schedule.withdraw(edit self, ticket: Ticket) -> TripId? {
 
 // Starts a trip for some retried requests, if any. If it's open, it also takes all that it may
 // carry from the backlog.
-fn Schedule.depart(edit self, batch: Span, retried: [Request], history: History) -> Trip {
+fn Schedule.depart(
+  edit self,
+  batch: Span,
+  retried: [Request],
+  history: History,
+  now: MonotonicTime,
+) -> Trip {
   proved require every request in retried {
     @policy.may_carry(batch, request.span)
       and request.ticket < @next_ticket
@@ -563,7 +573,8 @@ fn Schedule.depart(edit self, batch: Span, retried: [Request], history: History)
   fresh = span_map.set_of(span)
   prove is_fresh_after(@changes, trip, fresh)
   prove every ticket, own in riders { is_in_time(@changes, ticket, own, trip.id) }
-  @flights.push(Flight { trip, riders, open_rounds, fresh })
+  late_after = now + @policy.patience_for(span)
+  @flights.push(Flight { trip, riders, open_rounds, late_after, fresh })
   trip
 }
 

@@ -46,6 +46,14 @@ test "a latecomer joins a trip that covers it, even in a gap" {
   expect tickets(schedule.deliver(trip.id)) == [0, 1, 2, 3, 4]
 }
 
+test "a latecomer joins a trip until it's late, and its riders stay on it after that" {
+  var schedule = schedule_of([span(0, 20)])
+  trip = schedule.start()
+  for time in [at(400), at(400) + 1us] { _ = schedule.submit(span(0, 20), time) }
+  expect schedule.next_job(at(500)) is :fetch(own) and tickets(schedule.deliver(own.id)) == [2]
+  expect tickets(schedule.deliver(trip.id)) == [0, 1]
+}
+
 test "a latecomer that sticks out, or comes after the landing, needs its own trip" {
   var schedule = schedule_of([span(0, 20)])
   trip = schedule.start()
