@@ -334,7 +334,7 @@ spec fn Batcher.starts_nothing_since(self, before: Batcher<E>) -> Bool {
 }
 
 // Returns whether a trip is still needed, now that some of its callers may have been stopped.
-internal fn Batcher.check_trip(edit self, id: TripId) -> Bool uses tasks {
+internal fn Batcher.check_trip(edit self, id: TripId) -> Bool uses tasks, Clock {
   claim result == @schedule.has_trip(id)
 
   @clear_up_after_stops()
@@ -349,7 +349,7 @@ internal fn Batcher.fresh_parts_of(self, trip: Trip) -> List<Span> {
 
 // Answers a trip's callers, and returns the keys that wake them. If it leaves retries, the fetcher
 // that made it wakes another when it next asks for a job, or leaves.
-internal fn Batcher.finish(edit self, trip: Trip, outcome: Outcome<E>) -> List<Notify> {
+internal fn Batcher.finish(edit self, trip: Trip, outcome: Outcome<E>) -> List<Notify> uses Clock {
   // Each rider gets its own bytes, or the error if the trip was for exactly its range, or a retry.
   claim every ticket: Ticket {
     if (old @schedule).status(ticket) is :riding(span, ridden) and ridden.id == trip.id {
@@ -395,7 +395,7 @@ spec fn Batcher.wakes_all_answered(self, before: Batcher<E>, wakes: [Notify]) ->
 
 fn Batcher.give_back(edit self, id: TripId) {
   _ = @fetchers.swap_remove(id)
-  @schedule.give_back(id)
+  @schedule.give_back(id, Clock.monotonic())
 }
 
 fn Batcher.deliver(edit self, id: TripId, haul: Haul) -> List<Notify> {
@@ -445,7 +445,7 @@ fn Batcher.fail_trip(edit self, id: TripId, cause: Cause<E>) -> List<Notify> {
   claim @wakes_all_answered(old self, result)
 
   _ = @fetchers.swap_remove(id)
-  blamed = @schedule.report_failure(id, is_stop: cause is :fetcher_stopped)
+  blamed = @schedule.report_failure(id, Clock.monotonic(), is_stop: cause is :fetcher_stopped)
   prove every ticket: Ticket {
     if (old @schedule).status(ticket) is :riding(span, trip)
         and trip.id == id

@@ -183,7 +183,7 @@ fn World.succeed(edit self, trip: Trip) {
 }
 
 fn World.go_wrong(edit self, trip: Trip, is_stop: Bool) {
-  blamed = @schedule.report_failure(trip.id, is_stop).sorted_by(request => request.ticket)
+  blamed = @schedule.report_failure(trip.id, @now, is_stop).sorted_by(request => request.ticket)
   is_final = not is_stop or @last_tries.has(trip.id)
   failed =
     @callers.filter(caller => is_final and caller.trip == trip.id and caller.span == trip.span)
@@ -193,7 +193,7 @@ fn World.go_wrong(edit self, trip: Trip, is_stop: Bool) {
 }
 
 fn World.interrupt(edit self, trip: Trip) {
-  @schedule.give_back(trip.id)
+  @schedule.give_back(trip.id, @now)
   @retry_riders(trip, @failures[trip.id], has_had_stop: @last_tries.has(trip.id))
 }
 

@@ -11,6 +11,7 @@ import ./retries { History, Retries }
 import ./span_map { SpanSet }
 import ./spans { Span }
 import ./splitting
+import ./suspects { Suspects }
 
 pub type TripId = Size
 
@@ -68,6 +69,7 @@ pub type Schedule {
 
   retries: Retries = Retries.new(),
   hints: Hints = Hints.new(),
+  suspects: Suspects = Suspects.new(),
   pub readonly next_ticket: Ticket = 0,
   pub readonly next_trip: TripId = 0,
 
@@ -402,13 +404,19 @@ pub fn Schedule.deliver(edit self, id: TripId) -> List<Request> {
     @has_trip(other) == (other != id and (old self).has_trip(other))
   }
 
+  @suspects.end_with_bytes(id)
   flight = @land(id) else return []
   flight.requests()
 }
 
 // Ends a trip that failed or was stopped, and returns the requests that its error concerns. The
 // rest are retried.
-pub fn Schedule.report_failure(edit self, id: TripId, is_stop: Bool = false) -> List<Request> {
+pub fn Schedule.report_failure(
+  edit self,
+  id: TripId,
+  now: MonotonicTime,
+  is_stop: Bool = false,
+) -> List<Request> {
   // A request is blamed only if the trip was for exactly its range, and never for a first stop.
   claim every request: Request {
     result.has(request)
@@ -443,6 +451,7 @@ pub fn Schedule.report_failure(edit self, id: TripId, is_stop: Bool = false) -> 
     @has_trip(other) == (other != id and (old self).has_trip(other))
   }
 
+  @suspects.end_without_bytes(id, now)
   flight = @land(id) else return []
   span = flight.trip.span
   if is_stop { @stopped = proof_only(@stopped + [span]) }
@@ -457,7 +466,7 @@ pub fn Schedule.report_failure(edit self, id: TripId, is_stop: Bool = false) -> 
 }
 
 // Ends a trip that was interrupted through no fault of its range, and retries all of its riders.
-pub fn Schedule.give_back(edit self, id: TripId) {
+pub fn Schedule.give_back(edit self, id: TripId, now: MonotonicTime) {
   claim every ticket: Ticket {
     @status(ticket) == match (old self).status(ticket) {
       :riding(span, trip) if trip.id == id => :waiting(span)
@@ -469,6 +478,7 @@ pub fn Schedule.give_back(edit self, id: TripId) {
     @has_trip(other) == (other != id and (old self).has_trip(other))
   }
 
+  @suspects.end_without_bytes(id, now)
   flight = @land(id) else return
   stopped = if flight.trip.is_second_try { some(flight.trip.span) } else { none }
   @retries.add(flight.requests(), History { open_rounds: flight.open_rounds, stopped })
@@ -574,6 +584,7 @@ fn Schedule.depart(
   prove is_fresh_after(@changes, trip, fresh)
   prove every ticket, own in riders { is_in_time(@changes, ticket, own, trip.id) }
   late_after = now + @policy.patience_for(span)
+  @suspects.start(trip.id, span, late_after)
   @flights.push(Flight { trip, riders, open_rounds, late_after, fresh })
   trip
 }

@@ -72,7 +72,7 @@ fn Schedule.drain(edit self, bad: Span) -> Outcome {
   while @next_job(at(100)) is :fetch(trip) {
     outcome.trips += 1
     if trip.span.start < bad.end and bad.start < trip.span.end {
-      outcome.failed.extend(tickets(@report_failure(trip.id)))
+      outcome.failed.extend(tickets(@report_failure(trip.id, at(100))))
     } else {
       outcome.served += @deliver(trip.id).size
     }
@@ -107,7 +107,7 @@ test "a hint near a trip's end doesn't leave nearly all of its riders together" 
   var schedule = schedule_of([])
   _ = schedule.read_a_row(span(43, 44))
   for i in 0..64 { _ = schedule.submit(span(i * 10, i * 10 + 8), at(0)) }
-  expect schedule.report_failure(schedule.start().id).is_empty()
+  expect schedule.report_failure(schedule.start().id, at(100)).is_empty()
   expect [schedule.start().span, schedule.start().span] == [span(0, 318), span(320, 638)]
 }
 
@@ -131,7 +131,7 @@ test "callers of the same bad range share its one trip" {
 
 test "a retry doesn't read through a gap that only the failed request bridged" {
   var schedule = schedule_of([span(0, 100), span(1, 2), span(30, 31), span(60, 61), span(90, 91)])
-  expect tickets(schedule.report_failure(schedule.start().id)) == [0]
+  expect tickets(schedule.report_failure(schedule.start().id, at(100))) == [0]
   expect List.filled_by(4, _ => schedule.start().span.size()) == [1, 1, 1, 1]
 }
 
@@ -139,12 +139,12 @@ test "a latecomer isn't blamed for the rest of the trip that it joined" {
   var schedule = schedule_of([span(0, 20)])
   trip = schedule.start()
   _ = schedule.submit(span(0, 5), at(100))
-  expect tickets(schedule.report_failure(trip.id)) == [0]
+  expect tickets(schedule.report_failure(trip.id, at(100))) == [0]
   expect schedule.start().span == span(0, 5)
 }
 
 fn Schedule.stop(edit self, trip: Trip) -> List<Ticket> {
-  tickets(@report_failure(trip.id, is_stop: true))
+  tickets(@report_failure(trip.id, at(100), is_stop: true))
 }
 
 test "a stopped trip's other riders are split, and each range gets its own second try" {
@@ -159,12 +159,12 @@ test "a stopped trip's other riders are split, and each range gets its own secon
 
 test "an interrupted try neither counts as a stop nor clears one, even for a latecomer" {
   var schedule = schedule_of([span(0, 10)])
-  schedule.give_back(schedule.start().id)
+  schedule.give_back(schedule.start().id, at(100))
   expect schedule.stop(schedule.start()).is_empty()
   second = schedule.start()
   late = schedule.submit(span(0, 10), at(100))
   expect schedule.withdraw(0) is none
-  schedule.give_back(second.id)
+  schedule.give_back(second.id, at(100))
   expect schedule.stop(schedule.start()) == [late]
 }
 
@@ -173,7 +173,7 @@ test "a stop is forgotten once its callers have left, even if others merge into 
   expect schedule.stop(schedule.start()).is_empty()
   second = schedule.start()
   for late in [span(0, 5), span(5, 10)] { _ = schedule.submit(late, at(100)) }
-  schedule.give_back(second.id)
+  schedule.give_back(second.id, at(100))
   expect schedule.withdraw(0) is none
   _ = schedule.submit(span(0, 10), at(100))
   trip = schedule.start()
@@ -199,7 +199,7 @@ test "a request that withdraws while it waits is never fetched" {
   expect schedule.withdraw(2) is none
   trip = schedule.start()
   expect trip.span == span(0, 10)
-  expect schedule.report_failure(trip.id).is_empty()
+  expect schedule.report_failure(trip.id, at(100)).is_empty()
   expect schedule.withdraw(0) is none
   expect schedule.start().span == span(5, 10)
   expect schedule.next_job(at(100)) == :idle
@@ -215,7 +215,7 @@ test "latecomers who join every retry can't keep an earlier read waiting" {
     if trip.span.covers(span(2000, 2001)) {
       Span { start, end } = trip.span
       for late in [span(start, end - 1), span(start + 1, end)] { _ = schedule.submit(late, at(0)) }
-      _ = schedule.report_failure(trip.id)
+      _ = schedule.report_failure(trip.id, at(100))
     } else {
       served.extend(tickets(schedule.deliver(trip.id)))
     }
@@ -232,7 +232,11 @@ fn Schedule.count_rounds(edit self, bad: Span) -> Int {
     var trips = List<Trip>()
     while @next_job(at(100)) is :fetch(trip) { trips.push(trip) }
     for trip in trips {
-      _ = if trip.span.overlap(bad) is none { @deliver(trip.id) } else { @report_failure(trip.id) }
+      _ = if trip.span.overlap(bad) is none {
+        @deliver(trip.id)
+      } else {
+        @report_failure(trip.id, at(100))
+      }
     }
   }
 
