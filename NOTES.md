@@ -25,6 +25,8 @@ None.
 14. A trip's extra bytes are never more than `read_ahead_bytes`, and take less time than another
     trip.
 15. A trip that's made again has no extra bytes.
+16. No trip leaves with a suspect byte that none of its callers wants.
+17. A trip's being late never cancels it, and never fails or loses a read.
 
 ## Other rules
 - SPEC.md's "few" trips and "short" delay are measured against each thread making its own trips to
@@ -70,3 +72,7 @@ None.
   stop counts against a read only if that asked for the whole trip, extra bytes included.
 - Where the device ends, or a trip failed before, doesn't shorten a new batch's extra bytes. A fetch
   that comes back short answers nobody and keeps nothing, even if only extra bytes are missing.
+- A trip that's called off runs until its `fetch` returns, so it can still become late. A stopped one
+  runs until a fetcher or a new read notices the stop.
+- A late trip that ends without its bytes takes one of the 16 places, even if its range already has
+  one. Neither a report nor another trip that brings those bytes clears a suspect range.

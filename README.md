@@ -5,10 +5,11 @@ the batches to a fixed set of fetchers. Each caller wakes with just its own byte
 
 - A trip that's larger than `max_batch_bytes` carries only reads of at least half its size. The
   others wait, merge and travel as if it weren't there, even if no fetcher is free.
-- Otherwise, a read joins a fetch that's already under way, if that covers its range and isn't the
-  retry of a batch that has failed eight times in a row, and none of the read's bytes have been
+- Otherwise, a read joins a fetch that's already under way, if that covers its range, isn't late or
+  the retry of a batch that has failed eight times in a row, and none of the read's bytes have been
   reported as changed since it left.
 - A failed batch is split and retried, until the error belongs to one range.
+- Where a trip has been very slow, later ones read only the bytes that were asked for.
 - A caller can give up at any time. A fetch is canceled only when nobody needs it.
 - It can keep the bytes that trips bring back, and answer later reads with no trip.
 - It can read a little past each batch, for a thread that walks through a file.
@@ -87,6 +88,25 @@ to spend no processor time on that. A `fetch` that blocks its thread gets no pol
 demo/main.stet shows a bad sector being isolated. Build it with
 `stet build demo/main.stet -o tmp/demo`, and run `tmp/demo`.
 
+### Slow bytes
+A bad sector can take a second to fail, and nobody can know of it beforehand.
+- A trip is *late* once it has run for more than 20 ms, and more than ten times what your costs give
+  for it. It goes on, with all who are on it, but takes no latecomers.
+- Its whole range is then *suspect* until it brings its bytes. If it ends without them, for any
+  reason, the range stays suspect for another minute. The last 16 that ended so are remembered.
+- No trip that leaves, even a retry, reads a suspect byte that none of its callers wants. It crosses
+  no such gap, and its extra bytes stop short. Wanted bytes are fetched as usual.
+
+That rule has its limits:
+- Those who are on a trip before it's late still wait for it, or give up. That can happen again each
+  time the range is forgotten, after a minute or after 16 more such trips.
+- A trip that fails or is called off before it's late teaches nothing. So if all of your deadlines
+  are that short, a slow byte goes on costing good reads. So does one that's slow but succeeds.
+- A read that wants a slow byte still ties up a fetcher, and holds up the reads that merge with it
+  by touching or overlapping. Once its trip is late, the next such read ties up another fetcher.
+- A suspect range can be far larger than its bad sector, and reads there take more trips. Costs that
+  are far too low, or a fetcher's thread that's busy, can make a healthy range suspect.
+
 ### Writing
 Write to the device yourself, and report the range once the write has finished. Do that even with
 `cache_bytes` at 0, or a read could join a fetch that began before the write. Here the file comes
@@ -130,9 +150,10 @@ a few bytes never hold on to a large buffer. These aren't counted in `cache_byte
 ### Reading ahead
 When a batch leaves, even a batch of one read, its trip goes on for `read_ahead_bytes` past its end,
 whether or not those bytes are kept already. It reads fewer where it must: as many as take less time
-than a trip, and leave it within both `max_batch_bytes` and `cache_bytes`. The extra bytes play no
-part in what merges. They're kept, counted, dropped and reported like the rest of their trip, and a
-latecomer that they cover can join. A read that kept bytes answer starts no trip.
+than a trip, and leave it within both `max_batch_bytes` and `cache_bytes`, up to the first that's
+suspect. The extra bytes play no part in what merges. They're kept, counted, dropped and reported
+like the rest of their trip, and a latecomer that they cover can join. A read that kept bytes answer
+starts no trip.
 
 **Leave it at 0 if your reads are scattered.** Each trip then pays for bytes that nobody wants, and
 can take almost twice as long. Those bytes also push useful ones out of what's kept. With 252 KiB

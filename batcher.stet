@@ -144,7 +144,8 @@ fn copy_kept_bytes(hit: Hit) -> List<u8> {
 // when the batcher is closed and has no reads left, or when this task is canceled.
 //
 // `fetch` has to return all of the bytes or fail, and should limit its own time if the device can
-// hang. Once every caller on a trip has given up or been stopped, its waits are canceled.
+// hang. Once every caller on a trip has given up or been stopped, its waits are canceled. Being
+// late doesn't cancel it, but has other trips read only what's wanted of its range (see README.md).
 //
 // So as not to oversleep, the fetcher polls for up to `max_poll` as each hold or trip is due to
 // end. Pass 0s to save that processor time.

@@ -140,11 +140,11 @@ pub fn Backlog.remove(edit self, ticket: Ticket) -> Bool {
 }
 
 // Grows a span, first down and then up, until no waiting request is worth adding to it.
-internal fn Backlog.batch_around(self, seed: Span, policy: Policy) -> Span {
+internal fn Backlog.batch_around(self, seed: Span, policy: Policy, suspect: [Span]) -> Span {
   proved require any request in @requests() { request.span == seed }
   claim policy.may_carry(result, seed) and gaps.justifies(policy, result, @requests())
 
-  if @is_long() { return @index.batch_around(seed, policy) }
+  if @is_long() { return @index.batch_around(seed, policy, suspect) }
   var near = @queue.filter_map(held => {
     span = held.request.span
     may_fit = seed.hull(span).size() <= policy.max_batch_bytes
@@ -156,11 +156,11 @@ internal fn Backlog.batch_around(self, seed: Span, policy: Policy) -> Span {
   for span in reverse near {
     invariant policy.may_carry(batch, seed) and gaps.justifies(policy, batch, @requests())
 
-    if span.start < seed.start { batch = policy.merged(batch, span) else batch }
+    if span.start < seed.start { batch = policy.merged(batch, span, suspect) else batch }
   }
 
   for span in near {
-    if span.start >= seed.start { batch = policy.merged(batch, span) else batch }
+    if span.start >= seed.start { batch = policy.merged(batch, span, suspect) else batch }
   }
 
   batch

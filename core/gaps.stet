@@ -28,9 +28,15 @@ spec fn is_gap(gap: Span, trip: Span, requests: [Request]) -> Bool {
 }
 
 // A trip stays justified as it grows by a merge with one of the requests.
-pub proof fn holds_after_merge(policy: Policy, batch: Span, span: Span, requests: [Request]) {
+pub proof fn holds_after_merge(
+  policy: Policy,
+  batch: Span,
+  span: Span,
+  suspect: [Span],
+  requests: [Request],
+) {
   require justifies(policy, batch, requests), any each in requests { each.span == span }
-  claim if policy.merged(batch, span) is some(grown) { justifies(policy, grown, requests) }
+  claim if policy.merged(batch, span, suspect) is some(grown) { justifies(policy, grown, requests) }
 }
 
 // A trip stays justified as long as it keeps the requests that it may carry.

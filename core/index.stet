@@ -97,7 +97,7 @@ pub fn Index.remove(edit self, ticket: Ticket) -> Bool {
   true
 }
 
-internal fn Index.batch_around(self, seed: Span, policy: Policy) -> Span {
+internal fn Index.batch_around(self, seed: Span, policy: Policy, suspect: [Span]) -> Span {
   proved require any request in @requests() { request.span == seed }
   claim policy.may_carry(result, seed) and gaps.justifies(policy, result, @requests())
 
@@ -107,12 +107,12 @@ internal fn Index.batch_around(self, seed: Span, policy: Policy) -> Span {
     invariant every each in _rest.entries() { @requests().has(each.value) }
 
     span = entry.value.span
-    proof gaps.holds_after_merge(policy, batch, span, @requests())
+    proof gaps.holds_after_merge(policy, batch, span, suspect, @requests())
 
     // A short request that's too far away doesn't end the search, as a long one may start below it.
-    is_in_reach = policy.is_worth_reading(batch.start - span.start - @longest)
+    is_in_reach = policy.may_cross(min(span.start + @longest, batch.start), batch.start, suspect)
     if not is_in_reach or batch.end - span.start > policy.max_batch_bytes { break }
-    if policy.merged(batch, span) is some(grown) { batch = grown }
+    if policy.merged(batch, span, suspect) is some(grown) { batch = grown }
   }
 
   for entry in @by_start.iter().at_least((seed.start, 0)) {
@@ -120,10 +120,10 @@ internal fn Index.batch_around(self, seed: Span, policy: Policy) -> Span {
     invariant every each in _rest.entries() { @requests().has(each.value) }
 
     span = entry.value.span
-    proof gaps.holds_after_merge(policy, batch, span, @requests())
-    is_in_reach = policy.is_worth_reading(span.start - batch.end)
+    proof gaps.holds_after_merge(policy, batch, span, suspect, @requests())
+    is_in_reach = policy.may_cross(batch.end, span.start, suspect)
     if not is_in_reach or span.start - batch.start >= policy.max_batch_bytes { break }
-    if policy.merged(batch, span) is some(grown) { batch = grown }
+    if policy.merged(batch, span, suspect) is some(grown) { batch = grown }
   }
 
   batch

@@ -2,7 +2,7 @@
 
 must not panic
 
-import ./spans { Span, max_position }
+import ./spans { Position, Span, max_position }
 
 pub data Policy {
   trip_cost: Duration,
@@ -13,9 +13,15 @@ pub data Policy {
 } where trip_cost >= 0s, bytes_per_second > 0
 
 // Whether reading through a gap takes less time than another trip. A tie goes to the trip.
-pub fn Policy.is_worth_reading(self, gap: Int) -> Bool {
+fn Policy.is_worth_reading(self, gap: Int) -> Bool {
   // Both times are multiplied by the rate, so that nothing is rounded.
-  gap <= 0 or i128(gap) * 1_000_000 < i128(@trip_cost.micros()) * i128(@bytes_per_second)
+  i128(gap) * 1_000_000 < i128(@trip_cost.micros()) * i128(@bytes_per_second)
+}
+
+// Whether a trip may read through the gap between two positions, if there is one.
+pub fn Policy.may_cross(self, from: Position, to: Position, suspect: [Span]) -> Bool {
+  if to <= from { return true }
+  @is_worth_reading(to - from) and not suspect.any(each => each.start < to and from < each.end)
 }
 
 // How long a trip should take, by the device's costs.
@@ -41,13 +47,16 @@ pub fn Policy.may_carry(self, trip: Span, request: Span) -> Bool {
 }
 
 // Returns a batch that has grown to take in a request, or none if the two should travel apart.
-pub fn Policy.merged(self, batch: Span, request: Span) -> Span? {
+pub fn Policy.merged(self, batch: Span, request: Span, suspect: [Span]) -> Span? {
   spec whole = max(batch.end, request.end) - min(batch.start, request.start)
   spec unwanted = whole - (batch.end - batch.start) - (request.end - request.start)
   spec pays = unwanted <= 0 or unwanted * 1_000_000 < @trip_cost.micros() * @bytes_per_second
   spec is_free = whole == batch.end - batch.start and whole <= 2 * (request.end - request.start)
+  spec is_clear = unwanted <= 0 or every each in suspect {
+    each.end <= min(batch.end, request.end) or max(batch.start, request.start) <= each.start
+  }
 
-  claim (result is not none) == (is_free or (pays and whole <= @max_batch_bytes))
+  claim (result is not none) == (is_free or (pays and is_clear and whole <= @max_batch_bytes))
   claim if result is some(span) {
     span.start == min(batch.start, request.start) and span.end == max(batch.end, request.end)
   }
@@ -57,18 +66,15 @@ pub fn Policy.merged(self, batch: Span, request: Span) -> Span? {
 
   if @may_carry(batch, request) { return batch }
   hull = batch.hull(request)
-  if hull.size() <= @max_batch_bytes and @is_worth_reading(batch.gap_to(request)) {
-    hull
-  } else {
-    none
-  }
+  (from, to) = (min(batch.end, request.end), max(batch.start, request.start))
+  if hull.size() <= @max_batch_bytes and @may_cross(from, to, suspect) { hull } else { none }
 }
 
 // Returns a batch's range, followed by as many extra bytes as it may have.
-pub fn Policy.with_read_ahead(self, batch: Span) -> Span {
-  claim @may_read_ahead(batch, result)
+pub fn Policy.with_read_ahead(self, batch: Span, suspect: [Span]) -> Span {
+  claim @may_read_ahead(batch, result) and stops_short(batch, result, suspect)
   claim every trip: Span {
-    if @may_read_ahead(batch, trip) { trip.end <= result.end }
+    if @may_read_ahead(batch, trip) and stops_short(batch, trip, suspect) { trip.end <= result.end }
   }
 
   // The harm to rule out: extra bytes that nobody comes to want double the wait for the batch.
@@ -81,7 +87,17 @@ pub fn Policy.with_read_ahead(self, batch: Span) -> Span {
   // As with a gap, a tie goes to the trip.
   worthwhile = max(i128(@trip_cost.micros()) * i128(@bytes_per_second) - 1, 0) / 1_000_000
   extra = Int(min(i128(wanted), worthwhile))
-  Span { start: batch.start, end: min(batch.end + extra, max_position) }
+  var end = min(batch.end + extra, max_position)
+  for each in suspect {
+    if each.end > batch.end { end = min(end, max(each.start, batch.end)) }
+  }
+
+  Span { start: batch.start, end }
+}
+
+// Whether none of a trip's extra bytes are suspect.
+spec fn stops_short(batch: Span, trip: Span, suspect: [Span]) -> Bool {
+  trip.end <= batch.end or every each in suspect { each.end <= batch.end or trip.end <= each.start }
 }
 
 // Whether a trip is a batch, followed by no extra bytes or by some that keep to every limit.

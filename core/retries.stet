@@ -66,7 +66,7 @@ pub fn Retries.remove(edit self, ticket: Ticket) -> Bool { @wanted.swap_remove(t
 
 // Removes the requests for the next trip, and returns its plan and its history. Returns none only
 // if none are wanted.
-pub fn Retries.take_batch(edit self, policy: Policy) -> (Batch, History)? {
+pub fn Retries.take_batch(edit self, policy: Policy, suspect: [Span]) -> (Batch, History)? {
   claim if result is some((batch, _)) {
     batch.is_planned_by(policy)
       and every request in batch.requests { (old self).span_of(request.ticket) == request.span }
@@ -95,7 +95,7 @@ pub fn Retries.take_batch(edit self, policy: Policy) -> (Batch, History)? {
       any each in @halves { each.requests.has(Request { ticket, span }) }
     }
 
-    var batches = plan(half, @wanted, policy)
+    var batches = plan(half, @wanted, policy, suspect)
     spec planned = batches
     next = batches.pop() else continue
     prove planned == batches + [next]
@@ -124,7 +124,7 @@ pub fn Retries.take_batch(edit self, policy: Policy) -> (Batch, History)? {
 }
 
 // Plans trips for those of a half's requests that are still wanted.
-fn plan(half: Half, wanted: Map<Ticket, Span>, policy: Policy) -> List<Batch> {
+fn plan(half: Half, wanted: Map<Ticket, Span>, policy: Policy, suspect: [Span]) -> List<Batch> {
   claim every batch in result {
     batch.is_planned_by(policy)
       and every each in batch.requests { wanted.get(each.ticket) == each.span }
@@ -136,7 +136,8 @@ fn plan(half: Half, wanted: Map<Ticket, Span>, policy: Policy) -> List<Batch> {
     }
   }
 
-  splitting.regroup(half.requests.filter(each => wanted.get(each.ticket) == each.span), policy)
+  requests = half.requests.filter(each => wanted.get(each.ticket) == each.span)
+  splitting.regroup(requests, policy, suspect)
 }
 
 fn forget(edit wanted: Map<Ticket, Span>, requests: [Request]) {

@@ -349,11 +349,12 @@ pub fn Schedule.next_job(edit self, now: MonotonicTime, skips_hold: Bool = false
   // With no retry to make, it reads as far ahead as it may.
   claim if result is :fetch(trip)
       and (every ticket: Ticket { (old @retries).span_of(ticket) is none }) {
-    trip.span == @policy.with_read_ahead(trip.batch)
+    trip.span == @policy.with_read_ahead(trip.batch, (old @suspects).at(now))
   }
 
-  if @retries.take_batch(@policy) is some((batch, history)) {
-    trip = @depart(batch.span, batch.requests, history, now)
+  suspect = @suspects.at(now)
+  if @retries.take_batch(@policy, suspect) is some((batch, history)) {
+    trip = @depart(batch.span, batch.requests, history, suspect, now)
     proof gaps.holds_for_riders(@policy, trip.batch, batch.requests, @aboard(trip.id))
     return :fetch(trip)
   }
@@ -361,8 +362,8 @@ pub fn Schedule.next_job(edit self, now: MonotonicTime, skips_hold: Bool = false
   (oldest, due) = @backlog.oldest() else return :idle
   if now < due and not skips_hold { return :wait_until(due) }
   spec held = @backlog.requests()
-  batch = @backlog.batch_around(oldest.span, @policy)
-  trip = @depart(batch, [], History { open_rounds: @open_rounds }, now)
+  batch = @backlog.batch_around(oldest.span, @policy, suspect)
+  trip = @depart(batch, [], History { open_rounds: @open_rounds }, suspect, now)
   proof gaps.holds_for_riders(@policy, trip.batch, held, @aboard(trip.id))
   prove @aboard(trip.id).has(oldest)
   :fetch(trip)
@@ -508,6 +509,7 @@ fn Schedule.depart(
   batch: Span,
   retried: [Request],
   history: History,
+  suspect: [Span],
   now: MonotonicTime,
 ) -> Trip {
   proved require every request in retried {
@@ -522,7 +524,8 @@ fn Schedule.depart(
     or (history.open_rounds == @open_rounds
       and any request in @backlog.requests() { @policy.may_carry(batch, request.span) })
   claim result.batch == batch and not (old self).has_trip(result.id)
-  claim result.span == if retried.size > 0 { batch } else { @policy.with_read_ahead(batch) }
+  claim result.span
+    == if retried.size > 0 { batch } else { @policy.with_read_ahead(batch, suspect) }
   claim every id: TripId {
     @has_trip(id) == (id == result.id or (old self).has_trip(id))
   }
@@ -541,7 +544,7 @@ fn Schedule.depart(
   }
 
   // A trip that's made again has no extra bytes, since they may be why the last one never landed.
-  span = if retried.is_empty() { @policy.with_read_ahead(batch) } else { batch }
+  span = if retried.is_empty() { @policy.with_read_ahead(batch, suspect) } else { batch }
   open_rounds = history.open_rounds
 
   // If those who asked for the stopped range have all left, any who ask now start afresh.

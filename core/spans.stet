@@ -30,9 +30,6 @@ pub fn Span.hull(self, other: Span) -> Span {
   Span { start: min(@start, other.start), end: max(@end, other.end) }
 }
 
-// Returns the number of bytes between the two, which is 0 if they touch or overlap.
-pub fn Span.gap_to(self, other: Span) -> Int { max(max(other.start - @end, @start - other.end), 0) }
-
 // Returns the bytes that are in both, if there are any.
 pub fn Span.overlap(self, other: Span) -> Span? {
   (start, end) = (max(@start, other.start), min(@end, other.end))

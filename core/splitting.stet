@@ -97,8 +97,9 @@ pub spec fn Batch.is_planned_by(self, policy: Policy) -> Bool {
     and every request in @requests { policy.may_carry(@span, request.span) }
 }
 
-// Plans trips for one half. It may need several, if what bridged a gap went to the other half.
-pub fn regroup(take requests: List<Request>, policy: Policy) -> List<Batch> {
+// Plans trips for one half. It may need several, if what bridged a gap went to the other half, or
+// if a gap has become suspect.
+pub fn regroup(take requests: List<Request>, policy: Policy, suspect: [Span]) -> List<Batch> {
   claim every batch in result { batch.is_planned_by(policy) }
   claim every batch in result {
     every request in batch.requests { (old requests).has(request) }
@@ -118,7 +119,7 @@ pub fn regroup(take requests: List<Request>, policy: Policy) -> List<Batch> {
     }
 
     if edit batches.last() is some(batch)
-        and policy.merged(batch.span, request.span) is some(span) {
+        and policy.merged(batch.span, request.span, suspect) is some(span) {
       batch.span = span
       batch.requests.push(request)
     } else {
