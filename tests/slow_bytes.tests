@@ -11,11 +11,13 @@ const small_options = Options { trip_cost: 10ms, bytes_per_second: 10_000 }
 
 with Reads = batcher.new<BadByte>(small_options), Device = FakeDevice { bad: [30] }
 
+fn serve() {
+  batcher.serve(Reads, (offset, size) => rig.fetch_or_fail_slowly(offset, size, 10ms))
+}
+
 fn play(asks: [Ask]) -> List<Reply> {
   sim.set_max_delay(0ms)
-  rig.play_beside(asks, () => tasks.each_index(2, _ => {
-    batcher.serve(Reads, (offset, size) => rig.fetch_or_fail_slowly(offset, size, 10ms))
-  }))
+  rig.play_beside(asks, () => tasks.each_index(2, _ => serve()))
 }
 
 // Two reads of ten bytes, with a gap of 40 between them.
@@ -48,6 +50,58 @@ test "a late trip that brings its bytes answers its callers, and leaves nothing 
 
   expect replies == [exact(501ms), exact(501ms), exact(611ms), exact(611ms)]
   expect Device.trips() == [(0, 60), (0, 60)]
+}
+
+test "a trip whose fetcher is canceled or stopped is made again in two parts, if it was late" {
+  sim.allow_panics(1)
+  sim.set_max_delay(0ms)
+  (lifetime, whole_trips) = each((200ms, 1), (100ms, 2))
+  is_stopped = each(false, true)
+
+  // A second fetch is stopped with it, so that it doesn't count as failed and isn't split for that.
+  asks = pair(0s) + [Ask { offset: 900, size: 10, at: lifetime - 5ms }]
+  replies = rig.play_beside(asks, () => {
+    if is_stopped {
+      rig.stop_after(lifetime, () => tasks.each_index(2, _ => serve()))
+    } else {
+      tasks.limit_waits(lifetime, serve)
+    }
+
+    serve()
+  })
+
+  expect replies.all(reply => reply.got is :exact)
+  expect Device.trips().filter(trip => trip.0 < 900).sorted()
+    == [(0, 10)] + List.filled(whole_trips, (0, 60)) + [(50, 10)]
+}
+
+test "a fetch that ignores its cancel becomes late, though its callers left before that" {
+  sim.set_max_delay(0ms)
+  hasty = pair(0s).map(ask => Ask { ..ask, patience: 50ms })
+  replies = rig.play_beside(hasty + pair(each(200ms, 30s)), () => tasks.each_index(2, _ => {
+    batcher.serve(Reads, (offset, size) => {
+      tasks.uncanceled(2s, () => rig.fetch_or_fail_slowly(offset, size, 10ms))
+    })
+  }))
+
+  expect replies[2..].all(reply => reply.got is :exact)
+  expect Device.trips() == [(0, 60), (0, 10), (50, 10)]
+}
+
+test "trips that leave after close still avoid suspect bytes" {
+  sim.set_max_delay(0ms)
+  hasty = pair(0s).map(ask => Ask { ..ask, patience: 200ms })
+  (replies, _) = tasks.all(
+    () => tasks.map(hasty + pair(300ms), rig.call),
+    () => {
+      tasks.limit_waits(250ms, serve)
+      _ = tasks.sleep(100ms)
+      Reads.close()
+      serve()
+    },
+  )
+
+  expect replies[2..] == [exact(360ms), exact(370ms)]
 }
 
 const page_size = 4096

@@ -57,6 +57,27 @@ test "reading ahead changes nobody's answer" (callers: Callers) {
   race(callers, batcher.Options { ..rig.options, cache_bytes: 40, read_ahead_bytes: 9 })
 }
 
+// By these costs, a trip is late after 20 ms, so every one that isn't called off becomes late.
+test "late trips change nobody's answer" (callers: Callers) {
+  options = batcher.Options {
+    ..rig.disk_options,
+    trip_cost: 1ms,
+    cache_bytes: 40,
+    read_ahead_bytes: 9,
+  }
+
+  with Reads = batcher.new<BadByte>(options, owners: callers.size) {
+    simulate(
+      only: [],
+      () => run(
+        callers.size,
+        (offset, size) => rig.fetch_or_fail_slowly(offset, size, 25ms),
+        i => call_and_check(callers[i]),
+      ),
+    )
+  }
+}
+
 test "a caller that gives up around the time a trip leaves, fails or lands harms nobody" {
   race([
     Caller { offset: 20, size: 10, at: 0, patience: each(1, 2, 3, 12, 22) },
