@@ -1,0 +1,82 @@
+// Times reads on real threads, where a fetcher shares its thread with tasks that keep it busy. A
+// simulation can't hold up just one thread.
+
+import batcher { Options }
+import cores
+import tasks
+import ../bench/device
+
+data Canceled {}
+
+locked port Reads = batcher.Batcher<Canceled>
+locked port Times = Samples { add, sorted }
+
+type Samples { all: List<Duration> = [] }
+
+fn Samples.add(edit self, time: Duration) { @all.push(time) }
+fn Samples.sorted(self) -> List<Duration> { @all.sorted() }
+
+const options = Options { trip_cost: 2ms, bytes_per_second: 200_000_000 }
+const page_size = 4096
+
+fn fetch(offset: Size, size: Size) -> List<u8> fails Canceled {
+  if Timer.sleep(2ms) is not :woke { fail Canceled {} }
+  device.contents(offset, size)
+}
+
+fn time_read(offset: Size) {
+  start = Clock.monotonic()
+  bytes = batcher.read(Reads, offset, page_size) catch _ { panic("a good read failed") }
+  Times.add(Clock.monotonic() - start)
+  if bytes != device.contents(offset, page_size) { panic("a read got the wrong bytes") }
+}
+
+// Of three fetchers' threads, one computes for a second without yielding.
+fn slowest_read(busy_thread: Int, max_poll: Duration) -> Duration {
+  with Reads = batcher.new<Canceled>(options), Times = Samples {} {
+    start = Clock.monotonic()
+    cores.each(4, thread => if thread == 0 {
+      tasks.each_index(5, i => {
+        _ = Timer.sleep(100ms + 50ms * i)
+        time_read(i << 30)
+      })
+
+      Reads.close()
+    } else {
+      _ = tasks.all(
+        () => {
+          _ = Timer.sleep(5ms * thread)
+          batcher.serve(Reads, fetch, max_poll)
+        },
+        () => if thread == busy_thread {
+          _ = Timer.sleep(50ms)
+          while Clock.monotonic() < start + 1050ms {}
+        },
+      )
+    })
+
+    Times.sorted()[4]
+  }
+}
+
+// Other scripts run beside this one, and may take its processors for a while. That passes, and a
+// fault in the batcher doesn't.
+fn expect_in_five_tries(is_quick: fn() -> Bool) {
+  for _ in 0..5 {
+    if is_quick() { return }
+  }
+
+  panic("reads were slow every time")
+}
+
+fn main() {
+  for max_poll in [200us, 0s] {
+    for busy_thread in 1..=3 {
+      expect_in_five_tries(() => {
+        slowest = slowest_read(busy_thread, max_poll)
+        Console.print("thread {busy_thread} computes, max_poll {max_poll}: at most {slowest}")
+        slowest <= 25ms
+      })
+    }
+  }
+}
