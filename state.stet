@@ -230,6 +230,12 @@ internal fn Batcher.next_job(edit self, fetcher: Notify) -> Job uses tasks, Cloc
     @is_closed() and every _, caller in @callers { caller.answer is not none }
   }
 
+  // The harm to rule out: while a read waits, a fetcher that could take it relies on being woken.
+  // That may be left to one whose thread is busy.
+  claim if result is :idle and @in_doubt.is_empty() {
+    every ticket: Ticket { @schedule.status(ticket) is not :waiting(_) }
+  }
+
   @roster.remove(fetcher)
   @clear_up_after_stops()
   unit = tasks.current_unit()
