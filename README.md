@@ -81,6 +81,11 @@ Nobody can tell what caused a stop, so a range that's stopped by itself gets one
 with `fetcher_stopped` only if that's stopped too. Two unrelated stops in a row can still fail a
 good read.
 
+A fetcher can share its thread with other tasks. If one of those computes without yielding, another
+free fetcher takes the reads, about 5 ms after their hold at the latest. **But a trip that the busy
+thread has already taken waits for it,** with all who are on it. To notice busy threads, each free
+fetcher looks for work every 5 ms, until there has been none for 20 ms.
+
 A sleeping thread wakes 50 to 100 µs late, so a fetcher polls for up to `max_poll` as each hold or
 trip is due to end. It leaves off polling for trips while processors are short. Pass `max_poll: 0s`
 to spend no processor time on that. A `fetch` that blocks its thread gets no polling for its trips.

@@ -16,7 +16,7 @@ import ./core/gaps
 import ./core/haul { Haul, Loans, Part }
 import ./core/merging { Policy }
 import ./core/pacer { Pacer }
-import ./core/roster { Roster }
+import ./core/roster { Roster, stand_by_time }
 import ./core/schedule { Change, Schedule, Trip, TripId }
 import ./core/spans { Span }
 
@@ -170,12 +170,13 @@ pub fn serve<E: Copy + Owned>(
           (edit lent) => wait_until_unneeded(batcher, errand, alarm, edit lent),
         )
 
-        for caller in batcher.finish(errand.trip, outcome) { caller.wake_all() }
+        for key in batcher.finish(errand.trip, outcome) { key.wake_all() }
         if outcome is :bytes(haul) { loans.add(haul) }
       }
       :sleep(due) => tasks.cancel_on_wake(alarm, () => {
         tasks.cancel_on_wake(wake, () => pacer.wait_until(due, () => batcher.now()))
       })
+      :stand_by(time) => _ = tasks.cancel_on_wake(alarm, () => wake.wait(time))
       :idle => _ = tasks.cancel_on_wake(alarm, () => wake.wait())
       :done => break
     }

@@ -10,7 +10,12 @@ type Fetcher { unit: UnitId, called_off: Notify }
 
 internal data Errand { trip: Trip, due_back: MonotonicTime, called_off: Notify, may_be_kept: Bool }
 
-internal type Job = fetch(Errand, helper: Notify?) | sleep(until: MonotonicTime) | idle | done
+internal type Job =
+  | fetch(Errand, helper: Notify?)
+  | sleep(until: MonotonicTime)
+  | stand_by(Duration)
+  | idle
+  | done
 
 // What becomes of a new read. One that's taken comes with any fetcher to wake.
 internal type Admission = taken(Ticket, fetcher: Notify?) | kept(Hit) | refused
@@ -25,11 +30,12 @@ pub port type Batcher<E: Copy + Owned> {
   callers: Callers<E> = Map(),
   fetchers: Map<TripId, Fetcher> = Map(),
 
-  // Fetchers are woken one at a time: one when a request arrives and no other is waiting, and
-  // another whenever a fetcher starts a trip that leaves some behind.
+  // It says whom to wake when a request comes to wait and no other is waiting, and again whenever a
+  // fetcher starts a trip that leaves some behind.
   roster: Roster = Roster.new(),
 
-  // Busy or not, they all wait on this for rare news: a close, a stop, or a fetcher that has left.
+  // Busy or not, they all wait on this for rare news: a close, a stop, a fetcher that has left, or
+  // work after a quiet spell.
   alarm: Notify,
   owners: Size,
 
@@ -157,7 +163,8 @@ internal fn Batcher.submit(edit self, span: Span, wake: Notify) -> Admission use
   if @cache.recall(span) is some(hit) { return :kept(hit) }
   had_waiting = @schedule.has_waiting()
   @clear_up_after_stops()  // Every fetcher may be blocked, or none may be running.
-  ticket = @schedule.submit(span, Clock.monotonic())
+  now = Clock.monotonic()
+  ticket = @schedule.submit(span, now)
   @callers[ticket] = Caller {
     span: proof_only(span),
     unit: tasks.current_unit(),
@@ -165,7 +172,12 @@ internal fn Batcher.submit(edit self, span: Span, wake: Notify) -> Admission use
     wake,
   }
 
-  :taken(ticket, if @schedule.has_waiting() and not had_waiting { @roster.pick() } else { none })
+  :taken(ticket, if had_waiting { none } else { @pick_fetcher(now) })
+}
+
+// Returns the key to wake, if any request is waiting.
+fn Batcher.pick_fetcher(edit self, now: MonotonicTime) -> Notify? {
+  if @schedule.has_waiting() { @roster.pick(@alarm, now) } else { none }
 }
 
 // Returns the caller's answer and forgets the caller, or returns none if it should go on waiting.
@@ -239,28 +251,33 @@ internal fn Batcher.next_job(edit self, fetcher: Notify) -> Job uses tasks, Cloc
   @roster.remove(fetcher)
   @clear_up_after_stops()
   unit = tasks.current_unit()
+  now = Clock.monotonic()
   if not @in_doubt.is_empty() and @fetchers.any((_, other) => other.unit == unit) {
     // It stays off the roster, and passes on the wake that it may have been given.
-    if @schedule.has_waiting() and @roster.pick() is some(other) { other.wake_all() }
+    if @pick_fetcher(now) is some(other) { other.wake_all() }
     return :idle
   }
 
-  now = Clock.monotonic()
   match @schedule.next_job(now, skips_hold: @is_closed()) {
     :fetch(trip) => {
       called_off = Notify.new()
       @fetchers[trip.id] = Fetcher { unit, called_off }
       may_be_kept = @cache.has_room_for(trip.span)
       errand = Errand { trip, due_back: now + @schedule.time_for(trip), called_off, may_be_kept }
-      :fetch(errand, if @schedule.has_waiting() { @roster.pick() } else { none })
+      :fetch(errand, @pick_fetcher(now))
     }
-    :wait_until(due) => if @roster.keep_time(fetcher) { :sleep(due) } else { :idle }
+    :wait_until(due) => if @roster.keep_time(fetcher, due, now) {
+      :sleep(due)
+    } else {
+      :stand_by(due - now + stand_by_time)
+    }
 
     // A trip that's under way may yet fail, and leave more to do.
     :idle => if @is_closed() and @schedule.is_empty() {
       :done
+    } else if @roster.rest(fetcher, now) {
+      :stand_by(stand_by_time)
     } else {
-      @roster.rest(fetcher)
       :idle
     }
   }
@@ -353,8 +370,8 @@ internal fn Batcher.fresh_parts_of(self, trip: Trip) -> List<Span> {
   @schedule.fresh_on(trip.id)?.parts_of(trip.span) else []
 }
 
-// Answers a trip's callers, and returns the keys that wake them. If it leaves retries, the fetcher
-// that made it wakes another when it next asks for a job, or leaves.
+// Answers a trip's callers, and returns the keys that wake them. If it leaves retries, it adds a
+// key for another fetcher, since this one's thread may be held up before it asks for a job.
 internal fn Batcher.finish(edit self, trip: Trip, outcome: Outcome<E>) -> List<Notify> uses Clock {
   // Each rider gets its own bytes, or the error if the trip was for exactly its range, or a retry.
   claim every ticket: Ticket {
@@ -380,14 +397,17 @@ internal fn Batcher.finish(edit self, trip: Trip, outcome: Outcome<E>) -> List<N
     identical(@cache, old @cache)
   }
 
-  match outcome {
-    :bytes(haul) => @deliver(trip.id, haul)
+  var wakes = match outcome {
+    :bytes(haul) => return @deliver(trip.id, haul)
     :failed(cause) => @fail_trip(trip.id, cause)
     :interrupted => {
       @give_back(trip.id)
-      []
+      List<Notify>()
     }
   }
+
+  if @pick_fetcher(Clock.monotonic()) is some(key) { wakes.push(key) }
+  wakes
 }
 
 // Whether `wakes` has the key of each caller that has been answered since `before`.
