@@ -3,6 +3,7 @@
 
 import batcher { Options }
 import cores
+import random
 import tasks
 import ../bench/device
 
@@ -59,6 +60,34 @@ fn slowest_read(busy_thread: Int, max_poll: Duration) -> Duration {
   }
 }
 
+// The only fetcher's thread has eight more tasks, which read kept bytes until the batcher closes.
+fn median_read(max_poll: Duration) -> Duration {
+  with Reads = batcher.new<Canceled>(Options { ..options, cache_bytes: 8 << 20 }),
+      Times = Samples {} {
+    cores.each(2, thread => if thread == 0 {
+      var rng = random.new(1)
+      for i in 1..=200 {
+        _ = Timer.sleep(1us * rng.below(1500))
+        time_read(i << 22)
+      }
+
+      Reads.close()
+    } else {
+      _ = tasks.all(
+        () => batcher.serve(Reads, fetch, max_poll),
+        () => tasks.each_index(
+          8,
+          _ => loop {
+            _ = batcher.read(Reads, 0, page_size) catch _ { break }
+          },
+        ),
+      )
+    })
+
+    Times.sorted()[100]
+  }
+}
+
 // Other scripts run beside this one, and may take its processors for a while. That passes, and a
 // fault in the batcher doesn't.
 fn expect_in_five_tries(is_quick: fn() -> Bool) {
@@ -70,6 +99,12 @@ fn expect_in_five_tries(is_quick: fn() -> Bool) {
 }
 
 fn main() {
+  expect_in_five_tries(() => {
+    (polling, sleeping) = (median_read(200us), median_read(0s))
+    Console.print("beside eight tasks: a median of {polling} with polling, {sleeping} without")
+    polling <= sleeping * 2
+  })
+
   for max_poll in [200us, 0s] {
     for busy_thread in 1..=3 {
       expect_in_five_tries(() => {
