@@ -17,6 +17,28 @@ test "a wait lasts until it's due, whatever the lead, even if polling doesn't mo
   expect time_of(start => pacer.wait_until(start + time, now)) == time
 }
 
+type Millis = Int where 0 <= it <= 40
+type Turn = Int where 1 <= it <= 9
+
+// Returns how long `work` takes beside a task that computes for `turn` between its waits.
+fn time_beside_task(turn: Duration, work: fn(MonotonicTime)) -> Duration {
+  tasks.cancel_when(
+    () => time_of(work),
+    () => while tasks.sleep(0s) is :woke { sim.block_core(turn) },
+  )
+}
+
+test "beside a busy task, polling never makes a hold longer than a plain sleep" (
+  time: Millis,
+  turn: Turn,
+  poll: Millis,
+) {
+  var pacer = Pacer.new(5ms * poll)
+  (due, length) = (1ms * time, 1ms * turn)
+  held = time_beside_task(length, start => pacer.wait_until(start + due, now))
+  expect due <= held <= time_beside_task(length, _ => _ = Timer.sleep(due))
+}
+
 test "a cancel ends a wait, and teaches the pacer nothing" {
   var pacer = Pacer.new(200us)
   expect time_of(start => tasks.limit_waits(3ms, () => pacer.wait_until(start + 1h, now))) == 3ms
