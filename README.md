@@ -89,6 +89,8 @@ fetcher looks for work every 5 ms, until there has been none for 20 ms.
 A sleeping thread wakes 50 to 100 µs late, so a fetcher polls for up to `max_poll` as each hold or
 trip is due to end. It leaves off polling for trips while processors are short. Pass `max_poll: 0s`
 to spend no processor time on that. A `fetch` that blocks its thread gets no polling for its trips.
+The thread's other tasks run between polls, and a trip leaves at the fetcher's first turn after its
+hold.
 
 demo/main.stet shows a bad sector being isolated. Build it with
 `stet build demo/main.stet -o tmp/demo`, and run `tmp/demo`.

@@ -10,11 +10,8 @@ must only panic explicitly
 
 import tasks
 
-// Reading the clock takes the batcher's lock. This many polls take a few microseconds.
-const polls_per_reading = 16
-
-// A real clock can also give the same time twice in a row.
-const max_unmoved_readings = 8
+// A real clock can also give the same time for several polls in a row.
+const max_unmoved_polls = 128
 
 // A thread that has lost this much time is short of a processor, and polling would only keep other
 // threads from theirs. So it just sleeps through its next trips.
@@ -42,7 +39,10 @@ pub fn Pacer.new(max_poll: Duration) -> Pacer {
 
 // Waits until `due`, or until the task is canceled.
 pub fn Pacer.wait_until(edit self, due: MonotonicTime, now: fn() -> MonotonicTime) {
-  if not @sleep_almost_until(due, now) or not poll_until(due, now) { return }
+  if not @sleep_almost_until(due, now) { return }
+
+  // Any poll may be long, since the thread's other tasks run during it.
+  if not poll_until(due, polls_per_reading: 1, now) { return }
   left = due - now()
   if left > 0s { _ = Timer.sleep(left) }
 }
@@ -55,7 +55,8 @@ pub fn Pacer.be_awake_at(edit self, due: MonotonicTime, now: fn() -> MonotonicTi
     return
   }
 
-  if @sleep_almost_until(due, now) { _ = poll_until(due + @grace, now) }
+  // Reading the clock takes the batcher's lock, and the fetch's end cancels these polls anyway.
+  if @sleep_almost_until(due, now) { _ = poll_until(due + @grace, polls_per_reading: 16, now) }
   @lost_time = max(@lost_time + max(now() - due, 0s) - @grace, 0s)
   if @lost_time >= max_lost_time { (@lost_time, @trips_to_skip) = (0s, trips_per_break) }
 }
@@ -76,15 +77,15 @@ fn Pacer.adjust(edit self, is_late: Bool) {
 }
 
 // Returns false if the task was canceled. It stops early if the clock stands still, as in a test.
-fn poll_until(end: MonotonicTime, now: fn() -> MonotonicTime) -> Bool {
+fn poll_until(end: MonotonicTime, polls_per_reading: Size, now: fn() -> MonotonicTime) -> Bool {
   var time = now(), unmoved = 0
-  while time < end and unmoved < max_unmoved_readings {
+  while time < end and unmoved < max_unmoved_polls {
     for _ in 0..polls_per_reading {
       if tasks.sleep(0s) is not :woke { return false }
     }
 
     before = replace(edit time, now())
-    unmoved = if time == before { unmoved + 1 } else { 0 }
+    unmoved = if time == before { unmoved + polls_per_reading } else { 0 }
   }
 
   true
