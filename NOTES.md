@@ -6,7 +6,8 @@ None.
 ## Rules that must always hold
 1. I get exactly the bytes that I asked for, or an error.
 2. If I get an error, it's about my own range. Someone else's bad range never fails my read. The one
-   exception is that two unrelated stops in a row can fail a good read.
+   exception is that two unrelated stops in a row can fail a good read. This rule and rule 9 need
+   each unit of work to serve only one batcher.
 3. A gap that nobody asked for is read only if that costs less than another trip.
 4. Another caller giving up never cancels a fetch that I still need.
 5. While a fetcher is running, my read is never lost, and later reads can't keep it waiting forever.

@@ -81,6 +81,11 @@ Nobody can tell what caused a stop, so a range that's stopped by itself gets one
 with `fetcher_stopped` only if that's stopped too. Two unrelated stops in a row can still fail a
 good read.
 
+**A unit of work must serve only one batcher.** A batcher can't see another's fetches, so it takes a
+stop during its only fetch in the unit to be that fetch's doing. If two share a unit, a range that
+panics on one device stops the other's trips too, and good reads there can get `fetcher_stopped`
+every time. Nothing checks this rule. Nobody gets wrong bytes by breaking it, and no read is lost.
+
 A fetcher can share its thread with other tasks. If one of those computes without yielding, another
 free fetcher takes the reads, about 5 ms after their hold at the latest. **But a trip that the busy
 thread has already taken waits for it,** with all who are on it. To notice busy threads, each free

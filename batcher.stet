@@ -147,6 +147,9 @@ fn copy_kept_bytes(hit: Hit) -> List<u8> {
 // hang. Once every caller on a trip has given up or been stopped, its waits are canceled. Being
 // late doesn't cancel it, but has other trips read only what's wanted of its range (see README.md).
 //
+// A unit of work must serve only one batcher. Otherwise a panic in one's fetch can fail good reads
+// of the other, which has no way to tell whose it was.
+//
 // So as not to oversleep, the fetcher polls for up to `max_poll` as each hold or trip is due to
 // end. Pass 0s to save that processor time.
 pub fn serve<E: Copy + Owned>(

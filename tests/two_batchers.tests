@@ -1,0 +1,84 @@
+// A unit of work serves one batcher, since neither can see the other's fetches.
+
+import batcher
+import sim
+import tasks
+import ./rig { BadByte, Got, Reads }
+
+locked port OtherReads = batcher.Batcher<BadByte>
+
+const options = batcher.Options { trip_cost: 10ms, bytes_per_second: 1000 }
+
+with Reads = batcher.new<BadByte>(options), OtherReads = batcher.new<BadByte>(options)
+
+fn serve_faulty_device() {
+  batcher.serve(Reads, (offset, size) => {
+    _ = tasks.sleep(10ms)
+    if offset <= 12 < offset + size { panic("byte 12 can't be decoded") }
+    rig.contents(offset, size)
+  })
+}
+
+fn serve_good_device() {
+  batcher.serve(OtherReads, (offset, size) => {
+    _ = tasks.sleep(20ms)
+    rig.contents(offset, size)
+  })
+}
+
+fn read_good_device() -> Got {
+  bytes = batcher.read(OtherReads, 900, 10) catch error { return :failed(error.cause) }
+  if bytes == rig.contents(900, 10) { :exact } else { :wrong_bytes }
+}
+
+fn read_both(run_fetchers: concurrent fn()) -> (Got, Got) {
+  sim.allow_panics(2)
+  (got, _) = tasks.all(() => {
+    both = tasks.all(() => rig.read(10, 10), read_good_device)
+    Reads.close()
+    OtherReads.close()
+    both
+  }, run_fetchers)
+
+  got
+}
+
+const stopped: Got = :failed(:fetcher_stopped)
+
+test "with a unit for each batcher, a range that panics fails no read of the other" {
+  simulate(only: [], () => {
+    got = read_both(
+      () => _ = tasks.all(
+        () => rig.keep_running(serve_faulty_device),
+        () => rig.keep_running(serve_good_device),
+      )
+    )
+
+    expect got == (stopped, Got.exact)
+  })
+}
+
+test "in a shared unit, each batcher takes the other's panics for its own, as README.md warns" {
+  sim.set_max_delay(0ms)
+  got = read_both(
+    () => rig.keep_running(() => _ = tasks.all(serve_faulty_device, serve_good_device))
+  )
+  expect got == (stopped, stopped)
+}
+
+// A unit of work for each fetch would tell whose panic it was, but couldn't run this one.
+test "a fetch may change what it captures" {
+  var trips = 0
+  _ = tasks.all(
+    () => batcher.serve(Reads, (offset, size) => {
+      trips += 1
+      rig.contents(offset, size)
+    }),
+    () => {
+      expect rig.read(0, 10) is :exact
+      Reads.close()
+    },
+  )
+
+  expect trips == 1
+}
