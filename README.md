@@ -238,20 +238,23 @@ or a limit that ends a unit of work.
   extra bytes included. The others wait for a retry. They're split into two groups, and each group
   spans less than the trip did.
 - **Stops.** A stop fails a read only if two trips for exactly its range have been stopped, and the
-  second was the only fetch on record in its unit of work. After a first stop, everyone on the trip
-  waits for a retry.
+  second was the batcher's only fetch on record in its unit of work. After a first stop, everyone on
+  the trip waits for a retry.
 - **Large trips.** No read ever rides on a trip that's both larger than `max_batch_bytes` and more
   than twice its size. One that's turned away waits for another trip.
 - **Gaps.** When a trip leaves, its batch starts and ends with bytes that its callers want. Each gap
   in it takes less time than a trip, by the costs that you gave. The batch fits `max_batch_bytes`,
   unless it's one read's range. All of that holds for retries too.
 - **Merging.** When a read is weighed against a batch, it's taken in if the result fits
-  `max_batch_bytes` and any gap takes less time than a trip. It's also taken in if it lies inside
-  the batch and is at least half its size, and in no other case. By your costs, the merged batch
-  never takes longer than the two would apart.
+  `max_batch_bytes` and any gap takes less time than a trip and has no suspect byte. It's also taken
+  in if it lies inside the batch and is at least half its size, and in no other case. By your costs,
+  the merged batch never takes longer than the two would apart.
 - **Reading ahead.** A trip's extra bytes are never more than `read_ahead_bytes`, take less time
   than a trip by your costs, and never take it over `max_batch_bytes` or `cache_bytes`. A trip
-  that's made again has none. Unless a retry is waiting, a trip has as many as those limits allow.
+  that's made again has none. Unless a retry is waiting, a trip has as many as those limits allow,
+  up to the first that's suspect.
+- **Suspect bytes.** No trip, even a retry, leaves with a byte that's on record as suspect, unless
+  one of its callers wants that byte. The other rules here hold however late a trip is.
 - **Giving up.** A caller that gives up changes no other caller's answer or trip. A fetcher is told
   that its trip is needed for exactly as long as anyone is on it.
 - **Waiting reads.** Each read on record has an answer, is on a trip or is waiting for one. Unless a
@@ -281,15 +284,19 @@ claims of Stet's libraries. These are only tested:
   a canceled fetch returns. It cancels a fetch only when nobody needs it or it's canceled itself.
 - **The counts of stops and failures.** A range that always panics fails on its second try, and a
   later read starts afresh. A canceled try or a report leaves the counts alone.
+- **Which trips are late, and which bytes are suspect.** That covers the times, turning latecomers
+  away, and what's put on record or forgotten as each trip ends.
 - **That trips are few.** A batch finds all that's worth adding, extra bytes don't change what
   merges, and a failed batch is split well.
 - **What's kept.** A trip's unreported bytes do get kept unless it's too large, and the trip that
   was used longest ago makes room. Real memory was only measured.
-- **The fetchers.** The record of each unit's fetches, the limit on trips at once, and polling.
+- **The fetchers.** The record of each unit's fetches, the limit on trips at once, polling, and that
+  another takes over from one whose thread is busy.
 
 The tests compare the schedule and the kept bytes with plain models, compare the two ways that
 waiting reads are stored, and simulate many orders of threads. On real threads, they run 16,000
-reads at once, stop callers and fetchers with panics, and have 64 threads write and read back pages.
+reads at once, stop callers and fetchers with panics, keep fetchers' threads busy, and have 64
+threads write and read back pages.
 
 The size of each fetch's result is checked at run time. So is the match between a fetcher's buffer
 and the callers that it's handed to: if it didn't cover one, the program would panic.

@@ -317,7 +317,12 @@ fn Batcher.end_trips_of(edit self, unit: UnitId) {
 
   lost = @fetchers.filter_map((id, fetcher) => if fetcher.unit == unit { id } else { none })
   if lost is [id] {
+    prove @is_alone_in_unit(id)
     _ = @fail_trip(id, :fetcher_stopped)
+    prove every other: TripId {
+      if @is_alone_in_unit(other) { (old self).is_alone_in_unit(other) }
+    }
+
     return
   }
 
@@ -469,6 +474,9 @@ fn Batcher.fail_trip(edit self, id: TripId, cause: Cause<E>) -> List<Notify> {
   }
 
   claim @wakes_all_answered(old self, result)
+  claim every other: TripId {
+    @fetchers.get(other) == if other == id { none } else { (old @fetchers).get(other) }
+  }
 
   _ = @fetchers.swap_remove(id)
   blamed = @schedule.report_failure(id, Clock.monotonic(), is_stop: cause is :fetcher_stopped)

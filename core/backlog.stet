@@ -143,6 +143,7 @@ pub fn Backlog.remove(edit self, ticket: Ticket) -> Bool {
 internal fn Backlog.batch_around(self, seed: Span, policy: Policy, suspect: [Span]) -> Span {
   proved require any request in @requests() { request.span == seed }
   claim policy.may_carry(result, seed) and gaps.justifies(policy, result, @requests())
+  claim gaps.avoids(suspect, result, @requests())
 
   if @is_long() { return @index.batch_around(seed, policy, suspect) }
   var near = @queue.filter_map(held => {
@@ -155,6 +156,7 @@ internal fn Backlog.batch_around(self, seed: Span, policy: Policy, suspect: [Spa
   var batch = seed
   for span in reverse near {
     invariant policy.may_carry(batch, seed) and gaps.justifies(policy, batch, @requests())
+    invariant gaps.avoids(suspect, batch, @requests())
 
     if span.start < seed.start { batch = policy.merged(batch, span, suspect) else batch }
   }

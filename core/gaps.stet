@@ -27,6 +27,15 @@ spec fn is_gap(gap: Span, trip: Span, requests: [Request]) -> Bool {
   }
 }
 
+// Whether each suspect byte of a trip is wanted by one of the requests inside it.
+pub spec fn avoids(suspect: [Span], trip: Span, requests: [Request]) -> Bool {
+  every byte: Int {
+    if trip.has(byte) and any range in suspect { range.has(byte) } {
+      any each in requests { trip.covers(each.span) and each.span.has(byte) }
+    }
+  }
+}
+
 // A trip stays justified as it grows by a merge with one of the requests.
 pub proof fn holds_after_merge(
   policy: Policy,
@@ -39,6 +48,18 @@ pub proof fn holds_after_merge(
   claim if policy.merged(batch, span, suspect) is some(grown) { justifies(policy, grown, requests) }
 }
 
+// A merge adds no suspect byte but those of its request.
+pub proof fn avoids_after_merge(
+  policy: Policy,
+  batch: Span,
+  span: Span,
+  suspect: [Span],
+  requests: [Request],
+) {
+  require avoids(suspect, batch, requests), any each in requests { each.span == span }
+  claim if policy.merged(batch, span, suspect) is some(grown) { avoids(suspect, grown, requests) }
+}
+
 // A trip stays justified as long as it keeps the requests that it may carry.
 pub proof fn holds_for_riders(policy: Policy, trip: Span, before: [Request], after: [Request]) {
   require justifies(policy, trip, before)
@@ -47,4 +68,20 @@ pub proof fn holds_for_riders(policy: Policy, trip: Span, before: [Request], aft
   }
 
   claim justifies(policy, trip, after)
+}
+
+// Its suspect bytes stay wanted too.
+pub proof fn avoids_for_riders(
+  policy: Policy,
+  suspect: [Span],
+  trip: Span,
+  before: [Request],
+  after: [Request],
+) {
+  require justifies(policy, trip, before), avoids(suspect, trip, before)
+  require every each in before {
+    if policy.may_carry(trip, each.span) { after.has(each) }
+  }
+
+  claim avoids(suspect, trip, after)
 }

@@ -68,7 +68,7 @@ pub fn Retries.remove(edit self, ticket: Ticket) -> Bool { @wanted.swap_remove(t
 // if none are wanted.
 pub fn Retries.take_batch(edit self, policy: Policy, suspect: [Span]) -> (Batch, History)? {
   claim if result is some((batch, _)) {
-    batch.is_planned_by(policy)
+    batch.is_planned_by(policy, suspect)
       and every request in batch.requests { (old self).span_of(request.ticket) == request.span }
   }
 
@@ -126,7 +126,7 @@ pub fn Retries.take_batch(edit self, policy: Policy, suspect: [Span]) -> (Batch,
 // Plans trips for those of a half's requests that are still wanted.
 fn plan(half: Half, wanted: Map<Ticket, Span>, policy: Policy, suspect: [Span]) -> List<Batch> {
   claim every batch in result {
-    batch.is_planned_by(policy)
+    batch.is_planned_by(policy, suspect)
       and every each in batch.requests { wanted.get(each.ticket) == each.span }
   }
 

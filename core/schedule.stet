@@ -318,6 +318,11 @@ pub fn Schedule.next_job(edit self, now: MonotonicTime, skips_hold: Bool = false
     @has_trip(id) == ((old self).has_trip(id) or (result is :fetch(trip) and trip.id == id))
   }
 
+  // The harm to rule out: a trip that reads a suspect byte which none of its riders wants.
+  claim if result is :fetch(trip) {
+    gaps.avoids((old @suspects).at(now), trip.span, @aboard(trip.id))
+  }
+
   // Some waiting requests may board it, and nothing else changes.
   claim every ticket: Ticket {
     before = (old self).status(ticket)
@@ -356,6 +361,7 @@ pub fn Schedule.next_job(edit self, now: MonotonicTime, skips_hold: Bool = false
   if @retries.take_batch(@policy, suspect) is some((batch, history)) {
     trip = @depart(batch.span, batch.requests, history, suspect, now)
     proof gaps.holds_for_riders(@policy, trip.batch, batch.requests, @aboard(trip.id))
+    proof gaps.avoids_for_riders(@policy, suspect, trip.batch, batch.requests, @aboard(trip.id))
     return :fetch(trip)
   }
 
@@ -365,6 +371,7 @@ pub fn Schedule.next_job(edit self, now: MonotonicTime, skips_hold: Bool = false
   batch = @backlog.batch_around(oldest.span, @policy, suspect)
   trip = @depart(batch, [], History { open_rounds: @open_rounds }, suspect, now)
   proof gaps.holds_for_riders(@policy, trip.batch, held, @aboard(trip.id))
+  proof gaps.avoids_for_riders(@policy, suspect, trip.batch, held, @aboard(trip.id))
   prove @aboard(trip.id).has(oldest)
   :fetch(trip)
 }

@@ -92,15 +92,16 @@ fn side(trip: Span, pivot: Pivot, parts_ends: Bool, rider: Span) -> Side {
 
 pub data Batch { span: Span, requests: List<Request> }
 
-pub spec fn Batch.is_planned_by(self, policy: Policy) -> Bool {
+pub spec fn Batch.is_planned_by(self, policy: Policy, suspect: [Span]) -> Bool {
   gaps.justifies(policy, @span, @requests)
+    and gaps.avoids(suspect, @span, @requests)
     and every request in @requests { policy.may_carry(@span, request.span) }
 }
 
 // Plans trips for one half. It may need several, if what bridged a gap went to the other half, or
 // if a gap has become suspect.
 pub fn regroup(take requests: List<Request>, policy: Policy, suspect: [Span]) -> List<Batch> {
-  claim every batch in result { batch.is_planned_by(policy) }
+  claim every batch in result { batch.is_planned_by(policy, suspect) }
   claim every batch in result {
     every request in batch.requests { (old requests).has(request) }
   }
@@ -112,7 +113,7 @@ pub fn regroup(take requests: List<Request>, policy: Policy, suspect: [Span]) ->
   requests.sort_by(request => (request.span.start, -request.span.end))
   var batches = List<Batch>()
   for at, request in requests {
-    invariant every batch in batches { batch.is_planned_by(policy) }
+    invariant every batch in batches { batch.is_planned_by(policy, suspect) }
 
     invariant every each in requests[..at] {
       any batch in batches { batch.requests.has(each) }

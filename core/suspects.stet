@@ -21,6 +21,14 @@ pub fn Suspects.new() -> Suspects { Suspects {} }
 
 // Returns the ranges that are suspect, which may overlap.
 pub fn Suspects.at(self, now: MonotonicTime) -> List<Span> {
+  claim every trip in @under_way {
+    if now > trip.late_after { result.has(trip.span) }
+  }
+
+  claim every trip in @remembered {
+    if now < trip.until { result.has(trip.span) }
+  }
+
   @under_way.filter(trip => now > trip.late_after).map(trip => trip.span)
     + @remembered.filter(trip => now < trip.until).map(trip => trip.span)
 }
