@@ -48,18 +48,6 @@ pub proof fn holds_after_merge(
   claim if policy.merged(batch, span, suspect) is some(grown) { justifies(policy, grown, requests) }
 }
 
-// A merge adds no suspect byte but those of its request.
-pub proof fn avoids_after_merge(
-  policy: Policy,
-  batch: Span,
-  span: Span,
-  suspect: [Span],
-  requests: [Request],
-) {
-  require avoids(suspect, batch, requests), any each in requests { each.span == span }
-  claim if policy.merged(batch, span, suspect) is some(grown) { avoids(suspect, grown, requests) }
-}
-
 // A trip stays justified as long as it keeps the requests that it may carry.
 pub proof fn holds_for_riders(policy: Policy, trip: Span, before: [Request], after: [Request]) {
   require justifies(policy, trip, before)

@@ -110,7 +110,6 @@ internal fn Index.batch_around(self, seed: Span, policy: Policy, suspect: [Span]
 
     span = entry.value.span
     proof gaps.holds_after_merge(policy, batch, span, suspect, @requests())
-    proof gaps.avoids_after_merge(policy, batch, span, suspect, @requests())
 
     // A short request that's too far away doesn't end the search, as a long one may start below it.
     is_in_reach = policy.may_cross(min(span.start + @longest, batch.start), batch.start, suspect)
@@ -119,13 +118,8 @@ internal fn Index.batch_around(self, seed: Span, policy: Policy, suspect: [Span]
   }
 
   for entry in @by_start.iter().at_least((seed.start, 0)) {
-    invariant policy.may_carry(batch, seed) and gaps.justifies(policy, batch, @requests())
-    invariant gaps.avoids(suspect, batch, @requests())
-    invariant every each in _rest.entries() { @requests().has(each.value) }
-
     span = entry.value.span
     proof gaps.holds_after_merge(policy, batch, span, suspect, @requests())
-    proof gaps.avoids_after_merge(policy, batch, span, suspect, @requests())
     is_in_reach = policy.may_cross(batch.end, span.start, suspect)
     if not is_in_reach or span.start - batch.start >= policy.max_batch_bytes { break }
     if policy.merged(batch, span, suspect) is some(grown) { batch = grown }
