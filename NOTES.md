@@ -52,7 +52,8 @@ None.
   latecomers included. If it's canceled, or stopped along with other fetches, it's made again as a
   second try, unless those callers have all left. A later read, on a new trip, starts afresh.
 - The last 16 places where trips failed are remembered, and a failed batch is split at one if it can
-  be. That changes only how many trips it takes, so a range that has healed reads as usual.
+  be. That changes only how many trips it takes, so a range that has healed reads as usual. They're
+  apart from the 16 suspect ranges.
 - Each fetcher keeps up to 64 of the small buffers that it handed out, until it returns. That's at
   most 1 MiB, plus any spare room that `fetch` left in them.
 - A caller that's already canceled or past its deadline gets `gave_up`, even if its bytes are kept.
@@ -71,8 +72,9 @@ None.
   included, is shared and kept as usual.
 - A trip with extra bytes fails as a whole, and counts as one of the eight failures. Its error or
   stop counts against a read only if that asked for the whole trip, extra bytes included.
-- Where the device ends, or a trip failed before, doesn't shorten a new batch's extra bytes. A fetch
-  that comes back short answers nobody and keeps nothing, even if only extra bytes are missing.
+- Where the device ends, or a trip failed without being late, doesn't shorten a new batch's extra
+  bytes. A fetch that comes back short answers nobody and keeps nothing, even if only extra bytes
+  are missing.
 - A trip that's called off runs until its `fetch` returns, so it can still become late. A stopped one
   runs until a fetcher or a new read notices the stop.
 - A late trip that ends without its bytes takes one of the 16 places, even if its range already has

@@ -60,7 +60,7 @@ fn main() {
 | `Reads.report_change(offset, size)` | Says that a write has finished. Any thread can call it, for any range, even after `close`. It never fails or waits for the device. |
 | `Reads.cached_bytes()` | Says how many bytes are kept now. |
 | `Reads.cache_hits()` | Says how many reads kept bytes have answered. Empty reads don't count. |
-| `Reads.close()` | Once each owner has called it, new reads are refused, and the fetchers finish the rest and return. |
+| `Reads.close()` | Once each owner has called it, new reads are refused, and the fetchers finish the rest and return. It counts calls, so an owner that calls it twice closes for another too. |
 
 | Option | Meaning |
 |-|-|
@@ -72,6 +72,9 @@ fn main() {
 
 A range that gets a device's error or a wrong size by itself, with no extra bytes, isn't tried
 again. If your device can hang, have `fetch` fail after a time, so that the batch is split.
+
+A canceled fetcher's trip is made again, ahead of new reads, for as long as its callers wait. So if
+fetchers are always canceled before it can finish, it holds up later reads.
 
 A panic in `fetch` stops its fetcher's whole unit of work, such as a `tasks.isolated` call, and it
 may take several stops to find the range at fault. So start stopped fetchers again. It's quickest
@@ -153,11 +156,18 @@ was used longest ago is dropped. A trip is used when it lands, and when its byte
 Kept bytes are copied into blocks of at most 16 KiB, and a block that loses some is copied again, so
 a few bytes never hold on to a large buffer. These aren't counted in `cache_bytes`:
 - Bookkeeping takes about 280 bytes for each block. That's 2% for large trips and 7% for separate
-  pages of 4 KiB, but 28 MB for 100,000 tiny ranges. Its tables needn't shrink when blocks go.
+  pages of 4 KiB, but 28 MB for 100,000 tiny ranges. Nothing else limits it, so with reads of 8
+  bytes, keeping 8 MiB took over 200 MB. Its tables needn't shrink when blocks go.
 - The allocator rounds an odd size up, such as 4,097 bytes by an eighth. It also holds on to some of
   what's freed. With 64 threads that read and report, keeping 32 MiB added 38 to 55 MB in all.
 - A trip's blocks are made before others are dropped for them, and a read holds on to its blocks
   until it has copied them.
+
+**Kept bytes count against the memory limit of the fetcher that brought them,** and a trip that's
+kept needs twice its size. A fetcher that passes its limit is stopped, which can fail good reads. To
+avoid that, pass `count_frozen: false` to its `tasks.isolated` call, and to any around that which
+has a memory limit. Or else give each fetcher room for all of `cache_bytes`, plus twice the largest
+trip and 2 MiB, and for the overheads above.
 
 ### Reading ahead
 When a batch leaves, even a batch of one read, its trip goes on for `read_ahead_bytes` past its end,
@@ -174,8 +184,9 @@ read ahead, the scattered reads below take 60 to 70% longer, and the device send
 **`fetch` may be asked for bytes past the device's end.** It should return those that there are, or
 fail. When a trip fails, comes back short, is stopped or has its fetcher canceled, its reads are
 tried again with no extra bytes, so trouble in those fails nobody who didn't ask for them. But that
-trip is wasted. So a walk takes two trips for each read once its extra bytes would reach a bad
-sector or the device's end.
+trip is wasted. So a walk takes two trips for each read once its extra bytes would reach the
+device's end, or a bad sector that isn't suspect. **Reading ahead doesn't suit small files:** a walk
+through 128 KiB in pages of 4 KiB takes 64 trips with 252 KiB read ahead, and 32 without.
 
 ## How it performs
 Build the benchmark with `stet build bench/main.stet -o tmp/bench`, and run `tmp/bench`. Its

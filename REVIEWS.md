@@ -1,4 +1,5 @@
 # Reviews
+The bugs and questions below have all been settled. README.md and NOTES.md say what holds now.
 
 ## 2027-01-07, after reading ahead was added
 One bug, which delays reads. I saw no wrong or stale bytes, misplaced error, lost read or panic.

@@ -33,7 +33,8 @@ pub data Options {
   // that carries only reads of at least half its size.
   max_batch_bytes: Size = 1 << 20,
 
-  // How many of the bytes that trips bring back are kept, to answer later reads with no trip.
+  // How many of the bytes that trips bring back are kept, to answer later reads with no trip. Their
+  // bookkeeping isn't counted. They count against a fetcher's memory limit (see README.md).
   cache_bytes: Size = 0,
 
   // How far a trip goes on past its batch, so that those bytes are kept too. It reads only as many
@@ -299,7 +300,7 @@ pub fn Batcher.cached_bytes(self) -> Size {
 pub fn Batcher.cache_hits(self) -> Size { @cache.hits }
 
 // Says that one owner is done. Once they all are, new reads are refused. Those that were accepted
-// are still answered, and are no longer held.
+// are still answered, and are no longer held. It counts calls, so each owner should make just one.
 pub fn Batcher.close(edit self) uses tasks {
   claim @owners == max(old @owners - 1, 0) and @is_closed() == (old @owners <= 1)
 
