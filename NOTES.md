@@ -75,7 +75,7 @@ None.
 - Where the device ends, or a trip failed without being late, doesn't shorten a new batch's extra
   bytes. A fetch that comes back short answers nobody and keeps nothing, even if only extra bytes
   are missing.
-- A trip that's called off runs until its `fetch` returns, so it can still become late. A stopped one
-  runs until a fetcher or a new read notices the stop.
+- A trip that's called off runs until its `fetch` returns, so it can still become late. A stopped
+  one runs until a fetcher or a new read notices the stop.
 - A late trip that ends without its bytes takes one of the 16 places, even if its range already has
   one. Neither a report nor another trip that brings those bytes clears a suspect range.

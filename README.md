@@ -233,6 +233,10 @@ bench/read_ahead.stet reads pages of 4 KiB from that device, with 8 MiB kept. Ea
 | One thread, 1,024 scattered | 2.39 → 3.9 s | 1,024 → 1,024 | 4 → 268 MB | 2.3 → 3.8 ms |
 | 64 threads, 6,400 scattered | 3.3 → 5.6 s | 6,400 → 6,400 | 26 → 1,680 MB | 33 → 56 ms |
 
+test/busy_threads.stet times reads of 2 ms. While one of three fetchers' threads computes for a
+second, they take under 3 ms. If the only fetcher's thread has eight other tasks that are always
+ready, the median is 3.8 ms, or 2.9 ms with `max_poll` at zero.
+
 test/large_cache.stet keeps 100,000 separate ranges. A kept read then takes under 1 µs, and a small
 report 2 µs. A report holds the lock for about 1 µs for each block that it drops. Large reads are
 copied without the lock, and let their thread's other tasks run. Beside kept reads of 256 MiB,
