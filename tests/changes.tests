@@ -3,7 +3,8 @@
 import batcher
 import sim
 import tasks
-import ./rig { BadByte, Reads }
+import ./device { BadByte }
+import ./rig { Reads }
 import ./store { FakeStore, Store, change, hold_and_trip, read, run }
 
 with Reads = store.new_batcher(cache_bytes: 0), Store = FakeStore {}

@@ -3,7 +3,8 @@
 import batcher
 import sim
 import tasks
-import ./rig { Ask, BadByte, Device, FakeDevice, Got, Reads, device_size }
+import ./device { BadByte, Device, FakeDevice, device_size }
+import ./rig { Ask, Got, Reads }
 import ./store { reading_ahead }
 
 with Reads = batcher.new<BadByte>(reading_ahead), Device = FakeDevice { bad: [25] }
@@ -49,19 +50,15 @@ test "a latecomer who wants the whole trip gets its error" {
 test "a panic fails a read only after two trips for just its own range" {
   sim.allow_panics(3)
   deadly = each(15, 5)
-  replies = rig.play_beside([first], () => rig.keep_running(() => {
-    batcher.serve(Reads, (offset, size) => {
-      _ = Device.begin(offset, size)
-      if offset <= deadly < offset + size { panic("a byte can't be decoded") }
-      rig.contents(offset, size)
-    })
-  }))
-
-  if deadly == 15 {
-    expect replies[0].got is :exact and Device.trips() == [(0, 40), (0, 10)]
-  } else {
-    expect replies[0].got is :failed(:fetcher_stopped)
-    expect Device.trips() == [(0, 40), (0, 10), (0, 10)]
+  with Device = FakeDevice { deadly, trip_time: 0s } {
+    replies =
+      rig.play_beside([first], () => rig.keep_running(() => batcher.serve(Reads, device.fetch)))
+    if deadly == 15 {
+      expect replies[0].got is :exact and Device.trips() == [(0, 40), (0, 10)]
+    } else {
+      expect replies[0].got is :failed(:fetcher_stopped)
+      expect Device.trips() == [(0, 40), (0, 10), (0, 10)]
+    }
   }
 }
 
@@ -69,8 +66,8 @@ test "a panic fails a read only after two trips for just its own range" {
 fn play_with_cancel(asks: [Ask], after: Duration) -> List<Got> {
   sim.set_max_delay(0ms)
   replies = rig.play_beside(asks, () => {
-    tasks.limit_waits(after, () => batcher.serve(Reads, rig.fetch))
-    batcher.serve(Reads, rig.fetch)
+    tasks.limit_waits(after, () => batcher.serve(Reads, device.fetch))
+    batcher.serve(Reads, device.fetch)
   })
 
   replies.map(reply => reply.got)
@@ -88,16 +85,12 @@ test "a canceled retry is made again with no extra bytes" {
   expect Device.trips() == [(0, 40), (0, 10), (0, 10)]
 }
 
-test "trips that are stopped together are made again with no extra bytes" {
+test "trips that are stopped together are made again with no extra bytes"
+    with Device = FakeDevice { deadly: 25, trip_time: 20ms, fault_time: 10ms } {
   sim.allow_panics(1)
   sim.set_max_delay(0ms)
   replies = rig.play_beside([first, Ask { offset: 900, size: 10 }], () => rig.keep_running(() => {
-    tasks.each_index(2, _ => batcher.serve(Reads, (offset, size) => {
-      is_deadly = Device.begin(offset, size) is not none
-      _ = tasks.sleep(if offset == 0 { 10ms } else { 20ms })
-      if is_deadly { panic("a byte can't be decoded") }
-      rig.contents(offset, size)
-    }))
+    tasks.each_index(2, _ => batcher.serve(Reads, device.fetch))
   }))
 
   expect replies.map(reply => reply.got) == [:exact, :exact]
@@ -106,7 +99,7 @@ test "trips that are stopped together are made again with no extra bytes" {
 
 test "a fetcher that's restarted every 500 ms doesn't go back to a slow extra byte"
     with Reads = batcher.new<BadByte>(rig.disk_reading_ahead),
-      Device = FakeDevice { bad: [200_000] } {
+      Device = FakeDevice { ..device.disk, bad: [200_000], fault_time: 1s } {
   sim.set_max_delay(0ms)
   asks = [
     Ask { offset: 0, size: 4096, at: 10ms, patience: 5s },
@@ -116,7 +109,7 @@ test "a fetcher that's restarted every 500 ms doesn't go back to a slow extra by
   replies = rig.play_beside(
     asks,
     () => for _ in 0..10 {
-      tasks.limit_waits(500ms, () => batcher.serve(Reads, rig.fetch_from_worn_disk))
+      tasks.limit_waits(500ms, () => batcher.serve(Reads, device.fetch))
     },
   )
 

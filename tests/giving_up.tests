@@ -1,7 +1,8 @@
 import batcher
 import sim
 import tasks
-import ./rig { Ask, BadByte, Device, FakeDevice, Reads, Reply, exact, play_exactly }
+import ./device { BadByte, Device, FakeDevice }
+import ./rig { Ask, Reads, Reply, exact, play_exactly }
 
 with Reads = batcher.new<BadByte>(rig.options), Device = FakeDevice {}
 
@@ -39,10 +40,10 @@ test "a canceled fetcher's trip is made again by another, and nobody sees its re
       Reads.close()
       reply
     },
-    () => tasks.limit_waits(5ms, () => batcher.serve(Reads, rig.fetch)),
+    () => tasks.limit_waits(5ms, () => batcher.serve(Reads, device.fetch)),
     () => {
       _ = tasks.sleep(3ms)
-      batcher.serve(Reads, rig.fetch)
+      batcher.serve(Reads, device.fetch)
     },
   )
 
@@ -56,7 +57,7 @@ test "another fetcher takes over from one that's canceled while it times a hold"
     () => play_exactly([Ask { offset: 0, size: 5, at: 5ms }], fetchers: 1),
     () => {
       _ = tasks.sleep(1ms)  // It rests last, so it's the one that the read wakes.
-      tasks.limit_waits(each(3ms, 4ms, 5ms), () => batcher.serve(Reads, rig.fetch))
+      tasks.limit_waits(each(3ms, 4ms, 5ms), () => batcher.serve(Reads, device.fetch))
     },
   )
 
@@ -74,7 +75,7 @@ test "a fetch that's needed is never canceled, however overdue it is" {
     },
     () => batcher.serve(Reads, (offset, size) => {
       expect tasks.sleep(24h) is :woke
-      rig.fetch(offset, size)
+      device.fetch(offset, size)
     }),
   )
 

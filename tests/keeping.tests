@@ -3,7 +3,8 @@
 import batcher
 import sim
 import tasks
-import ./rig { Ask, BadByte, Reads }
+import ./device { BadByte }
+import ./rig { Ask, Reads }
 import ./store { FakeStore, Store, change, hold_and_trip, new_batcher, read, run }
 
 with Reads = new_batcher(cache_bytes: 100), Store = FakeStore {}

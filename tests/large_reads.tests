@@ -3,16 +3,17 @@
 import batcher
 import sim
 import tasks
-import ./rig { Ask, BadByte, Device, FakeDevice, Reads, Reply }
+import ./device { BadByte, Device, FakeDevice }
+import ./rig { Ask, Reads, Reply }
 
 const mib = 1 << 20
 
-with Reads = batcher.new<BadByte>(rig.disk_options), Device = FakeDevice {}
+with Reads = batcher.new<BadByte>(rig.disk_options), Device = copy device.disk
 
 fn play(asks: [Ask], fetchers: Size = 2) -> List<Reply> {
   sim.set_max_delay(0ms)
   rig.play_beside(asks, () => tasks.each_index(fetchers, _ => {
-    tasks.isolated(() => batcher.serve(Reads, rig.fetch_from_disk))
+    tasks.isolated(() => batcher.serve(Reads, device.fetch))
   }))
 }
 
@@ -61,7 +62,7 @@ test "small reads that a large trip leaves behind merge with each other" {
 }
 
 test "the retry of a large read leaves small ones behind too"
-    with Device = FakeDevice { bad: [4 * mib - 1] } {
+    with Device = FakeDevice { ..device.disk, bad: [4 * mib - 1] } {
   asks = [
     Ask { offset: 0, size: 4 * mib },
     Ask { offset: 0, size: 3 * mib, at: 1ms },

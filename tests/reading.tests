@@ -1,7 +1,8 @@
 import batcher { ReadError }
 import sim
 import tasks
-import ./rig { Ask, BadByte, Device, FakeDevice, Reads, exact, play_exactly }
+import ./device { BadByte, Device, FakeDevice }
+import ./rig { Ask, Reads, exact, play_exactly }
 
 with Reads = batcher.new<BadByte>(rig.options), Device = FakeDevice { bad: [505] }
 
@@ -85,7 +86,7 @@ fn message(cause: batcher.Cause<BadByte>) -> Text {
 
 test "an empty read succeeds at any offset, even after close" {
   Reads.close()
-  expect rig.read(each(0, rig.device_size, 1 << 56), 0) == :exact
+  expect rig.read(each(0, device.device_size, 1 << 56), 0) == :exact
 }
 
 test "a fetch that returns too many bytes fails its read" {
@@ -95,7 +96,7 @@ test "a fetch that returns too many bytes fails its read" {
       Reads.close()
       got
     },
-    () => batcher.serve(Reads, (offset, size) => rig.fetch(offset, size + 1)),
+    () => batcher.serve(Reads, (offset, size) => device.fetch(offset, size + 1)),
   )
 
   expect got == :failed(:wrong_size(6))

@@ -3,7 +3,8 @@
 import batcher { Options }
 import sim
 import tasks
-import ./rig { Ask, BadByte, Device, FakeDevice, Reads }
+import ./device { BadByte, Device }
+import ./rig { Ask, Reads }
 import ./store { FakeStore, Store, change, hold_and_trip, read, reading_ahead, run }
 
 with Reads = batcher.new<BadByte>(reading_ahead), Store = FakeStore {}
@@ -107,18 +108,16 @@ test "a trip goes on for a latecomer who wants only its extra bytes" {
   expect Store.trips() == [(0, 40)] and Store.cancels() == 0 and Reads.cached_bytes() == 40
 }
 
-test "a walk through 4 MiB in pages takes 16 trips" with Device = FakeDevice {} {
-  options = Options { ..rig.disk_options, cache_bytes: 8 << 20, read_ahead_bytes: 258_048 }
-  with Reads = batcher.new<BadByte>(options) {
-    _ = tasks.all(
-      () => {
-        for page in 0..1024 { expect rig.read(page * 4096, 4096) is :exact }
-        Reads.close()
-      },
-      () => tasks.each_index(2, _ => batcher.serve(Reads, rig.fetch_from_disk)),
-    )
+test "a walk through 4 MiB in pages takes 16 trips"
+    with Reads = batcher.new<BadByte>(rig.disk_reading_ahead), Device = copy device.disk {
+  _ = tasks.all(
+    () => {
+      for page in 0..1024 { expect rig.read(page * 4096, 4096) is :exact }
+      Reads.close()
+    },
+    () => tasks.each_index(2, _ => batcher.serve(Reads, device.fetch)),
+  )
 
-    expect Device.trips() == List.filled_by(16, i => (i << 18, 1 << 18))
-    expect Reads.cache_hits() == 1008
-  }
+  expect Device.trips() == List.filled_by(16, i => (i << 18, 1 << 18))
+  expect Reads.cache_hits() == 1008
 }

@@ -3,18 +3,12 @@
 import batcher
 import sim
 import tasks
-import ./rig { Ask, BadByte, Device, FakeDevice, Reads, Reply, exact, keep_running, stop_after }
+import ./device { BadByte, Device, FakeDevice }
+import ./rig { Ask, Reads, Reply, exact, keep_running, stop_after }
 
 const options = batcher.Options { trip_cost: 20ms, bytes_per_second: 200_000_000 }
 
-with Reads = batcher.new<BadByte>(options), Device = FakeDevice {}
-
-// Takes 20 ms.
-fn fetch(offset: Size, size: Size) -> List<u8> fails BadByte {
-  bytes = rig.fetch(offset, size)
-  _ = tasks.sleep(10ms)
-  bytes
-}
+with Reads = batcher.new<BadByte>(options), Device = FakeDevice { trip_time: 20ms }
 
 // Runs `work` in a unit of work that's stopped at each of these times, and started again at once.
 fn run_with_stops(times: [Duration], work: concurrent fn()) {
@@ -30,7 +24,7 @@ fn run_with_stops(times: [Duration], work: concurrent fn()) {
 fn play(asks: [Ask], stops: [Duration]) -> List<Reply> {
   sim.allow_panics(stops.size)
   sim.set_max_delay(0ms)
-  rig.play_beside(asks, () => run_with_stops(stops, () => batcher.serve(Reads, fetch)))
+  rig.play_beside(asks, () => run_with_stops(stops, () => batcher.serve(Reads, device.fetch)))
 }
 
 fn stopped(at: Duration) -> Reply { Reply { got: :failed(:fetcher_stopped), at } }
@@ -42,7 +36,8 @@ test "one unrelated stop doesn't fail a read, which is tried again with no secon
   expect Device.trips() == [(100, 10), (100, 10)]
 }
 
-test "a device's error on the second try is final" with Device = FakeDevice { bad: [105] } {
+test "a device's error on the second try is final"
+    with Device = FakeDevice { trip_time: 20ms, bad: [105] } {
   expect play([ask], stops: [10ms]).map(reply => reply.got)
     == [:failed(:device(BadByte { at: 105 }))]
   expect Device.trips() == [(100, 10), (100, 10)]
@@ -60,16 +55,13 @@ test "a second try goes ahead of new reads" {
 }
 
 test "a range that always panics gets two trips, and fails only its own caller"
-    with Reads = batcher.new<BadByte>(rig.disk_options) {
+    with Reads = batcher.new<BadByte>(rig.disk_options),
+      Device = FakeDevice { ..device.disk, deadly: 12 } {
   sim.allow_panics(4)
   sim.set_max_delay(0ms)
   asks = List.filled_by(4, i => Ask { offset: 5 * i, size: 5 })
   replies = rig.play_beside(asks, () => tasks.each_index(2, _ => keep_running(() => {
-    batcher.serve(Reads, (offset, size) => {
-      bytes = rig.fetch_from_disk(offset, size)
-      if offset <= 12 < offset + size { panic("byte 12 can't be decoded") }
-      bytes
-    })
+    batcher.serve(Reads, device.fetch)
   })))
 
   expect replies.map(reply => reply.got) == [:exact, :exact, :failed(:fetcher_stopped), :exact]
@@ -77,36 +69,16 @@ test "a range that always panics gets two trips, and fails only its own caller"
 }
 
 test "500 good reads all get their bytes, though the fetchers are stopped every 50 ms"
-    with Reads = batcher.new<BadByte>(rig.disk_options) {
+    with Reads = batcher.new<BadByte>(rig.disk_options), Device = copy device.disk {
   stops = List.filled_by(20, i => 50ms * (i + 1))
   sim.allow_panics(2 * stops.size)
   sim.set_max_delay(0ms)
   asks = List.filled_by(500, i => Ask { offset: i << 21, size: 10, at: 2ms * i })
   replies = rig.play_beside(asks, () => tasks.each_index(2, _ => {
-    run_with_stops(stops, () => batcher.serve(Reads, rig.fetch_from_disk))
+    run_with_stops(stops, () => batcher.serve(Reads, device.fetch))
   }))
 
   expect replies.count(reply => reply.got is not :exact) == 0
-}
-
-// The ranges of the fetches that have begun and not returned. In the end, they're the stopped ones.
-locked port Unfinished = Ranges { add, remove, count }
-
-data Ranges { counts: Map<(Size, Size), Int> = Map() }
-
-fn Ranges.add(edit self, offset: Size, size: Size) { @counts.get_or_insert((offset, size), 0) += 1 }
-fn Ranges.remove(edit self, offset: Size, size: Size) { @counts[(offset, size)] -= 1 }
-fn Ranges.count(self, offset: Size, size: Size) -> Int { @counts.get((offset, size)) else 0 }
-
-fn is_deadly(offset: Size, size: Size) -> Bool { offset <= 12 < offset + size }
-
-fn fetch_and_record(offset: Size, size: Size) -> List<u8> fails BadByte {
-  Unfinished.add(offset, size)
-  is_whole = tasks.sleep(30ms) is :woke
-  if is_whole and is_deadly(offset, size) { panic("a byte can't be decoded") }
-  Unfinished.remove(offset, size)
-  if not is_whole { fail BadByte { at: -1 } }
-  rig.contents(offset, size)
 }
 
 type Block = Size where it <= 2
@@ -131,7 +103,7 @@ test "a read fails only after two trips for its range were stopped, whatever sto
   fetchers_each: Count,
 )
     with Reads = batcher.new<BadByte>(batcher.Options { ..options, hold: 10ms }),
-      Unfinished = Ranges {} {
+      Device = FakeDevice { trip_time: 30ms, deadly: 12 } {
   sim.allow_panics(units * stops.size + 4 * readers.size)
   sim.set_max_delay(0ms)
 
@@ -140,16 +112,17 @@ test "a read fails only after two trips for its range were stopped, whatever sto
   times = List.filled_by(ticks.size, i => 10ms * ticks[i] + 1ms * (i + 1))
   asks = readers.map(reader => reader.ask())
   replies = rig.play_beside(asks, () => tasks.each_index(units, _ => run_with_stops(times, () => {
-    tasks.each_index(fetchers_each, _ => batcher.serve(Reads, fetch_and_record))
+    tasks.each_index(fetchers_each, _ => batcher.serve(Reads, device.fetch))
   })))
 
   for i, reply in replies {
     Ask { offset, size, patience, .. } = asks[i]
+    is_deadly = offset <= 12 < offset + size
     match reply.got {
-      :exact => expect not is_deadly(offset, size)
+      :exact => expect not is_deadly
       :failed(:fetcher_stopped) => {
-        expect Unfinished.count(offset, size) >= 2
-        expect is_deadly(offset, size) or stops.size >= 2
+        expect Device.unfinished().count(trip => trip == (offset, size)) >= 2
+        expect is_deadly or stops.size >= 2
       }
       else => expect reply.got == :failed(:gave_up) and reply.at == asks[i].at + patience
     }

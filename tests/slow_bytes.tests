@@ -4,16 +4,15 @@ import batcher { Options }
 import random
 import sim
 import tasks
-import ./rig { Ask, BadByte, Device, FakeDevice, Got, Reads, Reply, exact }
+import ./device { BadByte, Device, FakeDevice }
+import ./rig { Ask, Got, Reads, Reply, exact }
 
 // Gaps of up to 99 bytes are read through. A test's timers round the hold up to 1 ms.
 const small_options = Options { trip_cost: 10ms, bytes_per_second: 10_000 }
 
-with Reads = batcher.new<BadByte>(small_options), Device = FakeDevice { bad: [30] }
+with Reads = batcher.new<BadByte>(small_options), Device = FakeDevice { bad: [30], fault_time: 1s }
 
-fn serve() {
-  batcher.serve(Reads, (offset, size) => rig.fetch_or_fail_slowly(offset, size, 10ms))
-}
+fn serve() { batcher.serve(Reads, device.fetch) }
 
 fn play(asks: [Ask]) -> List<Reply> {
   sim.set_max_delay(0ms)
@@ -40,14 +39,8 @@ test "a late trip goes on without latecomers, and its range is avoided for a min
 }
 
 test "a late trip that brings its bytes answers its callers, and leaves nothing suspect"
-    with Device = FakeDevice {} {
-  sim.set_max_delay(0ms)
-  replies = rig.play_beside(pair(0s) + pair(600ms), () => tasks.each_index(2, _ => {
-    batcher.serve(Reads, (offset, size) => {
-      rig.fetch_or_fail_slowly(offset, size, if Device.trips().is_empty() { 500ms } else { 10ms })
-    })
-  }))
-
+    with Device = FakeDevice { first_trip_time: 500ms } {
+  replies = play(pair(0s) + pair(600ms))
   expect replies == [exact(501ms), exact(501ms), exact(611ms), exact(611ms)]
   expect Device.trips() == [(0, 60), (0, 60)]
 }
@@ -80,7 +73,7 @@ test "a fetch that ignores its cancel becomes late, though its callers left befo
   hasty = pair(0s).map(ask => Ask { ..ask, patience: 50ms })
   replies = rig.play_beside(hasty + pair(each(200ms, 30s)), () => tasks.each_index(2, _ => {
     batcher.serve(Reads, (offset, size) => {
-      tasks.uncanceled(2s, () => rig.fetch_or_fail_slowly(offset, size, 10ms))
+      tasks.uncanceled(2s, () => device.fetch(offset, size))
     })
   }))
 
@@ -116,7 +109,7 @@ fn read_worn_disk(fetchers: Size, callers: fn() -> List<Got>) -> (List<Got>, Dur
       Reads.close()
       all
     },
-    () => tasks.each_index(fetchers, _ => batcher.serve(Reads, rig.fetch_from_worn_disk)),
+    () => tasks.each_index(fetchers, _ => batcher.serve(Reads, device.fetch)),
   )
 
   (got, Clock.monotonic() - start)
@@ -127,7 +120,8 @@ fn read_page(page: Size, patience: Duration) -> Got {
 }
 
 test "a slow byte in a gap holds up few of 3,200 good reads"
-    with Reads = batcher.new<BadByte>(rig.disk_options), Device = FakeDevice { bad: [500_000] } {
+    with Reads = batcher.new<BadByte>(rig.disk_options),
+      Device = FakeDevice { ..device.disk, bad: [500_000], fault_time: 1s } {
   patience = each(100ms, forever)
   (got, time) = read_worn_disk(
     fetchers: 4,
@@ -149,7 +143,7 @@ test "a slow byte in a gap holds up few of 3,200 good reads"
 
 test "a slow byte among the extra ones holds up only the first read of a walk"
     with Reads = batcher.new<BadByte>(rig.disk_reading_ahead),
-      Device = FakeDevice { bad: [200_000] } {
+      Device = FakeDevice { ..device.disk, bad: [200_000], fault_time: 1s } {
   (patience, first, retried) = each((100ms, Got.failed(:gave_up), 1), (forever, Got.exact, 0))
   (got, time) = read_worn_disk(fetchers: 1, () => List.filled_by(48, i => read_page(i, patience)))
   expect got == [first] + List.filled(47, Got.exact) and time <= 1.5s

@@ -3,7 +3,8 @@
 import batcher
 import sim
 import tasks
-import ./rig { Ask, BadByte, Device, FakeDevice, Reads, exact, stop_after }
+import ./device { BadByte, Device, FakeDevice }
+import ./rig { Ask, Reads, exact, stop_after }
 
 with Reads = batcher.new<BadByte>(rig.options), Device = FakeDevice {}
 
@@ -28,19 +29,14 @@ test "a stopped caller's fetch is canceled if nobody else needs it" {
       stop_after(5ms, () => { _ = rig.read(400, 5) })
       Reads.close()
     },
-    () => tasks.each_index(2, _ => batcher.serve(Reads, rig.fetch)),
+    () => tasks.each_index(2, _ => batcher.serve(Reads, device.fetch)),
   )
 
   expect Clock.monotonic() - start == 5ms
 }
 
-fn fetch_with_a_bug(offset: Size, size: Size) -> List<u8> fails BadByte {
-  bytes = rig.fetch(offset, size)
-  if offset <= 12 < offset + size { panic("byte 12 can't be decoded") }
-  bytes
-}
-
-test "a range that makes fetchers panic fails only its own caller" {
+test "a range that makes fetchers panic fails only its own caller"
+    with Device = FakeDevice { deadly: 12 } {
   sim.allow_panics(4)
   (got, _) = tasks.all(
     () => {
@@ -49,7 +45,7 @@ test "a range that makes fetchers panic fails only its own caller" {
       all
     },
     () => tasks.each_index(5, _ => {
-      tasks.isolated(() => batcher.serve(Reads, fetch_with_a_bug)) catch tasks.StopReport(_) {}
+      tasks.isolated(() => batcher.serve(Reads, device.fetch)) catch tasks.StopReport(_) {}
     }),
   )
 
@@ -58,10 +54,11 @@ test "a range that makes fetchers panic fails only its own caller" {
 
 // Runs some fetchers in one unit of work, and starts them again whenever a panic stops that.
 fn serve_together(fetchers: Size) {
-  rig.keep_running(() => tasks.each_index(fetchers, _ => batcher.serve(Reads, fetch_with_a_bug)))
+  rig.keep_running(() => tasks.each_index(fetchers, _ => batcher.serve(Reads, device.fetch)))
 }
 
-test "a panic in one fetch doesn't fail a read that another fetcher in its unit was making" {
+test "a panic in one fetch doesn't fail a read that another fetcher in its unit was making"
+    with Device = FakeDevice { deadly: 12 } {
   sim.allow_panics(3)
   (got, _) = tasks.all(
     () => {
@@ -75,7 +72,8 @@ test "a panic in one fetch doesn't fail a read that another fetcher in its unit 
   expect got == [:failed(:fetcher_stopped), :exact]
 }
 
-test "a unit's fetchers all go back to work once the range that panics is found" {
+test "a unit's fetchers all go back to work once the range that panics is found"
+    with Device = FakeDevice { deadly: 12 } {
   sim.allow_panics(3)
   sim.set_max_delay(0ms)
   later = [500, 600].map(offset => Ask { offset, size: 5, at: 15ms })
@@ -106,7 +104,7 @@ test "while a panic's cause is in doubt, every unit of work still makes a trip" 
       Reads.close()
       all
     },
-    () => stop_after(9ms, () => tasks.each_index(2, _ => batcher.serve(Reads, rig.fetch))),
+    () => stop_after(9ms, () => tasks.each_index(2, _ => batcher.serve(Reads, device.fetch))),
     () => tasks.each_index(4, _ => {
       _ = tasks.sleep(3ms)
       serve_together(2)
@@ -135,19 +133,15 @@ test "another fetcher takes over from one that's stopped while it rests or times
     () => rig.play([Ask { offset: 0, size: 5, at: 5ms }], fetchers: 1),
     () => {
       _ = tasks.sleep(1ms)  // It rests last, so it's the one that the read would wake.
-      stop_after(lifetime, () => batcher.serve(Reads, rig.fetch))
+      stop_after(lifetime, () => batcher.serve(Reads, device.fetch))
     },
   )
 
   expect replies == [exact(17ms)]
 }
 
-fn fetch_or_hang(offset: Size, size: Size) -> List<u8> fails BadByte {
-  if offset == 400 { _ = tasks.sleep(24h) }
-  rig.fetch(offset, size)
-}
-
-test "a stopped caller's fetch doesn't hold up a read that was already waiting" {
+test "a stopped caller's fetch doesn't hold up a read that was already waiting"
+    with Device = FakeDevice { bad: [400], fault_time: 24h } {
   sim.allow_panics(1)
   sim.set_max_delay(0ms)
   (reply, _, _) = tasks.all(
@@ -157,7 +151,7 @@ test "a stopped caller's fetch doesn't hold up a read that was already waiting" 
       reply
     },
     () => stop_after(5ms, () => { _ = rig.read(400, 5) }),
-    () => batcher.serve(Reads, fetch_or_hang),
+    () => batcher.serve(Reads, device.fetch),
   )
 
   expect reply == exact(15ms)
@@ -221,7 +215,7 @@ test "only a caller of the range that panics is failed, however fetchers share u
   readers: Readers,
   units: FetcherCount,
   fetchers_each: FetcherCount,
-) {
+) with Device = FakeDevice { deadly: 12 } {
   sim.allow_panics(4 * readers.size)
   simulate(only: [], () => {
     _ = tasks.all(

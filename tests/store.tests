@@ -3,12 +3,13 @@
 import batcher
 import sim
 import tasks
-import ./rig { BadByte, Reads }
+import ./device { BadByte }
+import ./rig { Reads }
 
 pub locked port Store = FakeStore { begin, note_cancel, write, bytes_at, trips, cancels }
 
 pub data FakeStore {
-  bytes: List<u8> = rig.contents(0, 1000),
+  bytes: List<u8> = device.contents(0, 1000),
   bad_byte: Int? = none,
   first_trip: Duration = 10ms,  // The others take 10 ms.
   seen: List<(Int, Int)> = [],

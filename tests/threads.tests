@@ -4,23 +4,20 @@ import batcher
 import cores
 import sim
 import tasks
-import ./rig { Ask, BadByte, Device, FakeDevice, Reads }
+import ./device { BadByte, Device, FakeDevice }
+import ./rig { Ask, Reads }
 
 const bad_byte = 37
 
 with Device = FakeDevice { bad: [bad_byte] }
 
 // Runs the callers and two fetchers, each on a core of its own.
-fn run(
-  callers: Size,
-  fetch: concurrent fn(Size, Size) -> List<u8> fails BadByte,
-  caller: concurrent fn(Int),
-) {
+fn run(callers: Size, caller: concurrent fn(Int)) {
   cores.each(callers + 2, thread => if thread < callers {
     caller(thread)
     Reads.close()
   } else {
-    batcher.serve(Reads, fetch)
+    batcher.serve(Reads, device.fetch)
   })
 }
 
@@ -43,7 +40,7 @@ fn call_and_check(caller: Caller) {
 
 fn race(callers: [Caller], options: batcher.Options = rig.options) {
   with Reads = batcher.new<BadByte>(options, owners: callers.size) {
-    simulate(only: [], () => run(callers.size, rig.fetch, i => call_and_check(callers[i])))
+    simulate(only: [], () => run(callers.size, i => call_and_check(callers[i])))
   }
 
   expect Device.peak() <= 2
@@ -58,7 +55,8 @@ test "reading ahead changes nobody's answer" (callers: Callers) {
 }
 
 // By these costs, a trip is late after 20 ms, so every one that isn't called off becomes late.
-test "late trips change nobody's answer" (callers: Callers) {
+test "late trips change nobody's answer" (callers: Callers)
+    with Device = FakeDevice { bad: [bad_byte], trip_time: 25ms, fault_time: 1s } {
   options = batcher.Options {
     ..rig.disk_options,
     trip_cost: 1ms,
@@ -66,16 +64,7 @@ test "late trips change nobody's answer" (callers: Callers) {
     read_ahead_bytes: 9,
   }
 
-  with Reads = batcher.new<BadByte>(options, owners: callers.size) {
-    simulate(
-      only: [],
-      () => run(
-        callers.size,
-        (offset, size) => rig.fetch_or_fail_slowly(offset, size, 25ms),
-        i => call_and_check(callers[i]),
-      ),
-    )
-  }
+  race(callers, options)
 }
 
 test "a caller that gives up around the time a trip leaves, fails or lands harms nobody" {
@@ -88,25 +77,19 @@ test "a caller that gives up around the time a trip leaves, fails or lands harms
 
 test "a read that races with close is answered or refused"
     with Reads = batcher.new<BadByte>(rig.options) {
-  simulate(only: [], () => run(3, rig.fetch, i => if i > 0 {
+  simulate(only: [], () => run(3, i => if i > 0 {
     expect rig.read(5 * i, 5) is :exact | :failed(:closed)
   }))
 }
 
 test "a deadline around the threads ends the callers and the fetchers"
     with Reads = batcher.new<BadByte>(rig.options, owners: 2) {
-  tasks.limit_waits(5ms, () => run(2, rig.fetch, i => {
-    expect rig.read(100 * i, 5) == :failed(:gave_up)
-  }))
-}
-
-fn fetch_anywhere(offset: Size, size: Size) -> List<u8> fails BadByte {
-  _ = tasks.sleep(10ms)
-  rig.contents(offset, size)
+  tasks.limit_waits(5ms, () => run(2, i => { expect rig.read(100 * i, 5) == :failed(:gave_up) }))
 }
 
 // Only a trip of more than 16 KiB has pieces cut from it, and only if each read is 16 KiB or less.
-test "callers who join or leave as a large trip lands change nobody's bytes" {
+test "callers who join or leave as a large trip lands change nobody's bytes"
+    with Device = FakeDevice { size: 20_000 } {
   asks = [
     Ask { offset: 3, size: 20, patience: 12ms },
     Ask { offset: 25, size: each(9000, 17_000) },
@@ -116,7 +99,7 @@ test "callers who join or leave as a large trip lands change nobody's bytes" {
   ]
 
   with Reads = batcher.new<BadByte>(rig.options, owners: asks.size) {
-    simulate(only: [], () => run(asks.size, fetch_anywhere, i => {
+    simulate(only: [], () => run(asks.size, i => {
       got = rig.call(asks[i]).got
       expect got is :exact or (i == 0 and got is :failed(:gave_up))
     }))
@@ -128,7 +111,7 @@ test "a trip is called off at once, even if its last caller gives up just as it 
   simulate(only: [], () => {
     sim.set_max_delay(0ms)
     start = Clock.monotonic()
-    run(1, rig.fetch, _ => call_and_check(Caller { offset: 0, size: 5, at: 0, patience: 2 }))
+    run(1, _ => call_and_check(Caller { offset: 0, size: 5, at: 0, patience: 2 }))
     expect Clock.monotonic() - start == 2ms
   })
 }
@@ -143,7 +126,7 @@ test "a fetcher that's canceled at any time changes nobody's answer" (
       Reads.close()
     } else {
       limit = if thread == callers.size { 1ms * lifetime } else { forever }
-      tasks.limit_waits(limit, () => batcher.serve(Reads, rig.fetch))
+      tasks.limit_waits(limit, () => batcher.serve(Reads, device.fetch))
     }))
   }
 }

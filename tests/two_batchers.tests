@@ -3,32 +3,29 @@
 import batcher
 import sim
 import tasks
-import ./rig { BadByte, Got, Reads }
+import ./device { BadByte, Device, FakeDevice }
+import ./rig { Got, Reads }
 
 locked port OtherReads = batcher.Batcher<BadByte>
 
 const options = batcher.Options { trip_cost: 10ms, bytes_per_second: 1000 }
 
-with Reads = batcher.new<BadByte>(options), OtherReads = batcher.new<BadByte>(options)
+with Reads = batcher.new<BadByte>(options),
+  OtherReads = batcher.new<BadByte>(options),
+  Device = FakeDevice { deadly: 12 }
 
-fn serve_faulty_device() {
-  batcher.serve(Reads, (offset, size) => {
-    _ = tasks.sleep(10ms)
-    if offset <= 12 < offset + size { panic("byte 12 can't be decoded") }
-    rig.contents(offset, size)
-  })
-}
+fn serve_faulty_device() { batcher.serve(Reads, device.fetch) }
 
 fn serve_good_device() {
   batcher.serve(OtherReads, (offset, size) => {
     _ = tasks.sleep(20ms)
-    rig.contents(offset, size)
+    device.contents(offset, size)
   })
 }
 
 fn read_good_device() -> Got {
   bytes = batcher.read(OtherReads, 900, 10) catch error { return :failed(error.cause) }
-  if bytes == rig.contents(900, 10) { :exact } else { :wrong_bytes }
+  if bytes == device.contents(900, 10) { :exact } else { :wrong_bytes }
 }
 
 fn read_both(run_fetchers: concurrent fn()) -> (Got, Got) {
@@ -72,7 +69,7 @@ test "a fetch may change what it captures" {
   _ = tasks.all(
     () => batcher.serve(Reads, (offset, size) => {
       trips += 1
-      rig.contents(offset, size)
+      device.contents(offset, size)
     }),
     () => {
       expect rig.read(0, 10) is :exact

@@ -4,7 +4,8 @@ import batcher
 import cores
 import random
 import tasks
-import ./rig { BadByte, Reads }
+import ./device { BadByte }
+import ./rig { Reads }
 import ./store { FakeStore, Store }
 
 // A write adds one to each of its bytes, so on a device that starts blank they count its writes.
