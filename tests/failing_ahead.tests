@@ -4,8 +4,7 @@ import batcher
 import sim
 import tasks
 import ./device { BadByte, Device, FakeDevice, device_size }
-import ./rig { Ask, Got, Reads }
-import ./store { reading_ahead }
+import ./rig { Ask, Got, Reads, reading_ahead }
 
 with Reads = batcher.new<BadByte>(reading_ahead), Device = FakeDevice { bad: [25] }
 

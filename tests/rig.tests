@@ -10,6 +10,19 @@ pub locked port Reads = Batcher<BadByte>
 // Gaps of up to 9 bytes are read through.
 pub const options = Options { trip_cost: 10ms, bytes_per_second: 1000, hold: 2ms }
 
+// The same gaps, with the default hold. A test's timers round that up to 1 ms.
+pub fn keeping(cache_bytes: Size) -> Options {
+  Options { trip_cost: 10ms, bytes_per_second: 1000, cache_bytes }
+}
+
+// Gaps of up to 99 bytes are read through, and the hold is the default.
+pub const wide_gaps = Options { trip_cost: 10ms, bytes_per_second: 10_000 }
+
+pub const reading_ahead = Options { ..wide_gaps, cache_bytes: 1000, read_ahead_bytes: 30 }
+
+// With the default hold, how long a read takes if it has a trip of its own.
+pub const hold_and_trip = 11ms
+
 pub const disk_options = Options { trip_cost: 2ms, bytes_per_second: 200_000_000 }
 
 // A trip for one page of 4 KiB reads 256 KiB.
@@ -22,7 +35,8 @@ pub const disk_reading_ahead = Options {
 // One caller, which starts at some time after the test does.
 pub data Ask { offset: Size, size: Size, at: Duration = 0s, patience: Duration = forever }
 
-// What a caller got, and how long after the test's start. `exact` means just the right bytes.
+// What a caller got, and how long after the test's start. `exact` means just the bytes that the
+// device had when the read began.
 pub type Got = exact | wrong_bytes | failed(Cause<BadByte>)
 
 pub data Reply { got: Got, at: Duration }
@@ -35,12 +49,39 @@ pub fn call(ask: Ask) -> Reply {
 }
 
 pub fn read(offset: Size, size: Size) -> Got {
+  writes = Device.writes()
   bytes = batcher.read(Reads, offset, size) catch error {
     expect error.offset == offset and error.size == size
     return :failed(error.cause)
   }
 
-  if bytes == device.contents(offset, size) { :exact } else { :wrong_bytes }
+  if bytes == device.contents(offset, size, writes) { :exact } else { :wrong_bytes }
+}
+
+// Reads a range after a while, and returns how long the read took. It has to get its bytes.
+pub fn time_read(offset: Size, size: Size, at: Duration = 0s) -> Duration {
+  reply = call(Ask { offset, size, at })
+  expect reply.got == :exact
+  reply.at - at
+}
+
+// Writes a range after a while, and reports it.
+pub fn change(offset: Size, size: Size, at: Duration = 0s) {
+  _ = tasks.sleep(at)
+  Device.write(offset, size)
+  Reads.report_change(offset, size)
+}
+
+// Runs `work` beside two fetchers, with no delays but the hold and the device's.
+pub fn run(work: concurrent fn()) {
+  sim.set_max_delay(0ms)
+  _ = tasks.all(
+    () => {
+      work()
+      Reads.close()
+    },
+    () => tasks.each_index(2, _ => serve()),
+  )
 }
 
 // Runs the callers beside the fetchers, and closes the batcher when the callers are done.

@@ -1,16 +1,13 @@
 // Trips that are late, and the ranges that they make suspect.
 
-import batcher { Options }
+import batcher
 import random
 import sim
 import tasks
 import ./device { BadByte, Device, FakeDevice }
 import ./rig { Ask, Got, Reads, Reply, exact }
 
-// Gaps of up to 99 bytes are read through. A test's timers round the hold up to 1 ms.
-const small_options = Options { trip_cost: 10ms, bytes_per_second: 10_000 }
-
-with Reads = batcher.new<BadByte>(small_options), Device = FakeDevice { bad: [30], fault_time: 1s }
+with Reads = batcher.new<BadByte>(rig.wide_gaps), Device = FakeDevice { bad: [30], fault_time: 1s }
 
 fn serve() { batcher.serve(Reads, device.fetch) }
 

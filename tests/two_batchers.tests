@@ -8,7 +8,7 @@ import ./rig { Got, Reads }
 
 locked port OtherReads = batcher.Batcher<BadByte>
 
-const options = batcher.Options { trip_cost: 10ms, bytes_per_second: 1000 }
+const options = rig.keeping(cache_bytes: 0)
 
 with Reads = batcher.new<BadByte>(options),
   OtherReads = batcher.new<BadByte>(options),

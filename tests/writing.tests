@@ -4,32 +4,28 @@ import batcher
 import cores
 import random
 import tasks
-import ./device { BadByte }
+import ./device { BadByte, Device, Extent, FakeDevice }
 import ./rig { Reads }
-import ./store { FakeStore, Store }
 
-// A write adds one to each of its bytes, so on a device that starts blank they count its writes.
-with Store = FakeStore { bytes: List.filled(50, u8(0)) }
+with Device = FakeDevice {}
 
-locked port Reported = Ledger { add, counts }
+locked port Reported = Ledger { add, writes }
 
-// How many writes of each byte have been reported.
-type Ledger { writes: List<u8> = List.filled(40, u8(0)) }
+// The writes that have been reported.
+type Ledger { writes: List<Extent> = [] }
 
-fn Ledger.add(edit self, offset: Size, size: Size) {
-  for edit count in @writes[offset..offset + size] { count += 1 }
-}
+fn Ledger.add(edit self, offset: Size, size: Size) { @writes.push((offset, size)) }
+fn Ledger.writes(self) -> List<Extent> { @writes }
 
-fn Ledger.counts(self, offset: Size, size: Size) -> List<u8> { copy @writes[offset..offset + size] }
-
+// A write adds one to each of its bytes, and there are too few here for any to wrap around.
 fn read_and_check(offset: Size, size: Size, patience: Duration) {
-  least = Reported.counts(offset, size)
+  least = device.contents(offset, size, Reported.writes())
   bytes = tasks.limit_waits(patience, () => batcher.read(Reads, offset, size)) catch error {
     expect error.cause is :gave_up and patience != forever
     return
   }
 
-  most = Store.bytes_at(offset, size)
+  most = device.contents(offset, size, Device.writes())
   expect bytes.size == size
   for i, byte in bytes { expect least[i] <= byte <= most[i] }
 }
@@ -40,7 +36,7 @@ fn act(edit rng: random.Rng) {
   (offset, size) = (rng.below(20), 1 + rng.below(20))
   match rng.below(6) {
     0..=1 => {
-      store.change(offset, size)
+      rig.change(offset, size)
       Reported.add(offset, size)
     }
     2 => read_and_check(offset, size, patience: 11ms)
@@ -50,7 +46,8 @@ fn act(edit rng: random.Rng) {
 
 test "no read misses a write that was reported before it began" (seed: u32) {
   (cache_bytes, read_ahead_bytes) = each((0, 0), (25, 0), (100, 0), (25, 9), (100, 9))
-  with Reads = store.new_batcher(cache_bytes, owners: 3, read_ahead_bytes), Reported = Ledger {} {
+  options = batcher.Options { ..rig.keeping(cache_bytes), read_ahead_bytes }
+  with Reads = batcher.new<BadByte>(options, owners: 3), Reported = Ledger {} {
     simulate(only: [], () => cores.each(3 + 2, thread => if thread < 3 {
       var rng = random.stream(seed, thread)
       for _ in 0..6 {
@@ -60,7 +57,7 @@ test "no read misses a write that was reported before it began" (seed: u32) {
 
       Reads.close()
     } else {
-      batcher.serve(Reads, store.fetch)
+      batcher.serve(Reads, device.fetch)
     }))
   }
 }
