@@ -4,12 +4,12 @@ import batcher
 import sim
 import tasks
 import ./device { BadByte, Device, FakeDevice }
-import ./rig { Reads, change, hold_and_trip, run, time_read }
+import ./rig { Reads, change, hold_and_trip, run_exactly, time_read }
 
 with Reads = batcher.new<BadByte>(rig.keeping(cache_bytes: 0)), Device = FakeDevice {}
 
 test "a trip takes no more latecomers that touch a change, and still takes others" {
-  run(() => {
+  run_exactly(() => {
     _ = tasks.all(
       () => time_read(0, 50),
       () => change(20, 5, at: 2ms),
@@ -23,7 +23,7 @@ test "a trip takes no more latecomers that touch a change, and still takes other
 
 test "a read after a change doesn't wait for the trip that has the old bytes"
     with Device = FakeDevice { first_trip_time: 30ms } {
-  run(() => {
+  run_exactly(() => {
     (first, _, second) = tasks.all(
       () => time_read(0, 10),
       () => change(0, 10, at: 2ms),
@@ -35,7 +35,7 @@ test "a read after a change doesn't wait for the trip that has the old bytes"
 }
 
 test "those who are turned away merge, and their trip is shared as usual" {
-  run(() => {
+  run_exactly(() => {
     _ = tasks.all(
       () => time_read(0, 50),
       () => change(20, 10, at: 2ms),
@@ -49,7 +49,7 @@ test "those who are turned away merge, and their trip is shared as usual" {
 
 test "an empty report, or one beside a trip, turns nobody away" {
   (offset, size) = each((20, 0), (0, 10), (50, 1 << 56), (1 << 56, 1 << 56))
-  run(() => {
+  run_exactly(() => {
     _ = tasks.all(
       () => time_read(10, 40),
       () => {
@@ -65,7 +65,7 @@ test "an empty report, or one beside a trip, turns nobody away" {
 
 test "a retry that starts after a report is shared as usual"
     with Device = FakeDevice { bad: [12] } {
-  run(() => {
+  run_exactly(() => {
     _ = tasks.all(
       () => tasks.map([0, 15], offset => time_read(offset, 10)),
       () => {
@@ -80,7 +80,7 @@ test "a retry that starts after a report is shared as usual"
 }
 
 test "reports of the whole device, however often, cancel nothing and delay nobody" {
-  run(() => {
+  run_exactly(() => {
     _ = tasks.all(
       () => for _ in 0..3 { expect time_read(0, 10) == hold_and_trip },
       () => for _ in 0..40 {
@@ -95,11 +95,8 @@ test "reports of the whole device, however often, cancel nothing and delay nobod
 
 test "a report neither counts as a stop nor clears one" with Device = FakeDevice { deadly: 5 } {
   sim.allow_panics(2)
-  _ = tasks.all(
-    () => {
-      expect rig.read(0, 10) == :failed(:fetcher_stopped)
-      Reads.close()
-    },
+  rig.run_beside(
+    () => expect rig.read(0, 10) == :failed(:fetcher_stopped),
     () => rig.keep_running(() => batcher.serve(Reads, (offset, size) => {
       Reads.report_change(offset, size)
       device.fetch(offset, size)

@@ -34,20 +34,18 @@ test "a caller that gives up while it's held costs no trip" {
 test "a canceled fetcher's trip is made again by another, and nobody sees its result" {
   sim.set_max_delay(0ms)
   offset = each(0, 1)
-  (reply, _, _) = tasks.all(
-    () => {
-      reply = rig.call(Ask { offset, size: 5 })
-      Reads.close()
-      reply
-    },
-    () => tasks.limit_waits(5ms, () => batcher.serve(Reads, device.fetch)),
-    () => {
-      _ = tasks.sleep(3ms)
-      batcher.serve(Reads, device.fetch)
-    },
+  replies = rig.play_beside(
+    [Ask { offset, size: 5 }],
+    () => _ = tasks.all(
+      () => tasks.limit_waits(5ms, rig.serve),
+      () => {
+        _ = tasks.sleep(3ms)
+        rig.serve()
+      },
+    ),
   )
 
-  expect reply == exact(15ms)
+  expect replies == [exact(15ms)]
   expect Device.trips() == [(offset, 5), (offset, 5)]
 }
 
@@ -57,7 +55,7 @@ test "another fetcher takes over from one that's canceled while it times a hold"
     () => play_exactly([Ask { offset: 0, size: 5, at: 5ms }], fetchers: 1),
     () => {
       _ = tasks.sleep(1ms)  // It rests last, so it's the one that the read wakes.
-      tasks.limit_waits(each(3ms, 4ms, 5ms), () => batcher.serve(Reads, device.fetch))
+      tasks.limit_waits(each(3ms, 4ms, 5ms), rig.serve)
     },
   )
 
@@ -66,18 +64,11 @@ test "another fetcher takes over from one that's canceled while it times a hold"
 
 test "a fetch that's needed is never canceled, however overdue it is" {
   sim.set_max_delay(0ms)
-  (reply, _) = tasks.all(
-    () => {
-      replies =
-        tasks.map([Ask { offset: 0, size: 5 }, Ask { offset: 5, size: 5, patience: 1m }], rig.call)
-      Reads.close()
-      replies
-    },
-    () => batcher.serve(Reads, (offset, size) => {
-      expect tasks.sleep(24h) is :woke
-      device.fetch(offset, size)
-    }),
-  )
+  asks = [Ask { offset: 0, size: 5 }, Ask { offset: 5, size: 5, patience: 1m }]
+  replies = rig.play_beside(asks, () => batcher.serve(Reads, (offset, size) => {
+    expect tasks.sleep(24h) is :woke
+    device.fetch(offset, size)
+  }))
 
-  expect reply == [exact(24h + 12ms), gave_up(1m)]
+  expect replies == [exact(24h + 12ms), gave_up(1m)]
 }

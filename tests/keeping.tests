@@ -4,7 +4,7 @@ import batcher
 import sim
 import tasks
 import ./device { BadByte, Device, FakeDevice }
-import ./rig { Ask, Reads, change, hold_and_trip, keeping, run, time_read }
+import ./rig { Ask, Reads, change, hold_and_trip, keeping, run_exactly, time_read }
 
 with Reads = batcher.new<BadByte>(keeping(cache_bytes: 100)), Device = FakeDevice {}
 
@@ -16,7 +16,7 @@ fn are_instant(ranges: [(Size, Size)]) -> List<Bool> {
 test "kept bytes answer a read, even from a gap or from several trips" {
   is_keeping = each(true, false)
   with Reads = batcher.new<BadByte>(keeping(cache_bytes: if is_keeping { 100 } else { 0 })) {
-    run(() => {
+    run_exactly(() => {
       _ = tasks.map([0, 15], offset => time_read(offset, 10))
       expect are_instant([(8, 10), (25, 10), (20, 10), (30, 10)])
         == [is_keeping, false, is_keeping, false]
@@ -35,7 +35,7 @@ test "kept bytes answer a read, even from a gap or from several trips" {
 
 test "the trip that was used longest ago makes room, but not for one that can't fit"
     with Reads = batcher.new<BadByte>(keeping(cache_bytes: 30)) {
-  run(() => {
+  run_exactly(() => {
     expect are_instant([(0, 10), (100, 10), (200, 10), (0, 5), (300, 10)])
       == [false, false, false, true, false]
     expect are_instant([(500, 31), (0, 10), (200, 10), (300, 10)]) == [false, true, true, true]
@@ -45,7 +45,7 @@ test "the trip that was used longest ago makes room, but not for one that can't 
 }
 
 test "a report drops the kept bytes in its range, and no others" {
-  run(() => {
+  run_exactly(() => {
     _ = time_read(0, 50)
     change(20, 5)
     expect Reads.cached_bytes() == 45
@@ -57,7 +57,7 @@ test "a report drops the kept bytes in its range, and no others" {
 }
 
 test "a trip keeps all but the bytes that were reported while it was under way" {
-  run(() => {
+  run_exactly(() => {
     _ = tasks.all(
       () => time_read(0, 50),
       () => change(20, 5, at: 2ms),
@@ -72,7 +72,7 @@ test "a trip keeps all but the bytes that were reported while it was under way" 
 
 test "a slow trip's old bytes don't replace a quicker one's new bytes"
     with Device = FakeDevice { first_trip_time: 30ms } {
-  run(() => {
+  run_exactly(() => {
     (first, _, second, third) = tasks.all(
       () => time_read(0, 10),
       () => change(0, 10, at: 2ms),
@@ -86,7 +86,7 @@ test "a slow trip's old bytes don't replace a quicker one's new bytes"
 }
 
 test "a trip that's larger than the limit keeps nothing, however little of it is fresh" {
-  run(() => {
+  run_exactly(() => {
     _ = tasks.all(() => time_read(0, 101), () => change(0, 90, at: 2ms))
     expect Reads.cached_bytes() == 0
   })
@@ -94,7 +94,7 @@ test "a trip that's larger than the limit keeps nothing, however little of it is
 
 test "a failed trip keeps nothing and drops nothing, and its retries are kept"
     with Device = FakeDevice { bad: [12] } {
-  run(() => {
+  run_exactly(() => {
     got = tasks.map([0, 5, 10, 15], offset => rig.read(offset, 5))
     expect got is [:exact, :exact, :failed(:device(_)), :exact] and Reads.cached_bytes() == 15
     before = Device.trips()
@@ -108,10 +108,7 @@ test "a canceled trip keeps nothing, and kept bytes need no fetcher until the ba
     with Reads = batcher.new<BadByte>(keeping(cache_bytes: 100), owners: 2) {
   sim.set_max_delay(0ms)
   _ = tasks.all(
-    () => tasks.limit_waits(
-      40ms,
-      () => tasks.each_index(2, _ => batcher.serve(Reads, device.fetch)),
-    ),
+    () => tasks.limit_waits(40ms, () => rig.serve_with(2)),
     () => {
       expect rig.call(Ask { offset: 0, size: 10, patience: 5ms }).got == :failed(:gave_up)
       _ = tasks.sleep(15ms)
@@ -131,13 +128,12 @@ test "a canceled trip keeps nothing, and kept bytes need no fetcher until the ba
 test "a trip that's stopped, or comes back short, keeps nothing and drops nothing"
     with Reads = batcher.new<BadByte>(keeping(cache_bytes: 20)) {
   sim.allow_panics(2)
-  _ = tasks.all(
+  rig.run_beside(
     () => {
       _ = time_read(0, 10)
       expect rig.read(5, 15) == :failed(:fetcher_stopped)
       expect rig.read(5, 16) == :failed(:wrong_size(3))
       expect Reads.cached_bytes() == 10 and time_read(0, 10) == 0s
-      Reads.close()
     },
     () => rig.keep_running(() => batcher.serve(Reads, (offset, size) => {
       if size == 15 { panic("the range can't be decoded") }
@@ -147,7 +143,7 @@ test "a trip that's stopped, or comes back short, keeps nothing and drops nothin
 }
 
 test "a caller that's out of time gives up even on kept bytes, and can still report" {
-  run(() => {
+  run_exactly(() => {
     _ = time_read(0, 10)
     tasks.limit_waits(0s, () => {
       expect rig.read(0, 10) == :failed(:gave_up)

@@ -39,13 +39,13 @@ test "every fetcher is put to work, and no more" {
 
 test "only the caller of a bad range gets its error" {
   asks = List.filled_by(4, i => Ask { offset: 480 + 10 * i, size: 10 })
-  got = play_exactly(asks).map(reply => reply.got)
+  got = rig.outcomes(play_exactly(asks))
   expect got == [:exact, :exact, :failed(:device(BadByte { at: 505 })), :exact]
 }
 
 test "only a read that passes the device's end is short" {
   asks = [Ask { offset: 9980, size: 20 }, Ask { offset: 9996, size: 10 }]
-  expect play_exactly(asks).map(reply => reply.got) == [:exact, :failed(:wrong_size(4))]
+  expect rig.outcomes(play_exactly(asks)) == [:exact, :failed(:wrong_size(4))]
 }
 
 test "the largest offset and size don't overflow" {
@@ -90,12 +90,8 @@ test "an empty read succeeds at any offset, even after close" {
 }
 
 test "a fetch that returns too many bytes fails its read" {
-  (got, _) = tasks.all(
-    () => {
-      got = rig.read(0, 5)
-      Reads.close()
-      got
-    },
+  got = rig.run_beside(
+    () => rig.read(0, 5),
     () => batcher.serve(Reads, (offset, size) => device.fetch(offset, size + 1)),
   )
 

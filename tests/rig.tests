@@ -1,6 +1,7 @@
 // Callers and fetchers around a batcher, in simulated time. The tests see only what a user would.
 
 import batcher { Batcher, Cause, Options, ReadError }
+import cores
 import sim
 import tasks
 import ./device { BadByte, Device }
@@ -72,42 +73,50 @@ pub fn change(offset: Size, size: Size, at: Duration = 0s) {
   Reads.report_change(offset, size)
 }
 
-// Runs `work` beside two fetchers, with no delays but the hold and the device's.
-pub fn run(work: concurrent fn()) {
-  sim.set_max_delay(0ms)
-  _ = tasks.all(
-    () => {
-      work()
-      Reads.close()
-    },
-    () => tasks.each_index(2, _ => serve()),
-  )
-}
+// A user's function may list its ports like this, so `serve` can't come to need another.
+pub fn serve() uses tasks, Timer, Reads, Device { batcher.serve(Reads, device.fetch) }
+
+pub fn serve_with(fetchers: Size) { tasks.each_index(fetchers, _ => serve()) }
+
+// There are four ways to start a test. `run` takes code that reads, and `play` a list of callers.
+// `beside` takes code that serves, and `exactly` uses plain fetchers and makes times exact.
 
 // Runs the callers beside the fetchers, and closes the batcher when the callers are done.
-pub fn play_beside(asks: [Ask], run_fetchers: concurrent fn()) -> List<Reply> {
-  (replies, _) = tasks.all(() => {
-    all = tasks.map(asks, call)
+pub fn run_beside<R>(run_callers: fn() -> R, run_fetchers: concurrent fn()) -> R {
+  (got, _) = tasks.all(() => {
+    all = run_callers()
     Reads.close()
     all
   }, run_fetchers)
 
-  replies
+  got
 }
 
-// The same, with fetchers that call `fetch`.
-pub fn play(asks: [Ask], fetchers: Size = 2) -> List<Reply> {
-  play_beside(asks, () => tasks.each_index(fetchers, _ => serve()))
-}
-
-// A user's function may list its ports like this, so `serve` can't come to need another.
-fn serve() uses tasks, Timer, Reads, Device { batcher.serve(Reads, device.fetch) }
-
-// The same, with no delays but the hold and the device's, so that times are exact.
-pub fn play_exactly(asks: [Ask], fetchers: Size = 2) -> List<Reply> {
+// There are no delays but the hold and the device's.
+pub fn run_exactly<R>(run_callers: fn() -> R, fetchers: Size = 2) -> R {
   sim.set_max_delay(0ms)
-  play(asks, fetchers)
+  run_beside(run_callers, () => serve_with(fetchers))
 }
+
+pub fn play_beside(asks: [Ask], run_fetchers: concurrent fn()) -> List<Reply> {
+  run_beside(() => tasks.map(asks, call), run_fetchers)
+}
+
+pub fn play_exactly(asks: [Ask], fetchers: Size = 2) -> List<Reply> {
+  run_exactly(() => tasks.map(asks, call), fetchers)
+}
+
+// Gives each caller a core of its own, and two fetchers too. Each caller is one of the owners.
+pub fn run_on_cores(callers: Size, caller: concurrent fn(Int)) {
+  cores.each(callers + 2, thread => if thread < callers {
+    caller(thread)
+    Reads.close()
+  } else {
+    serve()
+  })
+}
+
+pub fn outcomes(replies: [Reply]) -> List<Got> { replies.map(reply => reply.got) }
 
 pub fn exact(at: Duration) -> Reply { Reply { got: :exact, at } }
 

@@ -21,10 +21,10 @@ fn run_with_stops(times: [Duration], work: concurrent fn()) {
   keep_running(work)
 }
 
-fn play(asks: [Ask], stops: [Duration]) -> List<Reply> {
+fn play_with_stops(asks: [Ask], stops: [Duration]) -> List<Reply> {
   sim.allow_panics(stops.size)
   sim.set_max_delay(0ms)
-  rig.play_beside(asks, () => run_with_stops(stops, () => batcher.serve(Reads, device.fetch)))
+  rig.play_beside(asks, () => run_with_stops(stops, rig.serve))
 }
 
 fn stopped(at: Duration) -> Reply { Reply { got: :failed(:fetcher_stopped), at } }
@@ -32,25 +32,29 @@ fn stopped(at: Duration) -> Reply { Reply { got: :failed(:fetcher_stopped), at }
 const ask = Ask { offset: 100, size: 10 }
 
 test "one unrelated stop doesn't fail a read, which is tried again with no second hold" {
-  expect play([ask], stops: [10ms]) == [exact(30ms)]
+  expect play_with_stops([ask], stops: [10ms]) == [exact(30ms)]
   expect Device.trips() == [(100, 10), (100, 10)]
 }
 
 test "a device's error on the second try is final"
     with Device = FakeDevice { trip_time: 20ms, bad: [105] } {
-  expect play([ask], stops: [10ms]).map(reply => reply.got)
+  expect rig.outcomes(play_with_stops([ask], stops: [10ms]))
     == [:failed(:device(BadByte { at: 105 }))]
   expect Device.trips() == [(100, 10), (100, 10)]
 }
 
 test "a second stop fails latecomers too, and a later read starts afresh" {
-  replies = play([ask, Ask { ..ask, at: 15ms }, Ask { ..ask, at: 40ms }], stops: [10ms, 25ms, 50ms])
+  replies = play_with_stops([ask, Ask { ..ask, at: 15ms }, Ask { ..ask, at: 40ms }], stops: [
+    10ms,
+    25ms,
+    50ms,
+  ])
   expect replies == [stopped(25ms), stopped(25ms), exact(70ms)]
   expect Device.trips() == List.filled(4, (100, 10))
 }
 
 test "a second try goes ahead of new reads" {
-  expect play([ask, Ask { offset: 9000, size: 5, at: 2ms }], stops: [10ms])
+  expect play_with_stops([ask, Ask { offset: 9000, size: 5, at: 2ms }], stops: [10ms])
     == [exact(30ms), exact(50ms)]
 }
 
@@ -60,11 +64,8 @@ test "a range that always panics gets two trips, and fails only its own caller"
   sim.allow_panics(4)
   sim.set_max_delay(0ms)
   asks = List.filled_by(4, i => Ask { offset: 5 * i, size: 5 })
-  replies = rig.play_beside(asks, () => tasks.each_index(2, _ => keep_running(() => {
-    batcher.serve(Reads, device.fetch)
-  })))
-
-  expect replies.map(reply => reply.got) == [:exact, :exact, :failed(:fetcher_stopped), :exact]
+  replies = rig.play_beside(asks, () => tasks.each_index(2, _ => keep_running(rig.serve)))
+  expect rig.outcomes(replies) == [:exact, :exact, :failed(:fetcher_stopped), :exact]
   expect Device.trips().count(trip => trip == (10, 5)) == 2
 }
 
@@ -74,9 +75,8 @@ test "500 good reads all get their bytes, though the fetchers are stopped every 
   sim.allow_panics(2 * stops.size)
   sim.set_max_delay(0ms)
   asks = List.filled_by(500, i => Ask { offset: i << 21, size: 10, at: 2ms * i })
-  replies = rig.play_beside(asks, () => tasks.each_index(2, _ => {
-    run_with_stops(stops, () => batcher.serve(Reads, device.fetch))
-  }))
+  replies =
+    rig.play_beside(asks, () => tasks.each_index(2, _ => { run_with_stops(stops, rig.serve) }))
 
   expect replies.count(reply => reply.got is not :exact) == 0
 }
@@ -112,7 +112,7 @@ test "a read fails only after two trips for its range were stopped, whatever sto
   times = List.filled_by(ticks.size, i => 10ms * ticks[i] + 1ms * (i + 1))
   asks = readers.map(reader => reader.ask())
   replies = rig.play_beside(asks, () => tasks.each_index(units, _ => run_with_stops(times, () => {
-    tasks.each_index(fetchers_each, _ => batcher.serve(Reads, device.fetch))
+    rig.serve_with(fetchers_each)
   })))
 
   for i, reply in replies {

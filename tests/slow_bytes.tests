@@ -5,16 +5,9 @@ import random
 import sim
 import tasks
 import ./device { BadByte, Device, FakeDevice }
-import ./rig { Ask, Got, Reads, Reply, exact }
+import ./rig { Ask, Got, Reads, exact, play_exactly, serve }
 
 with Reads = batcher.new<BadByte>(rig.wide_gaps), Device = FakeDevice { bad: [30], fault_time: 1s }
-
-fn serve() { batcher.serve(Reads, device.fetch) }
-
-fn play(asks: [Ask]) -> List<Reply> {
-  sim.set_max_delay(0ms)
-  rig.play_beside(asks, () => tasks.each_index(2, _ => serve()))
-}
 
 // Two reads of ten bytes, with a gap of 40 between them.
 fn pair(at: Duration, offset: Size = 0) -> List<Ask> {
@@ -24,7 +17,8 @@ fn pair(at: Duration, offset: Size = 0) -> List<Ask> {
 test "a late trip goes on without latecomers, and its range is avoided for a minute after it fails" {
   late = [100ms, 200ms].map(at => Ask { offset: 0, size: 10, at })
   wanted = Ask { offset: 25, size: 10, at: 31s }
-  replies = play(pair(0s) + late + pair(30s) + pair(30s, offset: 200) + [wanted] + pair(95s))
+  replies =
+    play_exactly(pair(0s) + late + pair(30s) + pair(30s, offset: 200) + [wanted] + pair(95s))
   expect replies[..4] == [exact(1011ms), exact(1011ms), exact(1011ms), exact(211ms)]
   expect replies[8].got == :failed(:device(BadByte { at: 30 }))
   expect replies.count(reply => reply.got is :exact) == 10
@@ -37,7 +31,7 @@ test "a late trip goes on without latecomers, and its range is avoided for a min
 
 test "a late trip that brings its bytes answers its callers, and leaves nothing suspect"
     with Device = FakeDevice { first_trip_time: 500ms } {
-  replies = play(pair(0s) + pair(600ms))
+  replies = play_exactly(pair(0s) + pair(600ms))
   expect replies == [exact(501ms), exact(501ms), exact(611ms), exact(611ms)]
   expect Device.trips() == [(0, 60), (0, 60)]
 }
@@ -52,7 +46,7 @@ test "a trip whose fetcher is canceled or stopped is made again in two parts, if
   asks = pair(0s) + [Ask { offset: 900, size: 10, at: lifetime - 5ms }]
   replies = rig.play_beside(asks, () => {
     if is_stopped {
-      rig.stop_after(lifetime, () => tasks.each_index(2, _ => serve()))
+      rig.stop_after(lifetime, () => rig.serve_with(2))
     } else {
       tasks.limit_waits(lifetime, serve)
     }
@@ -96,19 +90,10 @@ test "trips that leave after close still avoid suspect bytes" {
 
 const page_size = 4096
 
-// Runs the callers beside the disk's fetchers, and returns what they got and how long that took.
-fn read_worn_disk(fetchers: Size, callers: fn() -> List<Got>) -> (List<Got>, Duration) {
-  sim.set_max_delay(0ms)
+// Returns what the callers got, and how long it was until the fetchers had returned too.
+fn time_run(fetchers: Size, run_callers: fn() -> List<Got>) -> (List<Got>, Duration) {
   start = Clock.monotonic()
-  (got, _) = tasks.all(
-    () => {
-      all = callers()
-      Reads.close()
-      all
-    },
-    () => tasks.each_index(fetchers, _ => batcher.serve(Reads, device.fetch)),
-  )
-
+  got = rig.run_exactly(run_callers, fetchers)
   (got, Clock.monotonic() - start)
 }
 
@@ -120,7 +105,7 @@ test "a slow byte in a gap holds up few of 3,200 good reads"
     with Reads = batcher.new<BadByte>(rig.disk_options),
       Device = FakeDevice { ..device.disk, bad: [500_000], fault_time: 1s } {
   patience = each(100ms, forever)
-  (got, time) = read_worn_disk(
+  (got, time) = time_run(
     fetchers: 4,
     () => tasks
       .map_index(64, thread => {
@@ -142,7 +127,7 @@ test "a slow byte among the extra ones holds up only the first read of a walk"
     with Reads = batcher.new<BadByte>(rig.disk_reading_ahead),
       Device = FakeDevice { ..device.disk, bad: [200_000], fault_time: 1s } {
   (patience, first, retried) = each((100ms, Got.failed(:gave_up), 1), (forever, Got.exact, 0))
-  (got, time) = read_worn_disk(fetchers: 1, () => List.filled_by(48, i => read_page(i, patience)))
+  (got, time) = time_run(fetchers: 1, () => List.filled_by(48, i => read_page(i, patience)))
   expect got == [first] + List.filled(47, Got.exact) and time <= 1.5s
 
   pages = List.filled_by(48, i => (i * page_size, page_size))

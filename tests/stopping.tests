@@ -12,7 +12,7 @@ test "a stopped caller's fetch goes on for another caller that needs it" {
   sim.allow_panics(1)
   sim.set_max_delay(0ms)
   (replies, _) = tasks.all(
-    () => rig.play([Ask { offset: 5, size: 5 }]),
+    () => rig.play_exactly([Ask { offset: 5, size: 5 }]),
     () => stop_after(5ms, () => { _ = rig.read(0, 5) }),
   )
 
@@ -22,30 +22,18 @@ test "a stopped caller's fetch goes on for another caller that needs it" {
 
 test "a stopped caller's fetch is canceled if nobody else needs it" {
   sim.allow_panics(1)
-  sim.set_max_delay(0ms)
   start = Clock.monotonic()
-  _ = tasks.all(
-    () => {
-      stop_after(5ms, () => { _ = rig.read(400, 5) })
-      Reads.close()
-    },
-    () => tasks.each_index(2, _ => batcher.serve(Reads, device.fetch)),
-  )
-
+  rig.run_exactly(() => stop_after(5ms, () => { _ = rig.read(400, 5) }))
   expect Clock.monotonic() - start == 5ms
 }
 
 test "a range that makes fetchers panic fails only its own caller"
     with Device = FakeDevice { deadly: 12 } {
   sim.allow_panics(4)
-  (got, _) = tasks.all(
-    () => {
-      all = tasks.map_index(4, i => rig.read(5 * i, 5))
-      Reads.close()
-      all
-    },
+  got = rig.run_beside(
+    () => tasks.map_index(4, i => rig.read(5 * i, 5)),
     () => tasks.each_index(5, _ => {
-      tasks.isolated(() => batcher.serve(Reads, device.fetch)) catch tasks.StopReport(_) {}
+      tasks.isolated(rig.serve) catch tasks.StopReport(_) {}
     }),
   )
 
@@ -53,19 +41,13 @@ test "a range that makes fetchers panic fails only its own caller"
 }
 
 // Runs some fetchers in one unit of work, and starts them again whenever a panic stops that.
-fn serve_together(fetchers: Size) {
-  rig.keep_running(() => tasks.each_index(fetchers, _ => batcher.serve(Reads, device.fetch)))
-}
+fn serve_together(fetchers: Size) { rig.keep_running(() => rig.serve_with(fetchers)) }
 
 test "a panic in one fetch doesn't fail a read that another fetcher in its unit was making"
     with Device = FakeDevice { deadly: 12 } {
   sim.allow_panics(3)
-  (got, _) = tasks.all(
-    () => {
-      all = tasks.map([10, 900], offset => rig.read(offset, 5))
-      Reads.close()
-      all
-    },
+  got = rig.run_beside(
+    () => tasks.map([10, 900], offset => rig.read(offset, 5)),
     () => serve_together(2),
   )
 
@@ -78,37 +60,23 @@ test "a unit's fetchers all go back to work once the range that panics is found"
   sim.set_max_delay(0ms)
   later = [500, 600].map(offset => Ask { offset, size: 5, at: 15ms })
   asks = later + [Ask { offset: 10, size: 5 }, Ask { offset: 900, size: 5 }]
-  (replies, _) = tasks.all(
-    () => {
-      all = tasks.map(asks, rig.call)
-      Reads.close()
-      all
-    },
-    () => serve_together(2),
-  )
-
+  replies = rig.play_beside(asks, () => serve_together(2))
   expect replies.map(reply => reply.at.ms()).sorted() == [32, 42, 52, 52]
 }
 
 test "while a panic's cause is in doubt, every unit of work still makes a trip" {
   sim.allow_panics(1)
   sim.set_max_delay(0ms)
-  (replies, _, _) = tasks.all(
-    () => {
-      all = tasks.map_index(4, i => rig.call(Ask {
-        offset: 500 + 100 * i,
-        size: 5,
-        at: 10ms * (i / 2),
-      }))
-
-      Reads.close()
-      all
-    },
-    () => stop_after(9ms, () => tasks.each_index(2, _ => batcher.serve(Reads, device.fetch))),
-    () => tasks.each_index(4, _ => {
-      _ = tasks.sleep(3ms)
-      serve_together(2)
-    }),
+  asks = List.filled_by(4, i => Ask { offset: 500 + 100 * i, size: 5, at: 10ms * (i / 2) })
+  replies = rig.play_beside(
+    asks,
+    () => _ = tasks.all(
+      () => stop_after(9ms, () => rig.serve_with(2)),
+      () => tasks.each_index(4, _ => {
+        _ = tasks.sleep(3ms)
+        serve_together(2)
+      }),
+    ),
   )
 
   expect replies == [exact(19ms), exact(19ms), exact(22ms), exact(22ms)]
@@ -118,7 +86,7 @@ test "a new read frees a fetcher whose callers were all stopped" {
   sim.allow_panics(1)
   sim.set_max_delay(0ms)
   (replies, _) = tasks.all(
-    () => rig.play([Ask { offset: 5, size: 5, at: 6ms }], fetchers: 1),
+    () => rig.play_exactly([Ask { offset: 5, size: 5, at: 6ms }], fetchers: 1),
     () => stop_after(5ms, () => { _ = rig.read(400, 5) }),
   )
 
@@ -130,10 +98,10 @@ test "another fetcher takes over from one that's stopped while it rests or times
   sim.set_max_delay(0ms)
   lifetime = each(3ms, 5ms)
   (replies, _) = tasks.all(
-    () => rig.play([Ask { offset: 0, size: 5, at: 5ms }], fetchers: 1),
+    () => rig.play_exactly([Ask { offset: 0, size: 5, at: 5ms }], fetchers: 1),
     () => {
       _ = tasks.sleep(1ms)  // It rests last, so it's the one that the read would wake.
-      stop_after(lifetime, () => batcher.serve(Reads, device.fetch))
+      stop_after(lifetime, rig.serve)
     },
   )
 
@@ -144,17 +112,12 @@ test "a stopped caller's fetch doesn't hold up a read that was already waiting"
     with Device = FakeDevice { bad: [400], fault_time: 24h } {
   sim.allow_panics(1)
   sim.set_max_delay(0ms)
-  (reply, _, _) = tasks.all(
-    () => {
-      reply = rig.call(Ask { offset: 5, size: 5, at: 3ms })
-      Reads.close()
-      reply
-    },
+  (replies, _) = tasks.all(
+    () => rig.play_exactly([Ask { offset: 5, size: 5, at: 3ms }], fetchers: 1),
     () => stop_after(5ms, () => { _ = rig.read(400, 5) }),
-    () => batcher.serve(Reads, device.fetch),
   )
 
-  expect reply == exact(15ms)
+  expect replies == [exact(15ms)]
 }
 
 type Millis = Int where 1 <= it <= 40
@@ -181,11 +144,10 @@ test "no fetch outlasts the callers of its bytes, however they leave" (
   sim.allow_panics(leavers.count(leaver => leaver.is_stopped))
   sim.set_max_delay(0ms)
   start = Clock.monotonic()
-  _ = tasks.all(
+  rig.run_beside(
     () => {
       tasks.each_index(leavers.size, i => leavers[i].call())
       _ = tasks.sleep(1h)
-      Reads.close()
     },
     () => tasks.each_index(fetchers, _ => batcher.serve(Reads, (offset, size) => {
       _ = tasks.sleep(24h)
@@ -218,11 +180,8 @@ test "only a caller of the range that panics is failed, however fetchers share u
 ) with Device = FakeDevice { deadly: 12 } {
   sim.allow_panics(4 * readers.size)
   simulate(only: [], () => {
-    _ = tasks.all(
-      () => {
-        tasks.each_index(readers.size, i => readers[i].call_and_check())
-        Reads.close()
-      },
+    rig.run_beside(
+      () => tasks.each_index(readers.size, i => readers[i].call_and_check()),
       () => tasks.each_index(units, _ => serve_together(fetchers_each)),
     )
   })

@@ -5,21 +5,11 @@ import cores
 import sim
 import tasks
 import ./device { BadByte, Device, FakeDevice }
-import ./rig { Ask, Reads }
+import ./rig { Ask, Reads, run_on_cores }
 
 const bad_byte = 37
 
 with Device = FakeDevice { bad: [bad_byte] }
-
-// Runs the callers and two fetchers, each on a core of its own.
-fn run(callers: Size, caller: concurrent fn(Int)) {
-  cores.each(callers + 2, thread => if thread < callers {
-    caller(thread)
-    Reads.close()
-  } else {
-    batcher.serve(Reads, device.fetch)
-  })
-}
 
 type Offset = Int where 0 <= it < 90
 type Length = Int where 1 <= it <= 25
@@ -40,7 +30,7 @@ fn call_and_check(caller: Caller) {
 
 fn race(callers: [Caller], options: batcher.Options = rig.options) {
   with Reads = batcher.new<BadByte>(options, owners: callers.size) {
-    simulate(only: [], () => run(callers.size, i => call_and_check(callers[i])))
+    simulate(only: [], () => run_on_cores(callers.size, i => call_and_check(callers[i])))
   }
 
   expect Device.peak() <= 2
@@ -77,14 +67,16 @@ test "a caller that gives up around the time a trip leaves, fails or lands harms
 
 test "a read that races with close is answered or refused"
     with Reads = batcher.new<BadByte>(rig.options) {
-  simulate(only: [], () => run(3, i => if i > 0 {
+  simulate(only: [], () => run_on_cores(3, i => if i > 0 {
     expect rig.read(5 * i, 5) is :exact | :failed(:closed)
   }))
 }
 
 test "a deadline around the threads ends the callers and the fetchers"
     with Reads = batcher.new<BadByte>(rig.options, owners: 2) {
-  tasks.limit_waits(5ms, () => run(2, i => { expect rig.read(100 * i, 5) == :failed(:gave_up) }))
+  tasks.limit_waits(5ms, () => run_on_cores(2, i => {
+    expect rig.read(100 * i, 5) == :failed(:gave_up)
+  }))
 }
 
 // Only a trip of more than 16 KiB has pieces cut from it, and only if each read is 16 KiB or less.
@@ -99,7 +91,7 @@ test "callers who join or leave as a large trip lands change nobody's bytes"
   ]
 
   with Reads = batcher.new<BadByte>(rig.options, owners: asks.size) {
-    simulate(only: [], () => run(asks.size, i => {
+    simulate(only: [], () => run_on_cores(asks.size, i => {
       got = rig.call(asks[i]).got
       expect got is :exact or (i == 0 and got is :failed(:gave_up))
     }))
@@ -111,7 +103,7 @@ test "a trip is called off at once, even if its last caller gives up just as it 
   simulate(only: [], () => {
     sim.set_max_delay(0ms)
     start = Clock.monotonic()
-    run(1, _ => call_and_check(Caller { offset: 0, size: 5, at: 0, patience: 2 }))
+    run_on_cores(1, _ => call_and_check(Caller { offset: 0, size: 5, at: 0, patience: 2 }))
     expect Clock.monotonic() - start == 2ms
   })
 }
@@ -126,7 +118,7 @@ test "a fetcher that's canceled at any time changes nobody's answer" (
       Reads.close()
     } else {
       limit = if thread == callers.size { 1ms * lifetime } else { forever }
-      tasks.limit_waits(limit, () => batcher.serve(Reads, device.fetch))
+      tasks.limit_waits(limit, rig.serve)
     }))
   }
 }

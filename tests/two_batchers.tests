@@ -6,6 +6,7 @@ import tasks
 import ./device { BadByte, Device, FakeDevice }
 import ./rig { Got, Reads }
 
+// Reads is the batcher of the faulty device, and this is that of a good one.
 locked port OtherReads = batcher.Batcher<BadByte>
 
 const options = rig.keeping(cache_bytes: 0)
@@ -13,8 +14,6 @@ const options = rig.keeping(cache_bytes: 0)
 with Reads = batcher.new<BadByte>(options),
   OtherReads = batcher.new<BadByte>(options),
   Device = FakeDevice { deadly: 12 }
-
-fn serve_faulty_device() { batcher.serve(Reads, device.fetch) }
 
 fn serve_good_device() {
   batcher.serve(OtherReads, (offset, size) => {
@@ -30,14 +29,11 @@ fn read_good_device() -> Got {
 
 fn read_both(run_fetchers: concurrent fn()) -> (Got, Got) {
   sim.allow_panics(2)
-  (got, _) = tasks.all(() => {
+  rig.run_beside(() => {
     both = tasks.all(() => rig.read(10, 10), read_good_device)
-    Reads.close()
     OtherReads.close()
     both
   }, run_fetchers)
-
-  got
 }
 
 const stopped: Got = :failed(:fetcher_stopped)
@@ -45,10 +41,8 @@ const stopped: Got = :failed(:fetcher_stopped)
 test "with a unit for each batcher, a range that panics fails no read of the other" {
   simulate(only: [], () => {
     got = read_both(
-      () => _ = tasks.all(
-        () => rig.keep_running(serve_faulty_device),
-        () => rig.keep_running(serve_good_device),
-      )
+      () => _ =
+        tasks.all(() => rig.keep_running(rig.serve), () => rig.keep_running(serve_good_device))
     )
 
     expect got == (stopped, Got.exact)
@@ -57,9 +51,7 @@ test "with a unit for each batcher, a range that panics fails no read of the oth
 
 test "in a shared unit, each batcher takes the other's panics for its own, as README.md warns" {
   sim.set_max_delay(0ms)
-  got = read_both(
-    () => rig.keep_running(() => _ = tasks.all(serve_faulty_device, serve_good_device))
-  )
+  got = read_both(() => rig.keep_running(() => _ = tasks.all(rig.serve, serve_good_device)))
   expect got == (stopped, stopped)
 }
 

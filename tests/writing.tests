@@ -1,7 +1,6 @@
 // Writers and readers on several cores, which the simulator interleaves at every operation.
 
 import batcher
-import cores
 import random
 import tasks
 import ./device { BadByte, Device, Extent, FakeDevice }
@@ -48,16 +47,12 @@ test "no read misses a write that was reported before it began" (seed: u32) {
   (cache_bytes, read_ahead_bytes) = each((0, 0), (25, 0), (100, 0), (25, 9), (100, 9))
   options = batcher.Options { ..rig.keeping(cache_bytes), read_ahead_bytes }
   with Reads = batcher.new<BadByte>(options, owners: 3), Reported = Ledger {} {
-    simulate(only: [], () => cores.each(3 + 2, thread => if thread < 3 {
+    simulate(only: [], () => rig.run_on_cores(3, thread => {
       var rng = random.stream(seed, thread)
       for _ in 0..6 {
         act(edit rng)
         expect Reads.cached_bytes() <= cache_bytes
       }
-
-      Reads.close()
-    } else {
-      batcher.serve(Reads, device.fetch)
     }))
   }
 }
