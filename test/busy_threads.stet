@@ -6,10 +6,8 @@ import cores
 import random
 import tasks
 import ../bench/device
+import ./checked { Failed, Reads }
 
-data Canceled {}
-
-locked port Reads = batcher.Batcher<Canceled>
 locked port Times = Samples { add, sorted }
 
 type Samples { all: List<Duration> = [] }
@@ -20,21 +18,20 @@ fn Samples.sorted(self) -> List<Duration> { @all.sorted() }
 const options = Options { trip_cost: 2ms, bytes_per_second: 200_000_000 }
 const page_size = 4096
 
-fn fetch(offset: Size, size: Size) -> List<u8> fails Canceled {
-  if Timer.sleep(2ms) is not :woke { fail Canceled {} }
+fn fetch(offset: Size, size: Size) -> List<u8> fails Failed {
+  if Timer.sleep(2ms) is not :woke { fail Failed {} }
   device.contents(offset, size)
 }
 
 fn time_read(offset: Size) {
   start = Clock.monotonic()
-  bytes = batcher.read(Reads, offset, page_size) catch _ { panic("a good read failed") }
+  checked.read(offset, page_size)
   Times.add(Clock.monotonic() - start)
-  if bytes != device.contents(offset, page_size) { panic("a read got the wrong bytes") }
 }
 
 // Of three fetchers' threads, one computes for a second without yielding.
 fn slowest_read(busy_thread: Int, max_poll: Duration) -> Duration {
-  with Reads = batcher.new<Canceled>(options), Times = Samples {} {
+  with Reads = batcher.new<Failed>(options), Times = Samples {} {
     start = Clock.monotonic()
     cores.each(4, thread => if thread == 0 {
       tasks.each_index(5, i => {
@@ -62,7 +59,7 @@ fn slowest_read(busy_thread: Int, max_poll: Duration) -> Duration {
 
 // The only fetcher's thread has eight more tasks, which read kept bytes until the batcher closes.
 fn median_read(max_poll: Duration) -> Duration {
-  with Reads = batcher.new<Canceled>(Options { ..options, cache_bytes: 8 << 20 }),
+  with Reads = batcher.new<Failed>(Options { ..options, cache_bytes: 8 << 20 }),
       Times = Samples {} {
     cores.each(2, thread => if thread == 0 {
       var rng = random.new(1)

@@ -6,16 +6,13 @@ import cores
 import random
 import tasks
 import ../bench/device
-
-data Down {}
-
-locked port Reads = batcher.Batcher<Down>
+import ./checked { Failed, Reads }
 
 const threads = 4
 const tasks_each = 4000
 
-fn fetch(offset: Size, size: Size, is_down: Bool) -> List<u8> fails Down {
-  if Timer.sleep(1us) is not :woke or is_down { fail Down {} }
+fn fetch(offset: Size, size: Size, is_down: Bool) -> List<u8> fails Failed {
+  if Timer.sleep(1us) is not :woke or is_down { fail Failed {} }
   device.contents(offset, size)
 }
 
@@ -25,19 +22,19 @@ fn read_and_check(number: Int, is_down: Bool, is_hasty: Bool) {
   (offset, size) = (rng.below(64 << 20), 1 + rng.below(8192))
   may_give_up = is_hasty and number % 2 == 0
   patience = if may_give_up { 1ms * rng.below(20) } else { forever }
-  bytes = tasks.limit_waits(patience, () => batcher.read(Reads, offset, size)) catch error {
+  tasks.limit_waits(patience, () => checked.try_read(offset, size)) catch error {
     is_expected =
       (error.cause is :gave_up and may_give_up) or (error.cause is :device(_) and is_down)
     if not is_expected { panic("the read at {offset} got the wrong error") }
     return
   }
 
-  if is_down or bytes != device.contents(offset, size) { panic("the read at {offset} is wrong") }
+  if is_down { panic("the read at {offset} should have failed") }
 }
 
 fn run(is_down: Bool, is_hasty: Bool) {
   options = batcher.Options { trip_cost: 2ms, bytes_per_second: 200_000_000, hold: 5ms }
-  with Reads = batcher.new<Down>(options, owners: threads) {
+  with Reads = batcher.new<Failed>(options, owners: threads) {
     cores.each(2 * threads, thread => if thread < threads {
       tasks.each_index(tasks_each, i => read_and_check(thread * tasks_each + i, is_down, is_hasty))
       Reads.close()

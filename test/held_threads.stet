@@ -5,8 +5,7 @@ import batcher { Options }
 import cores
 import tasks { Notify }
 import ../bench/device
-
-data Failed {}
+import ./checked { Failed, Reads }
 
 // What happens to a trip that has both reads. With `apart`, there's no such trip.
 type Trouble = apart | failure | stop
@@ -18,7 +17,6 @@ data Setup {
   trouble: Trouble,
 }
 
-locked port Reads = batcher.Batcher<Failed>
 locked port Scene = Progress { hold_threads, first_departure, begin_trip, trips, end, has_ended }
 
 data Progress { departure: MonotonicTime? = none, begun: Int = 0, is_over: Bool = false }
@@ -61,19 +59,17 @@ fn fetch(offset: Size, count: Size, trouble: Trouble) -> List<u8> fails Failed {
   device.contents(offset, count)
 }
 
-fn read(offset: Size) {
-  bytes = batcher.read(Reads, offset, size) catch _ { panic("a good read failed") }
-  if bytes != device.contents(offset, size) { panic("a read got the wrong bytes") }
-}
-
 fn call(setup: Setup) {
-  read(0)
+  checked.read(0, size)
   _ = Timer.sleep(setup.quiet)
   departure = Clock.monotonic() + 2ms + options.hold
   _ = tasks.all(
     () => {
       _ = Timer.sleep(2ms)
-      tasks.map([1000, if setup.trouble is :apart { 2000 } else { 1050 }], offset => read(offset))
+      tasks.map(
+        [1000, if setup.trouble is :apart { 2000 } else { 1050 }],
+        offset => checked.read(offset, size),
+      )
     },
     () => {
       if setup.is_during_hold { _ = Timer.sleep(5ms) }

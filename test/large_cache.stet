@@ -6,24 +6,16 @@ import cores
 import random
 import tasks
 import ../bench/device
-
-data Never {}
-
-locked port Reads = batcher.Batcher<Never>
+import ./checked { Failed, Reads }
 
 const ranges = 100_000
 const size = 100
 const large = 256 << 20
 
 // No gap is read through.
-fn new_batcher(cache_bytes: Size, owners: Size) -> batcher.Batcher<Never> {
+fn new_batcher(cache_bytes: Size, owners: Size) -> batcher.Batcher<Failed> {
   options = batcher.Options { trip_cost: 0s, bytes_per_second: 1, hold: 0s, cache_bytes }
-  batcher.new<Never>(options, owners)
-}
-
-fn read_and_check(offset: Size, count: Size) {
-  bytes = batcher.read(Reads, offset, count) catch _ { panic("a read failed") }
-  if bytes != device.contents(offset, count) { panic("the read at {offset} is wrong") }
+  batcher.new<Failed>(options, owners)
 }
 
 fn check_counts(bytes: Size, hits: Size) {
@@ -39,9 +31,9 @@ fn time(name: Str, calls: Size, call: fn(Size)) {
 }
 
 fn keep_many_ranges() {
-  time("a trip", ranges, i => read_and_check(i * 1000, size))
-  time("a trip that drops another", ranges, i => read_and_check(i * 1000 + 500, size))
-  time("a kept read", ranges, i => read_and_check(i * 1000 + 500, size))
+  time("a trip", ranges, i => checked.read(i * 1000, size))
+  time("a trip that drops another", ranges, i => checked.read(i * 1000 + 500, size))
+  time("a kept read", ranges, i => checked.read(i * 1000 + 500, size))
   check_counts(ranges * size, hits: ranges)
   time("a report that splits a range", ranges, i => Reads.report_change(i * 1000 + 550, 1))
   check_counts(ranges * (size - 1), hits: ranges)
@@ -52,8 +44,8 @@ fn keep_many_ranges() {
 // The first thread reads all of the range again and again, and the second reads a little of it.
 fn share_a_large_range(thread: Int) {
   if thread == 0 {
-    read_and_check(0, large)
-    time("a kept read of 256 MiB", 4, _ => read_and_check(0, large))
+    checked.read(0, large)
+    time("a kept read of 256 MiB", 4, _ => checked.read(0, large))
     time("a report inside it", ranges, i => Reads.report_change(size + i * 2000, 1))
     if Reads.cached_bytes() != large - ranges { panic("a count is wrong") }
     return
@@ -63,7 +55,7 @@ fn share_a_large_range(thread: Int) {
   var slowest = 0s, is_whole = true
   while is_whole {
     start = Clock.monotonic()
-    read_and_check(0, size)
+    checked.read(0, size)
     is_whole = Reads.cached_bytes() == large
     slowest = max(slowest, Clock.monotonic() - start)
     _ = Timer.sleep(100us)
@@ -74,7 +66,7 @@ fn share_a_large_range(thread: Int) {
 
 // A large read's copying takes many milliseconds, so another task has time for some small reads.
 fn share_a_thread() {
-  read_and_check(0, large)
+  checked.read(0, large)
   _ = tasks.all(
     () => {
       _ = batcher.read(Reads, 0, large) catch _ { panic("a read failed") }
@@ -82,7 +74,7 @@ fn share_a_thread() {
     },
     () => for _ in 0..3 {
       _ = tasks.sleep(0s)
-      read_and_check(0, size)
+      checked.read(0, size)
     },
   )
 }
@@ -90,7 +82,7 @@ fn share_a_thread() {
 // The deadline passes during the copying, which is too late to matter.
 fn outlast_a_deadline() {
   tasks.isolated(
-    () => tasks.limit_waits(50ms, () => read_and_check(0, large))
+    () => tasks.limit_waits(50ms, () => checked.read(0, large))
   ) catch tasks.StopReport(_) {
     panic("the read was stopped")
   }
@@ -116,8 +108,8 @@ const far_ahead = batcher.Options {
 }
 
 fn read_far_ahead() {
-  time("a trip that reads 256 MiB ahead", 1, _ => read_and_check(0, size))
-  read_and_check(0, large)
+  time("a trip that reads 256 MiB ahead", 1, _ => checked.read(0, size))
+  checked.read(0, large)
   check_counts(large, hits: 1)
 }
 
@@ -131,5 +123,5 @@ fn main() {
     })
   }
 
-  with Reads = batcher.new<Never>(far_ahead) { run(1, _ => read_far_ahead()) }
+  with Reads = batcher.new<Failed>(far_ahead) { run(1, _ => read_far_ahead()) }
 }

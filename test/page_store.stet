@@ -4,10 +4,8 @@
 import batcher
 import cores
 import random
+import ./checked { Failed, Reads }
 
-data Canceled {}
-
-locked port Reads = batcher.Batcher<Canceled>
 locked port Disk = Pages { write, bytes_at }
 
 const threads = 64
@@ -26,7 +24,7 @@ fn Pages.write(edit self, offset: Size, page: [u8]) {
 fn Pages.bytes_at(self, offset: Size, size: Size) -> List<u8> { copy @bytes[offset..offset + size] }
 
 // Brings the bytes that the device had when the trip began, and too few at its end.
-fn fetch(offset: Size, size: Size) -> List<u8> fails Canceled {
+fn fetch(offset: Size, size: Size) -> List<u8> fails Failed {
   bytes = Disk.bytes_at(offset, min(size, disk_size - offset))
   if Timer.sleep(2ms + 1us * (size / 200)) is not :woke { panic("a fetch was canceled") }
   bytes
@@ -62,7 +60,7 @@ fn main() {
       read_ahead_bytes,
     }
 
-    with Disk = Pages {}, Reads = batcher.new<Canceled>(options, owners: threads) {
+    with Disk = Pages {}, Reads = batcher.new<Failed>(options, owners: threads) {
       cores.each(threads + fetchers, thread => if thread < threads {
         write_and_read_back(thread, cache_bytes)
         Reads.close()

@@ -6,28 +6,25 @@ import cores
 import random
 import tasks
 import ../bench/device
-
-data Canceled {}
-
-locked port Reads = batcher.Batcher<Canceled>
+import ./checked { Failed, Reads }
 
 const threads = 4
 const size = 100
 const deadly_byte = 5050
 
-fn fetch(offset: Size, count: Size) -> List<u8> fails Canceled {
-  if Timer.sleep(100us) is not :woke { fail Canceled {} }
+fn fetch(offset: Size, count: Size) -> List<u8> fails Failed {
+  if Timer.sleep(100us) is not :woke { fail Failed {} }
   if offset <= deadly_byte < offset + count { panic("a byte can't be decoded") }
   device.contents(offset, count)
 }
 
 fn is_right(offset: Size) -> Bool {
   is_deadly = offset <= deadly_byte < offset + size
-  bytes = batcher.read(Reads, offset, size) catch error {
+  checked.try_read(offset, size) catch error {
     return is_deadly and error.cause is :fetcher_stopped
   }
 
-  not is_deadly and bytes == device.contents(offset, size)
+  not is_deadly
 }
 
 // One read in twenty is stopped, at about the time when it's answered.
@@ -67,7 +64,7 @@ fn serve_together(fetchers: Size) {
 fn main() {
   for together in [1, 3] {
     options = batcher.Options { trip_cost: 100us, bytes_per_second: 5_000_000 }
-    with Reads = batcher.new<Canceled>(options, owners: threads) {
+    with Reads = batcher.new<Failed>(options, owners: threads) {
       cores.each(threads + 2, thread => if thread < threads {
         tasks.each_index(8, i => call(thread * 8 + i))
         Reads.close()
