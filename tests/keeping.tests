@@ -4,7 +4,7 @@ import batcher
 import sim
 import tasks
 import ./device { BadByte, Device, FakeDevice }
-import ./rig { Ask, Reads, change, hold_and_trip, keeping, run_exactly, time_read }
+import ./rig { Ask, Reads, change, exact, hold_and_trip, keeping, run_exactly, time_read }
 
 with Reads = batcher.new<BadByte>(keeping(cache_bytes: 100)), Device = FakeDevice {}
 
@@ -42,6 +42,30 @@ test "the trip that was used longest ago makes room, but not for one that can't 
     expect are_instant([(100, 10)]) == [false] and Reads.cached_bytes() == 30
     expect are_instant([(100, 10), (200, 10), (300, 10), (0, 10)]) == [true, true, true, false]
   })
+}
+
+test "a waiting read isn't answered by bytes that come to be kept after it began"
+    with Reads =
+      batcher.new<BadByte>(batcher.Options { ..rig.wide_gaps, hold: 1ms, cache_bytes: 1000 }) {
+  asks = [(0, 0ms), (10, 3ms), (900, 5ms), (2000, 6ms), (5, 7ms)].map(((offset, at)) => Ask {
+    offset,
+    size: 10,
+    at,
+  })
+
+  // All of the last read's bytes are kept from 14 ms on.
+  expect rig.play_exactly(asks) == [11ms, 14ms, 21ms, 24ms, 31ms].map(exact)
+  expect Device.trips() == [(0, 10), (10, 10), (900, 10), (2000, 10), (5, 10)]
+  expect Reads.cached_bytes() == 40 and Reads.cache_hits() == 0
+}
+
+test "a read that's only partly kept saves nothing from being dropped"
+    with Reads =
+      batcher.new<BadByte>(batcher.Options { ..rig.wide_gaps, hold: 1ms, cache_bytes: 20 }) {
+  expect run_exactly(() => are_instant([(0, 10), (100, 10), (5, 10), (100, 10)]))
+    == [false, false, false, true]
+  expect Device.trips() == [(0, 10), (100, 10), (5, 10)]
+  expect Reads.cached_bytes() == 20 and Reads.cache_hits() == 1
 }
 
 test "a report drops the kept bytes in its range, and no others" {
