@@ -281,7 +281,7 @@ pub fn Batcher.report_change(edit self, offset: Size, size: Size) {
 
   // The harm to rule out: it never fails a read, takes one off its trip or calls a trip off.
   claim every ticket: Ticket { @leaves_alone(old self, ticket) }
-  claim every id: TripId { @schedule.has_trip(id) == (old @schedule).has_trip(id) }
+  claim every id: TripId { @schedule.is_needed(id) == (old @schedule).is_needed(id) }
 
   if size == 0 { return }
   span = Span { start: offset, end: offset + size }

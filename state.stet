@@ -5,7 +5,8 @@ part of batcher
 // A trip's outcome is `interrupted` if its fetch was canceled, whatever the fetch then returned.
 internal type Outcome<E> = bytes(Haul) | failed(Cause<E>) | interrupted
 
-// What the batcher keeps for a fetch that's under way, even if its trip has been called off.
+// Who is making a trip, and the key that cancels it. The schedule knows nothing of threads, and has
+// all else about the trip. Both records last until its fetch ends, even if it's called off.
 type Fetcher { unit: UnitId, called_off: Notify }
 
 internal data Errand { trip: Trip, due_back: MonotonicTime, called_off: Notify, may_be_kept: Bool }
@@ -57,7 +58,7 @@ pub port type Batcher<E: Copy + Owned> {
 
   claim every ticket, _ in @callers { ticket < @schedule.next_ticket }
 
-  claim every id: TripId { @fetchers.has(id) or not @schedule.has_trip(id) }
+  claim every id: TripId { @fetchers.has(id) or not @schedule.is_needed(id) }
 
   // No step changes a caller's range, or an answer that it has been given.
   claim every method { @keeps_callers_of(old self) }
@@ -197,7 +198,7 @@ internal fn Batcher.collect(edit self, ticket: Ticket, is_giving_up: Bool) -> An
   claim every other: Ticket { other == ticket or @leaves_alone(old self, other) }
   claim every other: Ticket {
     if other != ticket and (old @schedule).status(other) is :riding(_, trip) {
-      @schedule.has_trip(trip.id)
+      @schedule.is_needed(trip.id)
     }
   }
 
@@ -363,10 +364,10 @@ spec fn Batcher.starts_nothing_since(self, before: Batcher<E>) -> Bool {
 
 // Returns whether a trip is still needed, now that some of its callers may have been stopped.
 internal fn Batcher.check_trip(edit self, id: TripId) -> Bool uses tasks, Clock {
-  claim result == @schedule.has_trip(id)
+  claim result == @schedule.is_needed(id)
 
   @clear_up_after_stops()
-  @schedule.has_trip(id)
+  @schedule.is_needed(id)
 }
 
 internal fn Batcher.riders_on(self, id: TripId) -> List<Request> { @schedule.riders_on(id) }

@@ -29,7 +29,10 @@ pub spec fn Trip.blames(self, span: Span, is_stop: Bool) -> Bool {
 // What a fetcher should do next.
 pub type Job = fetch(Trip) | wait_until(MonotonicTime) | idle
 
-// A trip that's under way. Each failure uses up one of its `open_rounds`, and a retry that has none
+// A trip, from when it leaves until its fetcher says how it ended. If its riders all withdraw, it's
+// called off. It stays on record even then, since its fetch may ignore the cancel and be late.
+//
+// Each failure uses up one of its `open_rounds`, and a retry that has none
 // left takes on no other requests. Otherwise latecomers could keep both halves nearly as long as
 // the trip that failed, again and again, and all other reads would wait behind them.
 type Flight {
@@ -40,7 +43,13 @@ type Flight {
   fresh: SpanSet,  // The trip's bytes that haven't been reported as changed since it left.
 }
 
-fn Flight.is_open(self, now: MonotonicTime) -> Bool { @open_rounds > 0 and now <= @late_after }
+fn Flight.is_needed(self) -> Bool { not @riders.is_empty() }
+
+fn Flight.is_late(self, now: MonotonicTime) -> Bool { now > @late_after }
+
+fn Flight.is_open(self, now: MonotonicTime) -> Bool {
+  @is_needed() and @open_rounds > 0 and not @is_late(now)
+}
 
 fn Flight.can_take(self, span: Span, policy: Policy, now: MonotonicTime) -> Bool {
   claim result == (@is_open(now) and policy.may_carry(@trip.span, span) and @fresh.has_all(span))
@@ -79,10 +88,9 @@ pub type Schedule {
   // Every change that has been reported.
   pub readonly changes: ProofOnly<List<Change>> = proof_only([]),
 }
-  // A trip covers each of its riders, and there's no trip that nobody needs.
+  // A trip covers each of its riders.
   claim every flight in @flights {
-    not flight.riders.is_empty()
-      and every _, span in flight.riders { flight.trip.span.covers(span) }
+    every _, span in flight.riders { flight.trip.span.covers(span) }
   }
 
   // The harm to rule out: nobody rides on a trip that's both over the limit and more than twice
@@ -186,7 +194,7 @@ pub type Status = absent | waiting(Span) | riding(Span, Trip)
 pub spec fn Schedule.status(self, ticket: Ticket) -> Status {
   opaque
 
-  claim if result is :riding(span, trip) { trip.span.covers(span) and @has_trip(trip.id) }
+  claim if result is :riding(span, trip) { trip.span.covers(span) and @is_needed(trip.id) }
 
   if (@backlog.span_of(ticket) else @retries.span_of(ticket)) is some(span) {
     return :waiting(span)
@@ -207,18 +215,36 @@ pub spec fn Schedule.aboard(self, id: TripId) -> [Request] {
       == (@status(request.ticket) is :riding(span, trip) and trip.id == id and span == request.span)
   }
 
+  // A trip is needed for just as long as anyone is on it.
+  claim (result.size > 0) == @is_needed(id)
+
   flight = @flights.first_where(each => each.trip.id == id) else return []
   flight.riders.entry_list().map(entry => Request { ticket: entry.key, span: entry.value })
 }
 
 pub spec fn Status.is_on(self, id: TripId) -> Bool { self is :riding(_, trip) and trip.id == id }
 
-pub fn Schedule.has_trip(self, id: TripId) -> Bool { @flights.any(flight => flight.trip.id == id) }
+// Whether a trip is under way, and hasn't been called off.
+pub fn Schedule.is_needed(self, id: TripId) -> Bool {
+  @flights.any(flight => flight.trip.id == id and flight.is_needed())
+}
+
+// Returns the ranges that trips should stay out of where they can, which may overlap.
+fn Schedule.suspect_ranges(self, now: MonotonicTime) -> List<Span> {
+  claim every flight in @flights {
+    if now > flight.late_after { result.has(flight.trip.span) }
+  }
+
+  claim every span in @suspects.at(now) { result.has(span) }
+
+  @flights.filter_map(flight => if flight.is_late(now) { flight.trip.span } else { none })
+    + @suspects.at(now)
+}
 
 // Eight rounds of halving are enough to isolate one of 256 reads.
 pub fn Schedule.new(policy: Policy, hold: Duration, open_rounds: Rounds = 8) -> Schedule {
   claim every ticket: Ticket { result.status(ticket) is :absent }
-  claim every id: TripId { not result.has_trip(id) }
+  claim every id: TripId { not result.is_needed(id) }
 
   Schedule { policy, hold, open_rounds }
 }
@@ -232,12 +258,13 @@ pub fn Schedule.has_waiting(self) -> Bool {
   not (@backlog.is_empty() and @retries.is_empty())
 }
 
+// Whether it has no requests. A trip that was called off may still be under way.
 pub fn Schedule.is_empty(self) -> Bool {
   claim if result {
     every ticket: Ticket { @status(ticket) is :absent }
   }
 
-  not @has_waiting() and @flights.is_empty()
+  not @has_waiting() and not @flights.any(flight => flight.is_needed())
 }
 
 pub fn Schedule.time_for(self, trip: Trip) -> Duration { @policy.time_for(trip.span) }
@@ -248,7 +275,8 @@ pub fn Schedule.submit(edit self, span: Span, now: MonotonicTime) -> Ticket {
   claim result == old @next_ticket and @next_ticket == result + 1
   claim @status(result) is :waiting(own) | :riding(own, _) and own == span
   claim (@status(result) is :riding(_, _)) == any flight in old @flights {
-    flight.open_rounds > 0
+    flight.riders.size > 0
+      and flight.open_rounds > 0
       and now <= flight.late_after
       and @policy.may_carry(flight.trip.span, span)
       and flight.fresh.has_all(span)
@@ -258,7 +286,7 @@ pub fn Schedule.submit(edit self, span: Span, now: MonotonicTime) -> Ticket {
     other == result or @status(other) == (old self).status(other)
   }
 
-  claim every id: TripId { @has_trip(id) == (old self).has_trip(id) }
+  claim every id: TripId { @is_needed(id) == (old self).is_needed(id) }
 
   ticket = @next_ticket
   @next_ticket += 1
@@ -292,7 +320,7 @@ pub fn Schedule.report_change(edit self, span: Span) {
 
   // It moves nobody, and ends no trip.
   claim every ticket: Ticket { @status(ticket) == (old self).status(ticket) }
-  claim every id: TripId { @has_trip(id) == (old self).has_trip(id) }
+  claim every id: TripId { @is_needed(id) == (old self).is_needed(id) }
 
   @changes =
     proof_only(@changes + [Change { span, next_ticket: @next_ticket, next_trip: @next_trip }])
@@ -313,14 +341,14 @@ pub fn Schedule.next_job(edit self, now: MonotonicTime, skips_hold: Bool = false
   // Every gap in the batch pays, counting only the requests that ride on it.
   claim if result is :fetch(trip) { gaps.justifies(@policy, trip.batch, @aboard(trip.id)) }
   claim if result is :fetch(trip) { @policy.may_read_ahead(trip.batch, trip.span) }
-  claim if result is :fetch(trip) { not (old self).has_trip(trip.id) }
+  claim if result is :fetch(trip) { not (old self).is_needed(trip.id) }
   claim every id: TripId {
-    @has_trip(id) == ((old self).has_trip(id) or (result is :fetch(trip) and trip.id == id))
+    @is_needed(id) == ((old self).is_needed(id) or (result is :fetch(trip) and trip.id == id))
   }
 
   // The harm to rule out: a trip that reads a suspect byte which none of its riders wants.
   claim if result is :fetch(trip) {
-    gaps.avoids((old @suspects).at(now), trip.span, @aboard(trip.id))
+    gaps.avoids((old self).suspect_ranges(now), trip.span, @aboard(trip.id))
   }
 
   // Some waiting requests may board it, and nothing else changes.
@@ -354,10 +382,10 @@ pub fn Schedule.next_job(edit self, now: MonotonicTime, skips_hold: Bool = false
   // With no retry to make, it reads as far ahead as it may.
   claim if result is :fetch(trip)
       and (every ticket: Ticket { (old @retries).span_of(ticket) is none }) {
-    trip.span == @policy.with_read_ahead(trip.batch, (old @suspects).at(now))
+    trip.span == @policy.with_read_ahead(trip.batch, (old self).suspect_ranges(now))
   }
 
-  suspect = @suspects.at(now)
+  suspect = @suspect_ranges(now)
   if @retries.take_batch(@policy, suspect) is some((batch, history)) {
     trip = @depart(batch.span, batch.requests, history, suspect, now)
     proof gaps.holds_for_riders(@policy, trip.batch, batch.requests, @aboard(trip.id))
@@ -382,15 +410,15 @@ pub fn Schedule.riders_on(self, id: TripId) -> List<Request> {
   flight.requests()
 }
 
-// Returns a trip's bytes that haven't been reported as changed, or none if the trip has ended.
+// Returns a trip's bytes that haven't been reported as changed, or none unless it's needed.
 pub fn Schedule.fresh_on(self, id: TripId) -> read SpanSet? {
-  claim (result is not none) == @has_trip(id)
+  claim (result is not none) == @is_needed(id)
   claim if result is some(fresh) {
     id < @next_trip
       and every byte: Int { not (fresh.has(byte) and is_outdated(@changes, id, byte)) }
   }
 
-  (try @flights.first_where(each => each.trip.id == id)).fresh
+  (try @flights.first_where(each => each.trip.id == id and each.is_needed())).fresh
 }
 
 // Ends a trip that brought its bytes, and returns the requests that it answers.
@@ -409,10 +437,9 @@ pub fn Schedule.deliver(edit self, id: TripId) -> List<Request> {
   }
 
   claim every other: TripId {
-    @has_trip(other) == (other != id and (old self).has_trip(other))
+    @is_needed(other) == (other != id and (old self).is_needed(other))
   }
 
-  @suspects.end_with_bytes(id)
   flight = @land(id) else return []
   flight.requests()
 }
@@ -456,11 +483,13 @@ pub fn Schedule.report_failure(
   }
 
   claim every other: TripId {
-    @has_trip(other) == (other != id and (old self).has_trip(other))
+    @is_needed(other) == (other != id and (old self).is_needed(other))
   }
 
-  @suspects.end_without_bytes(id, now)
-  flight = @land(id) else return []
+  flight = @land_without_bytes(id, now) else return []
+
+  // A trip that was called off concerns nobody, and leaves no hint.
+  if not flight.is_needed() { return [] }
   span = flight.trip.span
   if is_stop { @stopped = proof_only(@stopped + [span]) }
   hint = @hints.narrow(span)
@@ -483,16 +512,16 @@ pub fn Schedule.give_back(edit self, id: TripId, now: MonotonicTime) {
   }
 
   claim every other: TripId {
-    @has_trip(other) == (other != id and (old self).has_trip(other))
+    @is_needed(other) == (other != id and (old self).is_needed(other))
   }
 
-  @suspects.end_without_bytes(id, now)
-  flight = @land(id) else return
+  flight = @land_without_bytes(id, now) else return
   stopped = if flight.trip.is_second_try { some(flight.trip.span) } else { none }
   @retries.add(flight.requests(), History { open_rounds: flight.open_rounds, stopped })
 }
 
-// Forgets a request. If it was the last rider on a trip, this ends the trip and returns its id.
+// Forgets a request. If it was the last rider on a trip, that's called off, and this returns its
+// id. The trip doesn't land until its fetch has returned.
 pub fn Schedule.withdraw(edit self, ticket: Ticket) -> TripId? {
   // Everyone else stays where they were, so a trip goes on as long as anyone is on it.
   claim @status(ticket) is :absent
@@ -501,12 +530,14 @@ pub fn Schedule.withdraw(edit self, ticket: Ticket) -> TripId? {
   }
 
   claim if result is some(id) { (old self).status(ticket).is_on(id) }
-  claim every id: TripId { @has_trip(id) == (result != id and (old self).has_trip(id)) }
+  claim every id: TripId {
+    @is_needed(id) == (result != id and (old self).is_needed(id))
+  }
 
   if @backlog.remove(ticket) or @retries.remove(ticket) { return none }
   at = try @flights.find_where(flight => flight.riders.has(ticket))
   _ = @flights[at].riders.swap_remove(ticket)
-  if @flights[at].riders.is_empty() { @flights.remove(at).trip.id } else { none }
+  if @flights[at].is_needed() { none } else { @flights[at].trip.id }
 }
 
 // Starts a trip for some retried requests, if any. If it's open, it also takes all that it may
@@ -530,11 +561,11 @@ fn Schedule.depart(
   proved require retried.size > 0
     or (history.open_rounds == @open_rounds
       and any request in @backlog.requests() { @policy.may_carry(batch, request.span) })
-  claim result.batch == batch and not (old self).has_trip(result.id)
+  claim result.batch == batch and not (old self).is_needed(result.id)
   claim result.span
     == if retried.size > 0 { batch } else { @policy.with_read_ahead(batch, suspect) }
   claim every id: TripId {
-    @has_trip(id) == (id == result.id or (old self).has_trip(id))
+    @is_needed(id) == (id == result.id or (old self).is_needed(id))
   }
 
   claim every request in retried { @status(request.ticket) == :riding(request.span, result) }
@@ -594,13 +625,20 @@ fn Schedule.depart(
   prove is_fresh_after(@changes, trip, fresh)
   prove every ticket, own in riders { is_in_time(@changes, ticket, own, trip.id) }
   late_after = now + @policy.patience_for(span)
-  @suspects.start(trip.id, span, late_after)
   @flights.push(Flight { trip, riders, open_rounds, late_after, fresh })
   trip
 }
 
+// If the trip was late, its range stays suspect.
+fn Schedule.land_without_bytes(edit self, id: TripId, now: MonotonicTime) -> Flight? {
+  flight = try @land(id)
+  if flight.is_late(now) { @suspects.remember(flight.trip.span, now) }
+  flight
+}
+
+// Takes a trip off the record, with all who are on it.
 fn Schedule.land(edit self, id: TripId) -> Flight? {
-  claim (result is not none) == (old self).has_trip(id)
+  claim (result is some(flight) and flight.is_needed()) == (old self).is_needed(id)
   claim if result is some(flight) {
     flight.trip.id == id and every ticket: Ticket {
       before = (old self).status(ticket)
@@ -618,7 +656,7 @@ fn Schedule.land(edit self, id: TripId) -> Flight? {
   }
 
   claim every other: TripId {
-    @has_trip(other) == (other != id and (old self).has_trip(other))
+    @is_needed(other) == (other != id and (old self).is_needed(other))
   }
 
   @flights.remove(try @flights.find_where(flight => flight.trip.id == id))

@@ -54,6 +54,54 @@ test "a latecomer joins a trip until it's late, and its riders stay on it after 
   expect tickets(schedule.deliver(trip.id)) == [0, 1]
 }
 
+// A trip of 10 bytes that `start` began is late after this.
+const late_after = at(100) + 200ms
+
+test "a range is suspect from when its trip is late until that brings its bytes" {
+  var schedule = schedule_of([span(0, 10)])
+  trip = schedule.start()
+  if each(false, true) { expect schedule.withdraw(0) == trip.id }
+  expect schedule.suspect_ranges(late_after).is_empty()
+  expect schedule.suspect_ranges(late_after + each(1us, 1h)) == [span(0, 10)]
+  _ = schedule.deliver(trip.id)
+  expect schedule.suspect_ranges(late_after + 1us).is_empty()
+}
+
+fn lone_range(i: Int) -> Span { span(100 * i, 100 * i + 10) }
+
+// Returns a schedule whose trips 0, 1 and so on are under way, each for its `lone_range`.
+fn schedule_with_trips(count: Size) -> Schedule {
+  var schedule = schedule_of(List.filled_by(count, lone_range))
+  for _ in 0..count { _ = schedule.start() }
+  schedule
+}
+
+test "a trip that ends without its bytes is remembered for a minute, if it was late" {
+  var schedule = schedule_with_trips(2)
+  (is_called_off, is_failure) = (each(false, true), each(false, true))
+  for id, time in [late_after, at(1000)] {
+    if is_called_off { _ = schedule.withdraw(id) }
+    if is_failure { _ = schedule.report_failure(id, time) } else { schedule.give_back(id, time) }
+  }
+
+  expect schedule.suspect_ranges(at(61_000) - 1us) == [lone_range(1)]
+  expect schedule.suspect_ranges(at(61_000)).is_empty()
+}
+
+test "the last 16 to end are remembered, however many are under way" {
+  var schedule = schedule_with_trips(40)
+  for id in reverse 0..20 { schedule.give_back(id, at(1000)) }
+  expect schedule.suspect_ranges(at(1000)).sorted_by(range => range.start)
+    == List.filled_by(36, i => lone_range(if i < 16 { i } else { i + 4 }))
+}
+
+test "a trip that was called off leaves no hint if it fails, and keeps no fetcher waiting" {
+  var schedule = schedule_with_trips(1)
+  expect schedule.withdraw(0) == 0 and schedule.is_empty()
+  expect schedule.report_failure(0, at(100)).is_empty()
+  expect schedule.hints.narrow(span(5, 100)) is none
+}
+
 test "a latecomer that sticks out, or comes after the landing, needs its own trip" {
   var schedule = schedule_of([span(0, 20)])
   trip = schedule.start()
