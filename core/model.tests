@@ -153,6 +153,7 @@ fn World.start(edit self) {
           .max()
         else 0
       is_made_again = waiting.any(caller => caller.is_retried and aboard.has(request_of(caller)))
+      expect trip.is_made_again == is_made_again
       expect trip.span
         == if is_made_again { trip.batch } else { read_past(trip.batch, @limits, suspect) }
       expect aboard.all(request => trip.batch.covers(request.span))

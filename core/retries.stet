@@ -10,7 +10,7 @@ import ./splitting { Batch }
 
 // What a retry inherits from the trips before it (see schedule.stet). `stopped` is a range that has
 // had one stop, and is owed a second try.
-pub data History { open_rounds: Size, stopped: Span? = none }
+pub data History { rounds_left: Size, stopped: Span? = none }
 
 // Requests that may travel together.
 data Half { requests: List<Request>, history: History }

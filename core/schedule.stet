@@ -17,9 +17,16 @@ pub type TripId = Size
 
 // A trip fetches `span`, which is its `batch` followed by any extra bytes.
 //
-// A second try is for a range whose earlier trip was stopped. It stays one if it's interrupted and
-// made again, and only its stop fails a read.
-pub data Trip { id: TripId, span: Span, batch: Span, is_second_try: Bool = false }
+// It's made again if it has riders whose earlier trip failed or was interrupted. A second try is
+// for a range whose earlier trip was stopped. It stays one if it's interrupted and made again, and
+// only its stop fails a read.
+pub data Trip {
+  id: TripId,
+  span: Span,
+  batch: Span,
+  is_made_again: Bool = false,
+  is_second_try: Bool = false,
+}
 
 // Whether a request gets its trip's error. A stop may have had nothing to do with the range.
 pub spec fn Trip.blames(self, span: Span, is_stop: Bool) -> Bool {
@@ -32,13 +39,13 @@ pub type Job = fetch(Trip) | wait_until(MonotonicTime) | idle
 // A trip, from when it leaves until its fetcher says how it ended. If its riders all withdraw, it's
 // called off. It stays on record even then, since its fetch may ignore the cancel and be late.
 //
-// Each failure uses up one of its `open_rounds`, and a retry that has none
-// left takes on no other requests. Otherwise latecomers could keep both halves nearly as long as
-// the trip that failed, again and again, and all other reads would wait behind them.
+// Each failure uses up one of its `rounds_left`, and a retry that has none takes on no other
+// requests. Otherwise latecomers could keep both halves nearly as long as the trip that failed,
+// again and again, and all other reads would wait behind them.
 type Flight {
   trip: Trip,
   riders: Map<Ticket, Span>,
-  open_rounds: Size,
+  rounds_left: Size,
   late_after: MonotonicTime,
   fresh: SpanSet,  // The trip's bytes that haven't been reported as changed since it left.
 }
@@ -48,7 +55,7 @@ fn Flight.is_needed(self) -> Bool { not @riders.is_empty() }
 fn Flight.is_late(self, now: MonotonicTime) -> Bool { now > @late_after }
 
 fn Flight.is_open(self, now: MonotonicTime) -> Bool {
-  @is_needed() and @open_rounds > 0 and not @is_late(now)
+  @is_needed() and @rounds_left > 0 and not @is_late(now)
 }
 
 fn Flight.can_take(self, span: Span, policy: Policy, now: MonotonicTime) -> Bool {
@@ -70,7 +77,7 @@ pub type Rounds = Size where it >= 1
 pub type Schedule {
   pub readonly policy: Policy,
   hold: Duration,
-  open_rounds: Rounds,  // What a first trip starts with.
+  open_rounds: Rounds,  // The `rounds_left` of a first trip.
   backlog: Backlog = Backlog.new(),
 
   // There's at most one for each fetcher, so searching them in order is quick.
@@ -101,10 +108,14 @@ pub type Schedule {
     }
   }
 
-  // Extra bytes keep to their limits, and a trip that follows a failure has none.
+  // Extra bytes keep to their limits, and a trip that's made again has none.
   claim every flight in @flights {
     @policy.may_read_ahead(flight.trip.batch, flight.trip.span)
-      and (flight.open_rounds >= @open_rounds or flight.trip.span == flight.trip.batch)
+      and if flight.trip.is_made_again {
+        flight.trip.span == flight.trip.batch
+      } else {
+        flight.rounds_left == @open_rounds
+      }
   }
 
   // No request is in two places, and no ticket or id is used twice.
@@ -276,7 +287,7 @@ pub fn Schedule.submit(edit self, span: Span, now: MonotonicTime) -> Ticket {
   claim @status(result) is :waiting(own) | :riding(own, _) and own == span
   claim (@status(result) is :riding(_, _)) == any flight in old @flights {
     flight.riders.size > 0
-      and flight.open_rounds > 0
+      and flight.rounds_left > 0
       and now <= flight.late_after
       and @policy.may_carry(flight.trip.span, span)
       and flight.fresh.has_all(span)
@@ -397,7 +408,7 @@ pub fn Schedule.next_job(edit self, now: MonotonicTime, skips_hold: Bool = false
   if now < due and not skips_hold { return :wait_until(due) }
   spec held = @backlog.requests()
   batch = @backlog.batch_around(oldest.span, @policy, suspect)
-  trip = @depart(batch, [], History { open_rounds: @open_rounds }, suspect, now)
+  trip = @depart(batch, [], History { rounds_left: @open_rounds }, suspect, now)
   proof gaps.holds_for_riders(@policy, trip.batch, held, @aboard(trip.id))
   proof gaps.avoids_for_riders(@policy, suspect, trip.batch, held, @aboard(trip.id))
   prove @aboard(trip.id).has(oldest)
@@ -494,11 +505,11 @@ pub fn Schedule.report_failure(
   if is_stop { @stopped = proof_only(@stopped + [span]) }
   hint = @hints.narrow(span)
   splitting.Split { at_fault, lower, upper } = splitting.split(span, flight.requests(), hint)
-  open_rounds = max(flight.open_rounds - 1, 0)
-  @retries.add(lower, History { open_rounds })
-  @retries.add(upper, History { open_rounds })
+  rounds_left = max(flight.rounds_left - 1, 0)
+  @retries.add(lower, History { rounds_left })
+  @retries.add(upper, History { rounds_left })
   if not is_stop or flight.trip.is_second_try { return at_fault }
-  @retries.add(at_fault, History { open_rounds, stopped: span })
+  @retries.add(at_fault, History { rounds_left, stopped: span })
   []
 }
 
@@ -517,7 +528,7 @@ pub fn Schedule.give_back(edit self, id: TripId, now: MonotonicTime) {
 
   flight = @land_without_bytes(id, now) else return
   stopped = if flight.trip.is_second_try { some(flight.trip.span) } else { none }
-  @retries.add(flight.requests(), History { open_rounds: flight.open_rounds, stopped })
+  @retries.add(flight.requests(), History { rounds_left: flight.rounds_left, stopped })
 }
 
 // Forgets a request. If it was the last rider on a trip, that's called off, and this returns its
@@ -559,11 +570,12 @@ fn Schedule.depart(
   proved require backlog.agree(retried)
   proved require if history.stopped is some(span) { @stopped.has(span) }
   proved require retried.size > 0
-    or (history.open_rounds == @open_rounds
+    or (history.rounds_left == @open_rounds
       and any request in @backlog.requests() { @policy.may_carry(batch, request.span) })
   claim result.batch == batch and not (old self).is_needed(result.id)
+  claim result.is_made_again == (retried.size > 0)
   claim result.span
-    == if retried.size > 0 { batch } else { @policy.with_read_ahead(batch, suspect) }
+    == if result.is_made_again { batch } else { @policy.with_read_ahead(batch, suspect) }
   claim every id: TripId {
     @is_needed(id) == (id == result.id or (old self).is_needed(id))
   }
@@ -572,7 +584,7 @@ fn Schedule.depart(
   claim every ticket: Ticket {
     retried.any(request => request.ticket == ticket)
       or @status(ticket)
-        == if history.open_rounds > 0
+        == if history.rounds_left > 0
             and (old @backlog).span_of(ticket) is some(own)
             and @policy.may_carry(result.span, own) {
               :riding(own, result)
@@ -582,16 +594,17 @@ fn Schedule.depart(
   }
 
   // A trip that's made again has no extra bytes, since they may be why the last one never landed.
-  span = if retried.is_empty() { @policy.with_read_ahead(batch, suspect) } else { batch }
-  open_rounds = history.open_rounds
+  is_made_again = not retried.is_empty()
+  span = if is_made_again { batch } else { @policy.with_read_ahead(batch, suspect) }
+  rounds_left = history.rounds_left
 
   // If those who asked for the stopped range have all left, any who ask now start afresh.
   is_second_try = history.stopped == span and retried.any(each => each.span == span)
-  trip = Trip { id: @next_trip, span, batch, is_second_try }
+  trip = Trip { id: @next_trip, span, batch, is_made_again, is_second_try }
   @next_trip += 1
   var riders = Map<Ticket, Span>()
   backlog.record(edit riders, retried)
-  held = if open_rounds > 0 { @backlog.take_riders(span, @policy) } else { List<Request>() }
+  held = if rounds_left > 0 { @backlog.take_riders(span, @policy) } else { List<Request>() }
   prove every request in retried { not held.any(each => each.ticket == request.ticket) }
   backlog.record(edit riders, held)
   prove every request in retried { riders.get(request.ticket) == request.span }
@@ -612,10 +625,10 @@ fn Schedule.depart(
   prove every ticket: Ticket {
     retried.any(request => request.ticket == ticket)
       or if riders.get(ticket) is some(own) {
-        open_rounds > 0 and (old @backlog).span_of(ticket) == own
+        rounds_left > 0 and (old @backlog).span_of(ticket) == own
       } else {
         @backlog.span_of(ticket) == (old @backlog).span_of(ticket)
-          and not (open_rounds > 0
+          and not (rounds_left > 0
             and @backlog.span_of(ticket) is some(own)
             and @policy.may_carry(span, own))
       }
@@ -625,7 +638,7 @@ fn Schedule.depart(
   prove is_fresh_after(@changes, trip, fresh)
   prove every ticket, own in riders { is_in_time(@changes, ticket, own, trip.id) }
   late_after = now + @policy.patience_for(span)
-  @flights.push(Flight { trip, riders, open_rounds, late_after, fresh })
+  @flights.push(Flight { trip, riders, rounds_left, late_after, fresh })
   trip
 }
 
