@@ -5,7 +5,7 @@
 
 pub module
 
-part callers, state
+part callers, state, stops
 
 must only panic explicitly
 

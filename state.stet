@@ -1,4 +1,6 @@
 // The state that callers and fetchers share. Each method runs under the batcher's lock.
+//
+// This is the usual path. stops.stet has what happens when a caller or a fetcher is stopped.
 
 part of batcher
 
@@ -39,13 +41,7 @@ pub port type Batcher<E: Copy + Owned> {
   // work after a quiet spell.
   alarm: Notify,
   owners: Size,
-
-  // What `tasks.end_wake_count` was when stopped callers and fetchers were last looked for.
-  stops_seen: Int = 0,
-
-  // The callers whose fetches were stopped along with others, so that none could be blamed. Until
-  // they've all left, each unit of work makes one trip at a time.
-  in_doubt: Set<Ticket> = Set(),
+  stops: Stops = Stops {},
 }
   // The schedule has the range of each caller that's still waiting, and nobody else's.
   claim every ticket: Ticket {
@@ -114,24 +110,6 @@ spec fn Batcher.keeps_callers_of(self, before: Batcher<E>) -> Bool {
       ticket >= before.schedule.next_ticket and caller.answer is none
     }
   }
-}
-
-spec fn Batcher.only_blames_stops(self, before: Batcher<E>) -> Bool {
-  every ticket, caller in @callers {
-    if caller.answer is some(answer) and before.callers.get(ticket)?.answer is none {
-      answer is :failed(:fetcher_stopped)
-        and before.schedule.status(ticket) is :riding(span, trip)
-        and trip.span == span
-        and trip.is_second_try
-        and before.is_alone_in_unit(trip.id)
-    }
-  }
-}
-
-// Whether a trip's is the only fetch under way in its unit of work.
-spec fn Batcher.is_alone_in_unit(self, id: TripId) -> Bool {
-  @fetchers.get(id) is some(own)
-    and every other, fetcher in @fetchers { other == id or fetcher.unit != own.unit }
 }
 
 fn Batcher.is_closed(self) -> Bool { @owners == 0 }
@@ -219,7 +197,7 @@ fn Batcher.remove_caller(edit self, ticket: Ticket) -> Answer<E>? {
     @fetchers[id].called_off.wake_all()
   }
 
-  if @in_doubt.swap_remove(ticket) and @in_doubt.is_empty() { @wake_every_fetcher() }
+  if @stops.forget(ticket) { @wake_every_fetcher() }  // They needn't take turns any more.
   answer
 }
 
@@ -245,7 +223,7 @@ internal fn Batcher.next_job(edit self, fetcher: Notify) -> Job uses tasks, Cloc
 
   // The harm to rule out: while a read waits, a fetcher that could take it relies on being woken.
   // That may be left to one whose thread is busy.
-  claim if result is :idle and @in_doubt.is_empty() {
+  claim if result is :idle and not @stops.has_doubt() {
     every ticket: Ticket { @schedule.status(ticket) is not :waiting(_) }
   }
 
@@ -253,7 +231,7 @@ internal fn Batcher.next_job(edit self, fetcher: Notify) -> Job uses tasks, Cloc
   @clear_up_after_stops()
   unit = tasks.current_unit()
   now = Clock.monotonic()
-  if not @in_doubt.is_empty() and @fetchers.any((_, other) => other.unit == unit) {
+  if @has_to_wait_its_turn(unit) {
     // It stays off the roster, and passes on the wake that it may have been given.
     if @pick_fetcher(now) is some(other) { other.wake_all() }
     return :idle
@@ -282,84 +260,6 @@ internal fn Batcher.next_job(edit self, fetcher: Notify) -> Job uses tasks, Cloc
       :idle
     }
   }
-}
-
-fn Batcher.clear_up_after_stops(edit self) {
-  claim @is_cleared_from(old self)
-
-  stops = tasks.end_wake_count()
-  if stops == @stops_seen { return }
-  @stops_seen = stops
-  @wake_every_fetcher()
-  gone = @callers.filter_map((key, caller) => if caller.unit.has_ended() { key } else { none })
-  for ticket in gone {
-    invariant @is_cleared_from(old self)
-
-    _ = @remove_caller(ticket)
-  }
-
-  ended = @fetchers.filter_map((_, each) => if each.unit.has_ended() { each.unit } else { none })
-  for unit in ended {
-    invariant @is_cleared_from(old self)
-
-    @end_trips_of(unit)
-  }
-
-  // That may have answered some, and a fetcher may have been stopped before it woke its callers.
-  for _, caller in @callers {
-    if caller.answer is not none { caller.wake.wake_all() }
-  }
-}
-
-// Ends the trips of a unit of work that was stopped. A lone trip counts as failed and isn't just
-// repeated, since its range may be the cause. Of several, any might be, so they're tried again.
-fn Batcher.end_trips_of(edit self, unit: UnitId) {
-  claim @is_cleared_from(old self)
-
-  lost = @fetchers.filter_map((id, fetcher) => if fetcher.unit == unit { id } else { none })
-  if lost is [id] {
-    prove @is_alone_in_unit(id)
-    _ = @fail_trip(id, :fetcher_stopped)
-    prove every other: TripId {
-      if @is_alone_in_unit(other) { (old self).is_alone_in_unit(other) }
-    }
-
-    return
-  }
-
-  for at, id in lost {
-    invariant @starts_nothing_since(old self) and identical(@callers, old @callers)
-    invariant every other: TripId {
-      @fetchers.get(other) == if lost[..at].has(other) { none } else { (old @fetchers).get(other) }
-    }
-
-    @in_doubt.extend(@schedule.riders_on(id).map(rider => rider.ticket))
-    @give_back(id)
-  }
-}
-
-// Clearing up adds no caller, puts nobody on a trip, and ends all of a unit's fetches or none.
-spec fn Batcher.is_cleared_from(self, before: Batcher<E>) -> Bool {
-  @keeps_callers_of(before)
-    and @only_blames_stops(before)
-    and @starts_nothing_since(before)
-    and every id: TripId {
-      if @is_alone_in_unit(id) { before.is_alone_in_unit(id) }
-    }
-}
-
-spec fn Batcher.starts_nothing_since(self, before: Batcher<E>) -> Bool {
-  @owners == before.owners
-    and @schedule.policy == before.schedule.policy
-    and @schedule.next_ticket == before.schedule.next_ticket
-    and @schedule.next_trip >= before.schedule.next_trip
-    and @schedule.changes == before.schedule.changes
-    and identical(@cache, before.cache)
-    and every ticket: Ticket {
-      if @schedule.status(ticket) is :riding(_, _) {
-        @schedule.status(ticket) == before.schedule.status(ticket)
-      }
-    }
 }
 
 // Returns whether a trip is still needed, now that some of its callers may have been stopped.
