@@ -16,7 +16,7 @@ import ./core/gaps
 import ./core/haul { Haul, Loans, Part }
 import ./core/merging { Policy }
 import ./core/pacer { Pacer }
-import ./core/roster { Roster, stand_by_time }
+import ./core/roster { Roster, Wait }
 import ./core/schedule { Change, Schedule, Trip, TripId }
 import ./core/spans { Span }
 
@@ -121,8 +121,8 @@ fn wait_for_answer<E: Copy + Owned>(batcher: port Batcher<E>, span: Span) -> Ans
   ticket = match batcher.submit(span, wake) {
     :refused => return :failed(:closed)
     :kept(hit) => return :bytes(Part.of(copy_kept_bytes(hit)))
-    :taken(ticket, fetcher) => {
-      if fetcher is some(key) { key.wake_all() }
+    :taken(ticket, to_wake) => {
+      if to_wake is some(key) { key.wake_all() }
       ticket
     }
   }
@@ -166,8 +166,8 @@ pub fn serve<E: Copy + Owned>(
   var pacer = Pacer.new(max_poll), loans = Loans.new()
   while tasks.may_wait() {
     match batcher.next_job(wake) {
-      :fetch(errand, helper) => {
-        if helper is some(key) { key.wake_all() }
+      :fetch(errand, to_wake) => {
+        if to_wake is some(key) { key.wake_all() }
         outcome = tasks.cancel_when_with(
           edit pacer,
           () => make_trip(batcher, errand.trip, errand.may_be_kept, fetch),
@@ -177,11 +177,11 @@ pub fn serve<E: Copy + Owned>(
         for key in batcher.finish(errand.trip, outcome) { key.wake_all() }
         if outcome is :bytes(haul) { loans.add(haul) }
       }
-      :sleep(due) => tasks.cancel_on_wake(alarm, () => {
+      :wait(:keep_time(due)) => tasks.cancel_on_wake(alarm, () => {
         tasks.cancel_on_wake(wake, () => pacer.wait_until(due, () => batcher.now()))
       })
-      :stand_by(time) => _ = tasks.cancel_on_wake(alarm, () => wake.wait(time))
-      :idle => _ = tasks.cancel_on_wake(alarm, () => wake.wait())
+      :wait(:stand_by(time)) => _ = tasks.cancel_on_wake(alarm, () => wake.wait(time))
+      :wait(:sleep) => _ = tasks.cancel_on_wake(alarm, () => wake.wait())
       :done => break
     }
   }

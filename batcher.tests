@@ -39,8 +39,8 @@ test "nothing is kept for callers who have left, at whatever stage" {
 
   expect batcher.finish(called_off, :interrupted).is_empty()
   _ = tasks.sleep(1s)  // A fetcher only stands by at first.
-  expect batcher.next_job(Notify.new()) is :idle
-  expect batcher.callers.is_empty() and batcher.fetchers.is_empty() and batcher.schedule.is_empty()
+  expect batcher.next_job(Notify.new()) is :wait(:sleep)
+  expect batcher.callers.is_empty() and batcher.fetches.is_empty() and batcher.schedule.is_empty()
 }
 
 test "a trip that leaves retries wakes the sleeping fetchers, without waiting for its own to ask" {
@@ -48,7 +48,7 @@ test "a trip that leaves retries wakes the sleeping fetchers, without waiting fo
   _ = [batcher.ask(0, 5), batcher.ask(5, 10)]
   trip = batcher.start()
   _ = tasks.sleep(1s)
-  expect batcher.next_job(Notify.new()) is :idle
+  expect batcher.next_job(Notify.new()) is :wait(:sleep)
   outcome = each(Outcome<Broken>.interrupted, Outcome<Broken>.failed(:device(Broken {})))
   expect batcher.finish(trip, outcome) == [batcher.alarm]
 }

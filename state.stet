@@ -9,19 +9,16 @@ internal type Outcome<E> = bytes(Haul) | failed(Cause<E>) | interrupted
 
 // Who is making a trip, and the key that cancels it. The schedule knows nothing of threads, and has
 // all else about the trip. Both records last until its fetch ends, even if it's called off.
-type Fetcher { unit: UnitId, called_off: Notify }
+type Fetch { unit: UnitId, called_off: Notify }
 
+// All that a fetcher needs to make a trip.
 internal data Errand { trip: Trip, due_back: MonotonicTime, called_off: Notify, may_be_kept: Bool }
 
-internal type Job =
-  | fetch(Errand, helper: Notify?)
-  | sleep(until: MonotonicTime)
-  | stand_by(Duration)
-  | idle
-  | done
+// What a fetcher does next. If a trip leaves reads behind, `to_wake` is another fetcher's key.
+internal type Job = fetch(Errand, to_wake: Notify?) | wait(Wait) | done
 
-// What becomes of a new read. One that's taken comes with any fetcher to wake.
-internal type Admission = taken(Ticket, fetcher: Notify?) | kept(Hit) | refused
+// What becomes of a new read. One that's taken comes with the key of any fetcher to wake.
+internal type Admission = taken(Ticket, to_wake: Notify?) | kept(Hit) | refused
 
 // E is the type that the fetch function fails with.
 //
@@ -31,7 +28,7 @@ pub port type Batcher<E: Copy + Owned> {
   schedule: Schedule,
   cache: Cache,
   callers: Callers<E> = Map(),
-  fetchers: Map<TripId, Fetcher> = Map(),
+  fetches: Map<TripId, Fetch> = Map(),
 
   // It says whom to wake when a request comes to wait and no other is waiting, and again whenever a
   // fetcher starts a trip that leaves some behind.
@@ -54,7 +51,7 @@ pub port type Batcher<E: Copy + Owned> {
 
   claim every ticket, _ in @callers { ticket < @schedule.next_ticket }
 
-  claim every id: TripId { @fetchers.has(id) or not @schedule.is_needed(id) }
+  claim every id: TripId { @fetches.has(id) or not @schedule.is_needed(id) }
 
   // No step changes a caller's range, or an answer that it has been given.
   claim every method { @keeps_callers_of(old self) }
@@ -189,12 +186,12 @@ internal fn Batcher.collect(edit self, ticket: Ticket, is_giving_up: Bool) -> An
 fn Batcher.remove_caller(edit self, ticket: Ticket) -> Answer<E>? {
   claim identical(result, (old @callers).get(ticket)?.answer) and not @callers.has(ticket)
   claim every other: Ticket { other == ticket or @leaves_alone(old self, other) }
-  claim identical(@fetchers, old @fetchers)
+  claim identical(@fetches, old @fetches)
 
   Caller { on_stop, answer, .. } = @callers.swap_remove(ticket) else panic("a caller leaves once")
   on_stop.cancel()
   if answer is none and @schedule.withdraw(ticket) is some(id) {
-    @fetchers[id].called_off.wake_all()
+    @fetches[id].called_off.wake_all()
   }
 
   if @stops.forget(ticket) { @wake_every_fetcher() }  // They needn't take turns any more.
@@ -207,7 +204,8 @@ spec fn Batcher.leaves_alone(self, before: Batcher<E>, ticket: Ticket) -> Bool {
     and @schedule.status(ticket) == before.schedule.status(ticket)
 }
 
-internal fn Batcher.next_job(edit self, fetcher: Notify) -> Job uses tasks, Clock {
+// `wake` is the key that the fetcher will wait on, if there's no trip for it to make.
+internal fn Batcher.next_job(edit self, wake: Notify) -> Job uses tasks, Clock {
   claim if result is :fetch(errand, _) {
     gaps.justifies(@schedule.policy, errand.trip.batch, @schedule.aboard(errand.trip.id))
       and @schedule.policy.may_read_ahead(errand.trip.batch, errand.trip.span)
@@ -223,44 +221,37 @@ internal fn Batcher.next_job(edit self, fetcher: Notify) -> Job uses tasks, Cloc
 
   // The harm to rule out: while a read waits, a fetcher that could take it relies on being woken.
   // That may be left to one whose thread is busy.
-  claim if result is :idle and not @stops.has_doubt() {
+  claim if result is :wait(:sleep) and not @stops.has_doubt() {
     every ticket: Ticket { @schedule.status(ticket) is not :waiting(_) }
   }
 
-  @roster.remove(fetcher)
+  @roster.remove(wake)
   @clear_up_after_stops()
   unit = tasks.current_unit()
   now = Clock.monotonic()
-  if @has_to_wait_its_turn(unit) {
-    // It stays off the roster, and passes on the wake that it may have been given.
-    if @pick_fetcher(now) is some(other) { other.wake_all() }
-    return :idle
-  }
-
+  if @has_to_wait_its_turn(unit) { return :wait(@sit_out(now)) }
   match @schedule.next_job(now, skips_hold: @is_closed()) {
     :fetch(trip) => {
-      called_off = Notify.new()
-      @fetchers[trip.id] = Fetcher { unit, called_off }
-      may_be_kept = @cache.has_room_for(trip.span)
-      errand = Errand { trip, due_back: now + @schedule.time_for(trip), called_off, may_be_kept }
-      :fetch(errand, @pick_fetcher(now))
+      fetch = Fetch { unit, called_off: Notify.new() }
+      @fetches[trip.id] = fetch
+      :fetch(@errand_for(trip, fetch, now), @pick_fetcher(now))
     }
-    :wait_until(due) => if @roster.keep_time(fetcher, due, now) {
-      :sleep(due)
-    } else {
-      :stand_by(due - now + stand_by_time)
-    }
-
-    // A trip that's under way may yet fail, and leave more to do.
-    :idle => if @is_closed() and @schedule.is_empty() {
-      :done
-    } else if @roster.rest(fetcher, now) {
-      :stand_by(stand_by_time)
-    } else {
-      :idle
-    }
+    :wait_until(due) => :wait(@roster.wait_for_hold(wake, due, now))
+    :idle => if @is_finished() { :done } else { :wait(@roster.wait_for_work(wake, now)) }
   }
 }
+
+fn Batcher.errand_for(self, trip: Trip, fetch: Fetch, now: MonotonicTime) -> Errand {
+  Errand {
+    trip,
+    due_back: now + @schedule.time_for(trip),
+    called_off: fetch.called_off,
+    may_be_kept: @cache.has_room_for(trip.span),
+  }
+}
+
+// Having no read waiting isn't enough, since a trip that's under way may yet fail and leave more.
+fn Batcher.is_finished(self) -> Bool { @is_closed() and @schedule.is_empty() }
 
 // Returns whether a trip is still needed, now that some of its callers may have been stopped.
 internal fn Batcher.check_trip(edit self, id: TripId) -> Bool uses tasks, Clock {
@@ -326,7 +317,7 @@ spec fn Batcher.wakes_all_answered(self, before: Batcher<E>, wakes: [Notify]) ->
 }
 
 fn Batcher.give_back(edit self, id: TripId) {
-  _ = @fetchers.swap_remove(id)
+  _ = @fetches.swap_remove(id)
   @schedule.give_back(id, Clock.monotonic())
 }
 
@@ -346,7 +337,7 @@ fn Batcher.deliver(edit self, id: TripId, haul: Haul) -> List<Notify> {
     identical(@cache, old @cache)
   }
 
-  _ = @fetchers.swap_remove(id)
+  _ = @fetches.swap_remove(id)
   if @schedule.fresh_on(id) is some(fresh) { @cache.keep(id, haul, fresh) }
   riders = @schedule.deliver(id)
   prove every ticket: Ticket {
@@ -376,10 +367,10 @@ fn Batcher.fail_trip(edit self, id: TripId, cause: Cause<E>) -> List<Notify> {
 
   claim @wakes_all_answered(old self, result)
   claim every other: TripId {
-    @fetchers.get(other) == if other == id { none } else { (old @fetchers).get(other) }
+    @fetches.get(other) == if other == id { none } else { (old @fetches).get(other) }
   }
 
-  _ = @fetchers.swap_remove(id)
+  _ = @fetches.swap_remove(id)
   blamed = @schedule.report_failure(id, Clock.monotonic(), is_stop: cause is :fetcher_stopped)
   prove every ticket: Ticket {
     if (old @schedule).status(ticket) is :riding(span, trip)

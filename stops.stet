@@ -23,7 +23,13 @@ fn Stops.forget(edit self, ticket: Ticket) -> Bool {
 // While any caller is in doubt, each unit of work makes one trip at a time, so that the next stop
 // has just one fetch to blame.
 fn Batcher.has_to_wait_its_turn(self, unit: UnitId) -> Bool {
-  @stops.has_doubt() and @fetchers.any((_, other) => other.unit == unit)
+  @stops.has_doubt() and @fetches.any((_, other) => other.unit == unit)
+}
+
+// Such a fetcher stays off the roster, and passes on the wake that it may have been given.
+fn Batcher.sit_out(edit self, now: MonotonicTime) -> Wait {
+  if @pick_fetcher(now) is some(other) { other.wake_all() }
+  :sleep
 }
 
 // Forgets the callers that were stopped, and ends the trips of the fetchers that were. If there has
@@ -42,7 +48,7 @@ fn Batcher.clear_up_after_stops(edit self) {
     _ = @remove_caller(ticket)
   }
 
-  ended = @fetchers.filter_map((_, each) => if each.unit.has_ended() { each.unit } else { none })
+  ended = @fetches.filter_map((_, each) => if each.unit.has_ended() { each.unit } else { none })
   for unit in ended {
     invariant @is_cleared_from(old self)
 
@@ -60,7 +66,7 @@ fn Batcher.clear_up_after_stops(edit self) {
 fn Batcher.end_trips_of(edit self, unit: UnitId) {
   claim @is_cleared_from(old self)
 
-  lost = @fetchers.filter_map((id, fetcher) => if fetcher.unit == unit { id } else { none })
+  lost = @fetches.filter_map((id, fetch) => if fetch.unit == unit { id } else { none })
   if lost is [id] {
     prove @is_alone_in_unit(id)
     _ = @fail_trip(id, :fetcher_stopped)
@@ -74,7 +80,7 @@ fn Batcher.end_trips_of(edit self, unit: UnitId) {
   for at, id in lost {
     invariant @starts_nothing_since(old self) and identical(@callers, old @callers)
     invariant every other: TripId {
-      @fetchers.get(other) == if lost[..at].has(other) { none } else { (old @fetchers).get(other) }
+      @fetches.get(other) == if lost[..at].has(other) { none } else { (old @fetches).get(other) }
     }
 
     @stops.in_doubt.extend(@schedule.riders_on(id).map(rider => rider.ticket))
@@ -121,6 +127,6 @@ spec fn Batcher.only_blames_stops(self, before: Batcher<E>) -> Bool {
 
 // Whether a trip's is the only fetch under way in its unit of work.
 spec fn Batcher.is_alone_in_unit(self, id: TripId) -> Bool {
-  @fetchers.get(id) is some(own)
-    and every other, fetcher in @fetchers { other == id or fetcher.unit != own.unit }
+  @fetches.get(id) is some(own)
+    and every other, fetch in @fetches { other == id or fetch.unit != own.unit }
 }

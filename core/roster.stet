@@ -11,11 +11,17 @@ must only panic explicitly
 import tasks { Notify }
 
 // How long work that's due may wait for a fetcher that's standing by.
-pub const stand_by_time = 5ms
+const stand_by_time = 5ms
 
 const quiet_spell = 20ms
 
-data Timekeeper { fetcher: Notify, due: MonotonicTime }
+// How a free fetcher waits. A wake ends any of these.
+pub type Wait =
+  | keep_time(until: MonotonicTime)  // It has to be awake just as a hold ends.
+  | stand_by(Duration)               // It looks for work again after about this long.
+  | sleep                            // It has no timer.
+
+data Timekeeper { wake: Notify, due: MonotonicTime }
 
 pub type Roster {
   standing_by: List<Notify> = [],
@@ -26,38 +32,38 @@ pub type Roster {
 
 pub fn Roster.new() -> Roster { Roster {} }
 
-// Returns true if this fetcher should stand by, or false if it may sleep.
-pub fn Roster.rest(edit self, fetcher: Notify, now: MonotonicTime) -> Bool {
+// Adds a fetcher that found no read waiting, and says how it should wait.
+pub fn Roster.wait_for_work(edit self, wake: Notify, now: MonotonicTime) -> Wait {
   if now >= @last_work + quiet_spell {
     @has_sleepers = true
-    return false
+    return :sleep
   }
 
-  @standing_by.push(fetcher)
-  true
+  @standing_by.push(wake)
+  :stand_by(stand_by_time)
 }
 
-// Returns true if this fetcher should keep time, or false if it should stand by since another does.
-// Requests fall due in the order they came, so a timer that has yet to end is never too late.
-pub fn Roster.keep_time(
+// Adds a fetcher that found a read held until `due`. It keeps time, unless another does. Requests
+// fall due in the order they came, so a timer that has yet to end is never too late.
+pub fn Roster.wait_for_hold(
   edit self,
-  fetcher: Notify,
+  wake: Notify,
   due: MonotonicTime,
   now: MonotonicTime,
-) -> Bool {
+) -> Wait {
   if @timekeeper is some(other) and now <= other.due {
-    @standing_by.push(fetcher)
-    return false
+    @standing_by.push(wake)
+    return :stand_by(due - now + stand_by_time)
   }
 
-  @timekeeper = Timekeeper { fetcher, due }
-  true
+  @timekeeper = Timekeeper { wake, due }
+  :keep_time(due)
 }
 
 // Takes a fetcher off the roster, however it came to be awake.
-pub fn Roster.remove(edit self, fetcher: Notify) {
-  if @timekeeper?.fetcher == fetcher { @timekeeper = none }
-  if @standing_by.find(fetcher) is some(at) { _ = @standing_by.remove(at) }
+pub fn Roster.remove(edit self, wake: Notify) {
+  if @timekeeper?.wake == wake { @timekeeper = none }
+  if @standing_by.find(wake) is some(at) { _ = @standing_by.remove(at) }
 }
 
 // Returns the key to wake for new work, and takes off those that it reaches. That's `everyone` if
@@ -70,5 +76,5 @@ pub fn Roster.pick(edit self, everyone: Notify, now: MonotonicTime) -> Notify? {
   }
 
   @last_work = now
-  @standing_by.pop() else @timekeeper.take()?.fetcher
+  @standing_by.pop() else @timekeeper.take()?.wake
 }

@@ -54,7 +54,7 @@ test "another fetcher takes over from one that's canceled while it times a hold"
   (replies, _) = tasks.all(
     () => play_exactly([Ask { offset: 0, size: 5, at: 5ms }], fetchers: 1),
     () => {
-      _ = tasks.sleep(1ms)  // It rests last, so it's the one that the read wakes.
+      _ = tasks.sleep(1ms)  // It waits last, so it's the one that the read wakes.
       tasks.limit_waits(each(3ms, 4ms, 5ms), rig.serve)
     },
   )

@@ -93,14 +93,14 @@ test "a new read frees a fetcher whose callers were all stopped" {
   expect replies == [exact(18ms)]
 }
 
-test "another fetcher takes over from one that's stopped while it rests or times a hold" {
+test "another fetcher takes over from one that's stopped while it waits for work or times a hold" {
   sim.allow_panics(1)
   sim.set_max_delay(0ms)
   lifetime = each(3ms, 5ms)
   (replies, _) = tasks.all(
     () => rig.play_exactly([Ask { offset: 0, size: 5, at: 5ms }], fetchers: 1),
     () => {
-      _ = tasks.sleep(1ms)  // It rests last, so it's the one that the read would wake.
+      _ = tasks.sleep(1ms)  // It waits last, so it's the one that the read would wake.
       stop_after(lifetime, rig.serve)
     },
   )
