@@ -1,10 +1,8 @@
-// Works out whom a failed trip concerns, and how to try the others again.
+// Works out whom a failed trip concerns, and splits the other riders into two halves.
 
 must only panic explicitly
 
 import ./backlog { Request }
-import ./gaps
-import ./merging { Policy }
 import ./spans { Span }
 
 pub data Split { at_fault: List<Request>, lower: List<Request>, upper: List<Request> }
@@ -88,45 +86,4 @@ fn side(trip: Span, pivot: Pivot, parts_ends: Bool, rider: Span) -> Side {
   if parts_ends and rider.start == trip.start { return :lower }
   if parts_ends and rider.end == trip.end { return :upper }
   if (Int(rider.start), Int(rider.end)) < pivot { :lower } else { :upper }
-}
-
-pub data Batch { span: Span, requests: List<Request> }
-
-pub spec fn Batch.is_planned_by(self, policy: Policy, suspect: [Span]) -> Bool {
-  gaps.justifies(policy, @span, @requests)
-    and gaps.avoids(suspect, @span, @requests)
-    and every request in @requests { policy.may_carry(@span, request.span) }
-}
-
-// Plans trips for one half. It may need several, if what bridged a gap went to the other half, or
-// if a gap has become suspect.
-pub fn regroup(take requests: List<Request>, policy: Policy, suspect: [Span]) -> List<Batch> {
-  claim every batch in result { batch.is_planned_by(policy, suspect) }
-  claim every batch in result {
-    every request in batch.requests { (old requests).has(request) }
-  }
-
-  claim every request in old requests {
-    any batch in result { batch.requests.has(request) }
-  }
-
-  requests.sort_by(request => (request.span.start, -request.span.end))
-  var batches = List<Batch>()
-  for at, request in requests {
-    invariant every batch in batches { batch.is_planned_by(policy, suspect) }
-
-    invariant every each in requests[..at] {
-      any batch in batches { batch.requests.has(each) }
-    }
-
-    if edit batches.last() is some(batch)
-        and policy.merged(batch.span, request.span, suspect) is some(span) {
-      batch.span = span
-      batch.requests.push(request)
-    } else {
-      batches.push(Batch { span: request.span, requests: [request] })
-    }
-  }
-
-  batches
 }
