@@ -12,9 +12,9 @@ must only panic explicitly
 import tasks { EndWake, Notify, UnitId }
 import ./core/backlog { Request, Ticket }
 import ./core/cache { Cache, Hit }
-import ./core/gaps
+import ./core/trip_rules
 import ./core/haul { Haul, Loans, Part }
-import ./core/merging { Policy }
+import ./core/planning { Policy }
 import ./core/pacer { Pacer }
 import ./core/roster { Roster, Wait }
 import ./core/schedule { Change, Schedule, Trip, TripId }
@@ -247,7 +247,7 @@ fn make_trip<E: Copy + Owned>(
   if tasks.is_canceled() { return :interrupted }
   if bytes.size != size { return :failed(:wrong_size(bytes.size)) }
   var haul = Haul.new(trip.span, bytes, () => batcher.riders_on(trip.id))
-  if may_be_kept { haul.cut_blocks(batcher.fresh_parts_of(trip)) }
+  if may_be_kept { haul.cut_to_keep(batcher.fresh_parts_of(trip)) }
   :bytes(haul)
 }
 

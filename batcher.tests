@@ -55,7 +55,7 @@ test "a trip that leaves retries wakes the sleeping fetchers, without waiting fo
 
 fn Batcher.haul_of(self, trip: Trip) -> Haul {
   var haul = Haul.new(trip.span, List.filled(trip.span.size(), u8(7)), () => [])
-  haul.cut_blocks(@fresh_parts_of(trip))
+  haul.cut_to_keep(@fresh_parts_of(trip))
   haul
 }
 

@@ -207,7 +207,7 @@ spec fn Batcher.leaves_alone(self, before: Batcher<E>, ticket: Ticket) -> Bool {
 // `wake` is the key that the fetcher will wait on, if there's no trip for it to make.
 internal fn Batcher.next_job(edit self, wake: Notify) -> Job uses tasks, Clock {
   claim if result is :fetch(errand, _) {
-    gaps.justifies(@schedule.policy, errand.trip.batch, @schedule.aboard(errand.trip.id))
+    trip_rules.justifies(@schedule.policy, errand.trip.batch, @schedule.aboard(errand.trip.id))
       and @schedule.policy.may_read_ahead(errand.trip.batch, errand.trip.span)
       and every rider in @schedule.aboard(errand.trip.id) {
         @schedule.status(rider.ticket) == :riding(rider.span, errand.trip)

@@ -8,9 +8,9 @@
 
 must only panic explicitly
 
-import ./gaps
+import ./trip_rules
 import ./index { Index }
-import ./merging { Policy }
+import ./planning { Policy }
 import ./spans { Span }
 
 // Names a request. A later request has a higher ticket.
@@ -142,8 +142,8 @@ pub fn Backlog.remove(edit self, ticket: Ticket) -> Bool {
 // Grows a span, first down and then up, until no waiting request is worth adding to it.
 internal fn Backlog.batch_around(self, seed: Span, policy: Policy, suspect: [Span]) -> Span {
   proved require any request in @requests() { request.span == seed }
-  claim policy.may_carry(result, seed) and gaps.justifies(policy, result, @requests())
-  claim gaps.avoids(suspect, result, @requests())
+  claim policy.may_carry(result, seed) and trip_rules.justifies(policy, result, @requests())
+  claim trip_rules.avoids(suspect, result, @requests())
 
   if @is_long() { return @index.batch_around(seed, policy, suspect) }
   var near = @queue.filter_map(held => {
@@ -155,8 +155,8 @@ internal fn Backlog.batch_around(self, seed: Span, policy: Policy, suspect: [Spa
   near.sort_by(span => span.start)
   var batch = seed
   for span in reverse near {
-    invariant policy.may_carry(batch, seed) and gaps.justifies(policy, batch, @requests())
-    invariant gaps.avoids(suspect, batch, @requests())
+    invariant policy.may_carry(batch, seed) and trip_rules.justifies(policy, batch, @requests())
+    invariant trip_rules.avoids(suspect, batch, @requests())
 
     if span.start < seed.start { batch = policy.merged(batch, span, suspect) else batch }
   }

@@ -65,14 +65,14 @@ pub fn Cache.size(self) -> Size { @shelf.blocks.size }
 
 pub fn Cache.has_room_for(self, trip: Span) -> Bool { trip.size() <= @limit }
 
-// Keeps the bytes of a haul's blocks that are still fresh, in place of any that were kept before.
+// Keeps the bytes of a haul's pieces that are still fresh, in place of any that were kept before.
 pub fn Cache.keep(edit self, trip: TripId, haul: Haul, fresh: SpanSet) {
   claim @adds_only(old self, trip, haul, fresh)
 
-  for block in haul.blocks {
-    for span in fresh.parts_of(block.span) {
+  for piece in haul.to_keep {
+    for span in fresh.parts_of(piece.span) {
       @shelf.forget(span)
-      @shelf.add(span, Block { trip, bytes: block.narrowed(span) })
+      @shelf.add(span, Block { trip, bytes: piece.narrowed(span) })
     }
   }
 

@@ -9,7 +9,7 @@ fn byte_from(trip: TripId, at: Int) -> u8 { u8((trip * 37 + at) % 251) }
 fn haul_of(trip: TripId, range: Span) -> Haul {
   bytes = List.filled_by(range.size(), i => byte_from(trip, range.start + i))
   var haul = Haul.new(range, bytes, () => [])
-  haul.cut_blocks([range])
+  haul.cut_to_keep([range])
   haul
 }
 

@@ -50,13 +50,13 @@ pub fn Piece.narrowed(self, span: Span) -> Frozen<List<u8>> {
 pub type Haul {
   pub readonly trip: Span,
   pub readonly whole: Frozen<List<u8>>,
-  pieces: List<Piece> = [],
 
-  // What's to be kept.
-  pub readonly blocks: List<Piece> = [],
+  // Copies of parts of `whole`: one for each rider or none at all, and those for the cache.
+  for_riders: List<Piece> = [],
+  pub readonly to_keep: List<Piece> = [],
 } where whole.size == trip.end - trip.start
-  claim every piece in @pieces { @has_bytes(piece.span, piece.bytes.value) }
-  claim every block in @blocks { @has_bytes(block.span, block.bytes.value) }
+  claim every piece in @for_riders { @has_bytes(piece.span, piece.bytes.value) }
+  claim every piece in @to_keep { @has_bytes(piece.span, piece.bytes.value) }
 
 // Whether the trip covered `span`, and these are the bytes that it brought back for that range.
 pub spec fn Haul.has_bytes(self, span: Span, bytes: [u8]) -> Bool {
@@ -76,7 +76,7 @@ pub fn Haul.new(trip: Span, take bytes: List<u8>, find_riders: fn() -> List<Requ
   riders = find_riders()
   if riders.all(rider => rider.span.size() <= small)
       and riders.sum(rider => i128(rider.span.size())) <= trip.size() {
-    haul.pieces = riders.map(rider => Piece { span: rider.span, bytes: haul.cut(rider.span) })
+    haul.for_riders = riders.map(rider => Piece { span: rider.span, bytes: haul.cut(rider.span) })
   }
 
   haul
@@ -84,13 +84,13 @@ pub fn Haul.new(trip: Span, take bytes: List<u8>, find_riders: fn() -> List<Requ
 
 // Copies out the ranges that are to be kept, since that needs no lock either. They're cut at each
 // multiple of `small`, so that dropping part of a block later takes only a short copy.
-pub fn Haul.cut_blocks(edit self, spans: [Span]) {
+pub fn Haul.cut_to_keep(edit self, spans: [Span]) {
   for span in spans {
     var start = span.start
     while start < span.end {
-      block = Span { start, end: min(start - start % small + small, span.end) }
-      @blocks.push(Piece { span: block, bytes: @cut(block) })
-      start = block.end
+      part = Span { start, end: min(start - start % small + small, span.end) }
+      @to_keep.push(Piece { span: part, bytes: @cut(part) })
+      start = part.end
     }
   }
 }
@@ -103,9 +103,9 @@ pub fn Haul.part_for(self, place: Int, span: Span) -> Part {
 
   if not @trip.covers(span) { panic("a trip covers its riders") }
   size = span.size()
-  if @pieces.get(place) is some(piece) and piece.span == span {
+  if @for_riders.get(place) is some(piece) and piece.span == span {
     Part { buffer: piece.bytes, from: 0, size }
-  } else if not @pieces.is_empty() and size <= small {
+  } else if not @for_riders.is_empty() and size <= small {
     Part { buffer: @cut(span), from: 0, size }
   } else {
     Part { buffer: @whole, from: span.start - @trip.start, size }
@@ -120,7 +120,7 @@ fn Haul.cut(self, span: Span) -> Frozen<List<u8>> {
 }
 
 // The small buffers that a fetcher handed out last. While it holds one, the caller makes a copy in
-// its own memory, so small blocks don't pile up in the callers' threads either.
+// its own memory, so small buffers don't pile up in the callers' threads either.
 pub type Loans { buffers: Deque<Frozen<List<u8>>> = Deque() }
 
 // That's enough for callers to have woken, as a rule. One that's later just keeps the buffer.
@@ -130,6 +130,6 @@ pub fn Loans.new() -> Loans { Loans {} }
 
 pub fn Loans.add(edit self, haul: Haul) {
   if haul.whole.size <= small { @buffers.push_back(haul.whole) }
-  for piece in haul.pieces.last_items(max_loans) { @buffers.push_back(piece.bytes) }
+  for piece in haul.for_riders.last_items(max_loans) { @buffers.push_back(piece.bytes) }
   while @buffers.size > max_loans { @buffers.pop_front() }
 }

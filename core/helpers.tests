@@ -1,4 +1,4 @@
-import ./merging { Policy }
+import ./planning { Policy }
 import ./spans { Position, Span }
 
 pub fn span(start: Position, end: Position) -> Span { Span { start, end } }

@@ -4,8 +4,8 @@ must only panic explicitly
 
 import sorted { SortedMap }
 import ./backlog { Held, Request, Ticket }
-import ./gaps
-import ./merging { Policy }
+import ./trip_rules
+import ./planning { Policy }
 import ./spans { Position, Span }
 
 pub type Index {
@@ -99,17 +99,17 @@ pub fn Index.remove(edit self, ticket: Ticket) -> Bool {
 
 internal fn Index.batch_around(self, seed: Span, policy: Policy, suspect: [Span]) -> Span {
   proved require any request in @requests() { request.span == seed }
-  claim policy.may_carry(result, seed) and gaps.justifies(policy, result, @requests())
-  claim gaps.avoids(suspect, result, @requests())
+  claim policy.may_carry(result, seed) and trip_rules.justifies(policy, result, @requests())
+  claim trip_rules.avoids(suspect, result, @requests())
 
   var batch = seed
   for entry in @by_start.iter().less_than((seed.start, 0)).descending() {
-    invariant policy.may_carry(batch, seed) and gaps.justifies(policy, batch, @requests())
-    invariant gaps.avoids(suspect, batch, @requests())
+    invariant policy.may_carry(batch, seed) and trip_rules.justifies(policy, batch, @requests())
+    invariant trip_rules.avoids(suspect, batch, @requests())
     invariant every each in _rest.entries() { @requests().has(each.value) }
 
     span = entry.value.span
-    proof gaps.holds_after_merge(policy, batch, span, suspect, @requests())
+    proof trip_rules.holds_after_merge(policy, batch, span, suspect, @requests())
 
     // A short request that's too far away doesn't end the search, as a long one may start below it.
     is_in_reach = policy.may_cross(min(span.start + @longest, batch.start), batch.start, suspect)
@@ -119,7 +119,7 @@ internal fn Index.batch_around(self, seed: Span, policy: Policy, suspect: [Span]
 
   for entry in @by_start.iter().at_least((seed.start, 0)) {
     span = entry.value.span
-    proof gaps.holds_after_merge(policy, batch, span, suspect, @requests())
+    proof trip_rules.holds_after_merge(policy, batch, span, suspect, @requests())
     is_in_reach = policy.may_cross(batch.end, span.start, suspect)
     if not is_in_reach or span.start - batch.start >= policy.max_batch_bytes { break }
     if policy.merged(batch, span, suspect) is some(grown) { batch = grown }

@@ -4,7 +4,7 @@
 import random
 import ./backlog { Request, Ticket }
 import ./helpers { may_ride, policy, read_past, span, wastes_nothing }
-import ./merging { Policy }
+import ./planning { Policy }
 import ./schedule { Schedule, Trip }
 import ./spans { Span }
 

@@ -4,8 +4,8 @@
 must only panic explicitly
 
 import ./backlog { Request, Ticket }
-import ./gaps
-import ./merging { Policy }
+import ./trip_rules
+import ./planning { Policy }
 import ./spans { Span }
 
 // What a retry inherits from the trips before it (see schedule.stet). `stopped` is a range that has
@@ -20,8 +20,8 @@ data Group { requests: List<Request>, history: History }
 pub data Batch { span: Span, requests: List<Request> }
 
 pub spec fn Batch.is_planned_by(self, policy: Policy, suspect: [Span]) -> Bool {
-  gaps.justifies(policy, @span, @requests)
-    and gaps.avoids(suspect, @span, @requests)
+  trip_rules.justifies(policy, @span, @requests)
+    and trip_rules.avoids(suspect, @span, @requests)
     and every request in @requests { policy.may_carry(@span, request.span) }
 }
 

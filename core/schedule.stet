@@ -4,9 +4,9 @@
 must only panic explicitly
 
 import ./backlog { Backlog, Request, Ticket }
-import ./gaps
+import ./trip_rules
 import ./hints { Hints }
-import ./merging { Policy }
+import ./planning { Policy }
 import ./retries { History, Retries }
 import ./span_map { SpanSet }
 import ./spans { Span }
@@ -350,7 +350,7 @@ pub fn Schedule.report_change(edit self, span: Span) {
 // around the oldest request, so none is left behind.
 pub fn Schedule.next_job(edit self, now: MonotonicTime, skips_hold: Bool = false) -> Job {
   // Every gap in the batch pays, counting only the requests that ride on it.
-  claim if result is :fetch(trip) { gaps.justifies(@policy, trip.batch, @aboard(trip.id)) }
+  claim if result is :fetch(trip) { trip_rules.justifies(@policy, trip.batch, @aboard(trip.id)) }
   claim if result is :fetch(trip) { @policy.may_read_ahead(trip.batch, trip.span) }
   claim if result is :fetch(trip) { not (old self).is_needed(trip.id) }
   claim every id: TripId {
@@ -359,7 +359,7 @@ pub fn Schedule.next_job(edit self, now: MonotonicTime, skips_hold: Bool = false
 
   // The harm to rule out: a trip that reads a suspect byte which none of its riders wants.
   claim if result is :fetch(trip) {
-    gaps.avoids((old self).suspect_ranges(now), trip.span, @aboard(trip.id))
+    trip_rules.avoids((old self).suspect_ranges(now), trip.span, @aboard(trip.id))
   }
 
   // Some waiting requests may board it, and nothing else changes.
@@ -399,8 +399,14 @@ pub fn Schedule.next_job(edit self, now: MonotonicTime, skips_hold: Bool = false
   suspect = @suspect_ranges(now)
   if @retries.take_batch(@policy, suspect) is some((batch, history)) {
     trip = @depart(batch.span, batch.requests, history, suspect, now)
-    proof gaps.holds_for_riders(@policy, trip.batch, batch.requests, @aboard(trip.id))
-    proof gaps.avoids_for_riders(@policy, suspect, trip.batch, batch.requests, @aboard(trip.id))
+    proof trip_rules.holds_for_riders(@policy, trip.batch, batch.requests, @aboard(trip.id))
+    proof trip_rules.avoids_for_riders(
+      @policy,
+      suspect,
+      trip.batch,
+      batch.requests,
+      @aboard(trip.id),
+    )
     return :fetch(trip)
   }
 
@@ -409,8 +415,8 @@ pub fn Schedule.next_job(edit self, now: MonotonicTime, skips_hold: Bool = false
   spec held = @backlog.requests()
   batch = @backlog.batch_around(oldest.span, @policy, suspect)
   trip = @depart(batch, [], History { rounds_left: @open_rounds }, suspect, now)
-  proof gaps.holds_for_riders(@policy, trip.batch, held, @aboard(trip.id))
-  proof gaps.avoids_for_riders(@policy, suspect, trip.batch, held, @aboard(trip.id))
+  proof trip_rules.holds_for_riders(@policy, trip.batch, held, @aboard(trip.id))
+  proof trip_rules.avoids_for_riders(@policy, suspect, trip.batch, held, @aboard(trip.id))
   prove @aboard(trip.id).has(oldest)
   :fetch(trip)
 }
@@ -637,7 +643,7 @@ fn Schedule.depart(
   fresh = span_map.set_of(span)
   prove is_fresh_after(@changes, trip, fresh)
   prove every ticket, own in riders { is_in_time(@changes, ticket, own, trip.id) }
-  late_after = now + @policy.patience_for(span)
+  late_after = now + @policy.time_until_late(span)
   @flights.push(Flight { trip, riders, rounds_left, late_after, fresh })
   trip
 }

@@ -1,7 +1,8 @@
-// The rule on gaps, for a whole trip. It's only for proofs, and says nothing of how one is planned.
+// The rules that a whole trip keeps to, on its gaps, its size and suspect bytes. They're only for
+// proofs, and say nothing of how a trip is planned.
 
 import ./backlog { Request }
-import ./merging { Policy }
+import ./planning { Policy }
 import ./spans { Span }
 
 // Whether a trip is worth making for some requests. Only those that lie inside it count.

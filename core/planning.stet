@@ -1,4 +1,5 @@
-// Decides which ranges are worth fetching together, and how far to read past them.
+// The costs and limits that trips are planned by. They decide which ranges merge, who may ride on a
+// trip, how far it reads ahead, where suspect bytes cut it short, and when it's late.
 
 must not panic
 
@@ -31,7 +32,7 @@ pub fn Policy.time_for(self, trip: Span) -> Duration {
 }
 
 // How long a trip may run before it's late.
-pub fn Policy.patience_for(self, trip: Span) -> Duration { max(20ms, @time_for(trip) * 10) }
+pub fn Policy.time_until_late(self, trip: Span) -> Duration { max(20ms, @time_for(trip) * 10) }
 
 // Whether a request may ride on a trip. One that's over the limit can take any length of time, so
 // it's kept for the requests that would take at least half as long by themselves.

@@ -47,8 +47,8 @@ test "a trip's time is its fixed cost, plus that of its bytes" {
 
 test "a trip may run for ten times its cost before it's late, and at least 20 ms" {
   fast = Policy { ..policy(), trip_cost: 0s }
-  expect [1, 2, 3].map(size => fast.patience_for(span(0, size))) == [20ms, 20ms, 30ms]
-  expect Policy { ..policy(), bytes_per_second: 1 }.patience_for(span(0, 1 << 56)) >= forever
+  expect [1, 2, 3].map(size => fast.time_until_late(span(0, size))) == [20ms, 20ms, 30ms]
+  expect Policy { ..policy(), bytes_per_second: 1 }.time_until_late(span(0, 1 << 56)) >= forever
 }
 
 test "a batch reads ahead as far as the option, the costs and both limits allow" {
