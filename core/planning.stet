@@ -13,16 +13,17 @@ pub data Policy {
   read_ahead_bytes: Size = 0,
 } where trip_cost >= 0s, bytes_per_second > 0
 
-// Whether reading through a gap takes less time than another trip. A tie goes to the trip.
-fn Policy.is_worth_reading(self, gap: Int) -> Bool {
-  // Both times are multiplied by the rate, so that nothing is rounded.
-  i128(gap) * 1_000_000 < i128(@trip_cost.micros()) * i128(@bytes_per_second)
+// The most that can be read in less time than a trip takes, so a tie goes to the trip. It's in
+// millionths of a byte, so that weighing a gap needs no division and rounds nothing.
+fn Policy.cheap_millionths(self) -> i128 {
+  max(i128(@trip_cost.micros()) * i128(@bytes_per_second) - 1, 0)
 }
 
 // Whether a trip may read through the gap between two positions, if there is one.
 pub fn Policy.may_cross(self, from: Position, to: Position, suspect: [Span]) -> Bool {
   if to <= from { return true }
-  @is_worth_reading(to - from) and not suspect.any(each => each.start < to and from < each.end)
+  is_cheap = i128(to - from) * 1_000_000 <= @cheap_millionths()
+  is_cheap and not suspect.any(each => each.start < to and from < each.end)
 }
 
 // How long a trip should take, by the device's costs.
@@ -84,10 +85,7 @@ pub fn Policy.with_read_ahead(self, batch: Span, suspect: [Span]) -> Span {
   room = min(@max_batch_bytes, @cache_bytes) - batch.size()
   wanted = min(@read_ahead_bytes, room)
   if wanted <= 0 { return batch }
-
-  // As with a gap, a tie goes to the trip.
-  worthwhile = max(i128(@trip_cost.micros()) * i128(@bytes_per_second) - 1, 0) / 1_000_000
-  extra = Int(min(i128(wanted), worthwhile))
+  extra = Int(min(i128(wanted), @cheap_millionths() / 1_000_000))
   var end = min(batch.end + extra, max_position)
   for each in suspect {
     if each.end > batch.end { end = min(end, max(each.start, batch.end)) }
