@@ -2,9 +2,6 @@
 //
 // Nothing is merged until a fetcher is ready to leave. So the busier the device is, the more each
 // trip takes along, and a request that's withdrawn leaves no batch to repair.
-//
-// Here and in the rest of this folder, a function with a `proved require` is `internal`. If it were
-// `pub`, every program that imports the package would have to prove its callers again.
 
 must only panic explicitly
 

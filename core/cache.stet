@@ -124,7 +124,7 @@ pub fn Cache.recall(edit self, span: Span) -> Hit? {
     }
   }
 
-  for block in blocks { _ = @shelf.trips.find_index(block.value.trip) }
+  for block in blocks { @shelf.mark_used(block.value.trip) }
   @hits += 1
   Hit { span, blocks }
 }
@@ -199,6 +199,9 @@ fn Shelf.forget(edit self, span: Span) {
     if @first_of(trip) is none { @trips.remove(trip) }
   }
 }
+
+// Makes a trip the last to be dropped. An Lru has no call just for that, but any lookup does it.
+fn Shelf.mark_used(edit self, trip: TripId) { _ = @trips.find_index(trip) }
 
 // Returns the range of a trip's lowest block, if it has any left.
 fn Shelf.first_of(self, trip: TripId) -> Span? {

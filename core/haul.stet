@@ -9,8 +9,11 @@ must only panic explicitly
 import ./backlog { Request }
 import ./spans { Span }
 
-// Copying this much takes less time than waking the caller does.
-const small = 16 << 10
+// The most that's copied for one rider. That takes less time than waking the caller does.
+const max_copy = 16 << 10
+
+// The most that the cache keeps in one buffer, so that dropping part of one takes a short copy.
+const block_size = 16 << 10
 
 // A caller's bytes are the `size` that begin at `from` in `buffer`.
 pub type Part { pub readonly buffer: Frozen<List<u8>>, from: Size, size: Size }
@@ -72,9 +75,9 @@ pub fn Haul.new(trip: Span, take bytes: List<u8>, find_riders: fn() -> List<Requ
   claim result.trip == trip and result.whole.value == old bytes
 
   var haul = Haul { trip, whole: Frozen.of(bytes) }
-  if trip.size() <= small { return haul }
+  if trip.size() <= max_copy { return haul }
   riders = find_riders()
-  if riders.all(rider => rider.span.size() <= small)
+  if riders.all(rider => rider.span.size() <= max_copy)
       and riders.sum(rider => i128(rider.span.size())) <= trip.size() {
     haul.for_riders = riders.map(rider => Piece { span: rider.span, bytes: haul.cut(rider.span) })
   }
@@ -83,12 +86,12 @@ pub fn Haul.new(trip: Span, take bytes: List<u8>, find_riders: fn() -> List<Requ
 }
 
 // Copies out the ranges that are to be kept, since that needs no lock either. They're cut at each
-// multiple of `small`, so that dropping part of a block later takes only a short copy.
+// multiple of `block_size`, and each piece becomes one of the cache's blocks.
 pub fn Haul.cut_to_keep(edit self, spans: [Span]) {
   for span in spans {
     var start = span.start
     while start < span.end {
-      part = Span { start, end: min(start - start % small + small, span.end) }
+      part = Span { start, end: min(start - start % block_size + block_size, span.end) }
       @to_keep.push(Piece { span: part, bytes: @cut(part) })
       start = part.end
     }
@@ -104,10 +107,14 @@ pub fn Haul.part_for(self, place: Int, span: Span) -> Part {
   if not @trip.covers(span) { panic("a trip covers its riders") }
   size = span.size()
   if @for_riders.get(place) is some(piece) and piece.span == span {
+    // Its piece was cut ahead of time.
     Part { buffer: piece.bytes, from: 0, size }
-  } else if not @for_riders.is_empty() and size <= small {
+  } else if not @for_riders.is_empty() and size <= max_copy {
+    // It joined after the cutting, or moved up as another left. The others have copies, so it gets
+    // one too, or its thread might be left with the whole buffer.
     Part { buffer: @cut(span), from: 0, size }
   } else {
+    // Copies wouldn't pay, so it shares the buffer.
     Part { buffer: @whole, from: span.start - @trip.start, size }
   }
 }
@@ -129,7 +136,7 @@ const max_loans = 64
 pub fn Loans.new() -> Loans { Loans {} }
 
 pub fn Loans.add(edit self, haul: Haul) {
-  if haul.whole.size <= small { @buffers.push_back(haul.whole) }
+  if haul.whole.size <= max_copy { @buffers.push_back(haul.whole) }
   for piece in haul.for_riders.last_items(max_loans) { @buffers.push_back(piece.bytes) }
   while @buffers.size > max_loans { @buffers.pop_front() }
 }

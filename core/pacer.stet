@@ -33,8 +33,12 @@ pub type Pacer {
 
 // Returns a pacer that polls for at most `max_poll` in each wait.
 pub fn Pacer.new(max_poll: Duration) -> Pacer {
-  grace = max_poll / 5
-  Pacer { lead: 2 * grace, max_lead: 4 * grace, grace }
+  // A wait polls through its lead and then its grace, so the two share `max_poll`. The lead may
+  // have four fifths, as it has to cover a late wake. It starts at half of that, which is 80 µs by
+  // default, and can then move either way.
+  fifth = max_poll / 5
+  max_lead = 4 * fifth
+  Pacer { lead: max_lead / 2, max_lead, grace: fifth }
 }
 
 // Waits until `due`, or until the task is canceled.
