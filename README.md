@@ -205,7 +205,7 @@ make 100 reads of 4 KiB each, on a machine with four cores. Each cell is direct 
 With a device that takes no time, and nothing to merge, the batcher itself handles about 100,000
 reads a second from 64 threads. If the whole device is down, n different ranges cost up to 2n trips.
 
-bench/ticket.stet, built the same way, times a longer load. It takes 16.6 s, with 11 s of processor
+bench/phases.stet, built the same way, times a longer load. It takes 16.6 s, with 11 s of processor
 time and 24 MB of memory. The scans vary by a fifth from run to run.
 
 | Phase | 2 ms a trip, 200 reads a thread | 100 µs a trip, 1,000 reads a thread |

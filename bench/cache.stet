@@ -1,29 +1,14 @@
-// Times the hot load of ticket.stet's slower device, with nothing kept and with 32 MiB kept.
+// Times the hot load, with nothing kept and with 32 MiB kept.
 
-import unicode
-import ./device { Model }
 import ./load { Workload }
-
-const hot = Workload {
-  name: "hot 16 MiB",
-  pattern: :within(16 << 20),
-  reads_each: 200,
-  model: Model { bad_byte: 5_000_077 },
-}
+import ./report
 
 fn main() {
-  var rows: List<List<Text>> = [["MiB kept", "ms", "trips", "MB", "median us", "p99 us"]]
+  var rows: List<List<Text>> = [["MiB kept"] + report.summary_headings]
   for mib in [0, 32] {
-    measured = load.batched(Workload { ..hot, cache_bytes: mib << 20 })
-    rows.push([
-      "{mib}",
-      "{measured.elapsed.ms()}",
-      "{measured.usage.trips}",
-      "{measured.usage.bytes / 1_000_000}",
-      "{measured.percentile(50).micros()}",
-      "{measured.percentile(99).micros()}",
-    ])
+    measured = load.batched(Workload { ..load.hot, cache_bytes: mib << 20 })
+    rows.push(["{mib}"] + report.summary(measured))
   }
 
-  Console.print(unicode.format_table(rows, List.filled(6, unicode.Align.right)).trim_end())
+  report.print(rows, labels: 0)
 }

@@ -11,6 +11,9 @@ pub type Pattern =
   | scan(from: Size)  // The threads take turns through consecutive blocks.
   | within(Size)      // Each read is at any offset below this.
 
+// Reads this far apart are too scattered to merge.
+pub const anywhere = Pattern.within(1 << 40)
+
 pub data Workload {
   name: Text,
   pattern: Pattern,
@@ -20,6 +23,14 @@ pub data Workload {
   hold: Duration = 200us,
   cache_bytes: Size = 0,
   read_ahead_bytes: Size = 0,
+}
+
+// Many reads of one region, which has a bad byte.
+pub const hot = Workload {
+  name: "hot 16 MiB",
+  pattern: :within(16 << 20),
+  reads_each: 200,
+  model: Model { bad_byte: 5_000_077 },
 }
 
 // The latencies are sorted.
@@ -40,41 +51,43 @@ fn Samples.sorted(self) -> List<Duration> { @all.sorted() }
 // Each thread makes its own trips.
 pub fn direct(load: Workload) -> Measurement {
   with Device = device.new(load.model), Latencies = Samples {} {
-    start = Clock.monotonic()
-    cores.each(load.threads, thread => Latencies.add(time_reads(load, thread, offset => {
+    measure(() => cores.each(load.threads, thread => time_reads(load, thread, offset => {
       device.fetch(load.model, offset, read_size) catch BadByte(_) { return none }
     })))
-
-    Measurement {
-      usage: Device.usage(),
-      elapsed: Clock.monotonic() - start,
-      latencies: Latencies.sorted(),
-    }
   }
 }
 
-// There's a fetcher for each of the device's channels.
 pub fn batched(load: Workload) -> Measurement {
-  Model { trip_cost, bytes_per_second, channels, .. } = load.model
-  Workload { hold, cache_bytes, read_ahead_bytes, .. } = load
+  Model { trip_cost, bytes_per_second, .. } = load.model
+  Workload { threads, model, hold, cache_bytes, read_ahead_bytes, .. } = load
   options = batcher.Options { trip_cost, bytes_per_second, hold, cache_bytes, read_ahead_bytes }
-  with Device = device.new(load.model),
+  with Device = device.new(model),
       Latencies = Samples {},
-      Reads = batcher.new<BadByte>(options, owners: load.threads) {
-    start = Clock.monotonic()
-    cores.each(load.threads + channels, thread => if thread < load.threads {
-      Latencies.add(time_reads(load, thread, read_batched))
-      Reads.close()
-    } else {
-      batcher.serve(Reads, (offset, size) => device.fetch(load.model, offset, size))
-    })
-
-    Measurement {
-      usage: Device.usage(),
-      elapsed: Clock.monotonic() - start,
-      latencies: Latencies.sorted(),
-    }
+      Reads = batcher.new<BadByte>(options, owners: threads) {
+    measure(
+      () => run_beside_fetchers(threads, model, thread => time_reads(load, thread, read_batched))
+    )
   }
+}
+
+fn measure(run: fn()) -> Measurement {
+  start = Clock.monotonic()
+  run()
+  Measurement {
+    usage: Device.usage(),
+    elapsed: Clock.monotonic() - start,
+    latencies: Latencies.sorted(),
+  }
+}
+
+// Each thread is one of the batcher's owners. There's a fetcher for each of the device's channels.
+pub fn run_beside_fetchers(threads: Size, model: Model, work: concurrent fn(Int)) {
+  cores.each(threads + model.channels, thread => if thread < threads {
+    work(thread)
+    Reads.close()
+  } else {
+    batcher.serve(Reads, (offset, size) => device.fetch(model, offset, size))
+  })
 }
 
 pub fn read_batched(offset: Size) -> List<u8>? {
@@ -84,10 +97,10 @@ pub fn read_batched(offset: Size) -> List<u8>? {
   }
 }
 
-fn time_reads(load: Workload, thread: Int, read: fn(Size) -> List<u8>?) -> List<Duration> {
+fn time_reads(load: Workload, thread: Int, read: fn(Size) -> List<u8>?) {
   var latencies = List<Duration>()
   make_reads(load, thread, read, time => latencies.push(time))
-  latencies
+  Latencies.add(latencies)
 }
 
 // Makes one thread's reads, one after another, and tells `record` how long each took.

@@ -25,7 +25,7 @@ test "a bad byte still leaves most trips saved" {
 }
 
 test "reads that can't be merged are delayed by no more than the hold" {
-  load = small(:within(1 << 40), each(1, 4, 32))
+  load = small(anywhere, each(1, 4, 32))
   (with_batcher, without) = (batched(load), direct(load))
   expect with_batcher.usage == without.usage
   expect with_batcher.percentile(100) <= without.percentile(100) + load.hold
@@ -38,7 +38,7 @@ test "a hot region that's kept costs the device under half the bytes" {
 }
 
 test "reading ahead saves a walk's trips, and only adds bytes to scattered ones" {
-  (pattern, trips) = each((Pattern.scan(from: 0), 1), (Pattern.within(1 << 40), 4))
+  (pattern, trips) = each((Pattern.scan(from: 0), 1), (anywhere, 4))
   load = Workload { ..small(pattern, 1), cache_bytes: 1 << 17, read_ahead_bytes: 3 * read_size }
   expect batched(load).usage == Usage { trips, bytes: trips * 4 * read_size }
 }

@@ -1,13 +1,11 @@
 // Compares batched reads with direct ones, on real threads and a simulated device.
 
-import unicode
 import ./device { Model }
-import ./load { Measurement, Workload }
+import ./load { Measurement, Workload, anywhere }
+import ./report
 
 // On this device a trip takes no time, so all that's left to measure is the batcher's own work.
 const instant = Model { trip_cost: 0s, bytes_per_second: 1 << 60 }
-
-const anywhere = load.Pattern.within(1 << 40)
 
 const workloads: List<Workload> = [
   Workload { name: "one thread", pattern: anywhere, threads: 1, reads_each: 500 },
@@ -53,6 +51,5 @@ fn main() {
     rows.push(row("", "batched", load.batched(workload)))
   }
 
-  alignments = List.filled_by(8, column => if column < 2 { unicode.Align.left } else { :right })
-  Console.print(unicode.format_table(rows, alignments).trim_end())
+  report.print(rows, labels: 2)
 }

@@ -1,23 +1,22 @@
-// Times a longer load than main.stet's. On each device, one batcher serves every phase in turn.
+// Times a long load in four phases, on a slow device and a fast one. On each, one batcher serves
+// every phase in turn.
 
 import batcher
-import cores
 import tasks { Notify }
-import unicode
 import ./device { BadByte, Device, Model, Usage }
-import ./load { Reads, Workload }
+import ./load { Reads, Workload, anywhere }
+import ./report
 
 const threads = 64
-const anywhere = load.Pattern.within(1 << 40)
 
 // The hot region is at the device's start, and the scan is clear of its bad byte.
-const slow = Model { trip_cost: 2ms, bytes_per_second: 200_000_000, bad_byte: 5_000_077 }
+const slow = load.hot.model
 const fast = Model { ..slow, trip_cost: 100us, bytes_per_second: 2_000_000_000 }
 
 fn phases(model: Model, reads_each: Size) -> List<Workload> {
   [
     Workload { name: "shared scan", pattern: :scan(from: 1 << 30), reads_each, model },
-    Workload { name: "hot 16 MiB", pattern: :within(16 << 20), reads_each, model },
+    Workload { ..load.hot, reads_each, model },
     Workload { name: "scattered", pattern: anywhere, reads_each, model },
     Workload { name: "one thread", pattern: anywhere, threads: 1, reads_each: 1000, model },
   ]
@@ -53,24 +52,17 @@ fn read_in_phases(loads: [Workload], thread: Int) {
     Finish.arrive(Device.usage(), slowest)
     _ = lap_ended.wait_until(() => Finish.laps().size > lap)
   }
-
-  Reads.close()
 }
 
 // Returns a row of the table for each phase.
 fn run(name: Str, model: Model, reads_each: Size) -> List<List<Text>> {
   loads = phases(model, reads_each)
-  Model { trip_cost, bytes_per_second, channels, .. } = model
+  Model { trip_cost, bytes_per_second, .. } = model
   with Device = device.new(model),
       Finish = FinishLine {},
       Reads = batcher.new<BadByte>(batcher.Options { trip_cost, bytes_per_second }, threads) {
     var before = Lap { at: Clock.monotonic(), usage: Usage {}, slowest: 0s }
-    cores.each(threads + channels, thread => if thread < threads {
-      read_in_phases(loads, thread)
-    } else {
-      batcher.serve(Reads, (offset, size) => device.fetch(model, offset, size))
-    })
-
+    load.run_beside_fetchers(threads, model, thread => read_in_phases(loads, thread))
     var rows = List<List<Text>>()
     for i, lap in Finish.laps() {
       rows.push([
@@ -95,6 +87,5 @@ fn main() {
   rows.append(run("slow", slow, 200))
   rows.append(run("fast", fast, 1000))
   rows.push(["both", "all", "{(Clock.monotonic() - start).ms()}", "", "", ""])
-  alignments = List.filled_by(6, column => if column < 2 { unicode.Align.left } else { :right })
-  Console.print(unicode.format_table(rows, alignments).trim_end())
+  report.print(rows, labels: 2)
 }
