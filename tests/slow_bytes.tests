@@ -41,9 +41,10 @@ test "a trip whose fetcher is canceled or stopped is made again in two parts, if
   sim.set_max_delay(0ms)
   (lifetime, whole_trips) = each((200ms, 1), (100ms, 2))
   is_stopped = each(false, true)
+  offset = each(0, 1)  // The device has two ways to end a canceled fetch.
 
   // A second fetch is stopped with it, so that it doesn't count as failed and isn't split for that.
-  asks = pair(0s) + [Ask { offset: 900, size: 10, at: lifetime - 5ms }]
+  asks = pair(0s, offset) + [Ask { offset: 900, size: 10, at: lifetime - 5ms }]
   replies = rig.play_beside(asks, () => {
     if is_stopped {
       rig.stop_after(lifetime, () => rig.serve_with(2))
@@ -56,7 +57,7 @@ test "a trip whose fetcher is canceled or stopped is made again in two parts, if
 
   expect replies.all(reply => reply.got is :exact)
   expect Device.trips().filter(trip => trip.0 < 900).sorted()
-    == [(0, 10)] + List.filled(whole_trips, (0, 60)) + [(50, 10)]
+    == [(offset, 10)] + List.filled(whole_trips, (offset, 60)) + [(offset + 50, 10)]
 }
 
 test "a fetch that ignores its cancel becomes late, though its callers left before that" {
